@@ -1,0 +1,29 @@
+// What managers set up before any claim is made. Specialists can only ask for facts that are listed
+// here, which is how two of their questions are known to be the same.
+import json { Json }
+
+const name_characters = ascii_set("abcdefghijklmnopqrstuvwxyz0123456789_")
+
+// There's one way to spell each name, so "Receipt" can't become a second "receipt".
+pub type Name = Text
+  where 1 <= it.size <= 64 and it.bytes.all(c => name_characters.has(c)),
+    "must be 1 to 64 lower-case letters, digits or underscores"
+
+pub type Prose = Text
+  where it.size <= 2_000 and not it.is_blank(), "must be 1 to 2,000 bytes, and not blank"
+
+// Up to a hundred years.
+pub type Seconds = Int where 1 <= it <= 3_155_760_000
+
+pub type Choices = List<Name> where it.size <= 50
+
+pub data Fact {
+  prompt: Prose,
+  choices: Choices = [],               // If there are none, the answer is free text.
+  valid_for_seconds: Seconds? = none,  // If it's none, an answer never expires.
+}
+
+pub Fact is Json
+
+// Answers and questions that are already saved depend on a fact's choices, so those can't change.
+pub fn Fact.may_become(self, new: Fact) -> Bool { new.choices == @choices }

@@ -1,0 +1,42 @@
+// The stored data, and the rules that it follows. Rows are kept in memory, and each change is
+// synced to a log on disk before its response is sent.
+import server/saved_state { Tx }
+import server/store
+import ./catalog { Fact }
+
+// The role of a member who is a manager. Everyone else has 0.
+pub const manager_role = 1
+
+pub type State {
+  pub facts: store.Table<Text, Fact> = store.Table(),  // by name
+}
+
+pub State is store.Tables
+
+pub const database = saved_state.Database<State>.new()
+
+pub State is saved_state.Stored {
+  keeps_members = true
+
+  // This runs after every change, whichever route or job made it. If a rule is broken, nothing is
+  // saved. A rule with a message is a quota, and breaking it gets 409.
+  fn rules(before: State, after: State, edit tx: Tx) {
+    // A new table won't compile until it's listed here.
+    State { facts } = after
+
+    by_manager = tx.role >= manager_role
+    tx.guard_rule(
+      "only managers define facts",
+      facts.all_changes(before.facts, (_, _, _) => by_manager),
+    )
+    tx.guard_rule(
+      "a fact is never removed",
+      facts.all_changes(before.facts, (name, _, _) => facts.has(name)),
+    )
+    tx.guard_rule(
+      "there are at most 500 facts",
+      facts.size() <= 500,
+      message: "There are too many facts.",
+    )
+  }
+}

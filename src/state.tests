@@ -1,0 +1,31 @@
+// These tests break each rule in `State.rules` on purpose. The routes never do, so nothing else
+// would notice if a rule were weakened or removed.
+
+const receipt = Fact { prompt: "Where is the receipt?" }
+
+fn sample_state() -> State {
+  var state = State {}
+  state.facts.put("receipt", receipt)
+  state
+}
+
+// Returns whether the rules let `user_id` make this edit to the sample. Mia is the manager.
+fn is_allowed(user_id: Str, make_edit: fn(edit State)) -> Bool {
+  before = sample_state()
+  role = if user_id == "mia" { manager_role } else { 0 }
+  var after = copy before, tx = saved_state.fake_tx(user_id, Moment.epoch(), role: role)
+  make_edit(edit after)
+  saved_state.run_rules(before, after, edit tx)
+  tx.broken_rule is none
+}
+
+test "only managers define facts, and nobody removes one" {
+  expect is_allowed("mia", state => state.facts.put("photo", receipt))
+  expect not is_allowed("ann", state => state.facts.put("photo", receipt))
+  expect not is_allowed("mia", state => state.facts.remove("receipt"))
+}
+
+test "there are at most 500 facts" {
+  expect is_allowed("mia", state => for i in 1..500 { state.facts.put("f{i}", receipt) })
+  expect not is_allowed("mia", state => for i in 1..501 { state.facts.put("f{i}", receipt) })
+}
