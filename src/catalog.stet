@@ -27,3 +27,21 @@ pub Fact is Json
 
 // Answers and questions that are already saved depend on a fact's choices, so those can't change.
 pub fn Fact.may_become(self, new: Fact) -> Bool { new.choices == @choices }
+
+// One of the jobs that a claim is split into. `brief` tells the specialist what to find out.
+pub data PlannedJob { specialty: Name, brief: Prose }
+
+pub type Plan = List<PlannedJob>
+  where 1 <= it.size <= 20 and has_distinct_specialties(it),
+    "must be 1 to 20 jobs, each of a different specialty"
+
+fn has_distinct_specialties(jobs: [PlannedJob]) -> Bool {
+  jobs.all(job => jobs.count(other => other.specialty == job.specialty) == 1)
+}
+
+// A kind of claim, such as a kitchen flood. A claim keeps the plan and the limit it was opened
+// with.
+pub data Kind { jobs: Plan, waiting_limit_seconds: Seconds }
+pub Kind is Json
+
+pub type Specialties = List<Name> where it.size <= 100

@@ -1,9 +1,9 @@
-// The routes by which managers keep the catalog, and everyone else reads it.
+// The routes by which managers keep the catalog and appoint specialists.
 import error
 import json { Json }
 import server/http { Request, Response, SignedIn, Staff }
 import server/verbs { Verbs }
-import ./catalog { Fact, Name }
+import ./catalog { Fact, Kind, Name, Specialties }
 import ./state { database }
 
 pub fn add_routes(edit router: http.Router<Text>) {
@@ -11,6 +11,12 @@ pub fn add_routes(edit router: http.Router<Text>) {
 
   // allow(mass-assignment): a manager sets every field of a fact.
   router.write("PUT /facts/:name", put_fact)
+  router.read("GET /kinds", list_kinds)
+
+  // allow(mass-assignment): a manager sets every field of a kind.
+  router.write("PUT /kinds/:name", put_kind)
+  router.read("GET /specialists", list_specialists)
+  router.write("PUT /specialists/:id", put_specialist)
 }
 
 data FactList is Json { facts: Map<Text, Fact> }
@@ -27,5 +33,42 @@ fn put_fact(caller: Staff<Text>, request: Request, name: Name, fact: Fact) -> Re
 
     state.facts.put(name, fact)
     http.json_of(200, fact)
+  })
+}
+
+data KindList is Json { kinds: Map<Text, Kind> }
+
+fn list_kinds(_: SignedIn<Text>, request: Request) -> KindList {
+  database.read(request, state => KindList { kinds: state.kinds.all().to_map() })
+}
+
+fn put_kind(caller: Staff<Text>, request: Request, name: Name, kind: Kind) -> Response {
+  database.write(request, caller, (state, _) => {
+    state.kinds.put(name, kind)
+    http.json_of(200, kind)
+  })
+}
+
+data SpecialistList is Json { specialists: Map<Text, Specialties> }
+
+fn list_specialists(_: Staff<Text>, request: Request) -> SpecialistList {
+  database.read(request, state => SpecialistList { specialists: state.specialists.all().to_map() })
+}
+
+data Appointment is Json { specialties: Specialties }
+
+// An empty list dismisses them.
+fn put_specialist(caller: Staff<Text>, request: Request, id: Str, sent: Appointment) -> Response {
+  database.write(request, caller, (state, tx) => {
+    _ = error.found(tx.members.get(id))
+    if sent.specialties.is_empty() {
+      state.specialists.remove(id)
+    } else {
+      state.specialists.put(id, sent.specialties)
+    }
+
+    // Otherwise they could read a claim that's no longer theirs by repeating an old request.
+    tx.withhold_stored_responses(id)
+    http.json_of(200, sent)
   })
 }

@@ -1,19 +1,52 @@
 // These tests run the real server on a simulated network, disk and clock.
+import json
 import server/access_test { Customer }
 import server/request_search
-import server/scenarios { TestClient, anonymous, as_user, kill, start }
+import server/scenarios { Reply, TestClient, anonymous, as_user, kill, start }
 
 fn with_server(scene: fn()) {
   scenarios.run(main, settings: ["MANAGER_NAME=mia", "MANAGER_PASSWORD=mia password"], scene)
 }
 
-fn sign_up(name: Str) -> TestClient {
-  as_user(name).with_login(anonymous().post("/join", "name={name}&password={name}+password", :form))
+fn join(name: Str) -> Reply {
+  anonymous().post("/join", "name={name}&password={name}+password", :form)
 }
+
+fn sign_up(name: Str) -> TestClient { as_user(name).with_login(join(name)) }
 
 fn log_in(name: Str) -> TestClient {
   as_user(name)
     .with_login(anonymous().post("/login", "name={name}&password={name}+password", :form))
+}
+
+// Returns the new specialist, and their id.
+fn hire(manager: TestClient, name: Str, specialties: List<Text>) -> (TestClient, Text) {
+  joined = join(name)
+  id = joined.text_at("id")
+  expect manager.put("/specialists/{id}", json.object().put("specialties", specialties).finish())
+      .status()
+    == 200
+  (as_user(name).with_login(joined), id)
+}
+
+const flood = """
+  \{"waiting_limit_seconds": 3600, "jobs": [
+    \{"specialty": "plumbing", "brief": "Find the leak."},
+    \{"specialty": "contents", "brief": "Value what was lost."},
+    \{"specialty": "building", "brief": "Price the repairs."}]}
+  """
+
+// Defines the facts and the kind of claim that the scenes use.
+fn set_up_catalog(manager: TestClient) {
+  for (path, body) in [
+    ("/facts/receipt", `{"prompt":"Where is the receipt?"}`),
+    ("/facts/owns_home", `{"prompt":"Do you own the home?","choices":["yes","no"]}`),
+    ("/facts/landlord", `{"prompt":"Who is your landlord?"}`),
+    ("/facts/damp", `{"prompt":"What does the damp meter read?","valid_for_seconds":86400}`),
+    ("/kinds/flood", flood[..]),
+  ] {
+    expect manager.put(path, body).status() == 200
+  }
 }
 
 test "a manager defines a fact, and may reword it but not change its choices" with scenarios {
@@ -33,17 +66,37 @@ test "a manager defines a fact, and may reword it but not change its choices" wi
   })
 }
 
+test "a kind of claim has one job for each of its specialties" with scenarios {
+  with_server(() => {
+    mia = log_in("mia")
+    expect mia.put("/kinds/flood", flood.replace("contents", "plumbing")).status() == 400
+    expect mia.put("/kinds/flood", `{"waiting_limit_seconds":1,"jobs":[]}`).status() == 400
+    expect mia.put("/kinds/flood", flood).status() == 200
+    expect sign_up("ann").get("/kinds").int_at("kinds.flood.jobs.size") == 3
+  })
+}
+
+test "a manager appoints and dismisses a specialist" with scenarios {
+  with_server(() => {
+    mia = log_in("mia")
+    (_, id) = hire(mia, "sam", ["plumbing"])
+    expect mia.get("/specialists").text_at("specialists.{id}.0") == "plumbing"
+    expect mia.put("/specialists/nobody", `{"specialties":["plumbing"]}`).status() == 404
+    expect mia.put("/specialists/{id}", `{"specialties":[]}`).status() == 200
+    expect mia.get("/specialists").json_at("specialists") == `{}`
+  })
+}
+
 // The next two tests find each route by themselves. If one of them can't make a request work, send
 // that route one here.
 fn set_up_customer(name: Str) -> Customer {
   (mia, owner, spare) = (log_in("mia"), sign_up(name), log_in(name))
-  expect mia.put("/facts/receipt", `{"prompt":"Where is the receipt?"}`).status() == 200
-  expect mia.put("/facts/owns_home", `{"prompt":"Do you own it?","choices":["yes","no"]}`).status()
-    == 200
+  set_up_catalog(mia)
+  (sam, _) = hire(mia, "{name}-sam", ["plumbing", "contents", "building"])
   Customer {
     people: [owner],
-    staff: [mia],
-    staff_only: ["PUT /facts/:name"],
+    staff: [mia, sam],
+    staff_only: ["PUT /facts/:name", "PUT /kinds/:name", "/specialists/*"],
     leavers: [(spare, spare.new_request("POST", "/logout", ""))],
   }
 }

@@ -2,13 +2,15 @@
 // synced to a log on disk before its response is sent.
 import server/saved_state { Tx }
 import server/store
-import ./catalog { Fact }
+import ./catalog { Fact, Kind, Specialties }
 
 // The role of a member who is a manager. Everyone else has 0.
 pub const manager_role = 1
 
 pub type State {
-  pub facts: store.Table<Text, Fact> = store.Table(),  // by name
+  pub facts: store.Table<Text, Fact> = store.Table(),               // by name
+  pub kinds: store.Table<Text, Kind> = store.Table(),               // by name
+  pub specialists: store.Table<Text, Specialties> = store.Table(),  // by member
 }
 
 pub State is store.Tables
@@ -22,7 +24,7 @@ pub State is saved_state.Stored {
   // saved. A rule with a message is a quota, and breaking it gets 409.
   fn rules(before: State, after: State, edit tx: Tx) {
     // A new table won't compile until it's listed here.
-    State { facts } = after
+    State { facts, kinds, specialists } = after
 
     by_manager = tx.role >= manager_role
     tx.guard_rule(
@@ -37,6 +39,20 @@ pub State is saved_state.Stored {
       "there are at most 500 facts",
       facts.size() <= 500,
       message: "There are too many facts.",
+    )
+
+    tx.guard_rule(
+      "only managers define kinds of claim",
+      kinds.all_changes(before.kinds, (_, _, _) => by_manager),
+    )
+    tx.guard_rule(
+      "there are at most 500 kinds",
+      kinds.size() <= 500,
+      message: "There are too many kinds of claim.",
+    )
+    tx.guard_rule(
+      "only managers appoint specialists",
+      specialists.all_changes(before.specialists, (_, _, _) => by_manager),
     )
   }
 }

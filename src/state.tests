@@ -1,7 +1,13 @@
 // These tests break each rule in `State.rules` on purpose. The routes never do, so nothing else
 // would notice if a rule were weakened or removed.
+import ./catalog
 
 const receipt = Fact { prompt: "Where is the receipt?" }
+
+const flood = Kind {
+  jobs: [catalog.PlannedJob { specialty: "plumbing", brief: "Find the leak." }],
+  waiting_limit_seconds: 60,
+}
 
 fn sample_state() -> State {
   var state = State {}
@@ -28,4 +34,15 @@ test "only managers define facts, and nobody removes one" {
 test "there are at most 500 facts" {
   expect is_allowed("mia", state => for i in 1..500 { state.facts.put("f{i}", receipt) })
   expect not is_allowed("mia", state => for i in 1..501 { state.facts.put("f{i}", receipt) })
+}
+
+test "only managers define kinds of claim, and at most 500" {
+  expect not is_allowed("ann", state => state.kinds.put("flood", flood))
+  expect is_allowed("mia", state => for i in 0..500 { state.kinds.put("k{i}", flood) })
+  expect not is_allowed("mia", state => for i in 0..501 { state.kinds.put("k{i}", flood) })
+}
+
+test "only managers appoint specialists" {
+  expect is_allowed("mia", state => state.specialists.put("ann", ["plumbing"]))
+  expect not is_allowed("ann", state => state.specialists.put("ann", ["plumbing"]))
 }
