@@ -8,14 +8,21 @@ import server/auth
 import server/config
 import server/http
 import server/members
+import server/private_rows
 import server/saved_state
+import ./access
 import ./accounts
 import ./catalog_routes
+import ./customer_routes
 import ./state { database, manager_role }
+
+// These are the only ways to look inside a saved claim.
+claim never uses private_rows.read_as except [access.as_customer]
 
 fn add_routes(edit router: http.Router<Text>) {
   accounts.add_routes(edit router)
   catalog_routes.add_routes(edit router)
+  customer_routes.add_routes(edit router)
   router.health("/healthz", () => true)
 }
 

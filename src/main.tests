@@ -49,6 +49,14 @@ fn set_up_catalog(manager: TestClient) {
   }
 }
 
+fn open_claim(customer: TestClient) -> Text {
+  body = json.object()
+    .put("kind", "flood")
+    .put("description", "{customer.name}'s kitchen flooded")
+    .finish()
+  customer.post("/claims", body).text_at("id")
+}
+
 test "a manager defines a fact, and may reword it but not change its choices" with scenarios {
   with_server(() => {
     (mia, ann) = (log_in("mia"), sign_up("ann"))
@@ -87,12 +95,31 @@ test "a manager appoints and dismisses a specialist" with scenarios {
   })
 }
 
+test "a claim is split into its kind's jobs, and only its customer sees it" with scenarios {
+  with_server(() => {
+    set_up_catalog(log_in("mia"))
+    (ann, bo) = (sign_up("ann"), sign_up("bo"))
+    expect ann.post("/claims", `{"kind":"fire","description":"Smoke"}`).text_at("field") == "kind"
+
+    (first, second) = (open_claim(ann), open_claim(ann))
+    expect ann.get("/claims/{first}").json_at("jobs")
+      == `{"plumbing":"ready","contents":"ready","building":"ready"}`
+    expect bo.get("/claims/{first}").status() == 404
+    expect bo.get("/claims").int_at("items.size") == 0
+
+    page = ann.get("/claims?limit=1")
+    expect page.text_at("items.0.id") == first
+    expect ann.get("/claims?from={page.text_at("next")}").text_at("items.0.id") == second
+  })
+}
+
 // The next two tests find each route by themselves. If one of them can't make a request work, send
 // that route one here.
 fn set_up_customer(name: Str) -> Customer {
   (mia, owner, spare) = (log_in("mia"), sign_up(name), log_in(name))
   set_up_catalog(mia)
   (sam, _) = hire(mia, "{name}-sam", ["plumbing", "contents", "building"])
+  _ = open_claim(owner)
   Customer {
     people: [owner],
     staff: [mia, sam],

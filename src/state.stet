@@ -1,16 +1,27 @@
 // The stored data, and the rules that it follows. Rows are kept in memory, and each change is
 // synced to a log on disk before its response is sent.
+import server/private_rows { Private }
 import server/saved_state { Tx }
 import server/store
+import ./case_file { CaseFile }
 import ./catalog { Fact, Kind, Specialties }
 
 // The role of a member who is a manager. Everyone else has 0.
 pub const manager_role = 1
 
+pub data ClaimIndexes { customer: store.Index<Text> }
+
+pub ClaimIndexes is store.Indexes<Text, Private<CaseFile>> {
+  fn add_keys(edit self, _id: Text, stored: Private<CaseFile>) { @customer.add(stored.owner) }
+}
+
 pub type State {
   pub facts: store.Table<Text, Fact> = store.Table(),               // by name
   pub kinds: store.Table<Text, Kind> = store.Table(),               // by name
   pub specialists: store.Table<Text, Specialties> = store.Table(),  // by member
+
+  // By id, which puts the oldest first. A row's owner is the customer.
+  pub claims: store.Table<Text, Private<CaseFile>, store.InMemory, ClaimIndexes> = store.Table(),
 }
 
 pub State is store.Tables
@@ -24,7 +35,7 @@ pub State is saved_state.Stored {
   // saved. A rule with a message is a quota, and breaking it gets 409.
   fn rules(before: State, after: State, edit tx: Tx) {
     // A new table won't compile until it's listed here.
-    State { facts, kinds, specialists } = after
+    State { facts, kinds, specialists, claims } = after
 
     by_manager = tx.role >= manager_role
     tx.guard_rule(
@@ -53,6 +64,14 @@ pub State is saved_state.Stored {
     tx.guard_rule(
       "only managers appoint specialists",
       specialists.all_changes(before.specialists, (_, _, _) => by_manager),
+    )
+
+    tx.guard_rule(
+      "a claim is made by its customer, and stays theirs",
+      claims.all_changes(
+        before.claims,
+        (_, earlier, later) => later?.owner == (earlier?.owner else tx.user_id),
+      ),
     )
   }
 }

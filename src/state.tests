@@ -9,8 +9,13 @@ const flood = Kind {
   waiting_limit_seconds: 60,
 }
 
+fn new_file() -> CaseFile {
+  CaseFile("flood", flood, "The kitchen flooded.", Moment.epoch())
+}
+
 fn sample_state() -> State {
   var state = State {}
+  state.claims.put("c1", Private("ann", new_file()))
   state.facts.put("receipt", receipt)
   state
 }
@@ -45,4 +50,11 @@ test "only managers define kinds of claim, and at most 500" {
 test "only managers appoint specialists" {
   expect is_allowed("mia", state => state.specialists.put("ann", ["plumbing"]))
   expect not is_allowed("ann", state => state.specialists.put("ann", ["plumbing"]))
+}
+
+test "a claim is made by its customer, and stays theirs" {
+  expect is_allowed("bo", state => state.claims.put("c2", Private("bo", new_file())))
+  expect not is_allowed("bo", state => state.claims.put("c2", Private("ann", new_file())))
+  expect not is_allowed("bo", state => state.claims.put("c1", Private("bo", new_file())))
+  expect not is_allowed("ann", state => state.claims.remove("c1"))
 }
