@@ -1,6 +1,7 @@
 // Everything about one insurance claim, and each way that it can change. Nothing here uses a port:
 // the caller says what time it is.
 import server/store
+import ./answer { Answers, Statement }
 import ./catalog { Kind, Seconds }
 import ./job { Job }
 
@@ -10,6 +11,7 @@ pub type CaseFile {
   pub readonly opened_at: Moment,
   pub readonly waiting_limit_seconds: Seconds,
   pub readonly jobs: Map<Text, Job>,  // by specialty
+  pub readonly answers: Answers = Map(),
 }
 
 pub CaseFile is store.Row, Equal
@@ -26,4 +28,9 @@ pub fn CaseFile.new(kind_name: Str, kind: Kind, description: Str, now: Moment) -
     waiting_limit_seconds: kind.waiting_limit_seconds,
     jobs,
   }
+}
+
+// Files the customer's answers, whether they're new or corrections.
+pub fn CaseFile.reply(edit self, statements: Map<Text, Statement>) {
+  answer.record(edit @answers, statements)
 }

@@ -1,6 +1,7 @@
 // What managers set up before any claim is made. Specialists can only ask for facts that are listed
 // here, which is how two of their questions are known to be the same.
 import json { Json }
+import ./answer { Statement }
 
 const name_characters = ascii_set("abcdefghijklmnopqrstuvwxyz0123456789_")
 
@@ -27,6 +28,16 @@ pub Fact is Json
 
 // Answers and questions that are already saved depend on a fact's choices, so those can't change.
 pub fn Fact.may_become(self, new: Fact) -> Bool { new.choices == @choices }
+
+// Returns none if the value is blank, is over 1,000 bytes or isn't one of the fact's choices.
+pub fn Fact.statement(self, value: Str, now: Moment) -> Statement? {
+  if value.is_blank() or value.size > 1_000 { return none }
+  if not @choices.is_empty() and not @choices.any(choice => choice == value) { return none }
+  Statement {
+    value,
+    expires_at: @valid_for_seconds.map(seconds => now + Duration.from_seconds(seconds)),
+  }
+}
 
 // One of the jobs that a claim is split into. `brief` tells the specialist what to find out.
 pub data PlannedJob { specialty: Name, brief: Prose }

@@ -1,19 +1,21 @@
-// The routes by which a customer makes a claim and follows it.
+// The routes by which a customer makes a claim, follows it and answers for it.
 import error
 import json { Json }
 import server/http { Created, Reply, Request, Response, SignedIn }
 import server/private_rows { Private }
 import server/verbs { Verbs }
 import ./access
+import ./answer { Statement }
 import ./case_file { CaseFile }
 import ./catalog { Name, Prose }
-import ./state { database }
+import ./state { database, State }
 import ./views { Page, Paging, Summary }
 
 pub fn add_routes(edit router: http.Router<Text>) {
   router.write("POST /claims", open)
   router.read("GET /claims", list)
   router.read("GET /claims/:id", show)
+  router.write("POST /claims/:id/answers", reply)
 }
 
 data NewClaim is Json { kind: Name, description: Prose }
@@ -24,7 +26,7 @@ fn open(caller: SignedIn<Text>, request: Request, sent: NewClaim) -> Response {
     file = CaseFile(sent.kind, kind, sent.description, tx.now)
     id = tx.new_id()
     state.claims.insert(id, Private(tx.user_id, file))
-    Created(views.for_customer(id, file)).respond()
+    Created(views.for_customer(id, file, tx.now)).respond()
   })
 }
 
@@ -38,5 +40,43 @@ fn list(caller: SignedIn<Text>, request: Request, paging: Paging) -> Page<Summar
 }
 
 fn show(caller: SignedIn<Text>, request: Request, id: Str) -> views.ForCustomer {
-  database.read(request, state => views.for_customer(id, access.as_customer(state, caller, id)))
+  now = Clock.now()
+  database.read(
+    request,
+    state => views.for_customer(id, access.as_customer(state, caller, id), now),
+  )
+}
+
+data NewAnswers is Json { answers: Map<Text, Text> }
+
+// A generous quota, since each correction can add to what's stored.
+const max_version = 1_000
+
+// Any fact in the catalog may be answered, whether or not it has been asked for.
+fn reply(caller: SignedIn<Text>, request: Request, id: Str, sent: NewAnswers) -> Response {
+  database.write(request, caller, (state, tx) => {
+    var file = access.as_customer(state, caller, id)
+    file.reply(read_statements(state, sent, tx.now))
+    if file.answers.any((_, answer) => answer.version > max_version) {
+      fail error.conflict("an answer has been changed too often", code: "too_many_corrections")
+    }
+
+    state.save(id, file)
+    http.json_of(200, views.for_customer(id, file, tx.now))
+  })
+}
+
+fn read_statements(state: State, sent: NewAnswers, now: Moment) -> Map<Text, Statement> {
+  var statements = Map<Text, Statement>()
+  for name, value in sent.answers {
+    field = "answers.{name}"
+    fact = error.check_field(field, state.facts.get(name), "isn't a fact in the catalog")
+    statements[name] = error.check_field(
+      field,
+      fact.statement(value, now),
+      "must be one of the fact's choices, or if it has none, 1 to 1,000 bytes and not blank",
+    )
+  }
+
+  statements
 }

@@ -17,7 +17,7 @@ import ./customer_routes
 import ./state { database, manager_role }
 
 // These are the only ways to look inside a saved claim.
-claim never uses private_rows.read_as except [access.as_customer]
+claim never uses private_rows.read_as except [access.as_customer, state.State.rules]
 
 fn add_routes(edit router: http.Router<Text>) {
   accounts.add_routes(edit router)

@@ -2,7 +2,7 @@
 import json
 import server/access_test { Customer }
 import server/request_search
-import server/scenarios { Reply, TestClient, anonymous, as_user, kill, start }
+import server/scenarios { Reply, TestClient, anonymous, as_user, day, kill, start, wait }
 
 fn with_server(scene: fn()) {
   scenarios.run(main, settings: ["MANAGER_NAME=mia", "MANAGER_PASSWORD=mia password"], scene)
@@ -55,6 +55,10 @@ fn open_claim(customer: TestClient) -> Text {
     .put("description", "{customer.name}'s kitchen flooded")
     .finish()
   customer.post("/claims", body).text_at("id")
+}
+
+fn send_answers(customer: TestClient, id: Str, answers: Str) -> Reply {
+  customer.post("/claims/{id}/answers", "\{\"answers\":{answers}}")
 }
 
 test "a manager defines a fact, and may reword it but not change its choices" with scenarios {
@@ -113,13 +117,61 @@ test "a claim is split into its kind's jobs, and only its customer sees it" with
   })
 }
 
+test "answers are filed all together or not at all, and expire" with scenarios {
+  with_server(() => {
+    set_up_catalog(log_in("mia"))
+    ann = sign_up("ann")
+    id = open_claim(ann)
+    for (answers, field) in [
+      (`{"receipt":"r-1","owns_home":"Yes"}`, "answers.owns_home"),
+      (`{"receipt":"r-1","shoe_size":"9"}`, "answers.shoe_size"),
+      (`{"receipt":" "}`, "answers.receipt"),
+    ] {
+      refused = send_answers(ann, id, answers)
+      expect refused.status() == 400 and refused.text_at("field") == field
+    }
+
+    expect send_answers(ann, id, `{"receipt":"r-1","receipt":"r-2"}`).status() == 400
+    expect send_answers(ann, id, json.object().put("receipt", "r".repeat(1_001)).finish()).status()
+      == 400
+    expect send_answers(ann, id, json.object().put("r".repeat(10_000), "r-1").finish()).status()
+      == 400
+    expect send_answers(sign_up("bo"), id, `{"receipt":"r-1"}`).status() == 404
+    expect ann.get("/claims/{id}").json_at("answers") == `{}`
+
+    expect send_answers(ann, id, `{"receipt":"r-1","damp":"12"}`).json_at("answers.damp.is_valid")
+      == "true"
+    wait(day)
+    later = ann.get("/claims/{id}")
+    expect later.json_at("answers.damp.is_valid") == "false"
+    expect later.json_at("answers.receipt.is_valid") == "true"
+  })
+}
+
+test "an answer has at most 1,000 versions" with scenarios {
+  with_server(() => {
+    set_up_catalog(log_in("mia"))
+    ann = sign_up("ann")
+    id = open_claim(ann)
+    for version in 1..=1_001 {
+      reply = send_answers(ann, id, json.object().put("receipt", "r-{version}").finish())
+      expect reply.status() == if version <= 1_000 { 200 } else { 409 }
+    }
+  })
+}
+
 // The next two tests find each route by themselves. If one of them can't make a request work, send
 // that route one here.
 fn set_up_customer(name: Str) -> Customer {
   (mia, owner, spare) = (log_in("mia"), sign_up(name), log_in(name))
   set_up_catalog(mia)
   (sam, _) = hire(mia, "{name}-sam", ["plumbing", "contents", "building"])
-  _ = open_claim(owner)
+  id = open_claim(owner)
+  expect send_answers(
+    owner,
+    id,
+    json.object().put("receipt", "{name}'s receipt").put("owns_home", "yes").finish(),
+  ).status() == 200
   Customer {
     people: [owner],
     staff: [mia, sam],

@@ -26,6 +26,12 @@ pub type State {
 
 pub State is store.Tables
 
+// Saves a claim that's been edited.
+pub fn State.save(edit self, id: Str, take file: CaseFile) {
+  customer = @claims.read(id, stored => copy stored.owner) else panic("the claim was just read")
+  @claims.put(id, Private(customer, file))
+}
+
 pub const database = saved_state.Database<State>.new()
 
 pub State is saved_state.Stored {
@@ -72,6 +78,17 @@ pub State is saved_state.Stored {
         before.claims,
         (_, earlier, later) => later?.owner == (earlier?.owner else tx.user_id),
       ),
+    )
+
+    tx.guard_rule(
+      "only a claim's customer answers for it",
+      claims.all_changes(before.claims, (_, earlier, later) => {
+        old_row = earlier else return true
+        new_row = later else return true
+        reader = private_rows.read_as(new_row.owner)
+        new_row.owner == tx.user_id
+          or old_row.read(reader)?.answers == new_row.read(reader)?.answers
+      }),
     )
   }
 }

@@ -1,5 +1,6 @@
 // These tests break each rule in `State.rules` on purpose. The routes never do, so nothing else
 // would notice if a rule were weakened or removed.
+import ./answer { Statement }
 import ./catalog
 
 const receipt = Fact { prompt: "Where is the receipt?" }
@@ -57,4 +58,15 @@ test "a claim is made by its customer, and stays theirs" {
   expect not is_allowed("bo", state => state.claims.put("c2", Private("ann", new_file())))
   expect not is_allowed("bo", state => state.claims.put("c1", Private("bo", new_file())))
   expect not is_allowed("ann", state => state.claims.remove("c1"))
+}
+
+fn answer_for_ann(edit state: State) {
+  var file = new_file()
+  file.reply(Map.of_pairs([("receipt", Statement { value: "r-1", expires_at: none })]))
+  state.save("c1", file)
+}
+
+test "only a claim's customer answers for it" {
+  expect is_allowed("ann", answer_for_ann)
+  expect not is_allowed("mia", answer_for_ann)
 }

@@ -3,6 +3,7 @@
 import format
 import json { Json }
 import server/http
+import ./answer { Answer }
 import ./case_file { CaseFile }
 import ./job { Status }
 
@@ -22,14 +23,34 @@ pub fn summary(id: Str, file: CaseFile) -> Summary {
   Summary { id, kind: file.kind, opened_at: file.opened_at }
 }
 
+pub data AnswerView { value: Text, version: Int, expires_at: Moment?, is_valid: Bool }
+pub AnswerView is Json { writes_null = true }
+
+fn answer_views(file: CaseFile, now: Moment) -> Map<Text, AnswerView> {
+  var views = Map<Text, AnswerView>()
+  for fact, answer in file.answers {
+    Answer { value, version, expires_at } = answer
+    views[fact] = AnswerView { value, version, expires_at, is_valid: answer.is_valid(now) }
+  }
+
+  views
+}
+
 // A customer sees how far each job has come, but not what its specialist wrote.
-pub data ForCustomer { summary: format.Flat<Summary>, description: Text, jobs: Map<Text, Status> }
+pub data ForCustomer {
+  summary: format.Flat<Summary>,
+  description: Text,
+  jobs: Map<Text, Status>,
+  answers: Map<Text, AnswerView>,
+}
+
 pub ForCustomer is Json { writes_null = true }
 
-pub fn for_customer(id: Str, file: CaseFile) -> ForCustomer {
+pub fn for_customer(id: Str, file: CaseFile, now: Moment) -> ForCustomer {
   ForCustomer {
     summary: format.Flat(summary(id, file)),
     description: file.description,
     jobs: Map.of_pairs(file.jobs.map((specialty, job) => (specialty, job.status))),
+    answers: answer_views(file, now),
   }
 }
