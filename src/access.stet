@@ -1,7 +1,7 @@
 // Who may see a claim. Handlers get a CaseFile only from these functions.
 import error
 import server/http { SignedIn }
-import server/private_rows
+import server/private_rows { Private }
 import ./case_file { CaseFile }
 import ./state { State }
 
@@ -11,4 +11,44 @@ pub fn as_customer(state: State, caller: SignedIn<Text>, id: Str) -> CaseFile {
 
   stored = error.found(state.claims.get(id))
   error.found(stored.read(private_rows.read_as(caller.id)))
+}
+
+fn has_specialty(state: State, member: Str, specialty: Str) -> Bool {
+  state.specialists.get(member) is some(specialties) and specialties.any(each => each == specialty)
+}
+
+pub fn check_specialty(state: State, caller: SignedIn<Text>, specialty: Str) {
+  if not has_specialty(state, caller.id, specialty) {
+    fail error.forbidden("that isn't one of your specialties")
+  }
+}
+
+// Returns none unless the claim has a job of this specialty that the caller may work on.
+pub fn as_specialist(
+  state: State,
+  caller: SignedIn<Text>,
+  specialty: Str,
+  stored: Private<CaseFile>,
+) -> read CaseFile? {
+  claim if result is some(file) {
+    has_specialty(state, caller.id, specialty) and file.jobs.has(specialty)
+  }
+
+  // Nobody assesses their own claim.
+  claim if stored.owner == caller.id { result is none }
+
+  if not has_specialty(state, caller.id, specialty) or stored.owner == caller.id { return none }
+  file = try stored.read(private_rows.read_as(stored.owner))
+  if file.jobs.has(specialty) { file } else { none }
+}
+
+pub fn find_as_specialist(
+  state: State,
+  caller: SignedIn<Text>,
+  specialty: Str,
+  id: Str,
+) -> CaseFile {
+  check_specialty(state, caller, specialty)
+  stored = error.found(state.claims.get(id))
+  error.found(as_specialist(state, caller, specialty, stored))
 }

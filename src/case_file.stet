@@ -34,3 +34,9 @@ pub fn CaseFile.new(kind_name: Str, kind: Kind, description: Str, now: Moment) -
 pub fn CaseFile.reply(edit self, statements: Map<Text, Statement>) {
   answer.record(edit @answers, statements)
 }
+
+pub fn CaseFile.take_job(edit self, specialty: Str, specialist: Str, now: Moment) {
+  require @jobs.has(specialty)
+
+  @jobs[specialty].hold_for(specialist, now)
+}

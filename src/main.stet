@@ -14,15 +14,21 @@ import ./access
 import ./accounts
 import ./catalog_routes
 import ./customer_routes
+import ./specialist_routes
 import ./state { database, manager_role }
 
 // These are the only ways to look inside a saved claim.
-claim never uses private_rows.read_as except [access.as_customer, state.State.rules]
+claim never uses private_rows.read_as except [
+  access.as_customer,
+  access.as_specialist,
+  state.State.rules,
+]
 
 fn add_routes(edit router: http.Router<Text>) {
   accounts.add_routes(edit router)
   catalog_routes.add_routes(edit router)
   customer_routes.add_routes(edit router)
+  specialist_routes.add_routes(edit router)
   router.health("/healthz", () => true)
 }
 
@@ -37,7 +43,7 @@ fn main() {
   http_config = http.Config {
     max_body: 262_144,
     staff_role: manager_role,
-    logged_params: ["id"],  // The log shows each write's :id, so it mustn't be a secret.
+    logged_params: ["id", "specialty"],  // The log shows these, so they mustn't be secrets.
   }
 
   // Check the settings first, since opening the data may upgrade it, and that can't be undone.

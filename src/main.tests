@@ -1,5 +1,6 @@
 // These tests run the real server on a simulated network, disk and clock.
 import json
+import tasks
 import server/access_test { Customer }
 import server/request_search
 import server/scenarios { Reply, TestClient, anonymous, as_user, day, kill, start, wait }
@@ -61,6 +62,22 @@ fn send_answers(customer: TestClient, id: Str, answers: Str) -> Reply {
   customer.post("/claims/{id}/answers", "\{\"answers\":{answers}}")
 }
 
+fn take_job(specialist: TestClient, specialty: Str, id: Str) -> Reply {
+  specialist.post("/queue/{specialty}/{id}/take", "")
+}
+
+// Sam has every specialty, and Ann has just made the claim whose id is `id`.
+data Office { mia: TestClient, sam: TestClient, ann: TestClient, id: Text }
+
+fn with_office(scene: fn(Office)) {
+  with_server(() => {
+    (mia, ann) = (log_in("mia"), sign_up("ann"))
+    set_up_catalog(mia)
+    (sam, _) = hire(mia, "sam", ["plumbing", "contents", "building"])
+    scene(Office { mia, sam, ann, id: open_claim(ann) })
+  })
+}
+
 test "a manager defines a fact, and may reword it but not change its choices" with scenarios {
   with_server(() => {
     (mia, ann) = (log_in("mia"), sign_up("ann"))
@@ -118,10 +135,7 @@ test "a claim is split into its kind's jobs, and only its customer sees it" with
 }
 
 test "answers are filed all together or not at all, and expire" with scenarios {
-  with_server(() => {
-    set_up_catalog(log_in("mia"))
-    ann = sign_up("ann")
-    id = open_claim(ann)
+  with_office((Office { ann, id, .. }) => {
     for (answers, field) in [
       (`{"receipt":"r-1","owns_home":"Yes"}`, "answers.owns_home"),
       (`{"receipt":"r-1","shoe_size":"9"}`, "answers.shoe_size"),
@@ -149,14 +163,58 @@ test "answers are filed all together or not at all, and expire" with scenarios {
 }
 
 test "an answer has at most 1,000 versions" with scenarios {
-  with_server(() => {
-    set_up_catalog(log_in("mia"))
-    ann = sign_up("ann")
-    id = open_claim(ann)
+  with_office((Office { ann, id, .. }) => {
     for version in 1..=1_001 {
       reply = send_answers(ann, id, json.object().put("receipt", "r-{version}").finish())
       expect reply.status() == if version <= 1_000 { 200 } else { 409 }
     }
+  })
+}
+
+test "a job is its taker's for an hour, and then until someone else takes it" with scenarios {
+  with_office((Office { mia, sam, id, .. }) => {
+    (pat, _) = hire(mia, "pat", ["plumbing"])
+    expect pat.get("/queue/plumbing").text_at("items.0.id") == id
+    expect sam.get("/queue/plumbing/{id}").text_at("error") == "not_held"
+    expect take_job(sam, "plumbing", id).text_at("description") == "ann's kitchen flooded"
+
+    wait(59m)
+    expect take_job(pat, "plumbing", id).text_at("error") == "taken"
+    expect pat.get("/queue/plumbing").int_at("items.size") == 0
+
+    wait(1m)
+    expect sam.get("/queue/plumbing/{id}").status() == 200
+    expect take_job(pat, "plumbing", id).status() == 200
+    expect sam.get("/queue/plumbing/{id}").text_at("error") == "not_held"
+  })
+}
+
+test "when two specialists take a job at once, one gets it" with scenarios {
+  with_office((Office { mia, sam, id, .. }) => {
+    rivals = [copy sam, hire(mia, "pat", ["plumbing"]).0]
+    statuses = simulate(
+      only: [],
+      () => tasks.map_index(2, i => take_job(rivals[i], "plumbing", id).status()),
+    )
+    expect statuses.has(200) and statuses.has(409)
+  })
+}
+
+test "specialists keep to their specialties and off their own claims" with scenarios {
+  with_office((Office { mia, ann, id, .. }) => {
+    (pat, pat_id) = hire(mia, "pat", ["plumbing", "roofing"])
+    expect take_job(ann, "plumbing", id).status() == 403
+    expect take_job(pat, "contents", id).status() == 403
+    expect take_job(pat, "roofing", id).status() == 404
+    expect take_job(pat, "plumbing", open_claim(pat)).status() == 404
+    expect pat.get("/queue/plumbing").int_at("items.size") == 1
+
+    // Once dismissed, they can't see the job that they held, even by repeating a request.
+    repeating = pat.with_header("idempotency-key", "k")
+    expect take_job(repeating, "plumbing", id).status() == 200
+    expect mia.put("/specialists/{pat_id}", `{"specialties":[]}`).status() == 200
+    expect pat.get("/queue/plumbing/{id}").status() == 403
+    expect not take_job(repeating, "plumbing", id).contains("kitchen")
   })
 }
 
@@ -172,10 +230,11 @@ fn set_up_customer(name: Str) -> Customer {
     id,
     json.object().put("receipt", "{name}'s receipt").put("owns_home", "yes").finish(),
   ).status() == 200
+  expect take_job(sam, "plumbing", id).status() == 200
   Customer {
     people: [owner],
     staff: [mia, sam],
-    staff_only: ["PUT /facts/:name", "PUT /kinds/:name", "/specialists/*"],
+    staff_only: ["PUT /facts/:name", "PUT /kinds/:name", "/specialists/*", "/queue/*"],
     leavers: [(spare, spare.new_request("POST", "/logout", ""))],
   }
 }

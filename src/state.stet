@@ -9,10 +9,18 @@ import ./catalog { Fact, Kind, Specialties }
 // The role of a member who is a manager. Everyone else has 0.
 pub const manager_role = 1
 
-pub data ClaimIndexes { customer: store.Index<Text> }
+pub data ClaimIndexes {
+  customer: store.Index<Text>,
+  ready: store.Index<Text>,  // the specialty of each job that's ready
+}
 
 pub ClaimIndexes is store.Indexes<Text, Private<CaseFile>> {
-  fn add_keys(edit self, _id: Text, stored: Private<CaseFile>) { @customer.add(stored.owner) }
+  fn add_keys(edit self, _id: Text, stored: Private<CaseFile>) {
+    @customer.add(stored.owner)
+    for specialty, job in stored.read_for_index(@ready).jobs {
+      if job.status is :ready { @ready.add(specialty) }
+    }
+  }
 }
 
 pub type State {

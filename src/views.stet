@@ -5,7 +5,7 @@ import json { Json }
 import server/http
 import ./answer { Answer }
 import ./case_file { CaseFile }
-import ./job { Status }
+import ./job { Hold, Job, Status }
 
 pub type PageSize = Int where 1 <= it <= 100
 
@@ -51,6 +51,33 @@ pub fn for_customer(id: Str, file: CaseFile, now: Moment) -> ForCustomer {
     summary: format.Flat(summary(id, file)),
     description: file.description,
     jobs: Map.of_pairs(file.jobs.map((specialty, job) => (specialty, job.status))),
+    answers: answer_views(file, now),
+  }
+}
+
+// The queue shows nothing that the customer wrote. That takes a hold on the job.
+pub data Queued { id: Text, kind: Text, opened_at: Moment, brief: Text }
+pub Queued is Json
+
+pub fn queued(id: Str, file: CaseFile, specialty: Str) -> Queued {
+  Queued { id, kind: file.kind, opened_at: file.opened_at, brief: file.jobs[specialty].brief }
+}
+
+pub data JobView { brief: Text, status: Status, hold: Hold? }
+pub JobView is Json { writes_null = true }
+
+fn job_view(job: Job) -> JobView {
+  JobView { brief: job.brief, status: job.status, hold: job.hold }
+}
+
+pub data ForSpecialist { id: Text, description: Text, job: JobView, answers: Map<Text, AnswerView> }
+pub ForSpecialist is Json
+
+pub fn for_specialist(id: Str, file: CaseFile, specialty: Str, now: Moment) -> ForSpecialist {
+  ForSpecialist {
+    id,
+    description: file.description,
+    job: job_view(file.jobs[specialty]),
     answers: answer_views(file, now),
   }
 }

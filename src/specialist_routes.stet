@@ -1,0 +1,65 @@
+// The routes by which specialists find work and do it.
+import error
+import server/http { Request, Response, SignedIn }
+import server/verbs { Verbs }
+import ./access
+import ./catalog { Name }
+import ./job { Refusal }
+import ./state { database }
+import ./views { Page, Paging }
+
+pub fn add_routes(edit router: http.Router<Text>) {
+  router.read("GET /queue/:specialty", list)
+  router.read("GET /queue/:specialty/:id", show)
+  router.write("POST /queue/:specialty/:id/take", take_job)
+}
+
+// Lists the jobs that the caller could take, with the oldest claim's first.
+fn list(
+  caller: SignedIn<Text>,
+  request: Request,
+  specialty: Name,
+  paging: Paging,
+) -> Page<views.Queued> {
+  now = Clock.now()
+  database.read(request, state => {
+    access.check_specialty(state, caller, specialty)
+    rows = state.claims.all_with_key(it => it.ready, specialty)
+    page = rows.page(paging.from, paging.limit, (id, stored) => {
+      file = try access.as_specialist(state, caller, specialty, stored)
+      if file.jobs[specialty].is_open_to(caller.id, now) {
+        views.queued(id, file, specialty)
+      } else {
+        none
+      }
+    })
+
+    Page { items: page.items, next: page.next }
+  })
+}
+
+fn show(caller: SignedIn<Text>, request: Request, specialty: Name, id: Str) -> views.ForSpecialist {
+  now = Clock.now()
+  database.read(request, state => {
+    file = access.find_as_specialist(state, caller, specialty, id)
+    if not file.jobs[specialty].is_held_by(caller.id) { fail explain(:not_held) }
+    views.for_specialist(id, file, specialty, now)
+  })
+}
+
+fn take_job(caller: SignedIn<Text>, request: Request, specialty: Name, id: Str) -> Response {
+  database.write(request, caller, (state, tx) => {
+    var file = access.find_as_specialist(state, caller, specialty, id)
+    file.take_job(specialty, caller.id, tx.now) catch refusal { fail explain(refusal) }
+    state.save(id, file)
+    http.json_of(200, views.for_specialist(id, file, specialty, tx.now))
+  })
+}
+
+fn explain(refusal: Refusal) -> error.Error {
+  match refusal {
+    :not_ready => error.conflict("the job is parked or finished", code: "not_ready")
+    :taken => error.conflict("another specialist has taken the job", code: "taken")
+    :not_held => error.conflict("take the job first", code: "not_held")
+  }
+}
