@@ -29,9 +29,20 @@ fn revised(current: Answer?, statement: Statement) -> Answer {
   Answer { value: statement.value, version, expires_at: statement.expires_at }
 }
 
+spec fn follows(earlier: Answer?, statement: Statement, after: Answer) -> Bool {
+  after.value == statement.value and after.expires_at == statement.expires_at and match earlier {
+    none => after.version == 1
+    some(answer) => if answer.value == statement.value {
+      after.version == answer.version
+    } else {
+      after.version > answer.version
+    }
+  }
+}
+
 pub fn record(edit answers: Answers, statements: Map<Text, Statement>) {
   claim every fact, statement in statements {
-    answers.get(fact) == some(revised((old answers).get(fact), statement))
+    answers.get(fact) is some(after) and follows((old answers).get(fact), statement, after)
   }
 
   claim every fact: Text {

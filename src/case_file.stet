@@ -3,7 +3,7 @@
 import server/store
 import ./answer { Answers, Statement }
 import ./catalog { Kind, Seconds }
-import ./job { Job }
+import ./job { Job, Used }
 
 pub type CaseFile {
   pub readonly kind: Text,
@@ -13,6 +13,8 @@ pub type CaseFile {
   pub readonly jobs: Map<Text, Job>,  // by specialty
   pub readonly answers: Answers = Map(),
 }
+  // No finding rests on an answer that has since changed.
+  claim every _, job in @jobs { job.status is :ready or job.is_current(@answers) }
 
 pub CaseFile is store.Row, Equal
 
@@ -30,13 +32,59 @@ pub fn CaseFile.new(kind_name: Str, kind: Kind, description: Str, now: Moment) -
   }
 }
 
+// Whether the statements give a new value to any of the answers that were used.
+spec fn is_corrected(used: Used, answers: Answers, statements: Map<Text, Statement>) -> Bool {
+  any fact, _ in used {
+    statements.get(fact) is some(new) and answers.get(fact)?.value != new.value
+  }
+}
+
 // Files the customer's answers, whether they're new or corrections.
 pub fn CaseFile.reply(edit self, statements: Map<Text, Statement>) {
+  // A correction reopens every finished job that used the answer, and leaves the others alone.
+  claim every specialty, job in old @jobs {
+    if job.status is :finished {
+      @jobs.get(specialty) is some(after)
+        and if is_corrected(job.used, old @answers, statements) {
+          after.status is :ready
+        } else {
+          identical(after, job)
+        }
+    }
+  }
+
   answer.record(edit @answers, statements)
+  reconsider_jobs(edit @jobs, @answers)
+}
+
+fn reconsider_jobs(edit jobs: Map<Text, Job>, answers: Answers) {
+  claim every specialty: Text { jobs.has(specialty) == (old jobs).has(specialty) }
+  claim every specialty, job in old jobs {
+    jobs.get(specialty) is some(after)
+      and identical(
+        after,
+        if job.is_current(answers) { job } else { Job { ..job, status: :ready } },
+      )
+  }
+
+  for _, edit job in jobs { job.reconsider(answers) }
 }
 
 pub fn CaseFile.take_job(edit self, specialty: Str, specialist: Str, now: Moment) {
   require @jobs.has(specialty)
 
   @jobs[specialty].hold_for(specialist, now)
+}
+
+pub fn CaseFile.finish_job(
+  edit self,
+  specialty: Str,
+  specialist: Str,
+  used: Used,
+  finding: Str,
+  now: Moment,
+) {
+  require @jobs.has(specialty)
+
+  @jobs[specialty].finish(specialist, used, finding, @answers, now)
 }

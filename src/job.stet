@@ -1,4 +1,5 @@
 // One specialist's share of a claim.
+import ./answer { Answers }
 
 pub type Status = ready | parked | finished
 
@@ -8,9 +9,21 @@ const hold_time = 1h
 // After `until`, the specialist keeps the job only for as long as nobody else takes it.
 pub data Hold { specialist: Text, until: Moment }
 
-pub data Job { brief: Text, status: Status = :ready, hold: Hold? = none }
+// The version of each answer that a specialist relied on, by fact.
+pub type Used = Map<Text, Int>
 
-pub type Refusal = not_ready | taken | not_held
+// The fields from `examined_by` on describe the last examination. They're kept when the job becomes
+// ready again, for whoever takes it next.
+pub data Job {
+  brief: Text,
+  status: Status = :ready,
+  hold: Hold? = none,
+  examined_by: Text? = none,
+  used: Used = Map(),
+  finding: Text? = none,
+}
+
+pub type Refusal = not_ready | taken | not_held | stale(Text)
 
 pub fn Job.is_held_by(self, specialist: Str) -> Bool {
   @status is :ready and @hold is some(hold) and hold.specialist == specialist
@@ -26,4 +39,34 @@ pub fn Job.hold_for(edit self, specialist: Str, now: Moment) {
   if @status is not :ready { fail Refusal.not_ready }
   if not @is_open_to(specialist, now) { fail Refusal.taken }
   @hold = Hold { specialist, until: now + hold_time }
+}
+
+// An answer can change or expire while a specialist works, so they name the versions that they
+// read.
+pub fn Job.finish(
+  edit self,
+  specialist: Str,
+  used: Used,
+  finding: Str,
+  answers: Answers,
+  now: Moment,
+) {
+  if not @is_held_by(specialist) { fail Refusal.not_held }
+  for fact, version in used {
+    is_usable =
+      answers.get(fact) is some(answer) and answer.version == version and answer.is_valid(now)
+    if not is_usable { fail Refusal.stale(fact) }
+  }
+
+  self = Job { brief: @brief, status: :finished, examined_by: specialist, used, finding }
+}
+
+// Whether every answer that the last examination used is as it was then.
+pub fn Job.is_current(self, answers: Answers) -> Bool {
+  @used.all((fact, version) => answers.get(fact)?.version == version)
+}
+
+// Makes the job ready if the answers now call for another look at it.
+pub fn Job.reconsider(edit self, answers: Answers) {
+  if not @is_current(answers) { @status = :ready }
 }

@@ -66,6 +66,18 @@ fn take_job(specialist: TestClient, specialty: Str, id: Str) -> Reply {
   specialist.post("/queue/{specialty}/{id}/take", "")
 }
 
+// Takes the job and finishes it. `used` is JSON.
+fn finish(specialist: TestClient, specialty: Str, id: Str, used: Str) -> Reply {
+  expect take_job(specialist, specialty, id).status() == 200
+  specialist.post("/queue/{specialty}/{id}/finish", "\{\"finding\":\"Covered.\",\"used\":{used}}")
+}
+
+// The statuses of a flood's jobs: plumbing, contents and building.
+fn statuses_of(customer: TestClient, id: Str) -> Text {
+  shown = customer.get("/claims/{id}")
+  ["plumbing", "contents", "building"].map(specialty => shown.text_at("jobs.{specialty}")).join(" ")
+}
+
 // Sam has every specialty, and Ann has just made the claim whose id is `id`.
 data Office { mia: TestClient, sam: TestClient, ann: TestClient, id: Text }
 
@@ -218,6 +230,67 @@ test "specialists keep to their specialties and off their own claims" with scena
   })
 }
 
+test "a correction reopens exactly the jobs that used the answer" with scenarios {
+  with_office((Office { sam, ann, id, .. }) => {
+    _ = send_answers(ann, id, `{"receipt":"r-1","owns_home":"yes","damp":"12"}`)
+    _ = finish(sam, "plumbing", id, `{"damp":1}`)
+    _ = finish(sam, "contents", id, `{"receipt":1}`)
+    _ = finish(sam, "building", id, `{"receipt":1,"owns_home":1}`)
+    expect take_job(sam, "plumbing", id).text_at("error") == "not_ready"
+
+    // Neither expiry, a repeated answer nor one that nobody used is a correction.
+    wait(day * 2)
+    _ = send_answers(ann, id, `{"receipt":"r-1","landlord":"Lee"}`)
+    expect statuses_of(ann, id) == "finished finished finished"
+
+    _ = send_answers(ann, id, `{"receipt":"r-2"}`)
+    expect statuses_of(ann, id) == "finished ready ready"
+    expect sam.get("/queue/contents").text_at("items.0.id") == id
+
+    reopened = take_job(sam, "contents", id)
+    expect reopened.text_at("job.finding") == "Covered."
+    expect reopened.int_at("job.used.receipt") == 1
+      and reopened.int_at("answers.receipt.version") == 2
+  })
+}
+
+test "a job can't be finished on an answer that's missing, changed or expired" with scenarios {
+  with_office((Office { sam, ann, id, .. }) => {
+    _ = send_answers(ann, id, `{"receipt":"r-1","damp":"12"}`)
+    _ = send_answers(ann, id, `{"receipt":"r-2"}`)
+    expect sam.post("/queue/plumbing/{id}/finish", `{"finding":"Fine.","used":{}}`).text_at("error")
+      == "not_held"
+
+    wait(day)
+    for (used, field) in [
+      (`{"landlord":1}`, "used.landlord"),
+      (`{"receipt":1}`, "used.receipt"),
+      (`{"damp":1}`, "used.damp"),
+    ] {
+      refused = finish(sam, "plumbing", id, used)
+      expect refused.text_at("error") == "stale_answer" and refused.text_at("field") == field
+    }
+
+    expect finish(sam, "plumbing", id, `{"receipt":2}`).text_at("job.status") == "finished"
+  })
+}
+
+test "a correction that races with a finish leaves the job ready" with scenarios {
+  with_office((Office { sam, ann, id, .. }) => {
+    _ = send_answers(ann, id, `{"receipt":"r-1"}`)
+    _ = take_job(sam, "plumbing", id)
+    _ = simulate(only: [], () => tasks.map_index(2, i => {
+      if i == 0 {
+        sam.post("/queue/plumbing/{id}/finish", `{"finding":"Fine.","used":{"receipt":1}}`)
+      } else {
+        send_answers(ann, id, `{"receipt":"r-2"}`)
+      }
+    }))
+
+    expect statuses_of(ann, id) == "ready ready ready"
+  })
+}
+
 // The next two tests find each route by themselves. If one of them can't make a request work, send
 // that route one here.
 fn set_up_customer(name: Str) -> Customer {
@@ -231,6 +304,7 @@ fn set_up_customer(name: Str) -> Customer {
     json.object().put("receipt", "{name}'s receipt").put("owns_home", "yes").finish(),
   ).status() == 200
   expect take_job(sam, "plumbing", id).status() == 200
+  expect finish(sam, "contents", id, `{"receipt":1,"owns_home":1}`).status() == 200
   Customer {
     people: [owner],
     staff: [mia, sam],

@@ -1,10 +1,11 @@
 // The routes by which specialists find work and do it.
 import error
+import json { Json }
 import server/http { Request, Response, SignedIn }
 import server/verbs { Verbs }
 import ./access
-import ./catalog { Name }
-import ./job { Refusal }
+import ./catalog { Name, Prose }
+import ./job { Refusal, Used }
 import ./state { database }
 import ./views { Page, Paging }
 
@@ -12,6 +13,7 @@ pub fn add_routes(edit router: http.Router<Text>) {
   router.read("GET /queue/:specialty", list)
   router.read("GET /queue/:specialty/:id", show)
   router.write("POST /queue/:specialty/:id/take", take_job)
+  router.write("POST /queue/:specialty/:id/finish", finish_job)
 }
 
 // Lists the jobs that the caller could take, with the oldest claim's first.
@@ -56,10 +58,34 @@ fn take_job(caller: SignedIn<Text>, request: Request, specialty: Name, id: Str) 
   })
 }
 
+data Finishing is Json { used: Used, finding: Prose }
+
+fn finish_job(
+  caller: SignedIn<Text>,
+  request: Request,
+  specialty: Name,
+  id: Str,
+  sent: Finishing,
+) -> Response {
+  database.write(request, caller, (state, tx) => {
+    var file = access.find_as_specialist(state, caller, specialty, id)
+    file.finish_job(specialty, caller.id, sent.used, sent.finding, tx.now) catch refusal {
+      fail explain(refusal)
+    }
+
+    state.save(id, file)
+    http.json_of(200, views.for_specialist(id, file, specialty, tx.now))
+  })
+}
+
 fn explain(refusal: Refusal) -> error.Error {
   match refusal {
     :not_ready => error.conflict("the job is parked or finished", code: "not_ready")
     :taken => error.conflict("another specialist has taken the job", code: "taken")
     :not_held => error.conflict("take the job first", code: "not_held")
+    :stale(fact) => error.with_field(
+      error.conflict("isn't on file at that version, or has expired", code: "stale_answer"),
+      "used.{fact}",
+    )
   }
 }

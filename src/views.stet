@@ -5,7 +5,7 @@ import json { Json }
 import server/http
 import ./answer { Answer }
 import ./case_file { CaseFile }
-import ./job { Hold, Job, Status }
+import ./job { Hold, Job, Status, Used }
 
 pub type PageSize = Int where 1 <= it <= 100
 
@@ -63,11 +63,20 @@ pub fn queued(id: Str, file: CaseFile, specialty: Str) -> Queued {
   Queued { id, kind: file.kind, opened_at: file.opened_at, brief: file.jobs[specialty].brief }
 }
 
-pub data JobView { brief: Text, status: Status, hold: Hold? }
+pub data JobView {
+  brief: Text,
+  status: Status,
+  hold: Hold?,
+  examined_by: Text?,
+  used: Used,
+  finding: Text?,
+}
+
 pub JobView is Json { writes_null = true }
 
 fn job_view(job: Job) -> JobView {
-  JobView { brief: job.brief, status: job.status, hold: job.hold }
+  Job { brief, status, hold, examined_by, used, finding } = job
+  JobView { brief, status, hold, examined_by, used, finding }
 }
 
 pub data ForSpecialist { id: Text, description: Text, job: JobView, answers: Map<Text, AnswerView> }
