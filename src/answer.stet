@@ -15,6 +15,11 @@ pub fn Answer.is_valid(self, now: Moment) -> Bool {
   if @expires_at is some(end) { now < end } else { true }
 }
 
+pub fn valid_value(answers: Answers, fact: Str, now: Moment) -> Str? {
+  answer = try answers.get(fact)
+  if answer.is_valid(now) { answer.value } else { none }
+}
+
 // Saying the same thing again renews an answer without changing its version.
 fn revised(current: Answer?, statement: Statement) -> Answer {
   version = match current {

@@ -3,16 +3,45 @@
 import server/store
 import ./answer { Answers, Statement }
 import ./catalog { Kind, Seconds }
-import ./job { Job, Used }
+import ./form { Form }
+import ./job { Job, Report, Used }
+
+// By specialty.
+pub type Jobs = Map<Text, Job>
 
 pub type CaseFile {
   pub readonly kind: Text,
   pub readonly description: Text,
   pub readonly opened_at: Moment,
   pub readonly waiting_limit_seconds: Seconds,
-  pub readonly jobs: Map<Text, Job>,  // by specialty
+  pub readonly jobs: Jobs,
   pub readonly answers: Answers = Map(),
+  pub readonly form: Form = Form {},
+  pub readonly settled_at: Moment,  // when the jobs and the form were last brought up to date
 }
+  // Nobody is asked for a fact that's on file and still valid.
+  claim every fact, _ in @form.questions {
+    not (@answers.get(fact) is some(on_file) and on_file.is_valid(@settled_at))
+  }
+
+  // Nobody is asked for a fact that no job is waiting for.
+  // allow(slow-guard): a claim has at most 20 jobs, of 50 questions each.
+  claim every fact, _ in @form.questions {
+    any _, job in @jobs { job.waits_for(fact, @answers, @settled_at) }
+  }
+
+  // No job is forgotten. A parked one has an open question, and the form has all of those.
+  claim every _, job in @jobs {
+    if job.status is :parked {
+      job.has_open_question(@answers, @settled_at) and every question in job.questions {
+        if question.is_open(@answers, @settled_at) { @form.questions.has(question.fact) }
+      }
+    }
+  }
+
+  // A question is held back only while there's a job left to examine.
+  claim if @form.has_waiting() { has_ready_job(@jobs) }
+
   // No finding rests on an answer that has since changed.
   claim every _, job in @jobs { job.status is :ready or job.is_current(@answers) }
 
@@ -20,7 +49,7 @@ pub CaseFile is store.Row, Equal
 
 // Opens a claim, and splits it into the jobs that its kind calls for.
 pub fn CaseFile.new(kind_name: Str, kind: Kind, description: Str, now: Moment) -> CaseFile {
-  var jobs = Map<Text, Job>()
+  var jobs = Jobs()
   for planned in kind.jobs { jobs[planned.specialty] = Job { brief: planned.brief } }
 
   CaseFile {
@@ -29,7 +58,23 @@ pub fn CaseFile.new(kind_name: Str, kind: Kind, description: Str, now: Moment) -
     opened_at: now,
     waiting_limit_seconds: kind.waiting_limit_seconds,
     jobs,
+    settled_at: now,
   }
+}
+
+pub fn CaseFile.take_job(edit self, specialty: Str, specialist: Str, now: Moment) {
+  require @jobs.has(specialty)
+
+  @jobs[specialty].hold_for(specialist, now)
+}
+
+// Finishes or parks a job.
+pub fn CaseFile.examine_job(edit self, specialty: Str, report: Report, now: Moment) {
+  require @jobs.has(specialty)
+
+  @jobs[specialty].examine(report, @answers, now)
+  settle(edit @jobs, edit @form, @answers, now)
+  @settled_at = now
 }
 
 // Whether the statements give a new value to any of the answers that were used.
@@ -40,7 +85,7 @@ spec fn is_corrected(used: Used, answers: Answers, statements: Map<Text, Stateme
 }
 
 // Files the customer's answers, whether they're new or corrections.
-pub fn CaseFile.reply(edit self, statements: Map<Text, Statement>) {
+pub fn CaseFile.reply(edit self, statements: Map<Text, Statement>, now: Moment) {
   // A correction reopens every finished job that used the answer, and leaves the others alone.
   claim every specialty, job in old @jobs {
     if job.status is :finished {
@@ -54,37 +99,49 @@ pub fn CaseFile.reply(edit self, statements: Map<Text, Statement>) {
   }
 
   answer.record(edit @answers, statements)
-  reconsider_jobs(edit @jobs, @answers)
+  settle(edit @jobs, edit @form, @answers, now)
+  @settled_at = now
 }
 
-fn reconsider_jobs(edit jobs: Map<Text, Job>, answers: Answers) {
+// Brings the jobs and the form up to date. Jobs wake first, since a form waits for those too.
+fn settle(edit jobs: Jobs, edit form: Form, answers: Answers, now: Moment) {
+  wake_jobs(edit jobs, answers, now)
+  form.gather(wanted_facts(jobs, answers, now), now)
+  if form.has_waiting() and not has_ready_job(jobs) { form.release(:all_examined, now) }
+}
+
+fn wake_jobs(edit jobs: Jobs, answers: Answers, now: Moment) {
   claim every specialty: Text { jobs.has(specialty) == (old jobs).has(specialty) }
   claim every specialty, job in old jobs {
     jobs.get(specialty) is some(after)
       and identical(
         after,
-        if job.is_current(answers) { job } else { Job { ..job, status: :ready } },
+        if job.needs_another_look(answers, now) { Job { ..job, status: :ready } } else { job },
       )
   }
 
-  for _, edit job in jobs { job.reconsider(answers) }
+  for _, edit job in jobs {
+    if job.needs_another_look(answers, now) { job.status = :ready }
+  }
 }
 
-pub fn CaseFile.take_job(edit self, specialty: Str, specialist: Str, now: Moment) {
-  require @jobs.has(specialty)
+fn wanted_facts(jobs: Jobs, answers: Answers, now: Moment) -> Set<Text> {
+  claim every fact: Text {
+    result.has(fact) == any _, job in jobs { job.waits_for(fact, answers, now) }
+  }
 
-  @jobs[specialty].hold_for(specialist, now)
+  var wanted = Set<Text>()
+  for _, job in jobs {
+    invariant every fact: Text {
+      wanted.has(fact) == any specialty, seen in jobs {
+        not _rest.has(specialty) and seen.waits_for(fact, answers, now)
+      }
+    }
+
+    wanted.add_all(job.awaited_facts(answers, now))
+  }
+
+  wanted
 }
 
-pub fn CaseFile.finish_job(
-  edit self,
-  specialty: Str,
-  specialist: Str,
-  used: Used,
-  finding: Str,
-  now: Moment,
-) {
-  require @jobs.has(specialty)
-
-  @jobs[specialty].finish(specialist, used, finding, @answers, now)
-}
+fn has_ready_job(jobs: Jobs) -> Bool { jobs.any((_, job) => job.status is :ready) }

@@ -26,7 +26,7 @@ fn open(caller: SignedIn<Text>, request: Request, sent: NewClaim) -> Response {
     file = CaseFile(sent.kind, kind, sent.description, tx.now)
     id = tx.new_id()
     state.claims.insert(id, Private(tx.user_id, file))
-    Created(views.for_customer(id, file, tx.now)).respond()
+    Created(views.for_customer(state, id, file, tx.now)).respond()
   })
 }
 
@@ -43,7 +43,7 @@ fn show(caller: SignedIn<Text>, request: Request, id: Str) -> views.ForCustomer 
   now = Clock.now()
   database.read(
     request,
-    state => views.for_customer(id, access.as_customer(state, caller, id), now),
+    state => views.for_customer(state, id, access.as_customer(state, caller, id), now),
   )
 }
 
@@ -56,13 +56,13 @@ const max_version = 1_000
 fn reply(caller: SignedIn<Text>, request: Request, id: Str, sent: NewAnswers) -> Response {
   database.write(request, caller, (state, tx) => {
     var file = access.as_customer(state, caller, id)
-    file.reply(read_statements(state, sent, tx.now))
+    file.reply(read_statements(state, sent, tx.now), tx.now)
     if file.answers.any((_, answer) => answer.version > max_version) {
       fail error.conflict("an answer has been changed too often", code: "too_many_corrections")
     }
 
     state.save(id, file)
-    http.json_of(200, views.for_customer(id, file, tx.now))
+    http.json_of(200, views.for_customer(state, id, file, tx.now))
   })
 }
 

@@ -1,5 +1,6 @@
 // One specialist's share of a claim.
 import ./answer { Answers }
+import ./question { Question }
 
 pub type Status = ready | parked | finished
 
@@ -21,7 +22,13 @@ pub data Job {
   examined_by: Text? = none,
   used: Used = Map(),
   finding: Text? = none,
+  questions: List<Question> = [],
 }
+
+pub type Outcome = finish(Text) | park(List<Question>)
+
+// What a specialist hands in after examining a job.
+pub data Report { specialist: Text, used: Used, outcome: Outcome }
 
 pub type Refusal = not_ready | taken | not_held | stale(Text)
 
@@ -43,14 +50,8 @@ pub fn Job.hold_for(edit self, specialist: Str, now: Moment) {
 
 // An answer can change or expire while a specialist works, so they name the versions that they
 // read.
-pub fn Job.finish(
-  edit self,
-  specialist: Str,
-  used: Used,
-  finding: Str,
-  answers: Answers,
-  now: Moment,
-) {
+pub fn Job.examine(edit self, report: Report, answers: Answers, now: Moment) {
+  Report { specialist, used, outcome } = report
   if not @is_held_by(specialist) { fail Refusal.not_held }
   for fact, version in used {
     is_usable =
@@ -58,7 +59,22 @@ pub fn Job.finish(
     if not is_usable { fail Refusal.stale(fact) }
   }
 
-  self = Job { brief: @brief, status: :finished, examined_by: specialist, used, finding }
+  self = match outcome {
+    :finish(finding) => Job {
+      brief: @brief,
+      status: :finished,
+      examined_by: specialist,
+      used,
+      finding,
+    }
+    :park(questions) => Job {
+      brief: @brief,
+      status: :parked,
+      examined_by: specialist,
+      used,
+      questions,
+    }
+  }
 }
 
 // Whether every answer that the last examination used is as it was then.
@@ -66,7 +82,28 @@ pub fn Job.is_current(self, answers: Answers) -> Bool {
   @used.all((fact, version) => answers.get(fact)?.version == version)
 }
 
-// Makes the job ready if the answers now call for another look at it.
-pub fn Job.reconsider(edit self, answers: Answers) {
-  if not @is_current(answers) { @status = :ready }
+pub fn Job.has_open_question(self, answers: Answers, now: Moment) -> Bool {
+  @questions.any(question => question.is_open(answers, now))
+}
+
+// Whether the job is parked, and needs the customer to give this fact.
+pub fn Job.waits_for(self, fact: Str, answers: Answers, now: Moment) -> Bool {
+  @status is :parked
+    and @questions.any(question => question.fact == fact and question.is_open(answers, now))
+}
+
+pub fn Job.awaited_facts(self, answers: Answers, now: Moment) -> Set<Text> {
+  claim every fact: Text { result.has(fact) == @waits_for(fact, answers, now) }
+
+  if @status is not :parked { return Set() }
+  Set.of(
+    @questions
+      .filter(question => question.is_open(answers, now))
+      .map(question => copy question.fact)
+  )
+}
+
+// Whether an answer that it used has changed, or it's parked with nothing left to wait for.
+pub fn Job.needs_another_look(self, answers: Answers, now: Moment) -> Bool {
+  not @is_current(answers) or (@status is :parked and not @has_open_question(answers, now))
 }

@@ -72,6 +72,29 @@ fn finish(specialist: TestClient, specialty: Str, id: Str, used: Str) -> Reply {
   specialist.post("/queue/{specialty}/{id}/finish", "\{\"finding\":\"Covered.\",\"used\":{used}}")
 }
 
+// Takes the job and parks it. `body` is JSON.
+fn park(specialist: TestClient, specialty: Str, id: Str, body: Str) -> Reply {
+  expect take_job(specialist, specialty, id).status() == 200
+  specialist.post("/queue/{specialty}/{id}/park", body)
+}
+
+// A body for `park`.
+fn asking(facts: [Str]) -> Text {
+  questions = facts.map(fact => json.object().put("fact", fact).finish()).join(",")
+  "\{\"questions\":[{questions}]}"
+}
+
+// The customer's form, as in "round 1: receipt damp", or "none".
+fn form_of(customer: TestClient, id: Str) -> Text {
+  shown = customer.get("/claims/{id}")
+  if shown.json_at("form") == "null" { return "none" }
+  facts = List.filled_by(
+    shown.int_at("form.questions.size"),
+    i => shown.text_at("form.questions.{i}.fact"),
+  )
+  "round {shown.int_at("form.round")}: {facts.join(" ")}"
+}
+
 // The statuses of a flood's jobs: plumbing, contents and building.
 fn statuses_of(customer: TestClient, id: Str) -> Text {
   shown = customer.get("/claims/{id}")
@@ -291,6 +314,63 @@ test "a correction that races with a finish leaves the job ready" with scenarios
   })
 }
 
+test "three specialists' questions make one form, and its answers wake the right jobs"
+    with scenarios {
+  with_office((Office { sam, ann, id, .. }) => {
+    _ = send_answers(ann, id, `{"owns_home":"yes"}`)
+    _ = park(sam, "plumbing", id, asking(["receipt", "damp"]))
+    _ = park(sam, "contents", id, asking(["receipt"]))
+    expect form_of(ann, id) == "none"
+
+    _ = park(sam, "building", id, asking(["owns_home", "receipt", "damp"]))
+    expect form_of(ann, id) == "round 1: receipt damp"
+    expect ann.get("/claims/{id}").text_at("form.questions.0.prompt") == "Where is the receipt?"
+
+    _ = send_answers(ann, id, `{"receipt":"r-1"}`)
+    expect statuses_of(ann, id) == "parked ready parked" and form_of(ann, id) == "round 1: damp"
+
+    // A question that's already been sent doesn't start a round.
+    _ = park(sam, "contents", id, asking(["damp"]))
+    expect form_of(ann, id) == "round 1: damp"
+
+    _ = send_answers(ann, id, `{"damp":"12"}`)
+    expect statuses_of(ann, id) == "ready ready ready" and form_of(ann, id) == "none"
+  })
+}
+
+test "a fact on file is asked for only once it has expired" with scenarios {
+  with_office((Office { sam, ann, id, .. }) => {
+    _ = send_answers(ann, id, `{"damp":"12"}`)
+    _ = finish(sam, "contents", id, `{}`)
+    _ = finish(sam, "building", id, `{"damp":1}`)
+    expect park(sam, "plumbing", id, asking(["shoe_size"])).text_at("field") == "questions[0].fact"
+    expect park(sam, "plumbing", id, asking(["damp"])).text_at("job.status") == "ready"
+    expect form_of(ann, id) == "none"
+
+    wait(day)
+    _ = park(sam, "plumbing", id, asking(["damp"]))
+    expect form_of(ann, id) == "round 1: damp"
+
+    _ = send_answers(ann, id, `{"damp":"12"}`)
+    expect statuses_of(ann, id) == "ready finished finished"
+  })
+}
+
+test "a correction reopens a parked job that used the answer, and withdraws its questions"
+    with scenarios {
+  with_office((Office { sam, ann, id, .. }) => {
+    _ = send_answers(ann, id, `{"owns_home":"no"}`)
+    _ = park(sam, "plumbing", id, asking(["receipt"]))
+    _ = park(sam, "building", id, `{"used":{"owns_home":1},"questions":[{"fact":"landlord"}]}`)
+    _ = finish(sam, "contents", id, `{}`)
+    expect form_of(ann, id) == "round 1: receipt landlord"
+
+    _ = send_answers(ann, id, `{"owns_home":"yes"}`)
+    expect statuses_of(ann, id) == "parked finished ready"
+      and form_of(ann, id) == "round 1: receipt"
+  })
+}
+
 // The next two tests find each route by themselves. If one of them can't make a request work, send
 // that route one here.
 fn set_up_customer(name: Str) -> Customer {
@@ -305,6 +385,12 @@ fn set_up_customer(name: Str) -> Customer {
   ).status() == 200
   expect take_job(sam, "plumbing", id).status() == 200
   expect finish(sam, "contents", id, `{"receipt":1,"owns_home":1}`).status() == 200
+  expect park(
+    sam,
+    "building",
+    id,
+    `{"used":{"owns_home":1},"questions":[{"fact":"damp"},{"fact":"landlord"}]}`,
+  ).status() == 200
   Customer {
     people: [owner],
     staff: [mia, sam],

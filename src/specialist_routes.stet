@@ -5,8 +5,9 @@ import server/http { Request, Response, SignedIn }
 import server/verbs { Verbs }
 import ./access
 import ./catalog { Name, Prose }
-import ./job { Refusal, Used }
-import ./state { database }
+import ./job { Outcome, Refusal, Report, Used }
+import ./question { Question }
+import ./state { database, State }
 import ./views { Page, Paging }
 
 pub fn add_routes(edit router: http.Router<Text>) {
@@ -14,6 +15,7 @@ pub fn add_routes(edit router: http.Router<Text>) {
   router.read("GET /queue/:specialty/:id", show)
   router.write("POST /queue/:specialty/:id/take", take_job)
   router.write("POST /queue/:specialty/:id/finish", finish_job)
+  router.write("POST /queue/:specialty/:id/park", park_job)
 }
 
 // Lists the jobs that the caller could take, with the oldest claim's first.
@@ -67,12 +69,57 @@ fn finish_job(
   id: Str,
   sent: Finishing,
 ) -> Response {
+  hand_in(caller, request, specialty, id, sent.used, :finish(sent.finding))
+}
+
+data NewQuestion is Json { fact: Name }
+type NewQuestions = List<NewQuestion> where 1 <= it.size <= 50
+
+// `used` has the answers that led to these questions.
+data Parking is Json { used: Used = Map(), questions: NewQuestions }
+
+fn park_job(
+  caller: SignedIn<Text>,
+  request: Request,
+  specialty: Name,
+  id: Str,
+  sent: Parking,
+) -> Response {
+  // Facts are never removed, so what's checked here still holds when the job is saved.
+  questions = database.read(request, state => {
+    access.check_specialty(state, caller, specialty)
+    read_questions(state, sent.questions)
+  })
+
+  hand_in(caller, request, specialty, id, sent.used, :park(questions))
+}
+
+fn read_questions(state: State, sent: [NewQuestion]) -> List<Question> {
+  var questions = List<Question>()
+  for at, new in sent {
+    _ = error.check_field(
+      "questions[{at}].fact",
+      state.facts.get(new.fact),
+      "isn't a fact in the catalog",
+    )
+    questions.push(Question { fact: new.fact })
+  }
+
+  questions
+}
+
+fn hand_in(
+  caller: SignedIn<Text>,
+  request: Request,
+  specialty: Str,
+  id: Str,
+  used: Used,
+  outcome: Outcome,
+) -> Response {
+  report = Report { specialist: caller.id, used, outcome }
   database.write(request, caller, (state, tx) => {
     var file = access.find_as_specialist(state, caller, specialty, id)
-    file.finish_job(specialty, caller.id, sent.used, sent.finding, tx.now) catch refusal {
-      fail explain(refusal)
-    }
-
+    file.examine_job(specialty, report, tx.now) catch refusal { fail explain(refusal) }
     state.save(id, file)
     http.json_of(200, views.for_specialist(id, file, specialty, tx.now))
   })

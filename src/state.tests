@@ -62,7 +62,10 @@ test "a claim is made by its customer, and stays theirs" {
 
 fn answer_for_ann(edit state: State) {
   var file = new_file()
-  file.reply(Map.of_pairs([("receipt", Statement { value: "r-1", expires_at: none })]))
+  file.reply(
+    Map.of_pairs([("receipt", Statement { value: "r-1", expires_at: none })]),
+    Moment.epoch(),
+  )
   state.save("c1", file)
 }
 

@@ -5,7 +5,10 @@ import json { Json }
 import server/http
 import ./answer { Answer }
 import ./case_file { CaseFile }
+import ./catalog { Choices }
 import ./job { Hold, Job, Status, Used }
+import ./question { Question }
+import ./state { State }
 
 pub type PageSize = Int where 1 <= it <= 100
 
@@ -36,22 +39,40 @@ fn answer_views(file: CaseFile, now: Moment) -> Map<Text, AnswerView> {
   views
 }
 
+pub data FormQuestion { fact: Text, prompt: Text, choices: Choices }
+pub data FormView { round: Int, questions: List<FormQuestion> }
+pub FormView is Json
+
+// Returns the questions that have been sent and are still open, or none if there aren't any.
+fn form_view(state: State, file: CaseFile) -> FormView? {
+  var questions = List<FormQuestion>()
+  for name, stage in file.form.questions {
+    if stage is not :sent { continue }
+    fact = state.facts.get(name) else panic("a fact is never removed")
+    questions.push(FormQuestion { fact: name, prompt: fact.prompt, choices: fact.choices })
+  }
+
+  if questions.is_empty() { none } else { FormView { round: file.form.rounds.size, questions } }
+}
+
 // A customer sees how far each job has come, but not what its specialist wrote.
 pub data ForCustomer {
   summary: format.Flat<Summary>,
   description: Text,
   jobs: Map<Text, Status>,
   answers: Map<Text, AnswerView>,
+  form: FormView?,
 }
 
 pub ForCustomer is Json { writes_null = true }
 
-pub fn for_customer(id: Str, file: CaseFile, now: Moment) -> ForCustomer {
+pub fn for_customer(state: State, id: Str, file: CaseFile, now: Moment) -> ForCustomer {
   ForCustomer {
     summary: format.Flat(summary(id, file)),
     description: file.description,
     jobs: Map.of_pairs(file.jobs.map((specialty, job) => (specialty, job.status))),
     answers: answer_views(file, now),
+    form: form_view(state, file),
   }
 }
 
@@ -70,13 +91,14 @@ pub data JobView {
   examined_by: Text?,
   used: Used,
   finding: Text?,
+  questions: List<Question>,
 }
 
 pub JobView is Json { writes_null = true }
 
 fn job_view(job: Job) -> JobView {
-  Job { brief, status, hold, examined_by, used, finding } = job
-  JobView { brief, status, hold, examined_by, used, finding }
+  Job { brief, status, hold, examined_by, used, finding, questions } = job
+  JobView { brief, status, hold, examined_by, used, finding, questions }
 }
 
 pub data ForSpecialist { id: Text, description: Text, job: JobView, answers: Map<Text, AnswerView> }
