@@ -3,7 +3,7 @@
 import server/store
 import ./answer { Answers, Statement }
 import ./catalog { Kind, Seconds }
-import ./form { Form }
+import ./form { Form, Stage }
 import ./job { Job, Report, Used }
 
 // By specialty.
@@ -39,11 +39,42 @@ pub type CaseFile {
     }
   }
 
-  // A question is held back only while there's a job left to examine.
-  claim if @form.has_waiting() { has_ready_job(@jobs) }
+  // A question is held back only while there's a job left to examine, and never past its limit.
+  // allow(slow-guard): a claim has at most 20 jobs.
+  claim every _, stage in @form.questions {
+    if stage is :waiting(since) {
+      has_ready_job(@jobs) and @settled_at - since < Duration.from_seconds(@waiting_limit_seconds)
+    }
+  }
 
   // No finding rests on an answer that has since changed.
   claim every _, job in @jobs { job.status is :ready or job.is_current(@answers) }
+
+  // A round starts only once every available job is examined, or a question has waited its limit.
+  claim every method {
+    @form.rounds.size == old @form.rounds.size
+      or (@form.rounds.size == old @form.rounds.size + 1
+        and (not has_ready_job(@jobs)
+          or has_overdue_question(old @form, @waiting_limit_seconds, @settled_at)))
+  }
+
+  // A question reaches the customer only in a round that's counted, and its wait never restarts.
+  claim every method {
+    every fact, stage in @form.questions {
+      stage
+        == if @form.rounds.size > old @form.rounds.size {
+          Stage.sent
+        } else {
+          (old @form).questions.get(fact) else :waiting(@settled_at)
+        }
+    }
+  }
+
+spec fn has_overdue_question(form: Form, limit_seconds: Seconds, now: Moment) -> Bool {
+  any _, stage in form.questions {
+    stage is :waiting(since) and now - since >= Duration.from_seconds(limit_seconds)
+  }
+}
 
 pub CaseFile is store.Row, Equal
 
@@ -73,7 +104,7 @@ pub fn CaseFile.examine_job(edit self, specialty: Str, report: Report, now: Mome
   require @jobs.has(specialty)
 
   @jobs[specialty].examine(report, @answers, now)
-  settle(edit @jobs, edit @form, @answers, now)
+  settle(edit @jobs, edit @form, @answers, @waiting_limit_seconds, now)
   @settled_at = now
 }
 
@@ -99,15 +130,29 @@ pub fn CaseFile.reply(edit self, statements: Map<Text, Statement>, now: Moment) 
   }
 
   answer.record(edit @answers, statements)
-  settle(edit @jobs, edit @form, @answers, now)
+  settle(edit @jobs, edit @form, @answers, @waiting_limit_seconds, now)
+  @settled_at = now
+}
+
+// When the form has to be released, even if some jobs haven't been examined.
+pub fn CaseFile.form_due_at(self) -> Moment? {
+  (try @form.waiting_since()) + Duration.from_seconds(@waiting_limit_seconds)
+}
+
+// Does what the passing of time calls for.
+pub fn CaseFile.catch_up(edit self, now: Moment) {
+  settle(edit @jobs, edit @form, @answers, @waiting_limit_seconds, now)
   @settled_at = now
 }
 
 // Brings the jobs and the form up to date. Jobs wake first, since a form waits for those too.
-fn settle(edit jobs: Jobs, edit form: Form, answers: Answers, now: Moment) {
+fn settle(edit jobs: Jobs, edit form: Form, answers: Answers, limit_seconds: Seconds, now: Moment) {
   wake_jobs(edit jobs, answers, now)
   form.gather(wanted_facts(jobs, answers, now), now)
-  if form.has_waiting() and not has_ready_job(jobs) { form.release(:all_examined, now) }
+  limit = Duration.from_seconds(limit_seconds)
+  if form.reason_to_release(has_ready_job(jobs), limit, now) is some(reason) {
+    form.release(reason, now)
+  }
 }
 
 fn wake_jobs(edit jobs: Jobs, answers: Answers, now: Moment) {

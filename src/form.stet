@@ -31,6 +31,37 @@ pub fn Form.gather(edit self, wanted: Set<Text>, now: Moment) {
 
 pub fn Form.has_waiting(self) -> Bool { @questions.any((_, stage) => stage is :waiting(_)) }
 
+// When the oldest question that hasn't been sent began to wait.
+pub fn Form.waiting_since(self) -> Moment? {
+  claim (result is not none) == @has_waiting()
+  claim if result is some(oldest) {
+    (any _, stage in @questions { stage == :waiting(oldest) }) and every _, stage in @questions {
+      if stage is :waiting(since) { oldest <= since }
+    }
+  }
+
+  @questions
+    .filter_map((_, stage) => if stage is :waiting(since) { some(since) } else { none })
+    .min()
+}
+
+// Why the form should be released now, or none if it shouldn't be.
+pub fn Form.reason_to_release(
+  self,
+  has_ready_job: Bool,
+  waiting_limit: Duration,
+  now: Moment,
+) -> Reason? {
+  since = try @waiting_since()
+  if not has_ready_job {
+    :all_examined
+  } else if now - since >= waiting_limit {
+    :waiting_limit
+  } else {
+    none
+  }
+}
+
 // Sends every question, including any that the last round left unanswered.
 pub fn Form.release(edit self, reason: Reason, now: Moment) {
   claim every fact: Text {

@@ -16,12 +16,14 @@ import ./catalog_routes
 import ./customer_routes
 import ./specialist_routes
 import ./state { database, manager_role }
+import ./timer
 
 // These are the only ways to look inside a saved claim.
 claim never uses private_rows.read_as except [
   access.as_customer,
   access.as_specialist,
   state.State.rules,
+  timer.release_form,
 ]
 
 fn add_routes(edit router: http.Router<Text>) {
@@ -29,6 +31,7 @@ fn add_routes(edit router: http.Router<Text>) {
   catalog_routes.add_routes(edit router)
   customer_routes.add_routes(edit router)
   specialist_routes.add_routes(edit router)
+  timer.add_to(edit router)
   router.health("/healthz", () => true)
 }
 

@@ -371,6 +371,49 @@ test "a correction reopens a parked job that used the answer, and withdraws its 
   })
 }
 
+test "a form goes out when its oldest question has waited its limit" with scenarios {
+  with_office((Office { sam, ann, id, .. }) => {
+    _ = park(sam, "plumbing", id, asking(["receipt"]))
+    wait(40m)
+    _ = park(sam, "contents", id, asking(["damp", "receipt"]))
+    wait(1_199s)
+    expect form_of(ann, id) == "none"
+
+    wait(2s)
+    expect form_of(ann, id) == "round 1: receipt damp"
+
+    // The late job's question makes a second form, which carries over what wasn't answered.
+    _ = send_answers(ann, id, `{"damp":"12"}`)
+    _ = park(sam, "building", id, asking(["owns_home"]))
+    expect form_of(ann, id) == "round 2: receipt owns_home"
+  })
+}
+
+test "a form that fell due while the server was down goes out once it's back" with scenarios {
+  with_office((Office { sam, ann, id, .. }) => {
+    _ = park(sam, "plumbing", id, asking(["receipt"]))
+    kill()
+    wait(2h)
+    start([])
+    wait(1s)
+    expect form_of(ann, id) == "round 1: receipt"
+  })
+}
+
+test "a question that's answered while it waits is never sent" with scenarios {
+  with_office((Office { sam, ann, id, .. }) => {
+    _ = park(sam, "plumbing", id, asking(["receipt"]))
+    wait(30m)
+    _ = park(sam, "contents", id, asking(["damp"]))
+    _ = send_answers(ann, id, `{"receipt":"r-1"}`)
+    wait(59m)
+    expect form_of(ann, id) == "none"
+
+    wait(61s)
+    expect form_of(ann, id) == "round 1: damp"
+  })
+}
+
 // The next two tests find each route by themselves. If one of them can't make a request work, send
 // that route one here.
 fn set_up_customer(name: Str) -> Customer {

@@ -12,6 +12,7 @@ pub const manager_role = 1
 pub data ClaimIndexes {
   customer: store.Index<Text>,
   ready: store.Index<Text>,  // the specialty of each job that's ready
+  form_due: store.Due,
 }
 
 pub ClaimIndexes is store.Indexes<Text, Private<CaseFile>> {
@@ -20,6 +21,8 @@ pub ClaimIndexes is store.Indexes<Text, Private<CaseFile>> {
     for specialty, job in stored.read_for_index(@ready).jobs {
       if job.status is :ready { @ready.add(specialty) }
     }
+
+    @form_due.add(stored.read_for_index(@form_due).form_due_at())
   }
 }
 

@@ -1,0 +1,22 @@
+// Releases each form whose oldest question has reached its waiting limit.
+import server/http
+import server/jobs
+import server/private_rows
+import server/saved_state { Tx }
+import ./case_file { CaseFile }
+import ./state { database, State }
+
+pub fn add_to(edit router: http.Router<Text>) {
+  router.background(
+    () => jobs.when_due(database, state => state.claims.times(it => it.form_due), release_form)
+  )
+}
+
+// This reads any customer's claim, but gives nothing of it to its caller.
+pub fn release_form(edit state: State, edit tx: Tx, id: Str) {
+  stored = state.claims.get(id) else panic("a claim that's due is there")
+  reader = private_rows.read_as(stored.owner)
+  var file: CaseFile = stored.read(reader) else panic("its owner can read it")
+  file.catch_up(tx.now)
+  state.save(id, file)
+}
