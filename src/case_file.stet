@@ -5,6 +5,7 @@ import ./answer { Answers, Statement }
 import ./catalog { Kind, Seconds }
 import ./form { Form, Stage }
 import ./job { Job, Report, Used }
+import ./question { Conditions }
 
 // By specialty.
 pub type Jobs = Map<Text, Job>
@@ -132,6 +133,28 @@ pub fn CaseFile.reply(edit self, statements: Map<Text, Statement>, now: Moment) 
   answer.record(edit @answers, statements)
   settle(edit @jobs, edit @form, @answers, @waiting_limit_seconds, now)
   @settled_at = now
+}
+
+fn CaseFile.is_sent(self, fact: Str) -> Bool { @form.questions.get(fact) is some(:sent) }
+
+// The cases in which the customer has to give this fact, which are none if it isn't on their form.
+// One is left out while it hangs on a question that's still waiting, since they couldn't tell if it
+// applies.
+pub fn CaseFile.asked_when(self, fact: Str) -> List<Conditions> {
+  claim if not @is_sent(fact) { result.is_empty() }
+
+  var cases = List<Conditions>()
+  if not @is_sent(fact) { return cases }
+  for _, job in @jobs {
+    if job.status is not :parked { continue }
+    for question in job.questions {
+      if question.fact != fact or not question.is_open(@answers, @settled_at) { continue }
+      undecided = question.undecided(@answers, @settled_at)
+      if undecided.all((parent, _) => @is_sent(parent)) { cases.push_unique(undecided) }
+    }
+  }
+
+  cases
 }
 
 // When the form has to be released, even if some jobs haven't been examined.

@@ -29,10 +29,12 @@ pub Fact is Json
 // Answers and questions that are already saved depend on a fact's choices, so those can't change.
 pub fn Fact.may_become(self, new: Fact) -> Bool { new.choices == @choices }
 
+pub fn Fact.has_choice(self, value: Str) -> Bool { @choices.any(choice => choice == value) }
+
 // Returns none if the value is blank, is over 1,000 bytes or isn't one of the fact's choices.
 pub fn Fact.statement(self, value: Str, now: Moment) -> Statement? {
   if value.is_blank() or value.size > 1_000 { return none }
-  if not @choices.is_empty() and not @choices.any(choice => choice == value) { return none }
+  if not @choices.is_empty() and not @has_choice(value) { return none }
   Statement {
     value,
     expires_at: @valid_for_seconds.map(seconds => now + Duration.from_seconds(seconds)),

@@ -84,6 +84,9 @@ fn asking(facts: [Str]) -> Text {
   "\{\"questions\":[{questions}]}"
 }
 
+const landlord_if_renting =
+  `{"questions":[{"fact":"owns_home"},{"fact":"landlord","only_if":{"owns_home":"no"}}]}`
+
 // The customer's form, as in "round 1: receipt damp", or "none".
 fn form_of(customer: TestClient, id: Str) -> Text {
   shown = customer.get("/claims/{id}")
@@ -414,6 +417,55 @@ test "a question that's answered while it waits is never sent" with scenarios {
   })
 }
 
+test "a form says when a question applies, and drops it once it doesn't" with scenarios {
+  with_office((Office { sam, ann, id, .. }) => {
+    _ = finish(sam, "plumbing", id, `{}`)
+    _ = finish(sam, "contents", id, `{}`)
+    for wrong in [
+      landlord_if_renting.replace(`"no"`, `"No"`),
+      landlord_if_renting.replace(`:"owns_home"`, `:"damp"`),
+    ] {
+      expect park(sam, "building", id, wrong).text_at("field") == "questions[1].only_if"
+    }
+
+    _ = park(sam, "building", id, landlord_if_renting)
+    expect form_of(ann, id) == "round 1: owns_home landlord"
+    expect ann.get("/claims/{id}").json_at("form.questions.1.only_if") == `[{"owns_home":"no"}]`
+
+    expect send_answers(ann, id, `{"owns_home":"no"}`).json_at("form.questions.0.only_if") == "[]"
+    expect form_of(ann, id) == "round 1: landlord"
+
+    _ = send_answers(ann, id, `{"owns_home":"yes"}`)
+    expect form_of(ann, id) == "none" and statuses_of(ann, id) == "finished finished ready"
+  })
+}
+
+test "a question stays while any job needs it" with scenarios {
+  with_office((Office { sam, ann, id, .. }) => {
+    _ = finish(sam, "plumbing", id, `{}`)
+    _ = park(sam, "building", id, landlord_if_renting)
+    _ = park(sam, "contents", id, asking(["landlord"]))
+    expect ann.get("/claims/{id}").json_at("form.questions.1.only_if") == "[]"
+
+    _ = send_answers(ann, id, `{"owns_home":"yes"}`)
+    expect form_of(ann, id) == "round 1: landlord"
+      and statuses_of(ann, id) == "finished parked ready"
+  })
+}
+
+test "a dropped question comes back if the answer that dropped it is corrected" with scenarios {
+  with_office((Office { sam, ann, id, .. }) => {
+    _ = send_answers(ann, id, `{"owns_home":"yes"}`)
+    _ = finish(sam, "plumbing", id, `{}`)
+    _ = finish(sam, "contents", id, `{}`)
+    _ = park(sam, "building", id, landlord_if_renting.replace("]", `,{"fact":"receipt"}]`))
+    expect form_of(ann, id) == "round 1: receipt"
+
+    _ = send_answers(ann, id, `{"owns_home":"no"}`)
+    expect form_of(ann, id) == "round 2: receipt landlord"
+  })
+}
+
 // The next two tests find each route by themselves. If one of them can't make a request work, send
 // that route one here.
 fn set_up_customer(name: Str) -> Customer {
@@ -432,7 +484,7 @@ fn set_up_customer(name: Str) -> Customer {
     sam,
     "building",
     id,
-    `{"used":{"owns_home":1},"questions":[{"fact":"damp"},{"fact":"landlord"}]}`,
+    `{"used":{"owns_home":1},"questions":[{"fact":"owns_home"},{"fact":"damp","only_if":{"owns_home":"yes"}}]}`,
   ).status() == 200
   Customer {
     people: [owner],

@@ -6,7 +6,7 @@ import server/verbs { Verbs }
 import ./access
 import ./catalog { Name, Prose }
 import ./job { Outcome, Refusal, Report, Used }
-import ./question { Question }
+import ./question { BadCondition, Conditions, Question }
 import ./state { database, State }
 import ./views { Page, Paging }
 
@@ -72,7 +72,7 @@ fn finish_job(
   hand_in(caller, request, specialty, id, sent.used, :finish(sent.finding))
 }
 
-data NewQuestion is Json { fact: Name }
+data NewQuestion is Json { fact: Name, only_if: Conditions = Map() }
 type NewQuestions = List<NewQuestion> where 1 <= it.size <= 50
 
 // `used` has the answers that led to these questions.
@@ -85,7 +85,7 @@ fn park_job(
   id: Str,
   sent: Parking,
 ) -> Response {
-  // Facts are never removed, so what's checked here still holds when the job is saved.
+  // Facts are never removed and keep their choices, so what's checked here holds when it's saved.
   questions = database.read(request, state => {
     access.check_specialty(state, caller, specialty)
     read_questions(state, sent.questions)
@@ -102,7 +102,16 @@ fn read_questions(state: State, sent: [NewQuestion]) -> List<Question> {
       state.facts.get(new.fact),
       "isn't a fact in the catalog",
     )
-    questions.push(Question { fact: new.fact })
+    field = "questions[{at}].only_if"
+    for name, choice in new.only_if {
+      if not (state.facts.get(name) is some(fact) and fact.has_choice(choice)) {
+        fail error.with_field(error.bad_request("must give each fact one of its choices"), field)
+      }
+    }
+
+    questions.push(question.follow_up(questions, new.fact, new.only_if) catch problem {
+      fail error.with_field(explain_condition(problem), field)
+    })
   }
 
   questions
@@ -134,5 +143,12 @@ fn explain(refusal: Refusal) -> error.Error {
       error.conflict("isn't on file at that version, or has expired", code: "stale_answer"),
       "used.{fact}",
     )
+  }
+}
+
+fn explain_condition(problem: BadCondition) -> error.Error {
+  match problem {
+    :not_asked_earlier => error.bad_request("must be about earlier questions in the list")
+    :contradictory => error.bad_request("contradicts the conditions of those questions")
   }
 }

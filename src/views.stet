@@ -7,7 +7,7 @@ import ./answer { Answer }
 import ./case_file { CaseFile }
 import ./catalog { Choices }
 import ./job { Hold, Job, Status, Used }
-import ./question { Question }
+import ./question { Conditions, Question }
 import ./state { State }
 
 pub type PageSize = Int where 1 <= it <= 100
@@ -39,17 +39,20 @@ fn answer_views(file: CaseFile, now: Moment) -> Map<Text, AnswerView> {
   views
 }
 
-pub data FormQuestion { fact: Text, prompt: Text, choices: Choices }
+// If `only_if` has any entries, the question applies only when the answers match one of them.
+pub data FormQuestion { fact: Text, prompt: Text, choices: Choices, only_if: List<Conditions> }
 pub data FormView { round: Int, questions: List<FormQuestion> }
 pub FormView is Json
 
 // Returns the questions that have been sent and are still open, or none if there aren't any.
 fn form_view(state: State, file: CaseFile) -> FormView? {
   var questions = List<FormQuestion>()
-  for name, stage in file.form.questions {
-    if stage is not :sent { continue }
+  for name, _ in file.form.questions {
+    var only_if = file.asked_when(name)
+    if only_if.is_empty() { continue }
+    if only_if.any(conditions => conditions.is_empty()) { only_if.clear() }
     fact = state.facts.get(name) else panic("a fact is never removed")
-    questions.push(FormQuestion { fact: name, prompt: fact.prompt, choices: fact.choices })
+    questions.push(FormQuestion { fact: name, prompt: fact.prompt, choices: fact.choices, only_if })
   }
 
   if questions.is_empty() { none } else { FormView { round: file.form.rounds.size, questions } }
