@@ -1,6 +1,6 @@
 // Who may see a claim. Handlers get a CaseFile only from these functions.
 import error
-import server/http { SignedIn }
+import server/http { SignedIn, Staff }
 import server/private_rows { Private }
 import ./case_file { CaseFile }
 import ./state { State }
@@ -51,4 +51,9 @@ pub fn find_as_specialist(
   check_specialty(state, caller, specialty)
   stored = error.found(state.claims.get(id))
   error.found(as_specialist(state, caller, specialty, stored))
+}
+
+// Managers see every claim.
+pub fn as_manager(_: Staff<Text>, stored: Private<CaseFile>) -> read CaseFile {
+  stored.read(private_rows.read_as(stored.owner)) else panic("its owner can read it")
 }

@@ -10,6 +10,9 @@ import ./question { Conditions }
 // By specialty.
 pub type Jobs = Map<Text, Job>
 
+pub data Closed {}
+pub data Unfinished {}
+
 pub type CaseFile {
   pub readonly kind: Text,
   pub readonly description: Text,
@@ -19,6 +22,7 @@ pub type CaseFile {
   pub readonly answers: Answers = Map(),
   pub readonly form: Form = Form {},
   pub readonly settled_at: Moment,  // when the jobs and the form were last brought up to date
+  pub readonly is_closed: Bool = false,
 }
   // Nobody is asked for a fact that's on file and still valid.
   claim every fact, _ in @form.questions {
@@ -50,6 +54,8 @@ pub type CaseFile {
 
   // No finding rests on an answer that has since changed.
   claim every _, job in @jobs { job.status is :ready or job.is_current(@answers) }
+
+  claim if @is_closed { are_all_finished(@jobs) }
 
   // A round starts only once every available job is examined, or a question has waited its limit.
   claim every method {
@@ -118,9 +124,11 @@ spec fn is_corrected(used: Used, answers: Answers, statements: Map<Text, Stateme
 
 // Files the customer's answers, whether they're new or corrections.
 pub fn CaseFile.reply(edit self, statements: Map<Text, Statement>, now: Moment) {
+  claim fails == old @is_closed
+
   // A correction reopens every finished job that used the answer, and leaves the others alone.
   claim every specialty, job in old @jobs {
-    if job.status is :finished {
+    if succeeds and job.status is :finished {
       @jobs.get(specialty) is some(after)
         and if is_corrected(job.used, old @answers, statements) {
           after.status is :ready
@@ -130,6 +138,7 @@ pub fn CaseFile.reply(edit self, statements: Map<Text, Statement>, now: Moment) 
     }
   }
 
+  if @is_closed { fail Closed {} }
   answer.record(edit @answers, statements)
   settle(edit @jobs, edit @form, @answers, @waiting_limit_seconds, now)
   @settled_at = now
@@ -166,6 +175,20 @@ pub fn CaseFile.form_due_at(self) -> Moment? {
 pub fn CaseFile.catch_up(edit self, now: Moment) {
   settle(edit @jobs, edit @form, @answers, @waiting_limit_seconds, now)
   @settled_at = now
+}
+
+// Makes the claim's answers and findings final.
+pub fn CaseFile.close(edit self) {
+  if not are_all_finished(@jobs) { fail Unfinished {} }
+  @is_closed = true
+}
+
+pub type Progress = in_review | with_customer | complete | closed
+
+pub fn CaseFile.progress(self) -> Progress {
+  if @is_closed { return :closed }
+  if are_all_finished(@jobs) { return :complete }
+  if @form.questions.any((_, stage) => stage is :sent) { :with_customer } else { :in_review }
 }
 
 // Brings the jobs and the form up to date. Jobs wake first, since a form waits for those too.
@@ -213,3 +236,5 @@ fn wanted_facts(jobs: Jobs, answers: Answers, now: Moment) -> Set<Text> {
 }
 
 fn has_ready_job(jobs: Jobs) -> Bool { jobs.any((_, job) => job.status is :ready) }
+
+fn are_all_finished(jobs: Jobs) -> Bool { jobs.all((_, job) => job.status is :finished) }

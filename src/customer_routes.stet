@@ -56,7 +56,11 @@ const max_version = 1_000
 fn reply(caller: SignedIn<Text>, request: Request, id: Str, sent: NewAnswers) -> Response {
   database.write(request, caller, (state, tx) => {
     var file = access.as_customer(state, caller, id)
-    file.reply(read_statements(state, sent, tx.now), tx.now)
+    statements = read_statements(state, sent, tx.now)
+    file.reply(statements, tx.now) catch _ {
+      fail error.conflict("the claim is closed", code: "closed")
+    }
+
     if file.answers.any((_, answer) => answer.version > max_version) {
       fail error.conflict("an answer has been changed too often", code: "too_many_corrections")
     }

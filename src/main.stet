@@ -14,6 +14,7 @@ import ./access
 import ./accounts
 import ./catalog_routes
 import ./customer_routes
+import ./manager_routes
 import ./specialist_routes
 import ./state { database, manager_role }
 import ./timer
@@ -22,6 +23,7 @@ import ./timer
 claim never uses private_rows.read_as except [
   access.as_customer,
   access.as_specialist,
+  access.as_manager,
   state.State.rules,
   timer.release_form,
 ]
@@ -31,6 +33,7 @@ fn add_routes(edit router: http.Router<Text>) {
   catalog_routes.add_routes(edit router)
   customer_routes.add_routes(edit router)
   specialist_routes.add_routes(edit router)
+  manager_routes.add_routes(edit router)
   timer.add_to(edit router)
   router.health("/healthz", () => true)
 }

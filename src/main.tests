@@ -72,6 +72,12 @@ fn finish(specialist: TestClient, specialty: Str, id: Str, used: Str) -> Reply {
   specialist.post("/queue/{specialty}/{id}/finish", "\{\"finding\":\"Covered.\",\"used\":{used}}")
 }
 
+fn finish_all(specialist: TestClient, id: Str, used: Str) {
+  for specialty in ["plumbing", "contents", "building"] {
+    expect finish(specialist, specialty, id, used).status() == 200
+  }
+}
+
 // Takes the job and parks it. `body` is JSON.
 fn park(specialist: TestClient, specialty: Str, id: Str, body: Str) -> Reply {
   expect take_job(specialist, specialty, id).status() == 200
@@ -466,6 +472,48 @@ test "a dropped question comes back if the answer that dropped it is corrected" 
   })
 }
 
+test "managers see how many rounds each claim took, and why each began" with scenarios {
+  with_office((Office { mia, sam, ann, id }) => {
+    finish_all(sam, open_claim(ann), `{}`)
+    _ = park(sam, "plumbing", id, asking(["receipt", "damp"]))
+    expect mia.get("/manage/claims/{id}")
+      .text_at("next_form_due_at")
+      .starts_with("2027-03-01T10:00")
+
+    wait(2h)
+    _ = finish(sam, "contents", id, `{}`)
+    _ = park(sam, "building", id, asking(["owns_home"]))
+    listed = mia.get("/manage/claims")
+    expect listed.int_at("items.0.rounds") == 2
+      and listed.text_at("items.0.progress") == "with_customer"
+    expect listed.int_at("items.1.rounds") == 0 and listed.text_at("items.1.progress") == "complete"
+
+    shown = mia.get("/manage/claims/{id}")
+    expect shown.text_at("releases.0.reason") == "waiting_limit"
+    expect shown.text_at("releases.1.reason") == "all_examined"
+      and shown.int_at("releases.1.question_count") == 3
+    expect shown.text_at("jobs.contents.finding") == "Covered."
+    expect not ann.get("/claims/{id}").contains("Covered.")
+    expect sam.get("/manage/claims").status() == 403
+  })
+}
+
+test "a manager closes a claim once its jobs are finished, which ends corrections" with scenarios {
+  with_office((Office { mia, sam, ann, id }) => {
+    _ = send_answers(ann, id, `{"receipt":"r-1"}`)
+    finish_all(sam, id, `{"receipt":1}`)
+    _ = send_answers(ann, id, `{"receipt":"r-2"}`)
+    expect mia.post("/manage/claims/{id}/close", "").text_at("error") == "unfinished"
+
+    finish_all(sam, id, `{"receipt":2}`)
+    for _ in 0..2 {
+      expect mia.post("/manage/claims/{id}/close", "").text_at("progress") == "closed"
+    }
+
+    expect send_answers(ann, id, `{"receipt":"r-3"}`).text_at("error") == "closed"
+  })
+}
+
 // The next two tests find each route by themselves. If one of them can't make a request work, send
 // that route one here.
 fn set_up_customer(name: Str) -> Customer {
@@ -486,10 +534,13 @@ fn set_up_customer(name: Str) -> Customer {
     id,
     `{"used":{"owns_home":1},"questions":[{"fact":"owns_home"},{"fact":"damp","only_if":{"owns_home":"yes"}}]}`,
   ).status() == 200
+  complete = open_claim(owner)
+  finish_all(sam, complete, `{}`)
+  expect mia.post("/manage/claims/{complete}/close", "").status() == 200
   Customer {
     people: [owner],
     staff: [mia, sam],
-    staff_only: ["PUT /facts/:name", "PUT /kinds/:name", "/specialists/*", "/queue/*"],
+    staff_only: ["PUT /facts/:name", "PUT /kinds/:name", "/specialists/*", "/queue/*", "/manage/*"],
     leavers: [(spare, spare.new_request("POST", "/logout", ""))],
   }
 }

@@ -101,5 +101,13 @@ pub State is saved_state.Stored {
           or old_row.read(reader)?.answers == new_row.read(reader)?.answers
       }),
     )
+
+    tx.guard_rule(
+      "a closed claim never changes",
+      claims.all_old_rows(
+        before.claims,
+        row => row.read(private_rows.read_as(row.owner))?.is_closed != true,
+      ),
+    )
   }
 }

@@ -2,6 +2,7 @@
 // would notice if a rule were weakened or removed.
 import ./answer { Statement }
 import ./catalog
+import ./job { Report }
 
 const receipt = Fact { prompt: "Where is the receipt?" }
 
@@ -62,14 +63,30 @@ test "a claim is made by its customer, and stays theirs" {
 
 fn answer_for_ann(edit state: State) {
   var file = new_file()
-  file.reply(
-    Map.of_pairs([("receipt", Statement { value: "r-1", expires_at: none })]),
-    Moment.epoch(),
-  )
+  statements: Map<Text, Statement> =
+    Map.of_pairs([("receipt", Statement { value: "r-1", expires_at: none })])
+  file.reply(statements, Moment.epoch()) catch _ { panic("a new claim is open") }
   state.save("c1", file)
 }
 
 test "only a claim's customer answers for it" {
   expect is_allowed("ann", answer_for_ann)
   expect not is_allowed("mia", answer_for_ann)
+}
+
+test "a closed claim never changes" {
+  var file = new_file(), before = State {}
+  file.take_job("plumbing", "sam", Moment.epoch())
+  file.examine_job(
+    "plumbing",
+    Report { specialist: "sam", used: Map(), outcome: :finish("Dry.") },
+    Moment.epoch(),
+  )
+  file.close()
+  before.claims.put("c1", Private("ann", file))
+
+  var after = copy before, tx = saved_state.fake_tx("ann", Moment.epoch())
+  after.save("c1", new_file())
+  saved_state.run_rules(before, after, edit tx)
+  expect tx.broken_rule?.text() == "a closed claim never changes"
 }

@@ -4,8 +4,9 @@ import format
 import json { Json }
 import server/http
 import ./answer { Answer }
-import ./case_file { CaseFile }
+import ./case_file { CaseFile, Progress }
 import ./catalog { Choices }
+import ./form { Round }
 import ./job { Hold, Job, Status, Used }
 import ./question { Conditions, Question }
 import ./state { State }
@@ -19,11 +20,17 @@ pub Paging is http.Query
 pub data Page<T> { items: List<T>, next: Text? }
 pub Page<T: Json> is Json { writes_null = true }
 
-pub data Summary { id: Text, kind: Text, opened_at: Moment }
+pub data Summary { id: Text, kind: Text, opened_at: Moment, progress: Progress, rounds: Int }
 pub Summary is Json
 
 pub fn summary(id: Str, file: CaseFile) -> Summary {
-  Summary { id, kind: file.kind, opened_at: file.opened_at }
+  Summary {
+    id,
+    kind: file.kind,
+    opened_at: file.opened_at,
+    progress: file.progress(),
+    rounds: file.form.rounds.size,
+  }
 }
 
 pub data AnswerView { value: Text, version: Int, expires_at: Moment?, is_valid: Bool }
@@ -113,5 +120,37 @@ pub fn for_specialist(id: Str, file: CaseFile, specialty: Str, now: Moment) -> F
     description: file.description,
     job: job_view(file.jobs[specialty]),
     answers: answer_views(file, now),
+  }
+}
+
+pub data ForManager {
+  summary: format.Flat<Summary>,
+  customer: Text,
+  description: Text,
+  jobs: Map<Text, JobView>,
+  answers: Map<Text, AnswerView>,
+  form: FormView?,
+  next_form_due_at: Moment?,
+  releases: List<Round>,
+}
+
+pub ForManager is Json { writes_null = true }
+
+pub fn for_manager(
+  state: State,
+  id: Str,
+  customer: Str,
+  file: CaseFile,
+  now: Moment,
+) -> ForManager {
+  ForManager {
+    summary: format.Flat(summary(id, file)),
+    customer,
+    description: file.description,
+    jobs: Map.of_pairs(file.jobs.map((specialty, job) => (specialty, job_view(job)))),
+    answers: answer_views(file, now),
+    form: form_view(state, file),
+    next_form_due_at: file.form_due_at(),
+    releases: file.form.rounds,
   }
 }

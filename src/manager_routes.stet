@@ -1,0 +1,46 @@
+// The routes by which managers follow claims and close them.
+import error
+import server/http { Request, Response, Staff }
+import server/verbs { Verbs }
+import ./access
+import ./case_file { CaseFile }
+import ./state { database }
+import ./views { Page, Paging, Summary }
+
+pub fn add_routes(edit router: http.Router<Text>) {
+  router.read("GET /manage/claims", list)
+  router.read("GET /manage/claims/:id", show)
+  router.write("POST /manage/claims/:id/close", close)
+}
+
+fn list(caller: Staff<Text>, request: Request, paging: Paging) -> Page<Summary> {
+  database.read(request, state => {
+    page = state.claims.all().page(
+      paging.from,
+      paging.limit,
+      (id, stored) => views.summary(id, access.as_manager(caller, stored)),
+    )
+    Page { items: page.items, next: page.next }
+  })
+}
+
+fn show(caller: Staff<Text>, request: Request, id: Str) -> views.ForManager {
+  now = Clock.now()
+  database.read(request, state => {
+    stored = error.found(state.claims.get(id))
+    views.for_manager(state, id, stored.owner, access.as_manager(caller, stored), now)
+  })
+}
+
+fn close(caller: Staff<Text>, request: Request, id: Str) -> Response {
+  database.write(request, caller, (state, _) => {
+    stored = error.found(state.claims.get(id))
+    var file: CaseFile = access.as_manager(caller, stored)
+    file.close() catch _ {
+      fail error.conflict("the claim has unfinished jobs", code: "unfinished")
+    }
+
+    state.save(id, file)
+    http.json_of(200, views.summary(id, file))
+  })
+}
