@@ -3,7 +3,7 @@ import error
 import server/http { SignedIn, Staff }
 import server/private_rows { Private }
 import ./case_file { CaseFile }
-import ./state { State }
+import ./state { Profile, State }
 
 // Someone else's claim gets 404, as if it didn't exist.
 pub fn as_customer(state: State, caller: SignedIn<Text>, id: Str) -> CaseFile {
@@ -11,6 +11,11 @@ pub fn as_customer(state: State, caller: SignedIn<Text>, id: Str) -> CaseFile {
 
   stored = error.found(state.claims.get(id))
   error.found(stored.read(private_rows.read_as(caller.id)))
+}
+
+pub fn profile(state: State, caller: SignedIn<Text>) -> Profile {
+  stored = state.profiles.get(caller.id) else return Map()
+  stored.read(private_rows.read_as(caller.id)) else panic("a profile is kept under its owner")
 }
 
 fn has_specialty(state: State, member: Str, specialty: Str) -> Bool {

@@ -22,12 +22,15 @@ pub data Fact {
   prompt: Prose,
   choices: Choices = [],               // If there are none, the answer is free text.
   valid_for_seconds: Seconds? = none,  // If it's none, an answer never expires.
+  is_shared: Bool = false,             // Whether one answer serves all of a customer's claims.
 }
 
 pub Fact is Json
 
-// Answers and questions that are already saved depend on a fact's choices, so those can't change.
-pub fn Fact.may_become(self, new: Fact) -> Bool { new.choices == @choices }
+// Answers and questions that are already saved depend on these two fields, so they can't change.
+pub fn Fact.may_become(self, new: Fact) -> Bool {
+  new.choices == @choices and new.is_shared == @is_shared
+}
 
 pub fn Fact.has_choice(self, value: Str) -> Bool { @choices.any(choice => choice == value) }
 

@@ -28,7 +28,7 @@ fn list_facts(_: SignedIn<Text>, request: Request) -> FactList {
 fn put_fact(caller: Staff<Text>, request: Request, name: Name, fact: Fact) -> Response {
   database.write(request, caller, (state, _) => {
     if state.facts.get(name) is some(current) and not current.may_become(fact) {
-      fail error.conflict("a fact's choices can't change", code: "fact_is_fixed")
+      fail error.conflict("a fact's choices and is_shared can't change", code: "fact_is_fixed")
     }
 
     state.facts.put(name, fact)

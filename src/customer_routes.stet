@@ -2,12 +2,12 @@
 import error
 import json { Json }
 import server/http { Created, Reply, Request, Response, SignedIn }
-import server/private_rows { Private }
 import server/verbs { Verbs }
 import ./access
 import ./answer { Statement }
 import ./case_file { CaseFile }
 import ./catalog { Name, Prose }
+import ./filing
 import ./state { database, State }
 import ./views { Page, Paging, Summary }
 
@@ -23,10 +23,9 @@ data NewClaim is Json { kind: Name, description: Prose }
 fn open(caller: SignedIn<Text>, request: Request, sent: NewClaim) -> Response {
   database.write(request, caller, (state, tx) => {
     kind = error.check_field("kind", state.kinds.get(sent.kind), "isn't a kind of claim")
-    file = CaseFile(sent.kind, kind, sent.description, tx.now)
     id = tx.new_id()
-    state.claims.insert(id, Private(tx.user_id, file))
-    Created(views.for_customer(state, id, file, tx.now)).respond()
+    filing.add_claim(edit state, caller, id, CaseFile(sent.kind, kind, sent.description, tx.now))
+    Created(view(state, caller, id, tx.now)).respond()
   })
 }
 
@@ -41,32 +40,20 @@ fn list(caller: SignedIn<Text>, request: Request, paging: Paging) -> Page<Summar
 
 fn show(caller: SignedIn<Text>, request: Request, id: Str) -> views.ForCustomer {
   now = Clock.now()
-  database.read(
-    request,
-    state => views.for_customer(state, id, access.as_customer(state, caller, id), now),
-  )
+  database.read(request, state => view(state, caller, id, now))
+}
+
+fn view(state: State, caller: SignedIn<Text>, id: Str, now: Moment) -> views.ForCustomer {
+  views.for_customer(state, id, access.as_customer(state, caller, id), now)
 }
 
 data NewAnswers is Json { answers: Map<Text, Text> }
 
-// A generous quota, since each correction can add to what's stored.
-const max_version = 1_000
-
 // Any fact in the catalog may be answered, whether or not it has been asked for.
 fn reply(caller: SignedIn<Text>, request: Request, id: Str, sent: NewAnswers) -> Response {
   database.write(request, caller, (state, tx) => {
-    var file = access.as_customer(state, caller, id)
-    statements = read_statements(state, sent, tx.now)
-    file.reply(statements, tx.now) catch _ {
-      fail error.conflict("the claim is closed", code: "closed")
-    }
-
-    if file.answers.any((_, answer) => answer.version > max_version) {
-      fail error.conflict("an answer has been changed too often", code: "too_many_corrections")
-    }
-
-    state.save(id, file)
-    http.json_of(200, views.for_customer(state, id, file, tx.now))
+    filing.add_statements(edit state, caller, id, read_statements(state, sent, tx.now), tx.now)
+    http.json_of(200, view(state, caller, id, tx.now))
   })
 }
 

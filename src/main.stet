@@ -19,11 +19,12 @@ import ./specialist_routes
 import ./state { database, manager_role }
 import ./timer
 
-// These are the only ways to look inside a saved claim.
+// These are the only ways to look inside a saved claim or profile.
 claim never uses private_rows.read_as except [
   access.as_customer,
   access.as_specialist,
   access.as_manager,
+  access.profile,
   state.State.rules,
   timer.release_form,
 ]

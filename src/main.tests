@@ -42,8 +42,9 @@ fn set_up_catalog(manager: TestClient) {
   for (path, body) in [
     ("/facts/receipt", `{"prompt":"Where is the receipt?"}`),
     ("/facts/owns_home", `{"prompt":"Do you own the home?","choices":["yes","no"]}`),
-    ("/facts/landlord", `{"prompt":"Who is your landlord?"}`),
+    ("/facts/landlord", `{"prompt":"Who is your landlord?","is_shared":false}`),
     ("/facts/damp", `{"prompt":"What does the damp meter read?","valid_for_seconds":86400}`),
+    ("/facts/account", `{"prompt":"Which account should we pay?","is_shared":true}`),
     ("/kinds/flood", flood[..]),
   ] {
     expect manager.put(path, body).status() == 200
@@ -132,6 +133,7 @@ test "a manager defines a fact, and may reword it but not change its choices" wi
     expect mia.put("/facts/owns_home", owns).status() == 200
     expect mia.put("/facts/owns_home", owns.replace(" it", " the home")).status() == 200
     expect mia.put("/facts/owns_home", owns.replace("no", "partly")).status() == 409
+    expect mia.put("/facts/owns_home", owns.replace("]", `],"is_shared":true`)).status() == 409
 
     kill()
     start([])
@@ -514,6 +516,39 @@ test "a manager closes a claim once its jobs are finished, which ends correction
   })
 }
 
+test "a shared fact is asked once for all of a customer's claims" with scenarios {
+  with_office((Office { sam, ann, id, .. }) => {
+    other = open_claim(ann)
+    _ = park(sam, "plumbing", other, asking(["account", "receipt"]))
+    _ = park(sam, "contents", other, asking(["account"]))
+    _ = finish(sam, "building", other, `{}`)
+    _ = send_answers(ann, id, `{"account":"a-1","receipt":"r-1"}`)
+    expect form_of(ann, other) == "round 1: receipt"
+    expect statuses_of(ann, other) == "parked ready finished"
+
+    later = open_claim(ann)
+    expect park(sam, "plumbing", later, asking(["account"])).text_at("job.status") == "ready"
+    expect not ann.get("/claims/{later}").contains("r-1")
+
+    bo = sign_up("bo")
+    expect bo.get("/claims/{open_claim(bo)}").json_at("answers") == `{}`
+  })
+}
+
+test "correcting a shared fact reopens jobs in open claims, and not in closed ones" with scenarios {
+  with_office((Office { mia, sam, ann, id }) => {
+    _ = send_answers(ann, id, `{"account":"a-1"}`)
+    (complete, closed) = (open_claim(ann), open_claim(ann))
+    for each_id in [complete[..], closed[..]] { finish_all(sam, each_id, `{"account":1}`) }
+    _ = mia.post("/manage/claims/{closed}/close", "")
+
+    _ = send_answers(ann, id, `{"account":"a-2"}`)
+    expect statuses_of(ann, complete) == "ready ready ready"
+    expect statuses_of(ann, closed) == "finished finished finished"
+    expect ann.get("/claims/{closed}").text_at("answers.account.value") == "a-1"
+  })
+}
+
 // The next two tests find each route by themselves. If one of them can't make a request work, send
 // that route one here.
 fn set_up_customer(name: Str) -> Customer {
@@ -524,7 +559,11 @@ fn set_up_customer(name: Str) -> Customer {
   expect send_answers(
     owner,
     id,
-    json.object().put("receipt", "{name}'s receipt").put("owns_home", "yes").finish(),
+    json.object()
+      .put("receipt", "{name}'s receipt")
+      .put("owns_home", "yes")
+      .put("account", "{name}'s account")
+      .finish(),
   ).status() == 200
   expect take_job(sam, "plumbing", id).status() == 200
   expect finish(sam, "contents", id, `{"receipt":1,"owns_home":1}`).status() == 200

@@ -3,6 +3,7 @@
 import server/private_rows { Private }
 import server/saved_state { Tx }
 import server/store
+import ./answer { Statement }
 import ./case_file { CaseFile }
 import ./catalog { Fact, Kind, Specialties }
 
@@ -11,6 +12,7 @@ pub const manager_role = 1
 
 pub data ClaimIndexes {
   customer: store.Index<Text>,
+  open: store.Index<Text>,   // the customer, until the claim is closed
   ready: store.Index<Text>,  // the specialty of each job that's ready
   form_due: store.Due,
 }
@@ -18,6 +20,7 @@ pub data ClaimIndexes {
 pub ClaimIndexes is store.Indexes<Text, Private<CaseFile>> {
   fn add_keys(edit self, _id: Text, stored: Private<CaseFile>) {
     @customer.add(stored.owner)
+    if not stored.read_for_index(@open).is_closed { @open.add(stored.owner) }
     for specialty, job in stored.read_for_index(@ready).jobs {
       if job.status is :ready { @ready.add(specialty) }
     }
@@ -26,6 +29,9 @@ pub ClaimIndexes is store.Indexes<Text, Private<CaseFile>> {
   }
 }
 
+// A customer's latest statement about each shared fact.
+pub type Profile = Map<Text, Statement>
+
 pub type State {
   pub facts: store.Table<Text, Fact> = store.Table(),               // by name
   pub kinds: store.Table<Text, Kind> = store.Table(),               // by name
@@ -33,9 +39,15 @@ pub type State {
 
   // By id, which puts the oldest first. A row's owner is the customer.
   pub claims: store.Table<Text, Private<CaseFile>, store.InMemory, ClaimIndexes> = store.Table(),
+  pub profiles: store.Table<Text, Private<Profile>> = store.Table(),  // by customer
 }
 
 pub State is store.Tables
+
+// For a name that was checked against the catalog when it came in.
+pub fn State.fact(self, name: Str) -> Fact {
+  @facts.get(name) else panic("a fact is never removed")
+}
 
 // Saves a claim that's been edited.
 pub fn State.save(edit self, id: Str, take file: CaseFile) {
@@ -52,7 +64,7 @@ pub State is saved_state.Stored {
   // saved. A rule with a message is a quota, and breaking it gets 409.
   fn rules(before: State, after: State, edit tx: Tx) {
     // A new table won't compile until it's listed here.
-    State { facts, kinds, specialists, claims } = after
+    State { facts, kinds, specialists, claims, profiles } = after
 
     by_manager = tx.role >= manager_role
     tx.guard_rule(
@@ -107,6 +119,20 @@ pub State is saved_state.Stored {
       claims.all_old_rows(
         before.claims,
         row => row.read(private_rows.read_as(row.owner))?.is_closed != true,
+      ),
+    )
+
+    tx.guard_rule(
+      "a customer has at most 50 open claims",
+      claims.count_by(it => it.open, tx.user_id) <= 50,
+      message: "You have too many open claims.",
+    )
+
+    tx.guard_rule(
+      "only its customer changes a profile",
+      profiles.all_changes(
+        before.profiles,
+        (customer, _, later) => customer == tx.user_id and later?.owner == customer,
       ),
     )
   }

@@ -90,3 +90,18 @@ test "a closed claim never changes" {
   saved_state.run_rules(before, after, edit tx)
   expect tx.broken_rule?.text() == "a closed claim never changes"
 }
+
+fn add_claims(edit state: State, count: Int) {
+  for i in 0..count { state.claims.put("b{i}", Private("bo", new_file())) }
+}
+
+test "a customer has at most 50 open claims" {
+  expect is_allowed("bo", state => add_claims(edit state, 50))
+  expect not is_allowed("bo", state => add_claims(edit state, 51))
+}
+
+test "only its customer changes a profile" {
+  expect is_allowed("ann", state => state.profiles.put("ann", Private("ann", Profile())))
+  expect not is_allowed("bo", state => state.profiles.put("ann", Private("ann", Profile())))
+  expect not is_allowed("ann", state => state.profiles.put("ann", Private("bo", Profile())))
+}

@@ -58,7 +58,7 @@ fn form_view(state: State, file: CaseFile) -> FormView? {
     var only_if = file.asked_when(name)
     if only_if.is_empty() { continue }
     if only_if.any(conditions => conditions.is_empty()) { only_if.clear() }
-    fact = state.facts.get(name) else panic("a fact is never removed")
+    fact = state.fact(name)
     questions.push(FormQuestion { fact: name, prompt: fact.prompt, choices: fact.choices, only_if })
   }
 
