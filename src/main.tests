@@ -4,6 +4,7 @@ import tasks
 import server/access_test { Customer }
 import server/request_search
 import server/scenarios { Reply, TestClient, anonymous, as_user, day, kill, start, wait }
+import ./model { Ask, Model, Topic }
 
 fn with_server(scene: fn()) {
   scenarios.run(main, settings: ["MANAGER_NAME=mia", "MANAGER_PASSWORD=mia password"], scene)
@@ -97,12 +98,13 @@ const landlord_if_renting =
 // The customer's form, as in "round 1: receipt damp", or "none".
 fn form_of(customer: TestClient, id: Str) -> Text {
   shown = customer.get("/claims/{id}")
-  if shown.json_at("form") == "null" { return "none" }
-  facts = List.filled_by(
-    shown.int_at("form.questions.size"),
-    i => shown.text_at("form.questions.{i}.fact"),
-  )
-  "round {shown.int_at("form.round")}: {facts.join(" ")}"
+  facts = asked_facts(shown)
+  if facts.is_empty() { "none" } else { "round {shown.int_at("form.round")}: {facts.join(" ")}" }
+}
+
+fn asked_facts(shown: Reply) -> List<Text> {
+  if shown.json_at("form") == "null" { return [] }
+  List.filled_by(shown.int_at("form.questions.size"), i => shown.text_at("form.questions.{i}.fact"))
 }
 
 // The statuses of a flood's jobs: plumbing, contents and building.
@@ -547,6 +549,143 @@ test "correcting a shared fact reopens jobs in open claims, and not in closed on
     expect statuses_of(ann, closed) == "finished finished finished"
     expect ann.get("/claims/{closed}").text_at("answers.account.value") == "a-1"
   })
+}
+
+type JobNumber = Int where 0 <= it <= 2
+
+// The first Topic of `finish` and `ask` is one to use. `ask_if` depends on owning the home.
+type Action =
+  | answer(Topic, Bool)
+  | finish(JobNumber, Topic)
+  | ask(JobNumber, Topic, Topic, Topic)
+  | ask_if(JobNumber, Topic, Bool)
+  | short_wait
+  | long_wait
+  | crash
+
+// Has Sam hand in a job that uses `topic` if that's on file, and does the same in the model.
+fn examine_in_both(
+  office: Office,
+  edit model: Model,
+  job: JobNumber,
+  topic: Topic?,
+  asks: List<Ask>,
+) {
+  specialty = ["plumbing", "contents", "building"][job]
+  taken = take_job(office.sam, specialty, office.id)
+  expect taken.status() == if model.jobs[job].status == "ready" { 200 } else { 409 }
+  if taken.status() != 200 { return }
+
+  var used = List<Topic>(), versions = Map<Text, Int>()
+  if topic is some(read) and model.known(read) is not none {
+    used.push(read)
+    versions[read.name] = taken.int_at("answers.{read.name}.version")
+  }
+
+  questions = asks.map(ask => {
+    only_if =
+      ask.if_owns.map(owns => json.object().put("owns_home", yes_or_no(owns)).finish()) else "\{}"
+    "\{\"fact\":\"{ask.topic.name}\",\"only_if\":{only_if}}"
+  })
+
+  reply = if asks.is_empty() {
+    finish(office.sam, specialty, office.id, json.encode(versions))
+  } else {
+    park(
+      office.sam,
+      specialty,
+      office.id,
+      "\{\"used\":{json.encode(versions)},\"questions\":[{questions.join(",")}]}",
+    )
+  }
+
+  expect reply.status() == 200
+  model.examine(job, used, asks)
+}
+
+fn yes_or_no(is_yes: Bool) -> Text {
+  if is_yes { "yes" } else { "no" }
+}
+
+fn act(office: Office, edit model: Model, action: Action) {
+  match action {
+    :answer(topic, is_yes) => {
+      expect send_answers(
+        office.ann,
+        office.id,
+        json.object().put(topic.name, yes_or_no(is_yes)).finish(),
+      ).status() == 200
+      model.answer(topic, is_yes)
+    }
+    :finish(job, used) => examine_in_both(office, edit model, job, used, [])
+    :ask(job, used, first, second) =>
+      examine_in_both(office, edit model, job, used, [Ask { topic: first }, Ask { topic: second }])
+    :ask_if(job, topic, owns) => examine_in_both(office, edit model, job, none, [
+      Ask { topic: :owns_home },
+      Ask { topic, if_owns: owns },
+    ])
+    // No sum of these lands on a deadline, where the milliseconds that requests take would matter.
+    :short_wait => {
+      wait(35m)
+      model.pass(35)
+    }
+    :long_wait => {
+      wait(735m)
+      model.pass(735)
+    }
+    :crash => {
+      kill()
+      start([])
+    }
+  }
+}
+
+type Actions = List<Action> where 8 <= it.size <= 40
+
+test "the server agrees with a plain model" (actions: Actions) with scenarios {
+  set_time_limit(5m)
+  with_office(office => {
+    var model = Model {}
+    for action in actions {
+      act(office, edit model, action)
+      expect statuses_of(office.ann, office.id) == model.jobs.map(job => copy job.status).join(" ")
+
+      shown = office.ann.get("/claims/{office.id}")
+      expect shown.int_at("rounds") == model.rounds
+      expect asked_facts(shown).sorted() == model.sent.map(topic => "{topic.name}").sorted()
+    }
+  })
+}
+
+// This runs many times, with a crash, a power loss, a full disk or a failed sync at each write.
+test "whatever fails, what was acknowledged is kept and retries make one round" with scenarios {
+  with_office((Office { sam, ann, id, .. }) => {
+    for specialty in ["plumbing", "contents", "building"] { _ = take_job(sam, specialty, id) }
+    replies = simulate(() => tasks.map_index(4, i => send_with_key(sam, ann, id, i)))
+
+    shown = ann.get("/claims/{id}")
+    for i, (path, value) in [
+      ("jobs.plumbing", "parked"),
+      ("jobs.contents", "parked"),
+      ("jobs.building", "finished"),
+      ("answers.damp.value", "12"),
+    ] {
+      if replies[i].end is :status(200) { expect shown.text_at(path) == value }
+    }
+
+    for i in 0..4 { expect send_with_key(sam, ann, id, i).status() == 200 }
+    expect form_of(ann, id) == "round 1: receipt"
+  })
+}
+
+fn send_with_key(sam: TestClient, ann: TestClient, id: Str, i: Int) -> Reply {
+  client = (if i == 3 { ann } else { sam }).with_header("idempotency-key", "key-{i}")
+  match i {
+    0 => client.post("/queue/plumbing/{id}/park", asking(["receipt", "damp"]))
+    1 => client.post("/queue/contents/{id}/park", asking(["receipt"]))
+    2 => client.post("/queue/building/{id}/finish", `{"finding":"Fine.","used":{}}`)
+    else => send_answers(client, id, `{"damp":"12"}`)
+  }
 }
 
 // The next two tests find each route by themselves. If one of them can't make a request work, send
