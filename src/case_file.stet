@@ -57,6 +57,21 @@ pub type CaseFile {
 
   claim if @is_closed { are_all_finished(@jobs) }
 
+  // An examined job is left alone, unless an answer that it used has changed, or it was parked and
+  // has no open question left.
+  claim every method {
+    every specialty, job in old @jobs {
+      @jobs.get(specialty) is some(after)
+        and (job.status is :ready
+          or if job.is_current(@answers)
+              and (job.status is :finished or job.has_open_question(@answers, @settled_at)) {
+                identical(after, job)
+              } else {
+                after.status is :ready
+              })
+    }
+  }
+
   // A round starts only once every available job is examined, or a question has waited its limit.
   claim every method {
     @form.rounds.size == old @form.rounds.size
@@ -103,12 +118,38 @@ pub fn CaseFile.new(kind_name: Str, kind: Kind, description: Str, now: Moment) -
 pub fn CaseFile.take_job(edit self, specialty: Str, specialist: Str, now: Moment) {
   require @jobs.has(specialty)
 
+  // Nobody loses a job within their hold, and any other ready job can be taken.
+  claim succeeds
+    == ((old @jobs)[specialty].status is :ready
+      and not ((old @jobs)[specialty].hold is some(hold)
+        and hold.specialist != specialist
+        and now < hold.until))
+  claim if succeeds { @jobs[specialty].is_held_by(specialist) }
+
   @jobs[specialty].hold_for(specialist, now)
+}
+
+spec fn records(job: Job, report: Report) -> Bool {
+  identical(job.used, report.used) and match report.outcome {
+    :finish(finding) => job.status is :finished and job.finding == finding
+    :park(questions) => job.status is not :finished and identical(job.questions, questions)
+  }
 }
 
 // Finishes or parks a job.
 pub fn CaseFile.examine_job(edit self, specialty: Str, report: Report, now: Moment) {
   require @jobs.has(specialty)
+
+  // A report is accepted from the job's holder, if the answers that it used are current and valid.
+  claim succeeds
+    == ((old @jobs)[specialty].is_held_by(report.specialist)
+      and every fact, version in report.used {
+        (old @answers).get(fact) is some(on_file)
+          and on_file.version == version
+          and on_file.is_valid(now)
+      })
+
+  claim if succeeds { @settled_at == now and records(@jobs[specialty], report) }
 
   @jobs[specialty].examine(report, @answers, now)
   settle(edit @jobs, edit @form, @answers, @waiting_limit_seconds, now)
@@ -126,14 +167,22 @@ spec fn is_corrected(used: Used, answers: Answers, statements: Map<Text, Stateme
 pub fn CaseFile.reply(edit self, statements: Map<Text, Statement>, now: Moment) {
   claim fails == old @is_closed
 
-  // A correction reopens every finished job that used the answer, and leaves the others alone.
+  claim if succeeds {
+    @settled_at == now and every fact, statement in statements {
+      @answers.get(fact) is some(filed)
+        and filed.value == statement.value
+        and filed.expires_at == statement.expires_at
+    }
+  }
+
+  // A correction reopens every job that used the answer, and no other finished job.
   claim every specialty, job in old @jobs {
-    if succeeds and job.status is :finished {
+    if succeeds and job.status is not :ready {
       @jobs.get(specialty) is some(after)
         and if is_corrected(job.used, old @answers, statements) {
           after.status is :ready
         } else {
-          identical(after, job)
+          job.is_current(@answers) and (job.status is :parked or identical(after, job))
         }
     }
   }
@@ -173,6 +222,8 @@ pub fn CaseFile.form_due_at(self) -> Moment? {
 
 // Does what the passing of time calls for.
 pub fn CaseFile.catch_up(edit self, now: Moment) {
+  claim @settled_at == now
+
   settle(edit @jobs, edit @form, @answers, @waiting_limit_seconds, now)
   @settled_at = now
 }

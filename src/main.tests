@@ -369,6 +369,19 @@ test "a fact on file is asked for only once it has expired" with scenarios {
   })
 }
 
+test "an answer that expires while its job is parked is asked for again" with scenarios {
+  with_office((Office { sam, ann, id, .. }) => {
+    _ = finish(sam, "contents", id, `{}`)
+    _ = finish(sam, "building", id, `{}`)
+    _ = park(sam, "plumbing", id, asking(["damp", "receipt"]))
+    _ = send_answers(ann, id, `{"damp":"12"}`)
+    wait(day)
+    _ = send_answers(ann, id, `{"receipt":"r-1"}`)
+    expect form_of(ann, id) == "round 2: damp"
+      and statuses_of(ann, id) == "parked finished finished"
+  })
+}
+
 test "a correction reopens a parked job that used the answer, and withdraws its questions"
     with scenarios {
   with_office((Office { sam, ann, id, .. }) => {
