@@ -48,7 +48,7 @@ fn main() {
   host = settings.host("HOST") else "127.0.0.1"
   port = settings.port("PORT") else 8080
   http_config = http.Config {
-    max_body: 262_144,
+    max_body: 1 << 20,  // enough to answer every fact in one reply
     staff_role: manager_role,
     logged_params: ["id", "specialty"],  // The log shows these, so they mustn't be secrets.
   }

@@ -1,0 +1,118 @@
+#!/usr/bin/env python3
+"""Runs the largest catalog and claims that the limits allow through the built server, and kills it."""
+import json
+import os
+import subprocess
+import time
+import urllib.error
+import urllib.request
+
+MANAGER = {"name": "mia", "password": "a long password"}
+slowest = {}
+
+
+def start():
+    settings = {"MANAGER_NAME": MANAGER["name"], "MANAGER_PASSWORD": MANAGER["password"]}
+    server = subprocess.Popen([os.environ["PROGRAM"]], env=os.environ | settings, stdout=subprocess.PIPE)
+    assert server.stdout.readline(), "the server didn't start"
+    return server
+
+
+def call(member, route, body=None, expected=200, **parts):
+    method, path = route.format(**parts).split()
+    headers = {"content-type": "application/json"}
+    if member:
+        headers["authorization"] = "Bearer " + member["token"]
+    data = None if body is None else json.dumps(body).encode()
+    request = urllib.request.Request(os.environ["URL"] + path, data, headers, method=method)
+    began = time.monotonic()
+    try:
+        reply = urllib.request.urlopen(request, timeout=60)
+    except urllib.error.HTTPError as refusal:
+        reply = refusal
+    text = reply.read()
+    slowest[route] = max(slowest.get(route, 0), time.monotonic() - began)
+    assert reply.status == expected, (route, reply.status, text[:300])
+    return json.loads(text)
+
+
+def names(prefix, count):
+    return [f"{prefix}{i}".rjust(64, "_") for i in range(count)]
+
+
+PROSE = "p" * 2000
+SPECIALTIES, CHOICES = names("specialty", 20), names("choice", 50)
+CHAIN, TEXTS = names("chain", 49), names("text", 451)
+
+
+def set_up(mia, sam):
+    for name in CHAIN:
+        call(mia, "PUT /facts/{name}", {"prompt": PROSE, "choices": CHOICES}, name=name)
+    for name in TEXTS:
+        call(mia, "PUT /facts/{name}", {"prompt": PROSE, "is_shared": True}, name=name)
+    jobs = [{"specialty": specialty, "brief": PROSE} for specialty in SPECIALTIES]
+    for name in ["flood"] + names("kind", 499):
+        call(mia, "PUT /kinds/{name}", {"jobs": jobs, "waiting_limit_seconds": 3600}, name=name)
+    call(mia, "PUT /specialists/{id}", {"specialties": SPECIALTIES}, id=sam["id"])
+    assert len(call(sam, "GET /facts")["facts"]) == 500
+    assert len(call(sam, "GET /kinds")["kinds"]) == 500
+
+
+def hand_in(sam, id, specialty, action, report):
+    call(sam, "POST /queue/{specialty}/{id}/take", specialty=specialty, id=id)
+    call(sam, "POST /queue/{specialty}/{id}/" + action, report, specialty=specialty, id=id)
+
+
+def park_on_longest_chains(sam, id, used):
+    """Each question hangs on the one before it, and each job wants different choices."""
+    for specialty, choice in zip(SPECIALTIES, CHOICES):
+        questions = [{"fact": CHAIN[0]}]
+        for parent, fact in zip(CHAIN, CHAIN[1:] + TEXTS[:1]):
+            questions.append({"fact": fact, "only_if": {parent: choice}})
+        hand_in(sam, id, specialty, "park", {"used": used, "questions": questions})
+
+
+def answer(ann, id, facts, value):
+    return call(ann, "POST /claims/{id}/answers", {"answers": dict.fromkeys(facts, value)}, id=id)
+
+
+server = start()
+try:
+    mia = call(None, "POST /login", MANAGER)
+    sam, ann = (call(None, "POST /join", MANAGER | {"name": name}) for name in ["sam", "ann"])
+    set_up(mia, sam)
+    new_claim = {"kind": "flood", "description": PROSE}
+    ids = [call(ann, "POST /claims", new_claim, 201)["id"] for _ in range(50)]
+    call(ann, "POST /claims", new_claim, 409)
+
+    # These go into all 50 claims.
+    answer(ann, ids[0], TEXTS[1:], "a" * 1000)
+    used = dict.fromkeys(TEXTS[1:], 1)
+    park_on_longest_chains(sam, ids[0], used)
+    for specialty in SPECIALTIES:
+        hand_in(sam, ids[1], specialty, "finish", {"used": used, "finding": PROSE})
+
+    server.kill()
+    server.wait()
+    server = start()
+    form = call(ann, "GET /claims/{id}", id=ids[0])["form"]
+    assert form["round"] == 1 and len(form["questions"]) == 50
+    assert call(mia, "GET /manage/claims/{id}", id=ids[1])["progress"] == "complete"
+    assert call(mia, "GET /manage/claims/{id}", id=ids[0])["progress"] == "with_customer"
+    assert len(call(mia, "GET /manage/claims")["items"]) == 50
+    assert len(call(ann, "GET /claims")["items"]) == 50
+    assert len(call(sam, "GET /queue/{specialty}", specialty=SPECIALTIES[0])["items"]) == 48
+
+    # The first choice rules out every job's chain but the first.
+    jobs = answer(ann, ids[0], CHAIN, CHOICES[0])["jobs"]
+    assert list(jobs.values()) == ["parked"] + ["ready"] * 19
+    assert answer(ann, ids[0], TEXTS, "b" * 1000)["form"] is None
+    assert set(call(ann, "GET /claims/{id}", id=ids[1])["jobs"].values()) == {"ready"}
+
+    server.terminate()
+    assert server.wait(30) == 0, "the server didn't stop cleanly"
+finally:
+    server.kill()
+
+for route, seconds in slowest.items():
+    print(f"{seconds:.3f} s  {route}")
