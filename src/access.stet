@@ -36,7 +36,9 @@ pub fn as_specialist(
   stored: Private<CaseFile>,
 ) -> read CaseFile? {
   claim if result is some(file) {
-    has_specialty(state, caller.id, specialty) and file.jobs.has(specialty)
+    file.jobs.has(specialty)
+      and state.specialists.row(caller.id) is some(theirs)
+      and any each in theirs { each == specialty }
   }
 
   // Nobody assesses their own claim.

@@ -32,7 +32,11 @@ pub type CaseFile {
   // Nobody is asked for a fact that no job is waiting for.
   // allow(slow-guard): a claim has at most 20 jobs, of 50 questions each.
   claim every fact, _ in @form.questions {
-    any _, job in @jobs { job.waits_for(fact, @answers, @settled_at) }
+    any _, job in @jobs {
+      job.status is :parked and any question in job.questions {
+        question.fact == fact and question.is_open(@answers, @settled_at)
+      }
+    }
   }
 
   // No job is forgotten. A parked one has an open question, and the form has all of those.
@@ -286,6 +290,10 @@ fn wanted_facts(jobs: Jobs, answers: Answers, now: Moment) -> Set<Text> {
   wanted
 }
 
-fn has_ready_job(jobs: Jobs) -> Bool { jobs.any((_, job) => job.status is :ready) }
+fn has_ready_job(jobs: Jobs) -> Bool {
+  claim result == any _, job in jobs { job.status is :ready }
+
+  jobs.any((_, job) => job.status is :ready)
+}
 
 fn are_all_finished(jobs: Jobs) -> Bool { jobs.all((_, job) => job.status is :finished) }

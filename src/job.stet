@@ -33,6 +33,8 @@ pub data Report { specialist: Text, used: Used, outcome: Outcome }
 pub type Refusal = not_ready | taken | not_held | stale(Text)
 
 pub fn Job.is_held_by(self, specialist: Str) -> Bool {
+  claim result == (@status is :ready and @hold?.specialist == specialist)
+
   @status is :ready and @hold is some(hold) and hold.specialist == specialist
 }
 
@@ -83,6 +85,8 @@ pub fn Job.is_current(self, answers: Answers) -> Bool {
 }
 
 pub fn Job.has_open_question(self, answers: Answers, now: Moment) -> Bool {
+  claim result == any question in @questions { question.is_open(answers, now) }
+
   @questions.any(question => question.is_open(answers, now))
 }
 
