@@ -21,3 +21,34 @@
    an answer that I've since changed.
 6. Only I, the managers and the specialists who work on my claim can see it, and only I can answer.
 7. An answer or a finding that the service has acknowledged is never lost.
+
+## Other rules
+- A job is "available" while it's ready, whether or not a specialist holds it. A claim has one job for
+  each specialty, and jobs don't depend on each other.
+- The waiting limit belongs to the kind of claim. A claim keeps the limit and the jobs that it was
+  opened with.
+- A released form appears on the customer's claim. Nothing is mailed.
+- A customer may answer part of a form, or a fact that nobody asked for. One bad answer refuses the
+  whole reply.
+- A correction is an answer whose text differs, byte for byte, from the last one, even if that had
+  expired. Sending the same text renews it and reopens nothing.
+- Expiry doesn't reopen a finished job. If an answer that a parked job asked for expires, it's asked
+  again at the claim's next answer, report or release.
+- A job used only the answers that its specialist named. One that dropped a question of the job's
+  isn't added for them.
+- A correction also reopens a parked job that used the answer, and withdraws its questions.
+- A dropped question comes back, in a new round, if its job is still parked when the answer that
+  dropped it is corrected.
+- A question that's already on the customer's form doesn't start another round.
+- A job that's parked with nothing to wait for goes straight back to the queue.
+- A condition names a choice of an earlier question in the same list, and inherits that question's
+  conditions. If the fact is there twice, the nearer one counts.
+- A hold lasts an hour, and after that until someone else takes the job. Taking it again renews it.
+- Anyone may join as a customer. Nobody assesses their own claim, and customers don't see findings.
+- Facts, claims and accounts are never deleted. A fact's choices and sharing can't change, and a new
+  validity applies only to later answers.
+- A name is 1 to 64 lower-case letters, digits or underscores. An answer has at most 1,000 bytes, and
+  other text 2,000.
+- Quotas: 500 facts of 50 choices, 500 kinds of 20 jobs, 50 questions for a job, 100 specialties for a
+  member, 50 open claims for a customer and 1,000 versions of an answer. A shared answer rewrites all
+  of the customer's open claims in one change, which the store limits to 64 MiB.
