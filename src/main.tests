@@ -672,6 +672,7 @@ test "the server agrees with a plain model" (actions: Actions) with scenarios {
 
 // This runs many times, with a crash, a power loss, a full disk or a failed sync at each write.
 test "whatever fails, what was acknowledged is kept and retries make one round" with scenarios {
+  set_time_limit(120s)
   with_office((Office { sam, ann, id, .. }) => {
     for specialty in ["plumbing", "contents", "building"] { _ = take_job(sam, specialty, id) }
     replies = simulate(() => tasks.map_index(4, i => send_with_key(sam, ann, id, i)))
