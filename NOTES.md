@@ -40,6 +40,8 @@
 - A dropped question comes back, in a new round, if its job is still parked when the answer that
   dropped it is corrected.
 - A question that's already on the customer's form doesn't start another round.
+- A sent question leaves the form if the only jobs that still need it make it hang on a question that
+  hasn't been sent. It then waits like a new one, and comes back only in a round.
 - A job that's parked with nothing to wait for goes straight back to the queue.
 - A condition names a choice of an earlier question in the same list, and inherits that question's
   conditions. If the fact is there twice, the nearer one counts.

@@ -85,16 +85,23 @@ pub type CaseFile {
   }
 
   // A question reaches the customer only in a round that's counted, and its wait never restarts.
+  // One that was sent waits again only if the customer can no longer be shown it.
   claim every method {
     every fact, stage in @form.questions {
-      stage
-        == if @form.rounds.size > old @form.rounds.size {
-          Stage.sent
-        } else {
-          (old @form).questions.get(fact) else :waiting(@settled_at)
-        }
+      if @form.rounds.size > old @form.rounds.size {
+        stage is :sent
+      } else {
+        stage == ((old @form).questions.get(fact) else :waiting(@settled_at))
+          or ((old @form).is_sent(fact)
+            and stage == :waiting(@settled_at)
+            and not is_shown(fact, @jobs, old @form, @answers, @settled_at))
+      }
     }
   }
+
+spec fn is_shown(fact: Str, jobs: Jobs, form: Form, answers: Answers, now: Moment) -> Bool {
+  any _, job in jobs { job.shows(fact, form, answers, now) }
+}
 
 spec fn has_overdue_question(form: Form, limit_seconds: Seconds, now: Moment) -> Bool {
   any _, stage in form.questions {
@@ -197,22 +204,18 @@ pub fn CaseFile.reply(edit self, statements: Map<Text, Statement>, now: Moment) 
   @settled_at = now
 }
 
-fn CaseFile.is_sent(self, fact: Str) -> Bool { @form.questions.get(fact) is some(:sent) }
-
 // The cases in which the customer has to give this fact, which are none if it isn't on their form.
-// One is left out while it hangs on a question that's still waiting, since they couldn't tell if it
-// applies.
 pub fn CaseFile.asked_when(self, fact: Str) -> List<Conditions> {
-  claim if not @is_sent(fact) { result.is_empty() }
+  claim if not @form.is_sent(fact) { result.is_empty() }
 
   var cases = List<Conditions>()
-  if not @is_sent(fact) { return cases }
+  if not @form.is_sent(fact) { return cases }
   for _, job in @jobs {
     if job.status is not :parked { continue }
     for question in job.questions {
-      if question.fact != fact or not question.is_open(@answers, @settled_at) { continue }
-      undecided = question.undecided(@answers, @settled_at)
-      if undecided.all((parent, _) => @is_sent(parent)) { cases.push_unique(undecided) }
+      if question.fact == fact and @form.shows(question, @answers, @settled_at) {
+        cases.push_unique(question.undecided(@answers, @settled_at))
+      }
     }
   }
 
@@ -243,12 +246,17 @@ pub type Progress = in_review | with_customer | complete | closed
 pub fn CaseFile.progress(self) -> Progress {
   if @is_closed { return :closed }
   if are_all_finished(@jobs) { return :complete }
-  if @form.questions.any((_, stage) => stage is :sent) { :with_customer } else { :in_review }
+  has_form = @jobs.any(
+    (_, job) => job.status is :parked
+      and job.questions.any(question => @form.shows(question, @answers, @settled_at))
+  )
+  if has_form { :with_customer } else { :in_review }
 }
 
 // Brings the jobs and the form up to date. Jobs wake first, since a form waits for those too.
 fn settle(edit jobs: Jobs, edit form: Form, answers: Answers, limit_seconds: Seconds, now: Moment) {
   wake_jobs(edit jobs, answers, now)
+  form.withdraw_all_but(shown_facts(jobs, form, answers, now))
   form.gather(wanted_facts(jobs, answers, now), now)
   limit = Duration.from_seconds(limit_seconds)
   if form.reason_to_release(has_ready_job(jobs), limit, now) is some(reason) {
@@ -288,6 +296,23 @@ fn wanted_facts(jobs: Jobs, answers: Answers, now: Moment) -> Set<Text> {
   }
 
   wanted
+}
+
+fn shown_facts(jobs: Jobs, form: Form, answers: Answers, now: Moment) -> Set<Text> {
+  claim every fact: Text { result.has(fact) == is_shown(fact, jobs, form, answers, now) }
+
+  var shown = Set<Text>()
+  for _, job in jobs {
+    invariant every fact: Text {
+      shown.has(fact) == any specialty, seen in jobs {
+        not _rest.has(specialty) and seen.shows(fact, form, answers, now)
+      }
+    }
+
+    shown.add_all(job.shown_facts(form, answers, now))
+  }
+
+  shown
 }
 
 fn has_ready_job(jobs: Jobs) -> Bool {

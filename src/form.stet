@@ -1,4 +1,6 @@
 // The one form of a claim, in which every parked job's questions are gathered.
+import ./answer { Answers }
+import ./question { Question }
 
 // A question waits, from the given time, until a form is released with it.
 pub type Stage = waiting(Moment) | sent
@@ -11,6 +13,43 @@ pub data Round { released_at: Moment, reason: Reason, question_count: Int }
 pub data Form {
   questions: Map<Text, Stage> = Map(),  // by fact, which is what merges duplicates
   rounds: List<Round> = [],
+}
+
+pub fn Form.is_sent(self, fact: Str) -> Bool { @questions.get(fact) is some(:sent) }
+
+// Whether a parked job's question is put to the customer. It isn't while it hangs on one that they
+// haven't been sent, since they couldn't tell if it applies.
+pub fn Form.shows(self, question: Question, answers: Answers, now: Moment) -> Bool {
+  claim result
+    == (@questions.get(question.fact) == Stage.sent
+      and question.is_open(answers, now)
+      and every parent, _ in question.only_if {
+        @questions.get(parent) == Stage.sent
+          or (answers.get(parent) is some(given) and given.is_valid(now))
+      })
+
+  @is_sent(question.fact)
+    and question.is_open(answers, now)
+    and question.only_if.all(
+      (parent, _) => @is_sent(parent) or answer.valid_value(answers, parent, now) is not none
+    )
+}
+
+// Forgets that a question was sent once the customer no longer sees it. If it's still wanted, it
+// then has to wait for a round like a new one.
+pub fn Form.withdraw_all_but(edit self, shown: Set<Text>) {
+  claim every fact: Text {
+    @questions.get(fact)
+      == if (old self).is_sent(fact) and not shown.has(fact) {
+        none
+      } else {
+        (old @questions).get(fact)
+      }
+  }
+
+  claim @rounds == old @rounds
+
+  @questions.retain((fact, stage) => stage is :waiting(_) or shown.has(fact))
 }
 
 // Makes the form's questions exactly those that are wanted. One that's there already keeps its

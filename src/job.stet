@@ -1,5 +1,6 @@
 // One specialist's share of a claim.
 import ./answer { Answers }
+import ./form { Form }
 import ./question { Question }
 
 pub type Status = ready | parked | finished
@@ -103,6 +104,23 @@ pub fn Job.awaited_facts(self, answers: Answers, now: Moment) -> Set<Text> {
   Set.of(
     @questions
       .filter(question => question.is_open(answers, now))
+      .map(question => copy question.fact)
+  )
+}
+
+// Whether the job is parked, and the customer sees its question about this fact.
+pub spec fn Job.shows(self, fact: Str, form: Form, answers: Answers, now: Moment) -> Bool {
+  @status is :parked
+    and any question in @questions { question.fact == fact and form.shows(question, answers, now) }
+}
+
+pub fn Job.shown_facts(self, form: Form, answers: Answers, now: Moment) -> Set<Text> {
+  claim every fact: Text { result.has(fact) == @shows(fact, form, answers, now) }
+
+  if @status is not :parked { return Set() }
+  Set.of(
+    @questions
+      .filter(question => form.shows(question, answers, now))
       .map(question => copy question.fact)
   )
 }

@@ -489,6 +489,40 @@ test "a dropped question comes back if the answer that dropped it is corrected" 
   })
 }
 
+// Leaves `landlord`, which was sent, wanted only if Ann rents, which she hasn't been asked yet.
+fn strand_the_landlord(office: Office) {
+  Office { sam, ann, id, .. } = office
+  _ = send_answers(ann, id, `{"receipt":"r-1"}`)
+  _ = park(sam, "plumbing", id, `{"used":{"receipt":1},"questions":[{"fact":"landlord"}]}`)
+  wait(61m)
+  _ = park(sam, "building", id, landlord_if_renting)
+  expect form_of(ann, id) == "round 1: landlord"
+
+  corrected = send_answers(ann, id, `{"receipt":"r-2"}`)
+  expect corrected.json_at("form") == "null" and corrected.text_at("progress") == "in_review"
+}
+
+test "a sent question that comes to hang on an unsent one goes out again with it" with scenarios {
+  with_office(office => {
+    strand_the_landlord(office)
+    wait(61m)
+    expect form_of(office.ann, office.id) == "round 2: owns_home landlord"
+  })
+}
+
+test "a question that has left the customer's form comes back only in a round" with scenarios {
+  with_office(office => {
+    Office { sam, ann, id, .. } = office
+    strand_the_landlord(office)
+    _ = send_answers(ann, id, `{"owns_home":"no"}`)
+    _ = park(sam, "plumbing", id, asking(["landlord"]))
+    expect form_of(ann, id) == "none"
+
+    _ = finish(sam, "contents", id, `{}`)
+    expect form_of(ann, id) == "round 2: landlord"
+  })
+}
+
 test "managers see how many rounds each claim took, and why each began" with scenarios {
   with_office((Office { mia, sam, ann, id }) => {
     finish_all(sam, open_claim(ann), `{}`)
