@@ -4,7 +4,7 @@ import tasks
 import server/access_test { Customer }
 import server/request_search
 import server/scenarios { Reply, TestClient, anonymous, as_user, day, kill, start, wait }
-import ./model { Ask, Model, Topic }
+import ./comparison { Action, Comparison, Links, People }
 
 fn with_server(scene: fn()) {
   scenarios.run(main, settings: ["MANAGER_NAME=mia", "MANAGER_PASSWORD=mia password"], scene)
@@ -598,110 +598,46 @@ test "correcting a shared fact reopens jobs in open claims, and not in closed on
   })
 }
 
-type JobNumber = Int where 0 <= it <= 2
+fn compare_with_model(actions: [Action]) {
+  with_server(() => {
+    mia = log_in("mia")
+    expect mia.put("/kinds/flood", flood).status() == 200
+    var both = Comparison(People {
+      mia,
+      sam: hire(mia, "sam", ["plumbing", "contents", "building"]).0,
+      pat: hire(mia, "pat", ["plumbing", "contents", "building"]).0,
+      ann: sign_up("ann"),
+      bo: sign_up("bo"),
+    })
 
-// The first Topic of `finish` and `ask` is one to use. `ask_if` depends on owning the home.
-type Action =
-  | answer(Topic, Bool)
-  | finish(JobNumber, Topic)
-  | ask(JobNumber, Topic, Topic, Topic)
-  | ask_if(JobNumber, Topic, Bool)
-  | short_wait
-  | long_wait
-  | crash
-
-// Has Sam hand in a job that uses `topic` if that's on file, and does the same in the model.
-fn examine_in_both(
-  office: Office,
-  edit model: Model,
-  job: JobNumber,
-  topic: Topic?,
-  asks: List<Ask>,
-) {
-  specialty = ["plumbing", "contents", "building"][job]
-  taken = take_job(office.sam, specialty, office.id)
-  expect taken.status() == if model.jobs[job].status == "ready" { 200 } else { 409 }
-  if taken.status() != 200 { return }
-
-  var used = List<Topic>(), versions = Map<Text, Int>()
-  if topic is some(read) and model.known(read) is not none {
-    used.push(read)
-    versions[read.name] = taken.int_at("answers.{read.name}.version")
-  }
-
-  questions = asks.map(ask => {
-    only_if =
-      ask.if_owns.map(owns => json.object().put("owns_home", yes_or_no(owns)).finish()) else "\{}"
-    "\{\"fact\":\"{ask.topic.name}\",\"only_if\":{only_if}}"
+    for action in actions { both.step(action) }
   })
-
-  reply = if asks.is_empty() {
-    finish(office.sam, specialty, office.id, json.encode(versions))
-  } else {
-    park(
-      office.sam,
-      specialty,
-      office.id,
-      "\{\"used\":{json.encode(versions)},\"questions\":[{questions.join(",")}]}",
-    )
-  }
-
-  expect reply.status() == 200
-  model.examine(job, used, asks)
-}
-
-fn yes_or_no(is_yes: Bool) -> Text {
-  if is_yes { "yes" } else { "no" }
-}
-
-fn act(office: Office, edit model: Model, action: Action) {
-  match action {
-    :answer(topic, is_yes) => {
-      expect send_answers(
-        office.ann,
-        office.id,
-        json.object().put(topic.name, yes_or_no(is_yes)).finish(),
-      ).status() == 200
-      model.answer(topic, is_yes)
-    }
-    :finish(job, used) => examine_in_both(office, edit model, job, used, [])
-    :ask(job, used, first, second) =>
-      examine_in_both(office, edit model, job, used, [Ask { topic: first }, Ask { topic: second }])
-    :ask_if(job, topic, owns) => examine_in_both(office, edit model, job, none, [
-      Ask { topic: :owns_home },
-      Ask { topic, if_owns: owns },
-    ])
-    // No sum of these lands on a deadline, where the milliseconds that requests take would matter.
-    :short_wait => {
-      wait(35m)
-      model.pass(35)
-    }
-    :long_wait => {
-      wait(735m)
-      model.pass(735)
-    }
-    :crash => {
-      kill()
-      start([])
-    }
-  }
 }
 
 type Actions = List<Action> where 8 <= it.size <= 40
 
 test "the server agrees with a plain model" (actions: Actions) with scenarios {
   set_time_limit(5m)
-  with_office(office => {
-    var model = Model {}
-    for action in actions {
-      act(office, edit model, action)
-      expect statuses_of(office.ann, office.id) == model.jobs.map(job => copy job.status).join(" ")
+  compare_with_model(actions)
+}
 
-      shown = office.ann.get("/claims/{office.id}")
-      expect shown.int_at("rounds") == model.rounds
-      expect asked_facts(shown).sorted() == model.sent.map(topic => "{topic.name}").sorted()
-    }
-  })
+type FewActions = List<Action> where it.size <= 6
+
+// Generated histories seldom get this far by themselves.
+test "the model agrees when a form's job is reopened while a later job's questions wait" (
+  sent: Links,
+  waiting: Links,
+  actions: FewActions,
+) with scenarios {
+  set_time_limit(5m)
+  opening: List<Action> = [
+    :answer(:has_receipt, true),
+    :park(0, :has_receipt, sent),
+    :long_wait,
+    :park(1, :is_damp, waiting),
+    :answer(:has_receipt, false),
+  ]
+  compare_with_model(opening + actions)
 }
 
 // This runs many times, with a crash, a power loss, a full disk or a failed sync at each write.

@@ -1,86 +1,197 @@
-// A slow, plain version of one flood claim, written from the spec's words. It calls nothing of the
-// server's, and main.tests compares the two. Time is in minutes, and every answer is yes or no.
+// A slow, plain version of some flood claims, written from the spec's words. It calls nothing of
+// the server's, and main.tests compares the two. Time is in minutes, and every answer is yes or no.
 
-pub type Topic = receipt | owns_home | landlord | damp
+pub table Topic | is_shared: Bool | lifetime: Int? {
+  has_receipt   | false           | none
+  is_damp       | false           | 1_440
+  owns_home     | true            | none
+  is_insured    | true            | 1_440
+}
 
-// A question, and the answer about owning the home without which it's irrelevant.
-pub data Ask { topic: Topic, if_owns: Bool? = none }
+pub type Condition = (Topic, Bool)
 
-pub data Work { status: Text = "ready", used: List<Topic> = [], asks: List<Ask> = [] }
-pub data Given { topic: Topic, is_yes: Bool, at: Int }
+// A question as its specialist wrote it, with conditions on earlier ones in the same list.
+pub data Ask { topic: Topic, only_if: List<Condition> = [] }
 
-pub data Model {
-  now: Int = 0,
+pub data Work {
+  status: Text = "ready",
+  holder: Text? = none,
+  held_until: Int = 0,
+  used: List<Topic> = [],
+  asks: List<Ask> = [],
+}
+
+pub data Flood {
+  customer: Text,
   jobs: List<Work> = List.filled(3, Work {}),
-  history: List<Given> = [],
   waiting: List<(Topic, Int)> = [],
   sent: List<Topic> = [],
   rounds: Int = 0,
+  closed_after: Int? = none,  // how long the history was then
 }
+
+pub data Given { flood: Int, topic: Topic, is_yes: Bool, at: Int }
+
+// Answers aren't copied between claims here. Each claim looks them up in the one history.
+pub data Model { now: Int = 0, floods: List<Flood> = [], history: List<Given> = [] }
 
 const waiting_limit = 60
-const damp_lifetime = 24 * 60
+const hold_time = 60
 
-pub fn Model.known(self, topic: Topic) -> Bool? {
-  latest = try @history.last_where(given => given.topic == topic)
-  if topic is :damp and @now >= latest.at + damp_lifetime { none } else { latest.is_yes }
+fn Model.concerns(self, given: Given, flood: Int) -> Bool {
+  given.flood == flood
+    or (given.topic.is_shared and @floods[given.flood].customer == @floods[flood].customer)
 }
 
-fn Model.needs(self, ask: Ask) -> Bool {
-  is_irrelevant = ask.if_owns is some(wanted) and @known(:owns_home) == some(not wanted)
-  @known(ask.topic) is none and not is_irrelevant
-}
-
-fn Model.is_wanted(self, topic: Topic) -> Bool {
-  @jobs.any(
-    job => job.status == "parked" and job.asks.any(ask => ask.topic == topic and @needs(ask))
+pub fn Model.latest(self, flood: Int, topic: Topic) -> Given? {
+  @history[..@floods[flood].closed_after else @history.size].last_where(
+    given => given.topic == topic and @concerns(given, flood)
   )
 }
 
-fn Model.update(edit self) {
-  for i in 0..@jobs.size {
-    if @jobs[i].status == "parked" and not @jobs[i].asks.any(ask => @needs(ask)) {
-      @jobs[i].status = "ready"
+pub fn Model.known(self, flood: Int, topic: Topic) -> Bool? {
+  latest = try @latest(flood, topic)
+  if topic.lifetime is some(minutes) and @now >= latest.at + minutes { none } else { latest.is_yes }
+}
+
+// All that has to be so for the question at `at` to matter: its conditions, and those of the
+// questions that they're about.
+fn conditions_of(asks: [Ask], at: Int) -> List<Condition> {
+  var all = copy asks[at].only_if
+  for (topic, _) in asks[at].only_if {
+    parent =
+      asks[..at].find_last_where(ask => ask.topic == topic) else panic("it was asked earlier")
+    for condition in conditions_of(asks, parent) { all.push_unique(condition) }
+  }
+
+  all
+}
+
+pub fn are_possible(asks: [Ask]) -> Bool {
+  List
+    .filled_by(asks.size, at => conditions_of(asks, at))
+    .all(all => all.all(((topic, is_yes)) => not all.has((topic, not is_yes))))
+}
+
+// For each of the job's questions about this topic that the customer still has to answer, the
+// conditions that aren't yet known to hold.
+fn Model.needs(self, flood: Int, job: Work, topic: Topic) -> List<List<Condition>> {
+  var cases = List<List<Condition>>()
+  if job.status != "parked" or @known(flood, topic) is not none { return cases }
+  for at, ask in job.asks {
+    all = conditions_of(job.asks, at)
+    is_irrelevant = all.any(((other, is_yes)) => @known(flood, other) == some(not is_yes))
+    if ask.topic == topic and not is_irrelevant {
+      cases.push(all.filter(((other, _)) => @known(flood, other) is none))
     }
   }
 
-  wanted = Topic.all.filter(topic => @is_wanted(topic))
-  @sent.retain(topic => wanted.has(topic))
-  @waiting.retain(((topic, _)) => wanted.has(topic))
+  cases
+}
+
+fn Model.all_needs(self, flood: Int, topic: Topic) -> List<List<Condition>> {
+  @floods[flood].jobs.flat_map(job => @needs(flood, job, topic))
+}
+
+// Those of `all_needs` that the customer could decide from the form that they have.
+pub fn Model.cases_on_form(self, flood: Int, topic: Topic) -> List<List<Condition>> {
+  @all_needs(flood, topic).filter(case => case.all(((other, _)) => @floods[flood].sent.has(other)))
+}
+
+pub fn Model.due_at(self, flood: Int) -> Int? {
+  (try @floods[flood].waiting.map(((_, since)) => since).min()) + waiting_limit
+}
+
+fn Model.update(edit self, flood: Int) {
+  for at, job in copy @floods[flood].jobs {
+    if job.status == "parked" and Topic.all.all(topic => @needs(flood, job, topic).is_empty()) {
+      @floods[flood].jobs[at].status = "ready"
+    }
+  }
+
+  // One question's leaving the form might take others with it.
+  for _ in Topic.all {
+    staying = @floods[flood].sent.filter(topic => not @cases_on_form(flood, topic).is_empty())
+    @floods[flood].sent = staying
+  }
+
+  wanted = Topic.all.filter(topic => not @all_needs(flood, topic).is_empty())
+  edit it = @floods[flood]
+  it.waiting.retain(((topic, _)) => wanted.has(topic))
   for topic in wanted {
-    if not @sent.has(topic) and not @waiting.any(((other, _)) => other == topic) {
-      @waiting.push((topic, @now))
+    if not it.sent.has(topic) and not it.waiting.any(((other, _)) => other == topic) {
+      it.waiting.push((topic, @now))
     }
   }
 
-  (_, oldest) = @waiting.first() else return
-  if @jobs.all(job => job.status != "ready") or @now >= oldest + waiting_limit {
-    @sent = wanted
-    @waiting = []
-    @rounds += 1
+  (_, oldest) = it.waiting.first() else return
+  if it.jobs.all(job => job.status != "ready") or @now >= oldest + waiting_limit {
+    it.sent = wanted
+    it.waiting = []
+    it.rounds += 1
   }
 }
 
-pub fn Model.answer(edit self, topic: Topic, is_yes: Bool) {
-  if @history.last_where(given => given.topic == topic)?.is_yes == some(not is_yes) {
-    for edit job in @jobs {
-      if job.used.has(topic) { job.status = "ready" }
+pub fn Model.progress(self, flood: Int) -> Text {
+  it = @floods[flood]
+  if it.closed_after is not none { return "closed" }
+  if it.jobs.all(job => job.status == "finished") { return "complete" }
+  if it.sent.is_empty() { "in_review" } else { "with_customer" }
+}
+
+// Returns false if the claim is closed.
+pub fn Model.answer(edit self, flood: Int, answers: [Condition]) -> Bool {
+  if @floods[flood].closed_after is not none { return false }
+  said = answers.map(((topic, is_yes)) => Given { flood, topic, is_yes, at: @now })
+  var affected: List<Int> = [flood]
+  for other in 0..@floods.size {
+    for given in said {
+      if @floods[other].closed_after is not none or not @concerns(given, other) { continue }
+      affected.push_unique(other)
+      if @latest(other, given.topic)?.is_yes != some(not given.is_yes) { continue }
+      for edit job in @floods[other].jobs {
+        if job.used.has(given.topic) { job.status = "ready" }
+      }
     }
   }
 
-  @history.push(Given { topic, is_yes, at: @now })
-  @update()
+  @history.extend(said)
+  for other in affected { @update(other) }
+  true
+}
+
+pub fn Model.may_take(self, flood: Int, job: Int, specialist: Str) -> Bool {
+  work = @floods[flood].jobs[job]
+  work.status == "ready"
+    and (work.holder is none or work.holder == specialist or @now >= work.held_until)
+}
+
+// Returns false if it's refused.
+pub fn Model.hold(edit self, flood: Int, job: Int, specialist: Str) -> Bool {
+  if not @may_take(flood, job, specialist) { return false }
+  @floods[flood].jobs[job].holder = specialist
+  @floods[flood].jobs[job].held_until = @now + hold_time
+  true
 }
 
 // The job is finished if it has nothing to ask.
-pub fn Model.examine(edit self, job: Int, used: List<Topic>, asks: List<Ask>) {
-  @jobs[job] = Work { status: if asks.is_empty() { "finished" } else { "parked" }, used, asks }
-  @update()
+pub fn Model.examine(edit self, flood: Int, job: Int, used: List<Topic>, asks: List<Ask>) {
+  status = if asks.is_empty() { "finished" } else { "parked" }
+  @floods[flood].jobs[job] = Work { status, used, asks }
+  @update(flood)
+}
+
+// Returns false if it's refused.
+pub fn Model.close(edit self, flood: Int) -> Bool {
+  if @progress(flood) == "complete" { @floods[flood].closed_after = @history.size }
+  @progress(flood) == "closed"
 }
 
 pub fn Model.pass(edit self, minutes: Int) {
   for _ in 0..minutes {
     @now += 1
-    if @waiting.any(((_, since)) => @now == since + waiting_limit) { @update() }
+    for flood in 0..@floods.size {
+      if @due_at(flood) == @now { @update(flood) }
+    }
   }
 }

@@ -1,0 +1,234 @@
+// Takes each step on both the running server and the plain model, and compares what they show.
+import json { Json }
+import server/scenarios { Reply, TestClient, kill, start, wait }
+import ./model { Ask, Condition, Flood, Model, Topic }
+
+const specialties: List<Text> = ["plumbing", "contents", "building"]
+
+pub type JobNumber = Int where 0 <= it <= 2
+
+// A question, and the answers that it needs to the question before it and to the job's first one.
+pub data Link { topic: Topic, if_previous: Bool? = none, if_first: Bool? = none }
+pub data Links { first: Topic, second: Link? = none, third: Link? = none, fourth: Link? = none }
+
+// A step is about the claim in hand. The Topic of a report is used, if it's on file.
+pub type Action =
+  | answer(Topic, Bool)
+  | answer_two(Topic, Bool, Topic, Bool)
+  | finish(JobNumber, Topic)
+  | park(JobNumber, Topic, Links)
+  | park_all(Topic, Links, Links)
+  | pat_takes(JobNumber)
+  | finish_all_and_close(Topic)
+  | open(is_bo: Bool)
+  | next_claim
+  | short_wait
+  | long_wait
+  | crash
+
+// Sam and Pat have every specialty, and Ann and Bo are customers.
+pub data People {
+  mia: TestClient,
+  sam: TestClient,
+  pat: TestClient,
+  ann: TestClient,
+  bo: TestClient,
+}
+
+pub type Comparison {
+  people: People,
+  started_at: Moment,
+  model: Model = Model {},
+  ids: List<Text> = [],
+  in_hand: Int = 0,
+}
+
+// The catalog has to have the kind "flood" already.
+pub fn Comparison.new(people: People) -> Comparison {
+  for topic in Topic.all {
+    fact = json.object()
+      .put("prompt", "{topic.name}?")
+      .put("choices", ["yes", "no"])
+      .put("is_shared", topic.is_shared)
+      .put("valid_for_seconds", topic.lifetime.map(minutes => minutes * 60))
+    expect people.mia.put("/facts/{topic.name}", fact.finish()).status() == 200
+  }
+
+  var comparison = Comparison { people, started_at: Clock.now() }
+  comparison.open(people.ann)
+  comparison
+}
+
+pub fn Comparison.step(edit self, action: Action) {
+  match action {
+    :answer(topic, is_yes) => @answer([(topic, is_yes)])
+    :answer_two(topic, is_yes, other, is_other_yes) =>
+      @answer([(topic, is_yes), (other, is_other_yes)][..if topic == other { 1 } else { 2 }])
+    :finish(job, topic) => @examine(job, topic, [])
+    :park(job, topic, links) => @examine(job, topic, asks_of(links))
+    :park_all(topic, first, second) => {
+      @examine(0, topic, asks_of(first))
+      @examine(1, none, asks_of(second))
+      @examine(2, topic, [])
+    }
+    :pat_takes(job) => _ = @take_job(copy @people.pat, job)
+    :finish_all_and_close(topic) => {
+      for job in 0..3 { @examine(job, topic, []) }
+      status = @people.mia.post("/manage/claims/{@ids[@in_hand]}/close", "").status()
+      expect status == if @model.close(@in_hand) { 200 } else { 409 }
+    }
+    :open(is_bo) => @open(copy if is_bo { @people.bo } else { @people.ann })
+    :next_claim => @in_hand = (@in_hand + 1) % @ids.size
+    // No sum of these lands on a deadline, where the milliseconds that requests take would matter.
+    :short_wait => @pass(35)
+    :long_wait => @pass(735)
+    :crash => {
+      kill()
+      start([])
+    }
+  }
+
+  for flood in 0..@ids.size { @compare_claim(flood) }
+  @compare_queues()
+}
+
+fn Comparison.open(edit self, customer: TestClient) {
+  @in_hand = @ids.size
+  @ids.push(customer.post("/claims", `{"kind":"flood","description":"Wet."}`).text_at("id"))
+  @model.floods.push(Flood { customer: customer.name })
+}
+
+fn Comparison.pass(edit self, minutes: Int) {
+  wait(1m * minutes)
+  @model.pass(minutes)
+}
+
+fn Comparison.customer_of(self, flood: Int) -> TestClient {
+  if @model.floods[flood].customer == "bo" { @people.bo } else { @people.ann }
+}
+
+fn as_choices(conditions: [Condition]) -> Map<Text, Text> {
+  Map.of(conditions, ((topic, is_yes)) => ("{topic.name}", yes_or_no(is_yes)))
+}
+
+fn yes_or_no(is_yes: Bool) -> Text {
+  if is_yes { "yes" } else { "no" }
+}
+
+fn Comparison.answer(edit self, answers: [Condition]) {
+  body = json.object().put("answers", as_choices(answers)).finish()
+  status = @customer_of(@in_hand).post("/claims/{@ids[@in_hand]}/answers", body).status()
+  expect status == if @model.answer(@in_hand, answers) { 200 } else { 409 }
+}
+
+fn asks_of(links: Links) -> List<Ask> {
+  var asks: List<Ask> = [Ask { topic: links.first }]
+  for link in [links.second, links.third, links.fourth].filter_map(link => link) {
+    previous = asks[asks.size - 1].topic
+    var only_if = List<Condition>()
+    if link.if_previous is some(is_yes) { only_if.push((previous, is_yes)) }
+    if link.if_first is some(is_yes) and links.first != previous {
+      only_if.push((links.first, is_yes))
+    }
+
+    asks.push(Ask { topic: link.topic, only_if })
+  }
+
+  asks
+}
+
+fn Comparison.take_job(edit self, specialist: TestClient, job: Int) -> Reply? {
+  reply = specialist.post("/queue/{specialties[job]}/{@ids[@in_hand]}/take", "")
+  is_taken = @model.hold(@in_hand, job, specialist.name)
+  expect reply.status() == if is_taken { 200 } else { 409 }
+  if is_taken { reply } else { none }
+}
+
+data SentQuestion is Json { fact: Text, only_if: Map<Text, Text> }
+
+// Has Sam take the job, and finish it if there's nothing to ask.
+fn Comparison.examine(edit self, job: Int, topic: Topic?, asks: List<Ask>) {
+  taken = @take_job(copy @people.sam, job) else return
+  var used = List<Topic>(), versions = Map<Text, Int>()
+  if topic is some(read) and @model.known(@in_hand, read) is not none {
+    used.push(read)
+    versions[read.name] = taken.int_at("answers.{read.name}.version")
+  }
+
+  path = "/queue/{specialties[job]}/{@ids[@in_hand]}"
+  report = json.object().put("used", versions)
+  questions =
+    asks.map(ask => SentQuestion { fact: ask.topic.name, only_if: as_choices(ask.only_if) })
+  reply = if asks.is_empty() {
+    @people.sam.post("{path}/finish", report.put("finding", "Covered.").finish())
+  } else {
+    @people.sam.post("{path}/park", report.put("questions", questions).finish())
+  }
+
+  expect reply.status() == if model.are_possible(asks) { 200 } else { 400 }
+  if reply.status() == 200 { @model.examine(@in_hand, job, used, asks) }
+}
+
+data ShownAnswer { value: Text, is_valid: Bool }
+data ShownQuestion { fact: Text, prompt: Text, only_if: List<Map<Text, Text>> }
+data ShownForm { round: Int, questions: List<ShownQuestion> }
+
+data ShownClaim is Json {
+  progress: Text,
+  rounds: Int,
+  jobs: Map<Text, Text>,
+  answers: Map<Text, ShownAnswer>,
+  form: ShownForm?,
+}
+
+data Deadline is Json { next_form_due_at: Moment? }
+
+fn Comparison.compare_claim(self, flood: Int) {
+  reply = @customer_of(flood).get("/claims/{@ids[flood]}")
+  shown = json.decode<ShownClaim>(reply.body)
+  expected = @model.floods[flood]
+  expect shown.progress == @model.progress(flood) and shown.rounds == expected.rounds
+  expect shown.jobs.values() == expected.jobs.map(job => copy job.status)
+  for topic in Topic.all {
+    expect shown.answers.get(topic.name) == @model.latest(flood, topic).map(given => ShownAnswer {
+      value: yes_or_no(given.is_yes),
+      is_valid: @model.known(flood, topic) is not none,
+    })
+  }
+
+  expect shown.form?.round == if expected.sent.is_empty() { none } else { some(expected.rounds) }
+  questions = shown.form?.questions else []
+  expect questions.size == expected.sent.size
+  for topic in expected.sent {
+    question =
+      questions.first_where(each => each.fact == topic.name) else panic("{topic} isn't asked")
+    cases = @model.cases_on_form(flood, topic).map(case => as_choices(case))
+    var only_if = in_order(cases)
+    only_if.dedup()
+    if cases.any(case => case.is_empty()) { only_if.clear() }
+    expect question.prompt == "{topic.name}?"
+    expect in_order(question.only_if) == only_if
+  }
+
+  managed = @people.mia.get("/manage/claims/{@ids[flood]}")
+  due_at = json.decode<Deadline>(managed.body).next_form_due_at
+  expect due_at.map(at => (at - @started_at).seconds() / 60) == @model.due_at(flood)
+  expect managed.json_at("form") == reply.json_at("form")
+}
+
+fn in_order(cases: [Map<Text, Text>]) -> List<Text> {
+  cases.map(case => case.map((fact, choice) => "{fact}={choice}").sorted().join(" ")).sorted()
+}
+
+fn Comparison.compare_queues(self) {
+  for job, specialty in specialties {
+    queue = @people.sam.get("/queue/{specialty}")
+    var expected = List<Text>()
+    for flood, id in @ids {
+      if @model.may_take(flood, job, "sam") { expected.push(id) }
+    }
+
+    expect List.filled_by(queue.int_at("items.size"), i => queue.text_at("items.{i}.id"))
+      == expected
+  }
+}
