@@ -62,7 +62,7 @@ pub type CaseFile {
   claim if @is_closed { are_all_finished(@jobs) }
 
   // An examined job is left alone, unless an answer that it used has changed, or it was parked and
-  // has no open question left.
+  // has no open question left. It then goes back to the queue with its last report.
   claim every method {
     every specialty, job in old @jobs {
       @jobs.get(specialty) is some(after)
@@ -71,10 +71,26 @@ pub type CaseFile {
               and (job.status is :finished or job.has_open_question(@answers, @settled_at)) {
                 identical(after, job)
               } else {
-                after.status is :ready
+                identical(after, Job { ..job, status: :ready })
               })
     }
   }
+
+  // A ready job keeps its hold and stays ready. The two exceptions claim that of every job but the
+  // one that they're for.
+  claim every method except [take_job, examine_job] { keeps_ready_jobs(old @jobs, @jobs, none) }
+
+  // No job is added, and the claim keeps what it was opened with.
+  claim every method {
+    (every specialty, _ in @jobs { (old @jobs).has(specialty) })
+      and @kind == old @kind
+      and @description == old @description
+      and @opened_at == old @opened_at
+      and @waiting_limit_seconds == old @waiting_limit_seconds
+  }
+
+  claim every method except [reply] { identical(@answers, old @answers) }
+  claim every method except [close] { @is_closed == old @is_closed }
 
   // A round starts only once every available job is examined, or a question has waited its limit.
   claim every method {
@@ -99,6 +115,14 @@ pub type CaseFile {
     }
   }
 
+spec fn keeps_ready_jobs(before: Jobs, after: Jobs, but_for: Str?) -> Bool {
+  every specialty, job in before {
+    if job.status is :ready and but_for != specialty {
+      after.get(specialty) is some(kept) and identical(kept, job)
+    }
+  }
+}
+
 spec fn is_shown(fact: Str, jobs: Jobs, form: Form, answers: Answers, now: Moment) -> Bool {
   any _, job in jobs { job.shows(fact, form, answers, now) }
 }
@@ -113,6 +137,15 @@ pub CaseFile is store.Row, Equal
 
 // Opens a claim, and splits it into the jobs that its kind calls for.
 pub fn CaseFile.new(kind_name: Str, kind: Kind, description: Str, now: Moment) -> CaseFile {
+  claim result.waiting_limit_seconds == kind.waiting_limit_seconds and not result.is_closed
+  claim result.answers.is_empty() and result.form.rounds.is_empty()
+  claim every planned in kind.jobs { result.jobs.has(planned.specialty) }
+  claim every specialty, job in result.jobs {
+    job.status is :ready
+      and job.hold is none
+      and any planned in kind.jobs { planned.specialty == specialty }
+  }
+
   var jobs = Jobs()
   for planned in kind.jobs { jobs[planned.specialty] = Job { brief: planned.brief } }
 
@@ -135,16 +168,25 @@ pub fn CaseFile.take_job(edit self, specialty: Str, specialist: Str, now: Moment
       and not ((old @jobs)[specialty].hold is some(hold)
         and hold.specialist != specialist
         and now < hold.until))
-  claim if succeeds { @jobs[specialty].is_held_by(specialist) }
+  claim if succeeds {
+    @jobs[specialty].is_held_by(specialist)
+      and @jobs[specialty].hold?.until == now + 1h
+      and identical(@jobs[specialty], Job { ..(old @jobs)[specialty], hold: @jobs[specialty].hold })
+  }
+
+  claim keeps_ready_jobs(old @jobs, @jobs, if succeeds { specialty } else { none })
 
   @jobs[specialty].hold_for(specialist, now)
 }
 
 spec fn records(job: Job, report: Report) -> Bool {
-  identical(job.used, report.used) and match report.outcome {
-    :finish(finding) => job.status is :finished and job.finding == finding
-    :park(questions) => job.status is not :finished and identical(job.questions, questions)
-  }
+  job.hold is none
+    and job.examined_by == report.specialist
+    and identical(job.used, report.used)
+    and match report.outcome {
+      :finish(finding) => job.status is :finished and job.finding == finding
+      :park(questions) => job.status is not :finished and identical(job.questions, questions)
+    }
 }
 
 // Finishes or parks a job.
@@ -161,6 +203,13 @@ pub fn CaseFile.examine_job(edit self, specialty: Str, report: Report, now: Mome
       })
 
   claim if succeeds { @settled_at == now and records(@jobs[specialty], report) }
+  claim if succeeds and report.outcome is :park(questions) {
+    (@jobs[specialty].status is :parked)
+      == any question in questions { question.is_open(@answers, now) }
+  }
+
+  claim if fails { identical(self, old self) }
+  claim keeps_ready_jobs(old @jobs, @jobs, specialty)
 
   @jobs[specialty].examine(report, @answers, now)
   settle(edit @jobs, edit @form, @answers, @waiting_limit_seconds, now)
@@ -177,6 +226,7 @@ spec fn is_corrected(used: Used, answers: Answers, statements: Map<Text, Stateme
 // Files the customer's answers, whether they're new or corrections.
 pub fn CaseFile.reply(edit self, statements: Map<Text, Statement>, now: Moment) {
   claim fails == old @is_closed
+  claim if fails { identical(self, old self) }
 
   claim if succeeds {
     @settled_at == now and every fact, statement in statements {
@@ -184,6 +234,10 @@ pub fn CaseFile.reply(edit self, statements: Map<Text, Statement>, now: Moment) 
         and filed.value == statement.value
         and filed.expires_at == statement.expires_at
     }
+  }
+
+  claim every fact: Text {
+    statements.has(fact) or @answers.get(fact) == (old @answers).get(fact)
   }
 
   // A correction reopens every job that used the answer, and no other finished job.
@@ -237,6 +291,9 @@ pub fn CaseFile.catch_up(edit self, now: Moment) {
 
 // Makes the claim's answers and findings final.
 pub fn CaseFile.close(edit self) {
+  claim succeeds == every _, job in old @jobs { job.status is :finished }
+  claim @is_closed == succeeds
+
   if not are_all_finished(@jobs) { fail Unfinished {} }
   @is_closed = true
 }

@@ -82,6 +82,10 @@ pub fn Job.examine(edit self, report: Report, answers: Answers, now: Moment) {
 
 // Whether every answer that the last examination used is as it was then.
 pub fn Job.is_current(self, answers: Answers) -> Bool {
+  claim result == every fact, version in @used {
+    answers.get(fact) is some(on_file) and on_file.version == version
+  }
+
   @used.all((fact, version) => answers.get(fact)?.version == version)
 }
 
