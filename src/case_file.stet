@@ -276,8 +276,31 @@ pub fn CaseFile.asked_when(self, fact: Str) -> List<Conditions> {
   cases
 }
 
+// Sums of times are clamped just after this, in the year 20,237.
+const end_of_time = Moment.from_seconds(576_460_752_303)
+
 // When the form has to be released, even if some jobs haven't been examined.
 pub fn CaseFile.form_due_at(self) -> Moment? {
+  claim (result is none) == every _, stage in @form.questions { stage is :sent }
+
+  // It's the earliest time at which a question will have waited its limit.
+  claim if result is some(due) {
+    limit = Duration.from_seconds(@waiting_limit_seconds)
+    (any _, stage in @form.questions { stage is :waiting(since) and due == since + limit })
+      and every _, stage in @form.questions {
+        if stage is :waiting(since) { due <= since + limit }
+      }
+  }
+
+  // The timer is never late, and never finds a claim due again once it has brought it up to date.
+  claim every now: Moment {
+    if has_overdue_question(@form, @waiting_limit_seconds, now) {
+      result is some(due) and due <= now
+    }
+  }
+
+  claim if result is some(due) and @settled_at < end_of_time { @settled_at < due }
+
   (try @form.waiting_since()) + Duration.from_seconds(@waiting_limit_seconds)
 }
 

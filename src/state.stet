@@ -6,9 +6,15 @@ import server/store
 import ./answer { Statement }
 import ./case_file { CaseFile }
 import ./catalog { Fact, Kind, Specialties }
+import ./job { Status }
 
 // The role of a member who is a manager. Everyone else has 0.
 pub const manager_role = 1
+
+// What a row holds, for claims.
+pub spec fn file_in(stored: Private<CaseFile>) -> CaseFile {
+  stored.read(private_rows.read_as(stored.owner)) else never
+}
 
 pub data ClaimIndexes {
   customer: store.Index<Text>,
@@ -19,6 +25,22 @@ pub data ClaimIndexes {
 
 pub ClaimIndexes is store.Indexes<Text, Private<CaseFile>> {
   fn add_keys(edit self, _id: Text, stored: Private<CaseFile>) {
+    claim every at: Moment {
+      @form_due.index.has(at)
+        == ((old @form_due).index.has(at) or file_in(stored).form_due_at() == at)
+    }
+
+    claim every member: Text {
+      @open.has(member)
+        == ((old @open).has(member) or (member == stored.owner and not file_in(stored).is_closed))
+    }
+
+    claim every specialty: Text {
+      @ready.has(specialty)
+        == ((old @ready).has(specialty)
+          or file_in(stored).jobs.get(specialty)?.status == Status.ready)
+    }
+
     @customer.add(stored.owner)
     if not stored.read_for_index(@open).is_closed { @open.add(stored.owner) }
     for specialty, job in stored.read_for_index(@ready).jobs {

@@ -4,7 +4,7 @@ import server/jobs
 import server/private_rows
 import server/saved_state { Tx }
 import ./case_file { CaseFile }
-import ./state { database, State }
+import ./state { database, file_in, State }
 
 pub fn add_to(edit router: http.Router<Text>) {
   router.background(
@@ -14,6 +14,8 @@ pub fn add_to(edit router: http.Router<Text>) {
 
 // This reads any customer's claim, but gives nothing of it to its caller.
 pub fn release_form(edit state: State, edit tx: Tx, id: Str) {
+  claim state.claims.row(id) is some(row) and file_in(row).settled_at == old tx.now
+
   stored = state.claims.get(id) else panic("a claim that's due is there")
   reader = private_rows.read_as(stored.owner)
   var file: CaseFile = stored.read(reader) else panic("its owner can read it")
