@@ -5,7 +5,7 @@ import ./answer { Answers, Statement }
 import ./catalog { Kind, Seconds }
 import ./form { Form, Stage }
 import ./job { Job, Report, Used }
-import ./question { Conditions }
+import ./question { Conditions, is_self_contained }
 
 // By specialty.
 pub type Jobs = Map<Text, Job>
@@ -47,6 +47,10 @@ pub type CaseFile {
       }
     }
   }
+
+  // A job that makes a question hang on a fact asks for that fact too.
+  // allow(slow-guard): a claim has at most 20 jobs, of 50 questions each.
+  claim every _, job in @jobs { is_self_contained(job.questions) }
 
   // A question is held back only while there's a job left to examine, and never past its limit.
   // allow(slow-guard): a claim has at most 20 jobs.
@@ -185,7 +189,7 @@ spec fn records(job: Job, report: Report) -> Bool {
     and identical(job.used, report.used)
     and match report.outcome {
       :finish(finding) => job.status is :finished and job.finding == finding
-      :park(questions) => job.status is not :finished and identical(job.questions, questions)
+      :park(questions) => job.status is not :finished and identical(job.questions, questions.items)
     }
 }
 
@@ -205,7 +209,7 @@ pub fn CaseFile.examine_job(edit self, specialty: Str, report: Report, now: Mome
   claim if succeeds { @settled_at == now and records(@jobs[specialty], report) }
   claim if succeeds and report.outcome is :park(questions) {
     (@jobs[specialty].status is :parked)
-      == any question in questions { question.is_open(@answers, now) }
+      == any question in questions.items { question.is_open(@answers, now) }
   }
 
   claim if fails { identical(self, old self) }

@@ -1,7 +1,7 @@
 // One specialist's share of a claim.
 import ./answer { Answers }
 import ./form { Form }
-import ./question { Question }
+import ./question { Question, Questions }
 
 pub type Status = ready | parked | finished
 
@@ -26,7 +26,7 @@ pub data Job {
   questions: List<Question> = [],
 }
 
-pub type Outcome = finish(Text) | park(List<Question>)
+pub type Outcome = finish(Text) | park(Questions)
 
 // What a specialist hands in after examining a job.
 pub data Report { specialist: Text, used: Used, outcome: Outcome }
@@ -75,7 +75,7 @@ pub fn Job.examine(edit self, report: Report, answers: Answers, now: Moment) {
       status: :parked,
       examined_by: specialist,
       used,
-      questions,
+      questions: questions.items,
     }
   }
 }

@@ -24,28 +24,130 @@ pub fn Question.is_open(self, answers: Answers, now: Moment) -> Bool {
 
 // The conditions that the answers on file don't decide.
 pub fn Question.undecided(self, answers: Answers, now: Moment) -> Conditions {
+  claim every fact: Text {
+    result.get(fact)
+      == if answers.get(fact) is some(given) and given.is_valid(now) {
+        none
+      } else {
+        @only_if.get(fact)
+      }
+  }
+
   @only_if.filter((fact, _) => answer.valid_value(answers, fact, now) is none)
 }
 
 pub type BadCondition = not_asked_earlier | contradictory
 
-// Makes a question that comes after `earlier` in a job's list. Each condition has to be about one
-// of those, so that the customer is asked whatever decides it. It inherits that question's
-// conditions, so dropping a question drops its follow-ups too.
-pub fn follow_up(earlier: [Question], fact: Str, conditions: Conditions) -> Question {
+// Whether `all` has each of the conditions in `part`.
+pub spec fn includes(all: Conditions, part: Conditions) -> Bool {
+  every fact, choice in part { all.get(fact) == choice }
+}
+
+// Whether the list asks for each fact that a question hangs on, whenever that question may apply.
+pub spec fn asks_for_parents(questions: [Question], only_if: Conditions) -> Bool {
+  every fact, _ in only_if {
+    any parent in questions { parent.fact == fact and includes(only_if, parent.only_if) }
+  }
+}
+
+pub spec fn is_self_contained(questions: [Question]) -> Bool {
+  every question in questions { asks_for_parents(questions, question.only_if) }
+}
+
+// The questions that a job is parked with.
+pub type Questions { pub readonly items: List<Question> = [] }
+  claim is_self_contained(@items)
+
+pub fn Questions.new() -> Questions { Questions {} }
+
+// Each condition has to be about an earlier question, so that the customer is asked whatever
+// decides it. The new one inherits that question's conditions, so dropping a question drops its
+// follow-ups.
+pub fn Questions.add(edit self, fact: Str, conditions: Conditions) {
+  claim if conditions.is_empty() { succeeds }
+  claim if succeeds {
+    @items.size == old @items.size + 1
+      and identical(@items[..@items.size - 1], (old @items)[..])
+      and @items[@items.size - 1].fact == fact
+      and is_inherited(@items[@items.size - 1].only_if, old @items, conditions)
+  }
+
+  only_if = with_inherited(@items, conditions)
+  proof inherited_has_parents(only_if, @items, conditions)
+  spec earlier = @items
+  @items.push(Question { fact, only_if })
+  proof stays_self_contained(earlier, @items)
+}
+
+// Whether `all` is just these conditions, and those of the nearest question that each is about.
+spec fn is_inherited(all: Conditions, earlier: [Question], conditions: Conditions) -> Bool {
+  includes(all, conditions)
+    and (every about, _ in conditions {
+      nearest(earlier, about) is some(parent) and includes(all, parent.only_if)
+    })
+    and every fact, _ in all {
+      conditions.has(fact) or any about, _ in conditions {
+        nearest(earlier, about) is some(parent) and parent.only_if.has(fact)
+      }
+    }
+}
+
+fn nearest(earlier: [Question], fact: Str) -> read Question? {
+  earlier.last_where(question => question.fact == fact)
+}
+
+fn with_inherited(earlier: [Question], conditions: Conditions) -> Conditions {
+  claim if conditions.is_empty() { succeeds }
+  claim if succeeds { is_inherited(result, earlier, conditions) }
+
   var only_if = Conditions()
   for parent_fact, _ in conditions {
-    parent = earlier.last_where(question => question.fact == parent_fact)
-      else fail BadCondition.not_asked_earlier
+    invariant every about, _ in conditions {
+      _rest.has(about)
+        or (nearest(earlier, about) is some(parent) and includes(only_if, parent.only_if))
+    }
+
+    invariant every fact, _ in only_if {
+      any about, _ in conditions {
+        nearest(earlier, about) is some(parent) and parent.only_if.has(fact)
+      }
+    }
+
+    parent = nearest(earlier, parent_fact) else fail BadCondition.not_asked_earlier
     add_conditions(edit only_if, parent.only_if)
   }
 
   add_conditions(edit only_if, conditions)
-  Question { fact, only_if }
+  only_if
 }
 
 fn add_conditions(edit all: Conditions, more: Conditions) {
+  claim succeeds == every fact, choice in more { ((old all).get(fact) else choice) == choice }
+  claim if succeeds {
+    every fact: Text { all.get(fact) == ((old all).get(fact) else more.get(fact)) }
+  }
+
   for fact, choice in more {
     if all.get_or_insert(fact, choice) != choice { fail BadCondition.contradictory }
   }
+}
+
+proof fn inherited_has_parents(all: Conditions, earlier: [Question], conditions: Conditions) {
+  require is_self_contained(earlier), is_inherited(all, earlier, conditions)
+  claim asks_for_parents(earlier, all)
+
+  prove every about, _ in conditions {
+    nearest(earlier, about) is some(parent)
+      and parent.fact == about
+      and asks_for_parents(earlier, parent.only_if)
+  }
+}
+
+proof fn stays_self_contained(earlier: [Question], longer: [Question]) {
+  require longer.size == earlier.size + 1, identical(longer[..earlier.size], earlier)
+  require is_self_contained(earlier), asks_for_parents(earlier, longer[earlier.size].only_if)
+  claim is_self_contained(longer)
+
+  prove every i in 0..earlier.size { identical(longer[i], earlier[i]) }
+  prove every question in longer { asks_for_parents(earlier, question.only_if) }
 }

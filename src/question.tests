@@ -7,15 +7,16 @@ fn on_file(fact: Str, value: Str, expires_at: Moment? = none) -> Answers {
 }
 
 // Do you own the home? If not, is the landlord insured? If so, with whom?
-fn chain() -> List<Question> {
-  var questions: List<Question> = [Question { fact: "owns_home" }]
-  questions.push(follow_up(questions, "is_insured", Map.of_pairs([("owns_home", "no")])))
-  questions.push(follow_up(questions, "insurer", Map.of_pairs([("is_insured", "yes")])))
+fn chain() -> Questions {
+  var questions = Questions()
+  questions.add("owns_home", Map())
+  questions.add("is_insured", Map.of_pairs([("owns_home", "no")]))
+  questions.add("insurer", Map.of_pairs([("is_insured", "yes")]))
   questions
 }
 
 fn still_open(answers: Answers) -> Text {
-  chain()
+  chain().items
     .filter(question => question.is_open(answers, now))
     .map(question => copy question.fact)
     .join(" ")
@@ -33,8 +34,9 @@ test "an expired answer drops nothing" {
 }
 
 test "a condition is about an earlier question, and has to be possible" {
-  expect follow_up(chain(), "receipt", Map.of_pairs([("damp", "yes")])) fails :not_asked_earlier
-  expect follow_up(chain(), "receipt", Map.of_pairs([
+  var questions = chain()
+  expect questions.add("receipt", Map.of_pairs([("damp", "yes")])) fails :not_asked_earlier
+  expect questions.add("receipt", Map.of_pairs([
     ("is_insured", "yes"),
     ("owns_home", "yes"),
   ])) fails :contradictory

@@ -6,7 +6,7 @@ import server/verbs { Verbs }
 import ./access
 import ./catalog { Name, Prose }
 import ./job { Outcome, Refusal, Report, Used }
-import ./question { BadCondition, Conditions, Question }
+import ./question { BadCondition, Conditions, Questions }
 import ./state { database, State }
 import ./views { Page, Paging }
 
@@ -94,8 +94,8 @@ fn park_job(
   hand_in(caller, request, specialty, id, sent.used, :park(questions))
 }
 
-fn read_questions(state: State, sent: [NewQuestion]) -> List<Question> {
-  var questions = List<Question>()
+fn read_questions(state: State, sent: [NewQuestion]) -> Questions {
+  var questions = Questions()
   for at, new in sent {
     _ = error.check_field(
       "questions[{at}].fact",
@@ -109,9 +109,9 @@ fn read_questions(state: State, sent: [NewQuestion]) -> List<Question> {
       }
     }
 
-    questions.push(question.follow_up(questions, new.fact, new.only_if) catch problem {
+    questions.add(new.fact, new.only_if) catch problem {
       fail error.with_field(explain_condition(problem), field)
-    })
+    }
   }
 
   questions
