@@ -1,11 +1,13 @@
 // Everything about one insurance claim, and each way that it can change. Nothing here uses a port:
 // the caller says what time it is.
+part proofs/case_file
+
 import server/store
 import ./answer { Answers, Statement }
 import ./catalog { Kind, Seconds }
 import ./form { Form, Stage }
 import ./job { Job, Report, Used }
-import ./question { Conditions, is_self_contained }
+import ./question { Conditions, includes, is_self_contained, Question }
 
 // By specialty.
 pub type Jobs = Map<Text, Job>
@@ -119,6 +121,22 @@ pub type CaseFile {
     }
   }
 
+  // The customer sees every question that counts as sent. This isn't claimed of every value, since
+  // a row that an earlier release saved may break it until it's next brought up to date.
+  claim every method {
+    if (old self).shows_all_sent() or @settled_at != old @settled_at { @shows_all_sent() }
+  }
+
+pub spec fn CaseFile.shows_all_sent(self) -> Bool {
+  are_sent_shown(@jobs, @form, @answers, @settled_at)
+}
+
+spec fn are_sent_shown(jobs: Jobs, form: Form, answers: Answers, now: Moment) -> Bool {
+  every fact, stage in form.questions {
+    stage is :waiting(_) or is_shown(fact, jobs, form, answers, now)
+  }
+}
+
 spec fn keeps_ready_jobs(before: Jobs, after: Jobs, but_for: Str?) -> Bool {
   every specialty, job in before {
     if job.status is :ready and but_for != specialty {
@@ -142,7 +160,7 @@ pub CaseFile is store.Row, Equal
 // Opens a claim, and splits it into the jobs that its kind calls for.
 pub fn CaseFile.new(kind_name: Str, kind: Kind, description: Str, now: Moment) -> CaseFile {
   claim result.waiting_limit_seconds == kind.waiting_limit_seconds and not result.is_closed
-  claim result.answers.is_empty() and result.form.rounds.is_empty()
+  claim result.answers.is_empty() and result.form.rounds.is_empty() and result.shows_all_sent()
   claim every planned in kind.jobs { result.jobs.has(planned.specialty) }
   claim every specialty, job in result.jobs {
     job.status is :ready
@@ -339,12 +357,26 @@ pub fn CaseFile.progress(self) -> Progress {
 
 // Brings the jobs and the form up to date. Jobs wake first, since a form waits for those too.
 fn settle(edit jobs: Jobs, edit form: Form, answers: Answers, limit_seconds: Seconds, now: Moment) {
+  proved require every _, job in jobs { is_self_contained(job.questions) }
+  claim are_sent_shown(jobs, form, answers, now)
+  claim every _, job in jobs {
+    every question in job.questions {
+      if job.status is :parked and question.is_open(answers, now) {
+        form.questions.has(question.fact)
+      }
+    }
+  }
+
   wake_jobs(edit jobs, answers, now)
+  spec before = form
   form.withdraw_all_but(shown_facts(jobs, form, answers, now))
   form.gather(wanted_facts(jobs, answers, now), now)
   limit = Duration.from_seconds(limit_seconds)
   if form.reason_to_release(has_ready_job(jobs), limit, now) is some(reason) {
     form.release(reason, now)
+    proof released_are_shown(jobs, form, answers, now)
+  } else {
+    proof kept_are_shown(jobs, before, form, answers, now)
   }
 }
 
