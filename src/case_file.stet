@@ -280,21 +280,67 @@ pub fn CaseFile.reply(edit self, statements: Map<Text, Statement>, now: Moment) 
   @settled_at = now
 }
 
+// Whether a parked job would still need this fact, if the customer filled in their form like this.
+pub spec fn CaseFile.needs(self, fact: Str, filled: Map<Text, Text>) -> Bool {
+  any _, job in @jobs {
+    job.status is :parked and any question in job.questions {
+      question.fact == fact
+        and question.is_open(@answers, @settled_at)
+        and @meets(question.only_if, filled)
+    }
+  }
+}
+
+spec fn CaseFile.meets(self, conditions: Conditions, filled: Map<Text, Text>) -> Bool {
+  every fact, choice in conditions {
+    if @answers.get(fact) is some(given) and given.is_valid(@settled_at) {
+      given.value == choice
+    } else {
+      @form.is_sent(fact) and filled.get(fact) == choice
+    }
+  }
+}
+
+pub spec fn CaseFile.shows(self, fact: Str) -> Bool {
+  is_shown(fact, @jobs, @form, @answers, @settled_at)
+}
+
 // The cases in which the customer has to give this fact, which are none if it isn't on their form.
 pub fn CaseFile.asked_when(self, fact: Str) -> List<Conditions> {
-  claim if not @form.is_sent(fact) { result.is_empty() }
+  claim result.is_empty() == not @shows(fact)
+  claim every case in result {
+    every parent, _ in case { @form.is_sent(parent) }
+  }
+
+  claim if @form.is_sent(fact) {
+    every filled: Map<Text, Text> {
+      (any case in result { includes(filled, case) }) == @needs(fact, filled)
+    }
+  }
 
   var cases = List<Conditions>()
   if not @form.is_sent(fact) { return cases }
   for _, job in @jobs {
+    invariant every case in cases { @is_case(case, fact) }
+    invariant every specialty, seen in @jobs {
+      _rest.has(specialty) or seen.status is not :parked or @has_cases(cases, fact, seen.questions)
+    }
+
     if job.status is not :parked { continue }
-    for question in job.questions {
+    spec earlier = cases
+    for at, question in job.questions {
+      invariant every case in cases { @is_case(case, fact) }
+      invariant earlier.size <= cases.size
+        and every i in 0..earlier.size { identical(cases[i], earlier[i]) }
+      invariant @has_cases(cases, fact, job.questions[..at])
+
       if question.fact == fact and @form.shows(question, @answers, @settled_at) {
         cases.push_unique(question.undecided(@answers, @settled_at))
       }
     }
   }
 
+  proof cases_match_needs(self, fact, cases)
   cases
 }
 
@@ -346,6 +392,10 @@ pub fn CaseFile.close(edit self) {
 pub type Progress = in_review | with_customer | complete | closed
 
 pub fn CaseFile.progress(self) -> Progress {
+  claim (result is :with_customer) == any fact, _ in @form.questions { @shows(fact) }
+  claim (result is :closed) == @is_closed
+  claim (result is :complete | :closed) == every _, job in @jobs { job.status is :finished }
+
   if @is_closed { return :closed }
   if are_all_finished(@jobs) { return :complete }
   has_form = @jobs.any(

@@ -8,7 +8,7 @@ import ./case_file { CaseFile, Progress }
 import ./catalog { Choices }
 import ./form { Round }
 import ./job { Hold, Job, Status, Used }
-import ./question { Conditions, Question }
+import ./question { Conditions, includes, Question }
 import ./state { State }
 
 pub type PageSize = Int where 1 <= it <= 100
@@ -23,7 +23,13 @@ pub Page<T: Json> is Json { writes_null = true }
 pub data Summary { id: Text, kind: Text, opened_at: Moment, progress: Progress, rounds: Int }
 pub Summary is Json
 
+spec fn is_summary_of(view: Summary, file: CaseFile) -> Bool {
+  view.progress == file.progress() and view.rounds == file.form.rounds.size
+}
+
 pub fn summary(id: Str, file: CaseFile) -> Summary {
+  claim is_summary_of(result, file)
+
   Summary {
     id,
     kind: file.kind,
@@ -51,17 +57,79 @@ pub data FormQuestion { fact: Text, prompt: Text, choices: Choices, only_if: Lis
 pub data FormView { round: Int, questions: List<FormQuestion> }
 pub FormView is Json
 
+// Whether this is the form that the customer is to see.
+spec fn is_form_of(view: FormView?, file: CaseFile) -> Bool {
+  (view is not none) == (file.progress() is :with_customer)
+    and if view is some(form) {
+      form.round == file.form.rounds.size and are_questions_of(form.questions, file)
+    } else {
+      are_questions_of([], file)
+    }
+}
+
+spec fn are_questions_of(questions: [FormQuestion], file: CaseFile) -> Bool {
+  (every question in questions { is_asked_rightly(question, file) })
+    // Nothing is asked twice.
+    and (every j in 0..questions.size {
+      every i in 0..j { questions[i].fact != questions[j].fact }
+    })
+    // Nothing that counts as sent is missing.
+    and if file.shows_all_sent() {
+      every fact, stage in file.form.questions {
+        stage is :waiting(_) or any question in questions { question.fact == fact }
+      }
+    }
+}
+
+spec fn is_asked_rightly(question: FormQuestion, file: CaseFile) -> Bool {
+  file.form.is_sent(question.fact)
+    and not (file.answers.get(question.fact) is some(given) and given.is_valid(file.settled_at))
+    // The customer can tell whether it applies from the other questions that they've been sent.
+    and (every case in question.only_if {
+      every parent, _ in case { file.form.is_sent(parent) }
+    })
+    // However they answer those, it applies just if a job needs it.
+    and every filled: Map<Text, Text> {
+      file.needs(question.fact, filled)
+        == (question.only_if.is_empty() or any case in question.only_if { includes(filled, case) })
+    }
+}
+
+fn form_question(state: State, file: CaseFile, name: Str) -> FormQuestion? {
+  claim (result is not none) == file.shows(name)
+  claim if result is some(question) { question.fact == name and is_asked_rightly(question, file) }
+
+  var only_if = file.asked_when(name)
+  if only_if.is_empty() { return none }
+  if only_if.any(conditions => conditions.is_empty()) { only_if.clear() }
+  fact = state.fact(name)
+  FormQuestion { fact: name, prompt: fact.prompt, choices: fact.choices, only_if }
+}
+
 // Returns the questions that have been sent and are still open, or none if there aren't any.
 fn form_view(state: State, file: CaseFile) -> FormView? {
+  claim is_form_of(result, file)
+
   var questions = List<FormQuestion>()
   for name, _ in file.form.questions {
-    var only_if = file.asked_when(name)
-    if only_if.is_empty() { continue }
-    if only_if.any(conditions => conditions.is_empty()) { only_if.clear() }
-    fact = state.fact(name)
-    questions.push(FormQuestion { fact: name, prompt: fact.prompt, choices: fact.choices, only_if })
+    invariant every question in questions {
+      is_asked_rightly(question, file)
+        and file.shows(question.fact)
+        and not _rest.has(question.fact)
+    }
+
+    invariant every j in 0..questions.size {
+      every i in 0..j { questions[i].fact != questions[j].fact }
+    }
+
+    invariant every fact, _ in file.form.questions {
+      _rest.has(fact) or not file.shows(fact) or any question in questions { question.fact == fact }
+    }
+
+    if form_question(state, file, name) is some(question) { questions.push(question) }
   }
 
+  prove questions.is_empty() or file.shows(questions[0].fact)
   if questions.is_empty() { none } else { FormView { round: file.form.rounds.size, questions } }
 }
 
@@ -77,6 +145,8 @@ pub data ForCustomer {
 pub ForCustomer is Json { writes_null = true }
 
 pub fn for_customer(state: State, id: Str, file: CaseFile, now: Moment) -> ForCustomer {
+  claim is_form_of(result.form, file) and is_summary_of(result.summary.value, file)
+
   ForCustomer {
     summary: format.Flat(summary(id, file)),
     description: file.description,
@@ -143,6 +213,8 @@ pub fn for_manager(
   file: CaseFile,
   now: Moment,
 ) -> ForManager {
+  claim is_form_of(result.form, file) and is_summary_of(result.summary.value, file)
+
   ForManager {
     summary: format.Flat(summary(id, file)),
     customer,

@@ -73,3 +73,84 @@ proof fn kept_are_shown(jobs: Jobs, before: Form, after: Form, answers: Answers,
     }
   }
 }
+
+// Whether `case` is what the answers on file leave undecided of a question's conditions.
+spec fn CaseFile.is_left_of(self, case: Conditions, question: Question) -> Bool {
+  every fact: Text {
+    case.get(fact)
+      == if @answers.get(fact) is some(given) and given.is_valid(@settled_at) {
+        none
+      } else {
+        question.only_if.get(fact)
+      }
+  }
+}
+
+spec fn CaseFile.is_case(self, case: Conditions, fact: Str) -> Bool {
+  any _, job in @jobs {
+    job.status is :parked and any question in job.questions {
+      question.fact == fact
+        and @form.shows(question, @answers, @settled_at)
+        and @is_left_of(case, question)
+    }
+  }
+}
+
+spec fn CaseFile.has_cases(self, cases: [Conditions], fact: Str, questions: [Question]) -> Bool {
+  every question in questions {
+    if question.fact == fact and @form.shows(question, @answers, @settled_at) {
+      any case in cases { @is_left_of(case, question) }
+    }
+  }
+}
+
+proof fn cases_match_needs(file: CaseFile, fact: Str, cases: [Conditions]) {
+  require file.form.is_sent(fact)
+  require every case in cases { file.is_case(case, fact) }
+  require every _, job in file.jobs {
+    job.status is not :parked or file.has_cases(cases, fact, job.questions)
+  }
+
+  claim cases.is_empty() == not file.shows(fact)
+  claim every case in cases {
+    every parent, _ in case { file.form.is_sent(parent) }
+  }
+
+  claim every filled: Map<Text, Text> {
+    (any case in cases { includes(filled, case) }) == file.needs(fact, filled)
+  }
+
+  prove cases.is_empty() or file.is_case(cases[0], fact)
+  prove every filled: Map<Text, Text> {
+    (any case in cases { includes(filled, case) }) == file.needs(fact, filled)
+  } by {
+    prove every question: Question {
+      if file.form.is_sent(question.fact)
+          and question.is_open(file.answers, file.settled_at)
+          and file.meets(question.only_if, filled) {
+        file.form.shows(question, file.answers, file.settled_at)
+      }
+    }
+
+    prove every case in cases {
+      every question: Question {
+        if file.form.shows(question, file.answers, file.settled_at)
+            and file.is_left_of(case, question) {
+          includes(filled, case) == file.meets(question.only_if, filled)
+        }
+      }
+    } by {
+      case_is_met(file, case, question, filled)
+    }
+  }
+}
+
+proof fn case_is_met(
+  file: CaseFile,
+  case: Conditions,
+  question: Question,
+  filled: Map<Text, Text>,
+) {
+  require file.form.shows(question, file.answers, file.settled_at), file.is_left_of(case, question)
+  claim includes(filled, case) == file.meets(question.only_if, filled)
+}
