@@ -3,11 +3,14 @@ import error
 import server/http { SignedIn, Staff }
 import server/private_rows { Private }
 import ./case_file { CaseFile }
-import ./state { Profile, State }
+import ./state { file_in, Profile, State }
 
 // Someone else's claim gets 404, as if it didn't exist.
 pub fn as_customer(state: State, caller: SignedIn<Text>, id: Str) -> CaseFile {
-  claim if succeeds { state.claims.row(id) is some(row) and row.owner == caller.id }
+  claim succeeds == (state.claims.row(id)?.owner == caller.id)
+  claim if succeeds {
+    state.claims.row(id) is some(row) and identical(result, file_in(row))
+  }
 
   stored = error.found(state.claims.get(id))
   error.found(stored.read(private_rows.read_as(caller.id)))
@@ -36,7 +39,8 @@ pub fn as_specialist(
   stored: Private<CaseFile>,
 ) -> read CaseFile? {
   claim if result is some(file) {
-    file.jobs.has(specialty)
+    identical(file, file_in(stored))
+      and file.jobs.has(specialty)
       and state.specialists.row(caller.id) is some(theirs)
       and any each in theirs { each == specialty }
   }
@@ -55,6 +59,16 @@ pub fn find_as_specialist(
   specialty: Str,
   id: Str,
 ) -> CaseFile {
+  claim succeeds
+    == (state.claims.row(id) is some(row)
+      and row.owner != caller.id
+      and file_in(row).jobs.has(specialty)
+      and state.specialists.row(caller.id) is some(theirs)
+      and any each in theirs { each == specialty })
+  claim if succeeds {
+    state.claims.row(id) is some(row) and identical(result, file_in(row))
+  }
+
   check_specialty(state, caller, specialty)
   stored = error.found(state.claims.get(id))
   error.found(as_specialist(state, caller, specialty, stored))

@@ -97,6 +97,9 @@ pub type CaseFile {
 
   claim every method except [reply] { identical(@answers, old @answers) }
   claim every method except [close] { @is_closed == old @is_closed }
+  claim every method {
+    if old @is_closed { identical(self, old self) }
+  }
 
   // A round starts only once every available job is examined, or a question has waited its limit.
   claim every method {
@@ -232,6 +235,7 @@ pub fn CaseFile.examine_job(edit self, specialty: Str, report: Report, now: Mome
 
   claim if fails { identical(self, old self) }
   claim keeps_ready_jobs(old @jobs, @jobs, specialty)
+  claim identical(@answers, old @answers) and @is_closed == old @is_closed
 
   @jobs[specialty].examine(report, @answers, now)
   settle(edit @jobs, edit @form, @answers, @waiting_limit_seconds, now)
@@ -374,8 +378,9 @@ pub fn CaseFile.form_due_at(self) -> Moment? {
 
 // Does what the passing of time calls for.
 pub fn CaseFile.catch_up(edit self, now: Moment) {
-  claim @settled_at == now
+  claim if old @is_closed { identical(self, old self) } else { @settled_at == now }
 
+  if @is_closed { return }
   settle(edit @jobs, edit @form, @answers, @waiting_limit_seconds, now)
   @settled_at = now
 }

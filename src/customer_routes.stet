@@ -24,7 +24,13 @@ fn open(caller: SignedIn<Text>, request: Request, sent: NewClaim) -> Response {
   database.write(request, caller, (state, tx) => {
     kind = error.check_field("kind", state.kinds.get(sent.kind), "isn't a kind of claim")
     id = tx.new_id()
-    filing.add_claim(edit state, caller, id, CaseFile(sent.kind, kind, sent.description, tx.now))
+    filing.add_claim(
+      edit state,
+      tx,
+      caller,
+      id,
+      CaseFile(sent.kind, kind, sent.description, tx.now),
+    )
     Created(view(state, caller, id, tx.now)).respond()
   })
 }
@@ -52,7 +58,7 @@ data NewAnswers is Json { answers: Map<Text, Text> }
 // Any fact in the catalog may be answered, whether or not it has been asked for.
 fn reply(caller: SignedIn<Text>, request: Request, id: Str, sent: NewAnswers) -> Response {
   database.write(request, caller, (state, tx) => {
-    filing.add_statements(edit state, caller, id, read_statements(state, sent, tx.now), tx.now)
+    filing.add_statements(edit state, tx, caller, id, read_statements(state, sent, tx.now))
     http.json_of(200, view(state, caller, id, tx.now))
   })
 }

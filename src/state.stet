@@ -73,6 +73,13 @@ pub fn State.fact(self, name: Str) -> Fact {
 
 // Saves a claim that's been edited.
 pub fn State.save(edit self, id: Str, take file: CaseFile) {
+  claim identical(self, State { ..old self, claims: @claims })
+    and @claims.differs_only_at(old @claims, id)
+  claim (old @claims).row(id) is some(earlier)
+    and @claims.row(id) is some(later)
+    and later.owner == earlier.owner
+    and identical(file_in(later), old file)
+
   customer = @claims.read(id, stored => copy stored.owner) else panic("the claim was just read")
   @claims.put(id, Private(customer, file))
 }
@@ -83,49 +90,59 @@ pub State is saved_state.Stored {
   keeps_members = true
 
   // This runs after every change, whichever route or job made it. If a rule is broken, nothing is
-  // saved. A rule with a message is a quota, and breaking it gets 409.
+  // saved. A rule with a message is a quota, and breaking it gets 409. It's proved that no route or
+  // job breaks the others.
   fn rules(before: State, after: State, edit tx: Tx) {
     // A new table won't compile until it's listed here.
     State { facts, kinds, specialists, claims, profiles } = after
 
     by_manager = tx.role >= manager_role
-    tx.guard_rule(
+    managers_define_facts = tx.keeps_rule(
       "only managers define facts",
       facts.all_changes(before.facts, (_, _, _) => by_manager),
     )
-    tx.guard_rule(
+    proved require managers_define_facts
+
+    facts_stay = tx.keeps_rule(
       "a fact is never removed",
       facts.all_changes(before.facts, (name, _, _) => facts.has(name)),
     )
+    proved require facts_stay
+
     tx.guard_rule(
       "there are at most 500 facts",
       facts.size() <= 500,
       message: "There are too many facts.",
     )
 
-    tx.guard_rule(
+    managers_define_kinds = tx.keeps_rule(
       "only managers define kinds of claim",
       kinds.all_changes(before.kinds, (_, _, _) => by_manager),
     )
+    proved require managers_define_kinds
+
     tx.guard_rule(
       "there are at most 500 kinds",
       kinds.size() <= 500,
       message: "There are too many kinds of claim.",
     )
-    tx.guard_rule(
+
+    managers_appoint = tx.keeps_rule(
       "only managers appoint specialists",
       specialists.all_changes(before.specialists, (_, _, _) => by_manager),
     )
+    proved require managers_appoint
 
-    tx.guard_rule(
+    claims_stay_theirs = tx.keeps_rule(
       "a claim is made by its customer, and stays theirs",
       claims.all_changes(
         before.claims,
         (_, earlier, later) => later?.owner == (earlier?.owner else tx.user_id),
       ),
     )
+    proved require claims_stay_theirs
 
-    tx.guard_rule(
+    customers_answer = tx.keeps_rule(
       "only a claim's customer answers for it",
       claims.all_changes(before.claims, (_, earlier, later) => {
         old_row = earlier else return true
@@ -135,14 +152,16 @@ pub State is saved_state.Stored {
           or old_row.read(reader)?.answers == new_row.read(reader)?.answers
       }),
     )
+    proved require customers_answer
 
-    tx.guard_rule(
+    closed_is_final = tx.keeps_rule(
       "a closed claim never changes",
       claims.all_old_rows(
         before.claims,
         row => row.read(private_rows.read_as(row.owner))?.is_closed != true,
       ),
     )
+    proved require closed_is_final
 
     tx.guard_rule(
       "a customer has at most 50 open claims",
@@ -150,12 +169,13 @@ pub State is saved_state.Stored {
       message: "You have too many open claims.",
     )
 
-    tx.guard_rule(
+    profiles_are_own = tx.keeps_rule(
       "only its customer changes a profile",
       profiles.all_changes(
         before.profiles,
         (customer, _, later) => customer == tx.user_id and later?.owner == customer,
       ),
     )
+    proved require profiles_are_own
   }
 }

@@ -14,7 +14,17 @@ pub fn add_to(edit router: http.Router<Text>) {
 
 // This reads any customer's claim, but gives nothing of it to its caller.
 pub fn release_form(edit state: State, edit tx: Tx, id: Str) {
-  claim state.claims.row(id) is some(row) and file_in(row).settled_at == old tx.now
+  claim identical(state, State { ..old state, claims: state.claims })
+    and state.claims.differs_only_at((old state).claims, id)
+  claim (old state).claims.row(id) is some(earlier)
+    and state.claims.row(id) is some(later)
+    and later.owner == earlier.owner
+    and identical(file_in(later).answers, file_in(earlier).answers)
+    and if file_in(earlier).is_closed {
+      identical(later, earlier)
+    } else {
+      file_in(later).settled_at == old tx.now and not file_in(later).is_closed
+    }
 
   stored = state.claims.get(id) else panic("a claim that's due is there")
   reader = private_rows.read_as(stored.owner)
