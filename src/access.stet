@@ -17,6 +17,8 @@ pub fn as_customer(state: State, caller: SignedIn<Text>, id: Str) -> CaseFile {
 }
 
 pub fn profile(state: State, caller: SignedIn<Text>) -> Profile {
+  claim every name: Text { result.get(name) == state.latest(caller.id, name) }
+
   stored = state.profiles.get(caller.id) else return Map()
   stored.read(private_rows.read_as(caller.id)) else panic("a profile is kept under its owner")
 }

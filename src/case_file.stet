@@ -249,34 +249,43 @@ spec fn is_corrected(used: Used, answers: Answers, statements: Map<Text, Stateme
   }
 }
 
+// Whether the claim is what `before` should become when the customer makes these statements.
+pub spec fn CaseFile.has_received(
+  self,
+  statements: Map<Text, Statement>,
+  before: CaseFile,
+) -> Bool {
+  @is_closed == before.is_closed
+    and has_filed(@answers, before.answers, statements)
+    and keeps_ready_jobs(before.jobs, @jobs, none)
+    // A correction reopens every job that used the answer, and no other finished job.
+    and every specialty, job in before.jobs {
+      job.status is :ready
+        or (@jobs.get(specialty) is some(after)
+          and if is_corrected(job.used, before.answers, statements) {
+            after.status is :ready
+          } else {
+            job.is_current(@answers) and (job.status is :parked or identical(after, job))
+          })
+    }
+}
+
+spec fn has_filed(after: Answers, before: Answers, statements: Map<Text, Statement>) -> Bool {
+  every fact: Text {
+    match statements.get(fact) {
+      some(statement) => after.get(fact) is some(filed)
+        and filed.value == statement.value
+        and filed.expires_at == statement.expires_at
+      none => after.get(fact) == before.get(fact)
+    }
+  }
+}
+
 // Files the customer's answers, whether they're new or corrections.
 pub fn CaseFile.reply(edit self, statements: Map<Text, Statement>, now: Moment) {
   claim fails == old @is_closed
   claim if fails { identical(self, old self) }
-
-  claim if succeeds {
-    @settled_at == now and every fact, statement in statements {
-      @answers.get(fact) is some(filed)
-        and filed.value == statement.value
-        and filed.expires_at == statement.expires_at
-    }
-  }
-
-  claim every fact: Text {
-    statements.has(fact) or @answers.get(fact) == (old @answers).get(fact)
-  }
-
-  // A correction reopens every job that used the answer, and no other finished job.
-  claim every specialty, job in old @jobs {
-    if succeeds and job.status is not :ready {
-      @jobs.get(specialty) is some(after)
-        and if is_corrected(job.used, old @answers, statements) {
-          after.status is :ready
-        } else {
-          job.is_current(@answers) and (job.status is :parked or identical(after, job))
-        }
-    }
-  }
+  claim if succeeds { @settled_at == now and @has_received(statements, old self) }
 
   if @is_closed { fail Closed {} }
   answer.record(edit @answers, statements)

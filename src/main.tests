@@ -672,6 +672,32 @@ fn send_with_key(sam: TestClient, ann: TestClient, id: Str, i: Int) -> Reply {
   }
 }
 
+test "whatever fails, racing corrections of a shared fact leave every open claim agreeing"
+    with scenarios {
+  set_time_limit(120s)
+  with_office((Office { sam, ann, id, .. }) => {
+    _ = send_answers(ann, id, `{"account":"a-1"}`)
+    other = open_claim(ann)
+    _ = finish(sam, "plumbing", other, `{"account":1}`)
+    replies = simulate(() => tasks.map_index(3, i => match i {
+      0 => send_answers(ann, id, `{"account":"a-2"}`)
+      1 => send_answers(ann, other, `{"account":"a-3"}`)
+      else => ann.post("/claims", `{"kind":"flood","description":"Again."}`)
+    }))
+
+    account = ann.get("/claims/{open_claim(ann)}").text_at("answers.account.value")
+    if replies[..2].any(reply => reply.end is :status(200)) { expect account != "a-1" }
+    expect statuses_of(ann, other)
+      == if account == "a-1" { "finished ready ready" } else { "ready ready ready" }
+
+    listed = ann.get("/claims")
+    for i in 0..listed.int_at("items.size") {
+      expect ann.get("/claims/{listed.text_at("items.{i}.id")}").text_at("answers.account.value")
+        == account
+    }
+  })
+}
+
 // The next two tests find each route by themselves. If one of them can't make a request work, send
 // that route one here.
 fn set_up_customer(name: Str) -> Customer {

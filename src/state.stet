@@ -66,6 +66,64 @@ pub type State {
 
 pub State is store.Tables
 
+pub spec fn State.is_shared(self, name: Str) -> Bool { @facts.row(name)?.is_shared == true }
+
+// The customer's latest statement about a shared fact, on whichever claim they made it.
+pub spec fn State.latest(self, customer: Str, name: Str) -> Statement? {
+  stored = try @profiles.row(customer)
+  (stored.read(private_rows.read_as(stored.owner)) else never).get(name)
+}
+
+// Whether the claim has just the latest statement about each shared fact, unless it's closed. It
+// has none about a fact that isn't in the catalog, since that could be added as a shared one.
+pub spec fn State.is_in_step(self, customer: Str, file: CaseFile) -> Bool {
+  file.is_closed or every name: Text {
+    match (file.answers.get(name), @latest(customer, name)) {
+      (some(answer), some(latest)) =>
+        answer.value == latest.value and answer.expires_at == latest.expires_at
+      (some(_), none) => @facts.row(name)?.is_shared == false
+      (none, latest) => latest is none
+    }
+  }
+}
+
+// Whether each customer's open claims agree on every shared fact.
+pub spec fn State.shares_answers(self) -> Bool {
+  (every id: Text {
+    if @claims.row(id) is some(row) { @is_in_step(row.owner, file_in(row)) }
+  })
+    and every customer: Text {
+      every name: Text { @latest(customer, name) is none or @is_shared(name) }
+    }
+}
+
+pub proof fn new_state_shares_answers() { claim State {}.shares_answers() }
+
+// No claim's form asks for a shared fact that its customer has given on any claim and is still
+// valid.
+pub proof fn shared_fact_is_asked_once(state: State, id: Str, name: Str) {
+  require state.shares_answers()
+  claim if state.claims.row(id) is some(row)
+      and state.latest(row.owner, name) is some(given)
+      and file_in(row).form.questions.has(name) {
+    given.expires_at is some(end) and end <= file_in(row).settled_at
+  }
+}
+
+// No finding on an open claim rests on a shared answer that's since been changed on any claim.
+pub proof fn shared_answer_is_current(state: State, id: Str, name: Str) {
+  require state.shares_answers(), state.is_shared(name)
+  claim if state.claims.row(id) is some(row) and not file_in(row).is_closed {
+    every _, job in file_in(row).jobs {
+      if job.status is not :ready and job.used.get(name) is some(version) {
+        file_in(row).answers.get(name) is some(used)
+          and used.version == version
+          and state.latest(row.owner, name)?.value == used.value
+      }
+    }
+  }
+}
+
 // For a name that was checked against the catalog when it came in.
 pub fn State.fact(self, name: Str) -> Fact {
   @facts.get(name) else panic("a fact is never removed")
@@ -177,5 +235,11 @@ pub State is saved_state.Stored {
       ),
     )
     proved require profiles_are_own
+
+    // This one is proved and never runs, since it would read all of a customer's claims. Only the
+    // tests in state.tests skip the proof.
+    if not tx.skips_proof {
+      proved require if before.shares_answers() { after.shares_answers() }
+    }
   }
 }
