@@ -49,7 +49,7 @@ fn show(caller: SignedIn<Text>, request: Request, id: Str) -> views.ForCustomer 
   database.read(request, state => view(state, caller, id, now))
 }
 
-fn view(state: State, caller: SignedIn<Text>, id: Str, now: Moment) -> views.ForCustomer {
+pub fn view(state: State, caller: SignedIn<Text>, id: Str, now: Moment) -> views.ForCustomer {
   views.for_customer(state, id, access.as_customer(state, caller, id), now)
 }
 

@@ -15,6 +15,7 @@ import ./accounts
 import ./catalog_routes
 import ./customer_routes
 import ./manager_routes
+import ./privacy
 import ./specialist_routes
 import ./state { database, manager_role }
 import ./timer

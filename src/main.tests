@@ -4,6 +4,7 @@ import tasks
 import server/access_test { Customer }
 import server/request_search
 import server/scenarios { Reply, TestClient, anonymous, as_user, day, kill, start, wait }
+import server/two_worlds
 import ./comparison { Action, Comparison, Links, People }
 
 fn with_server(scene: fn()) {
@@ -695,6 +696,79 @@ test "whatever fails, racing corrections of a shared fact leave every open claim
       expect ann.get("/claims/{listed.text_at("items.{i}.id")}").text_at("answers.account.value")
         == account
     }
+  })
+}
+
+// The writes that two_worlds can't make up by itself, since their inputs have to agree.
+fn try_to_report(outsider: TestClient, specialty: Str, id: Str) {
+  path = "/queue/{specialty}/{id}"
+  _ = outsider.post("{path}/finish", `{"finding":"Fine.","used":{"receipt":1}}`)
+  _ = outsider.post("{path}/park", `{"used":{"receipt":1},"questions":[{"fact":"receipt"}]}`)
+  _ = outsider.post("/manage/claims/{id}/close", "")
+}
+
+test "other customers, and specialists in other trades, can't tell that Ann has a claim"
+    with scenarios {
+  set_time_limit(5m)
+  two_worlds.run(with_server, worlds => {
+    (mia, ann, bo) = (log_in("mia"), sign_up("ann"), sign_up("bo"))
+    set_up_catalog(mia)
+    (pat, _) = hire(mia, "pat", ["roofing"])
+    _ = send_answers(bo, open_claim(bo), `{"receipt":"r-1"}`)
+    secret = worlds.secretly(owner: ann, outsiders: [bo, pat, anonymous()], () => {
+      opened = ann.post("/claims", `{"kind":"flood","description":"Wet."}`)
+      _ = send_answers(ann, opened.text_at("id"), `{"account":"a-1"}`)
+      opened
+    })
+
+    try_to_report(bo, "plumbing", secret.text_at("id"))
+    try_to_report(pat, "roofing", secret.text_at("id"))
+    worlds.also_get(["/claims?limit=1", "/queue/roofing?limit=1"])
+  })
+}
+
+test "a specialist who doesn't hold a job can't tell what Ann answered" with scenarios {
+  set_time_limit(5m)
+  two_worlds.run(
+    with_server,
+    worlds => {
+      (mia, ann) = (log_in("mia"), sign_up("ann"))
+      set_up_catalog(mia)
+      (sam, _) = hire(mia, "sam", ["plumbing", "contents", "building"])
+      id = open_claim(ann)
+      _ = finish(sam, "contents", id, `{}`)
+      _ = worlds.secretly_either(
+        owner: ann,
+        outsiders: [sam],
+        () => send_answers(ann, id, `{"receipt":"r-1"}`),
+        () => send_answers(ann, id, `{"owns_home":"no"}`),
+      )
+      try_to_report(sam, "plumbing", id)
+      worlds.also_get(["/queue/plumbing/{id}", "/queue/contents/{id}"])
+    },
+    except: ["POST /queue/:specialty/:id/take"],
+  )
+}
+
+test "a customer can't tell what a specialist found, even if they have that specialty"
+    with scenarios {
+  set_time_limit(5m)
+  two_worlds.run(with_server, worlds => {
+    mia = log_in("mia")
+    set_up_catalog(mia)
+    (sam, _) = hire(mia, "sam", ["plumbing"])
+    (ann, _) = hire(mia, "ann", ["plumbing"])
+    id = open_claim(ann)
+    _ = take_job(sam, "plumbing", id)
+    path = "/queue/plumbing/{id}"
+    _ = worlds.secretly_either(
+      owner: mia,
+      outsiders: [ann],
+      () => sam.post("{path}/finish", `{"finding":"Covered.","used":{}}`),
+      () => sam.post("{path}/finish", `{"finding":"It looks like fraud.","used":{}}`),
+    )
+    try_to_report(ann, "plumbing", id)
+    worlds.also_get([path])
   })
 }
 

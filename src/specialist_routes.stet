@@ -44,11 +44,19 @@ fn list(
 
 fn show(caller: SignedIn<Text>, request: Request, specialty: Name, id: Str) -> views.ForSpecialist {
   now = Clock.now()
-  database.read(request, state => {
-    file = access.find_as_specialist(state, caller, specialty, id)
-    if not file.jobs[specialty].is_held_by(caller.id) { fail explain(:not_held) }
-    views.for_specialist(id, file, specialty, now)
-  })
+  database.read(request, state => view(state, caller, specialty, id, now))
+}
+
+pub fn view(
+  state: State,
+  caller: SignedIn<Text>,
+  specialty: Str,
+  id: Str,
+  now: Moment,
+) -> views.ForSpecialist {
+  file = access.find_as_specialist(state, caller, specialty, id)
+  if not file.jobs[specialty].is_held_by(caller.id) { fail explain(:not_held) }
+  views.for_specialist(id, file, specialty, now)
 }
 
 fn take_job(caller: SignedIn<Text>, request: Request, specialty: Name, id: Str) -> Response {
