@@ -36,6 +36,18 @@ pub fn Fact.has_choice(self, value: Str) -> Bool { @choices.any(choice => choice
 
 // Returns none if the value is blank, is over 1,000 bytes or isn't one of the fact's choices.
 pub fn Fact.statement(self, value: Str, now: Moment) -> Statement? {
+  claim (result is not none)
+    == (not value.is_blank()
+      and value.size <= 1_000
+      and (@choices.is_empty() or any choice in @choices { choice == value }))
+
+  claim if result is some(statement) {
+    statement.value == value and match @valid_for_seconds {
+      none => statement.expires_at is none
+      some(seconds) => statement.expires_at == now + 1s * seconds
+    }
+  }
+
   if value.is_blank() or value.size > 1_000 { return none }
   if not @choices.is_empty() and not @has_choice(value) { return none }
   Statement {
