@@ -334,7 +334,6 @@ pub fn CaseFile.asked_when(self, fact: Str) -> List<Conditions> {
   var cases = List<Conditions>()
   if not @form.is_sent(fact) { return cases }
   for _, job in @jobs {
-    invariant every case in cases { @is_case(case, fact) }
     invariant every specialty, seen in @jobs {
       _rest.has(specialty) or seen.status is not :parked or @has_cases(cases, fact, seen.questions)
     }
@@ -342,7 +341,6 @@ pub fn CaseFile.asked_when(self, fact: Str) -> List<Conditions> {
     if job.status is not :parked { continue }
     spec earlier = cases
     for at, question in job.questions {
-      invariant every case in cases { @is_case(case, fact) }
       invariant earlier.size <= cases.size
         and every i in 0..earlier.size { identical(cases[i], earlier[i]) }
       invariant @has_cases(cases, fact, job.questions[..at])

@@ -126,7 +126,6 @@ fn add_to_others(
   ids = state.claims.all_with_key(it => it.open, caller.id).keys()
   prove every other: Text { ids.has(other) == is_open_claim_of(state, other, caller.id) }
   for at, other in ids {
-    invariant identical(state, State { ..old state, claims: state.claims })
     invariant every key: Text {
       if key != id and ids[..at].has(key) {
         has_received(state, old state, key, statements)

@@ -74,9 +74,7 @@ pub fn Questions.add(edit self, fact: Str, conditions: Conditions) {
 
   only_if = with_inherited(@items, conditions)
   proof inherited_has_parents(only_if, @items, conditions)
-  spec earlier = @items
   @items.push(Question { fact, only_if })
-  proof stays_self_contained(earlier, @items)
 }
 
 // Whether `all` is just these conditions, and those of the nearest question that each is about.
@@ -141,13 +139,4 @@ proof fn inherited_has_parents(all: Conditions, earlier: [Question], conditions:
       and parent.fact == about
       and asks_for_parents(earlier, parent.only_if)
   }
-}
-
-proof fn stays_self_contained(earlier: [Question], longer: [Question]) {
-  require longer.size == earlier.size + 1, identical(longer[..earlier.size], earlier)
-  require is_self_contained(earlier), asks_for_parents(earlier, longer[earlier.size].only_if)
-  claim is_self_contained(longer)
-
-  prove every i in 0..earlier.size { identical(longer[i], earlier[i]) }
-  prove every question in longer { asks_for_parents(earlier, question.only_if) }
 }

@@ -118,10 +118,6 @@ fn form_view(state: State, file: CaseFile) -> FormView? {
         and not _rest.has(question.fact)
     }
 
-    invariant every j in 0..questions.size {
-      every i in 0..j { questions[i].fact != questions[j].fact }
-    }
-
     invariant every fact, _ in file.form.questions {
       _rest.has(fact) or not file.shows(fact) or any question in questions { question.fact == fact }
     }

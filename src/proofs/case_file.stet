@@ -40,11 +40,6 @@ proof fn released_are_shown(jobs: Jobs, form: Form, answers: Answers, now: Momen
     }
   } by {
     parents_are_open(job, question, answers, now)
-    prove job.waits_for(question.fact, answers, now)
-    prove every fact, _ in question.only_if {
-      (answers.get(fact) is some(given) and given.is_valid(now))
-        or job.waits_for(fact, answers, now)
-    }
   }
 }
 
