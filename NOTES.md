@@ -9,6 +9,8 @@
 - **How late may an answer be corrected?** Taken as: until a manager closes the claim. Without an end,
   a new bank account would reopen claims that were paid years ago.
 - **Is a receipt a file?** Taken as no. An answer is text, such as a link to the document.
+- **May a manager handle their own claim?** Today they can read its findings and close it, as with any
+  claim, though they can't assess it. There's only one manager unless the operator adds more.
 
 ## Rules that must always hold
 1. I'm never asked for something that's on file and still valid.
@@ -46,7 +48,8 @@
 - A condition names a choice of an earlier question in the same list, and inherits that question's
   conditions. If the fact is there twice, the nearer one counts.
 - A hold lasts an hour, and after that until someone else takes the job. Taking it again renews it.
-- Anyone may join as a customer. Nobody assesses their own claim, and customers don't see findings.
+- Anyone may join as a customer. Nobody assesses their own claim, and customers don't see findings
+  unless they're managers.
 - Facts, claims and accounts are never deleted. A fact's choices and sharing can't change, and a new
   validity applies only to later answers.
 - A name is 1 to 64 lower-case letters, digits or underscores. An answer has at most 1,000 bytes, and
