@@ -10,7 +10,7 @@
   a new bank account would reopen claims that were paid years ago.
 - **Is a receipt a file?** Taken as no. An answer is text, such as a link to the document.
 - **May a manager handle their own claim?** Today they can read its findings and close it, as with any
-  claim, though they can't assess it. There's only one manager unless the operator adds more.
+  claim, though they can't assess it.
 
 ## Rules that must always hold
 1. I'm never asked for something that's on file and still valid.
