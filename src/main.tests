@@ -383,6 +383,23 @@ test "an answer that expires while its job is parked is asked for again" with sc
   })
 }
 
+test "a customer who fills in their whole form wakes the job, though an answer expired meanwhile"
+    with scenarios {
+  with_office((Office { sam, ann, id, .. }) => {
+    _ = send_answers(ann, id, `{"damp":"12"}`)
+    _ = finish(sam, "contents", id, `{}`)
+    _ = finish(sam, "building", id, `{}`)
+    _ = park(sam, "plumbing", id, asking(["damp", "receipt"]))
+    expect form_of(ann, id) == "round 1: receipt"
+
+    wait(day + 1m)
+    expect form_of(ann, id) == "round 2: receipt damp"
+
+    _ = send_answers(ann, id, `{"receipt":"r-1","damp":"12"}`)
+    expect statuses_of(ann, id) == "ready finished finished"
+  })
+}
+
 test "a correction reopens a parked job that used the answer, and withdraws its questions"
     with scenarios {
   with_office((Office { sam, ann, id, .. }) => {
