@@ -383,6 +383,16 @@ pub fn CaseFile.form_due_at(self) -> Moment? {
   (try @form.waiting_since()) + Duration.from_seconds(@waiting_limit_seconds)
 }
 
+// Whether the passing of time alone has left a question overdue, or a parked job in need of an
+// answer that it didn't need when the form was last brought up to date.
+pub spec fn CaseFile.is_behind(self, now: Moment) -> Bool {
+  has_overdue_question(@form, @waiting_limit_seconds, now) or any _, job in @jobs {
+    job.status is :parked and any question in job.questions {
+      question.is_open(@answers, now) and not question.is_open(@answers, @settled_at)
+    }
+  }
+}
+
 // Does what the passing of time calls for.
 pub fn CaseFile.catch_up(edit self, now: Moment) {
   claim if old @is_closed { identical(self, old self) } else { @settled_at == now }

@@ -30,6 +30,13 @@ pub ClaimIndexes is store.Indexes<Text, Private<CaseFile>> {
         == ((old @form_due).index.has(at) or file_in(stored).form_due_at() == at)
     }
 
+    // No claim falls behind the clock without the timer being due for it.
+    claim every now: Moment {
+      if file_in(stored).is_behind(now) {
+        any at: Moment { at <= now and @form_due.index.has(at) }
+      }
+    }
+
     claim every member: Text {
       @open.has(member)
         == ((old @open).has(member) or (member == stored.owner and not file_in(stored).is_closed))
