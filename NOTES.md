@@ -34,8 +34,8 @@
   whole reply.
 - A correction is an answer whose text differs, byte for byte, from the last one, even if that had
   expired. Sending the same text renews it and reopens nothing.
-- Expiry doesn't reopen a finished job. If an answer that a parked job asked for expires, it's asked
-  again at the claim's next answer, report or release.
+- Expiry doesn't reopen a finished job. If an answer that a parked job asked for expires, its
+  question comes back at that moment, and goes out like a new one.
 - A job used only the answers that its specialist named. One that dropped a question of the job's
   isn't added for them.
 - A correction also reopens a parked job that used the answer, and withdraws its questions.

@@ -371,7 +371,6 @@ pub fn CaseFile.form_due_at(self) -> Moment? {
       }
   }
 
-  // The timer is never late, and never finds a claim due again once it has brought it up to date.
   claim every now: Moment {
     if has_overdue_question(@form, @waiting_limit_seconds, now) {
       result is some(due) and due <= now
@@ -391,6 +390,20 @@ pub spec fn CaseFile.is_behind(self, now: Moment) -> Bool {
       question.is_open(@answers, now) and not question.is_open(@answers, @settled_at)
     }
   }
+}
+
+// When the claim next has to be brought up to date, if nothing else happens to it.
+pub fn CaseFile.catch_up_at(self) -> Moment? {
+  // The timer is never late, and never finds a claim due again once it has brought it up to date.
+  claim every now: Moment {
+    if @is_behind(now) { result is some(due) and due <= now }
+  }
+
+  claim if result is some(due) and @settled_at < end_of_time { @settled_at < due }
+
+  var times = @jobs.filter_map((_, job) => job.next_expiry(@answers, @settled_at))
+  if @form_due_at() is some(due) { times.push(due) }
+  times.min()
 }
 
 // Does what the passing of time calls for.

@@ -129,6 +129,22 @@ pub fn Job.shown_facts(self, form: Form, answers: Answers, now: Moment) -> Set<T
   )
 }
 
+// If the job is parked, the first time after `now` that an answer to one of its questions expires.
+pub fn Job.next_expiry(self, answers: Answers, now: Moment) -> Moment? {
+  claim if result is some(first) { @status is :parked and now < first }
+  claim every question in @questions {
+    if @status is :parked and answers.get(question.fact)?.expires_at is some(end) and now < end {
+      result is some(first) and first <= end
+    }
+  }
+
+  if @status is not :parked { return none }
+  @questions
+    .filter_map(question => answers.get(question.fact)?.expires_at)
+    .filter(end => now < end)
+    .min()
+}
+
 // Whether an answer that it used has changed, or it's parked with nothing left to wait for.
 pub fn Job.needs_another_look(self, answers: Answers, now: Moment) -> Bool {
   not @is_current(answers) or (@status is :parked and not @has_open_question(answers, now))

@@ -400,6 +400,27 @@ test "a customer who fills in their whole form wakes the job, though an answer e
   })
 }
 
+test "answers that expire together make one round, and one that expires later makes another"
+    with scenarios {
+  with_office((Office { mia, sam, ann, id }) => {
+    for room in ["hall", "cellar"] {
+      _ = mia.put("/facts/{room}", `{"prompt":"How damp is it there?","valid_for_seconds":86400}`)
+    }
+
+    _ = finish(sam, "contents", id, `{}`)
+    _ = finish(sam, "building", id, `{}`)
+    _ = park(sam, "plumbing", id, asking(["receipt", "damp", "hall", "cellar"]))
+    _ = send_answers(ann, id, `{"damp":"12","hall":"9"}`)
+    wait(10m)
+    _ = send_answers(ann, id, `{"cellar":"30"}`)
+    wait(day - 5m)
+    expect form_of(ann, id) == "round 2: receipt damp hall"
+
+    wait(day * 3)
+    expect form_of(ann, id) == "round 3: receipt damp hall cellar"
+  })
+}
+
 test "a correction reopens a parked job that used the answer, and withdraws its questions"
     with scenarios {
   with_office((Office { sam, ann, id, .. }) => {
@@ -656,6 +677,22 @@ test "the model agrees when a form's job is reopened while a later job's questio
     :answer(:has_receipt, false),
   ]
   compare_with_model(opening + actions)
+}
+
+test "the model agrees when answers expire while jobs are parked" (
+  first: Links,
+  second: Links,
+  before: FewActions,
+  after: FewActions,
+) with scenarios {
+  set_time_limit(5m)
+  opening: List<Action> = [
+    :answer(:is_damp, true),
+    :answer(:is_insured, false),
+    :park(0, :has_receipt, first),
+    :park(1, :is_damp, second),
+  ]
+  compare_with_model(opening + before + [:long_wait, :long_wait] + after)
 }
 
 // This runs many times, with a crash, a power loss, a full disk or a failed sync at each write.

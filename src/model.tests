@@ -30,7 +30,15 @@ pub data Flood {
   closed_after: Int? = none,  // how long the history was then
 }
 
-pub data Given { flood: Int, topic: Topic, is_yes: Bool, at: Int }
+// Answers that were sent together have the same `reply`.
+pub data Given {
+  flood: Int,
+  topic: Topic,
+  is_yes: Bool,
+  at: Int,
+  reply: Int,
+  is_expired: Bool = false,
+}
 
 // Answers aren't copied between claims here. Each claim looks them up in the one history.
 pub data Model { now: Int = 0, floods: List<Flood> = [], history: List<Given> = [] }
@@ -51,7 +59,7 @@ pub fn Model.latest(self, flood: Int, topic: Topic) -> Given? {
 
 pub fn Model.known(self, flood: Int, topic: Topic) -> Bool? {
   latest = try @latest(flood, topic)
-  if topic.lifetime is some(minutes) and @now >= latest.at + minutes { none } else { latest.is_yes }
+  if latest.is_expired { none } else { latest.is_yes }
 }
 
 // All that has to be so for the question at `at` to matter: its conditions, and those of the
@@ -142,7 +150,8 @@ pub fn Model.progress(self, flood: Int) -> Text {
 // Returns false if the claim is closed.
 pub fn Model.answer(edit self, flood: Int, answers: [Condition]) -> Bool {
   if @floods[flood].closed_after is not none { return false }
-  said = answers.map(((topic, is_yes)) => Given { flood, topic, is_yes, at: @now })
+  said =
+    answers.map(((topic, is_yes)) => Given { flood, topic, is_yes, at: @now, reply: @history.size })
   var affected: List<Int> = [flood]
   for other in 0..@floods.size {
     for given in said {
@@ -187,9 +196,27 @@ pub fn Model.close(edit self, flood: Int) -> Bool {
   @progress(flood) == "closed"
 }
 
+// Two replies in the same minute still expire one after the other.
+fn Model.expire_answers(edit self) {
+  for reply in 0..@history.size {
+    var has_expired = false
+    for edit given in @history {
+      if given.reply == reply and given.topic.lifetime == @now - given.at {
+        given.is_expired = true
+        has_expired = true
+      }
+    }
+
+    if has_expired {
+      for flood in 0..@floods.size { @update(flood) }
+    }
+  }
+}
+
 pub fn Model.pass(edit self, minutes: Int) {
   for _ in 0..minutes {
     @now += 1
+    @expire_answers()
     for flood in 0..@floods.size {
       if @due_at(flood) == @now { @update(flood) }
     }

@@ -27,7 +27,7 @@ pub ClaimIndexes is store.Indexes<Text, Private<CaseFile>> {
   fn add_keys(edit self, _id: Text, stored: Private<CaseFile>) {
     claim every at: Moment {
       @form_due.index.has(at)
-        == ((old @form_due).index.has(at) or file_in(stored).form_due_at() == at)
+        == ((old @form_due).index.has(at) or file_in(stored).catch_up_at() == at)
     }
 
     // No claim falls behind the clock without the timer being due for it.
@@ -54,7 +54,7 @@ pub ClaimIndexes is store.Indexes<Text, Private<CaseFile>> {
       if job.status is :ready { @ready.add(specialty) }
     }
 
-    @form_due.add(stored.read_for_index(@form_due).form_due_at())
+    @form_due.add(stored.read_for_index(@form_due).catch_up_at())
   }
 }
 

@@ -1,4 +1,5 @@
-// Releases each form whose oldest question has reached its waiting limit.
+// Releases each form whose oldest question has reached its waiting limit, and asks again for an
+// answer that expires while a job is parked on it.
 import server/http
 import server/jobs
 import server/private_rows
