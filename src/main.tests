@@ -220,6 +220,24 @@ test "an answer has at most 1,000 versions" with scenarios {
   })
 }
 
+test "a customer can't keep rewriting 50 claims by repeating a shared answer" with scenarios {
+  with_office((Office { ann, id, .. }) => {
+    for _ in 1..50 { _ = open_claim(ann) }
+    for _ in 0..100 {
+      expect send_answers(ann, id, `{"account":"a-1"}`).status() == 200
+    }
+
+    expect send_answers(ann, id, `{"account":"a-2"}`).status() == 429
+    expect ann.get("/claims/{id}").text_at("answers.account.value") == "a-1"
+
+    bo = sign_up("bo")
+    expect send_answers(bo, open_claim(bo), `{"account":"b-1"}`).status() == 200
+
+    wait(15m)
+    expect send_answers(ann, id, `{"account":"a-2"}`).status() == 200
+  })
+}
+
 test "a job is its taker's for an hour, and then until someone else takes it" with scenarios {
   with_office((Office { mia, sam, id, .. }) => {
     (pat, _) = hire(mia, "pat", ["plumbing"])
