@@ -238,6 +238,31 @@ test "a customer can't keep rewriting 50 claims by repeating a shared answer" wi
   })
 }
 
+test "whatever a customer's replies say, they write 5,000 claims at a stretch and no more"
+    with scenarios {
+  set_time_limit(5m)
+  facts = [each("", "account"), each("", "receipt")].filter(fact => not fact.is_empty())
+  is_correcting = each(false, true)
+  with_office((Office { ann, id, .. }) => {
+    var ids: List<Text> = [id]
+    for _ in 1..50 { ids.push(open_claim(ann)) }
+    for _ in 0..98 {
+      expect send_answers(ann, id, `{"account":"same"}`).status() == 200
+    }
+
+    // These race for the last 100, from two sessions and on every claim.
+    sessions = [copy ann, log_in("ann")]
+    statuses = tasks.map_index(110, i => {
+      value: Text = if is_correcting { "v-{i}" } else { "same" }
+      answers = json.encode(Map.of(facts, fact => ("{fact}", copy value)))
+      send_answers(sessions[i % 2], ids[i % 50], answers).status()
+    })
+
+    expect statuses.all(status => status == 200 or status == 429)
+    expect statuses.count(status => status == 200) == if facts.has("account") { 2 } else { 100 }
+  })
+}
+
 test "a job is its taker's for an hour, and then until someone else takes it" with scenarios {
   with_office((Office { mia, sam, id, .. }) => {
     (pat, _) = hire(mia, "pat", ["plumbing"])
