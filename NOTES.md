@@ -57,3 +57,6 @@
 - Quotas: 500 facts of 50 choices, 500 kinds of 20 jobs, 50 questions for a job, 100 specialties for a
   member, 50 open claims for a customer and 1,000 versions of an answer. A shared answer rewrites all
   of the customer's open claims in one change, which the store limits to 64 MiB.
+- A customer has an allowance of 5,000 replies, which refills over a day and at a restart. A reply with
+  a shared fact counts once for each of their open claims. Refused and repeated replies count too.
+  Past the allowance, a reply gets 429 and a Retry-After.

@@ -2,6 +2,7 @@
 import error
 import json { Json }
 import server/http { Created, Reply, Request, Response, SignedIn }
+import server/rate
 import server/verbs { Verbs }
 import ./access
 import ./answer { Statement }
@@ -55,12 +56,24 @@ pub fn view(state: State, caller: SignedIn<Text>, id: Str, now: Moment) -> views
 
 data NewAnswers is Json { answers: Map<Text, Text> }
 
+// A reply of a few bytes rewrites whole claims. This is enough to send 100 answers, one at a time,
+// to each of 50 open claims.
+const claim_rewrites = rate.Rate { name: "claim rewrites", n: 5_000, per: 24h, burst: 5_000 }
+
 // Any fact in the catalog may be answered, whether or not it has been asked for.
 fn reply(caller: SignedIn<Text>, request: Request, id: Str, sent: NewAnswers) -> Response {
+  count = database.read(request, state => count_rewrites(state, caller, sent))
+  rate.enforce(claim_rewrites, caller.id, count)
   database.write(request, caller, (state, tx) => {
     filing.add_statements(edit state, tx, caller, id, read_statements(state, sent, tx.now))
     http.json_of(200, view(state, caller, id, tx.now))
   })
+}
+
+// How many claims a reply goes into.
+fn count_rewrites(state: State, caller: SignedIn<Text>, sent: NewAnswers) -> Int {
+  if not sent.answers.any((name, _) => state.facts.get(name)?.is_shared == true) { return 1 }
+  state.claims.count_by(it => it.open, caller.id)
 }
 
 fn read_statements(state: State, sent: NewAnswers, now: Moment) -> Map<Text, Statement> {
