@@ -10,7 +10,22 @@
   a new bank account would reopen claims that were paid years ago.
 - **Is a receipt a file?** Taken as no. An answer is text, such as a link to the document.
 - **May a manager handle their own claim?** Today they can read its findings and close it, as with any
-  claim, though they can't assess it.
+  claim, though they can't assess it. The alternative is to hide it from them, and need a second manager.
+- **Should each expiry count as a round?** Today, once every job is examined, answers that expire at
+  different times each release a form, even seconds apart. The alternative is not to count a form that's
+  replaced before the customer replies.
+- **Is it a new round when a follow-up comes to apply more widely?** Today it isn't. If the form asks for
+  a landlord only from renters, and a later job needs one from anyone, the form changes at once. An owner
+  who answers the form as it was sent is then asked again, and the claim shows one round.
+- **Should dismissing a specialist free their jobs?** Today they lose access at once, but nobody else
+  can take a job that they held until its hour is up.
+- **What if an answer on file is no use, such as a dead link?** Today a specialist can't ask for it again,
+  since it's valid. The alternative is to let them reject it.
+- **May anyone join?** Today they may, at 600 accounts an hour from one address. Every quota is for one
+  account, so many accounts could fill the server. The alternative is to invite policyholders.
+- **Must a shared answer fit when every quota is used at once?** Today it gets 413 if the customer's open
+  claims come to over 64 MiB, and jobs that wait for it stay parked. Fourteen claims of the largest
+  size among 50 do that. The alternatives are lower quotas, or storing jobs apart from answers.
 
 ## Rules that must always hold
 1. I'm never asked for something that's on file and still valid.
