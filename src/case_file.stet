@@ -5,7 +5,7 @@ part proofs/case_file
 import server/store
 import ./answer { Answers, Statement }
 import ./catalog { Kind, Seconds }
-import ./form { Form, Stage }
+import ./form { Form, Round, Stage }
 import ./job { Job, Report, Used }
 import ./question { Conditions, includes, is_self_contained, Question }
 
@@ -109,6 +109,15 @@ pub type CaseFile {
           or has_overdue_question(old @form, @waiting_limit_seconds, @settled_at)))
   }
 
+  // A round is counted only if it asks for something new. Its record is true, and never changes.
+  claim every method {
+    @form.rounds == old @form.rounds
+      or (@form.rounds == old @form.rounds + [round_of(@jobs, @form, @settled_at)]
+        and any fact, _ in @form.questions {
+          not is_shown(fact, @jobs, old @form, @answers, @settled_at)
+        })
+  }
+
   // A question reaches the customer only in a round that's counted, and its wait never restarts.
   // One that was sent waits again only if the customer can no longer be shown it.
   claim every method {
@@ -150,6 +159,14 @@ spec fn keeps_ready_jobs(before: Jobs, after: Jobs, but_for: Str?) -> Bool {
 
 spec fn is_shown(fact: Str, jobs: Jobs, form: Form, answers: Answers, now: Moment) -> Bool {
   any _, job in jobs { job.shows(fact, form, answers, now) }
+}
+
+spec fn round_of(jobs: Jobs, form: Form, now: Moment) -> Round {
+  Round {
+    released_at: now,
+    reason: if has_ready_job(jobs) { :waiting_limit } else { :all_examined },
+    question_count: form.questions.size,
+  }
 }
 
 spec fn has_overdue_question(form: Form, limit_seconds: Seconds, now: Moment) -> Bool {

@@ -107,7 +107,8 @@ pub fn Form.release(edit self, reason: Reason, now: Moment) {
     @questions.get(fact) == if (old @questions).has(fact) { some(Stage.sent) } else { none }
   }
 
-  claim @rounds.size == old @rounds.size + 1
+  claim @rounds
+    == old @rounds + [Round { released_at: now, reason, question_count: @questions.size }]
 
   for _, edit stage in @questions { stage = :sent }
   @rounds.push(Round { released_at: now, reason, question_count: @questions.size })
