@@ -14,13 +14,14 @@ const max_version = 1_000
 
 pub fn add_claim(edit state: State, tx: Tx, caller: SignedIn<Text>, id: Str, take file: CaseFile) {
   require caller.id == tx.user_id
-  proved require file.answers.is_empty()
+  proved require file.answers.is_empty() and not file.is_closed
 
   claim identical(state, State { ..old state, claims: state.claims })
     and state.claims.differs_only_at((old state).claims, id)
   claim (old state).claims.row(id) is none
     and state.claims.row(id) is some(row)
     and row.owner == caller.id
+    and not file_in(row).is_closed
     and state.is_in_step(caller.id, file_in(row))
 
   file.reply(access.profile(state, caller), file.opened_at) catch _ { panic("a new claim is open") }

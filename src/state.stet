@@ -174,6 +174,16 @@ pub State is saved_state.Stored {
     )
     proved require facts_stay
 
+    facts_keep_meaning = tx.keeps_rule(
+      "a fact keeps its choices and its sharing",
+      facts.all_changes(before.facts, (_, earlier, later) => {
+        old_fact = earlier else return true
+        new_fact = later else return true
+        new_fact.choices == old_fact.choices and new_fact.is_shared == old_fact.is_shared
+      }),
+    )
+    proved require facts_keep_meaning
+
     tx.guard_rule(
       "there are at most 500 facts",
       facts.size() <= 500,
@@ -218,6 +228,15 @@ pub State is saved_state.Stored {
       }),
     )
     proved require customers_answer
+
+    managers_close = tx.keeps_rule(
+      "only managers close claims",
+      claims.all_changes(before.claims, (_, _, later) => {
+        row = later else return true
+        by_manager or row.read(private_rows.read_as(row.owner))?.is_closed != true
+      }),
+    )
+    proved require managers_close
 
     closed_is_final = tx.keeps_rule(
       "a closed claim never changes",

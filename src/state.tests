@@ -38,6 +38,12 @@ test "only managers define facts, and nobody removes one" {
   expect not is_allowed("mia", state => state.facts.remove("receipt"))
 }
 
+test "a fact may be reworded, but keeps its choices and its sharing" {
+  expect is_allowed("mia", state => state.facts.put("receipt", Fact { prompt: "Which receipt?" }))
+  changed = each(Fact { ..receipt, choices: ["lost"] }, Fact { ..receipt, is_shared: true })
+  expect not is_allowed("mia", state => state.facts.put("receipt", changed))
+}
+
 test "there are at most 500 facts" {
   expect is_allowed("mia", state => for i in 1..500 { state.facts.put("f{i}", receipt) })
   expect not is_allowed("mia", state => for i in 1..501 { state.facts.put("f{i}", receipt) })
@@ -74,8 +80,8 @@ test "only a claim's customer answers for it" {
   expect not is_allowed("mia", answer_for_ann)
 }
 
-test "a closed claim never changes" {
-  var file = new_file(), before = State {}
+fn closed_file() -> CaseFile {
+  var file = new_file()
   file.take_job("plumbing", "sam", Moment.epoch())
   file.examine_job(
     "plumbing",
@@ -83,7 +89,18 @@ test "a closed claim never changes" {
     Moment.epoch(),
   )
   file.close()
-  before.claims.put("c1", Private("ann", file))
+  file
+}
+
+test "only managers close claims" {
+  closed = closed_file()
+  expect is_allowed("mia", state => state.save("c1", closed))
+  expect not is_allowed(each("ann", "sam"), state => state.save("c1", closed))
+}
+
+test "a closed claim never changes" {
+  var before = State {}
+  before.claims.put("c1", Private("ann", closed_file()))
 
   var after = copy before, tx = saved_state.fake_tx("ann", Moment.epoch())
   after.save("c1", new_file())
