@@ -605,6 +605,137 @@ test "a question that has left the customer's form comes back only in a round" w
   })
 }
 
+const landlord_if_not_owner =
+  `{"questions":[{"fact":"owns"},{"fact":"landlord","only_if":{"owns":"no"}}]}`
+
+// Ann's claim has the jobs a, b and c, which are Sam's specialties, and a waiting limit of a day.
+fn with_abc(scene: fn(Office)) {
+  with_server(() => {
+    (mia, ann) = (log_in("mia"), sign_up("ann"))
+    set_up_catalog(mia)
+    _ = mia.put("/facts/owns", `{"prompt":"Do you own the home?","choices":["yes","no"]}`)
+    kind = flood.replace("plumbing", "a").replace("contents", "b").replace("building", "c")
+    _ = mia.put("/kinds/flood", kind.replace("3600", "86400"))
+    (sam, _) = hire(mia, "sam", ["a", "b", "c"])
+    scene(Office { mia, sam, ann, id: open_claim(ann) })
+  })
+}
+
+// Round 1 has asked Ann for a landlord only if she doesn't own her home. Jobs b and c are ready.
+fn with_first_form(scene: fn(Office)) {
+  with_abc(office => {
+    Office { sam, ann, id, .. } = office
+    _ = park(sam, "a", id, landlord_if_not_owner)
+    _ = park(sam, "b", id, asking(["receipt"]))
+    _ = park(sam, "c", id, asking(["receipt"]))
+    _ = send_answers(ann, id, `{"receipt":"r-1"}`)
+    expect office.asked() == as_first_sent
+    wait(2h)
+    scene(office)
+  })
+}
+
+const as_first_sent = `1: owns [], landlord [{"owns":"no"}]`
+
+// The number of rounds, and each question on Ann's form with its `only_if`.
+fn Office.asked(self) -> Text {
+  shown = @ann.get("/claims/{@id}")
+  var questions = List<Text>()
+  for i, fact in asked_facts(shown) {
+    questions.push("{fact} {shown.json_at("form.questions.{i}.only_if")}")
+  }
+
+  "{shown.int_at("rounds")}: {if questions.is_empty() { "none" } else { questions.join(", ") }}"
+}
+
+fn Office.managed(self) -> Reply { @mia.get("/manage/claims/{@id}") }
+
+// How long it is until the next form is due, to the nearest minute.
+fn Office.due_in(self) -> Duration? {
+  due_at = try json.decode<Moment?>(@managed().json_at("next_form_due_at"))
+  1m * ((due_at - Clock.now() + 30s).seconds() / 60)
+}
+
+test "a sent question that's needed in further cases waits for the next round" with scenarios {
+  with_first_form(office => {
+    Office { sam, id, .. } = office
+    _ = park(sam, "b", id, asking(["landlord"]))
+    expect office.asked() == as_first_sent and office.due_in() == day
+
+    _ = finish(sam, "c", id, `{}`)
+    expect office.asked() == "2: owns [], landlord []"
+    expect office.managed().text_at("releases.1.reason") == "all_examined"
+    expect office.managed().int_at("releases.1.question_count") == 2
+  })
+}
+
+test "a customer who fills in the form as it was sent is asked no more until the next round"
+    with scenarios {
+  with_first_form(office => {
+    Office { sam, ann, id, .. } = office
+    _ = park(sam, "b", id, asking(["landlord"]))
+    shown = send_answers(ann, id, `{"owns":"yes"}`)
+    expect shown.json_at("jobs") == `{"a":"ready","b":"parked","c":"ready"}`
+    expect shown.json_at("form") == "null" and shown.text_at("progress") == "in_review"
+    expect shown.int_at("rounds") == 1
+
+    _ = finish(sam, "a", id, `{}`)
+    _ = finish(sam, "c", id, `{}`)
+    expect office.asked() == "2: landlord []"
+  })
+}
+
+test "a further need starts no round if its fact is answered first" with scenarios {
+  with_first_form(office => {
+    Office { sam, ann, id, .. } = office
+    _ = park(sam, "b", id, asking(["landlord"]))
+    shown = send_answers(ann, id, `{"owns":"no","landlord":"Lee"}`)
+    expect shown.json_at("jobs") == `{"a":"ready","b":"ready","c":"ready"}`
+    expect shown.json_at("form") == "null" and office.due_in() is none
+
+    for specialty in ["a", "b", "c"] { _ = finish(sam, specialty, id, `{}`) }
+    expect office.asked() == "1: none"
+  })
+}
+
+test "a further need goes out at its waiting limit, even across a restart" with scenarios {
+  with_first_form(office => {
+    _ = park(office.sam, "b", office.id, asking(["landlord"]))
+    kill()
+    start([])
+    wait(day - 1m)
+    expect office.asked() == as_first_sent
+
+    wait(61s)
+    expect office.asked() == "2: owns [], landlord []"
+    expect office.managed().text_at("releases.1.reason") == "waiting_limit"
+  })
+}
+
+test "asking again for the same cases starts no round" with scenarios {
+  with_first_form(office => {
+    _ = park(office.sam, "b", office.id, landlord_if_not_owner)
+    _ = finish(office.sam, "c", office.id, `{}`)
+    expect office.asked() == as_first_sent and office.due_in() is none
+  })
+}
+
+test "correcting an answer doesn't bring a question that the form as sent didn't ask in that case"
+    with scenarios {
+  with_first_form(office => {
+    Office { sam, ann, id, .. } = office
+    _ = park(sam, "b", id, asking(["landlord"]))
+
+    // The form now asks for all that b needs.
+    _ = send_answers(ann, id, `{"owns":"no"}`)
+    expect office.asked() == "1: landlord []" and office.due_in() is none
+
+    wait(2h)
+    _ = send_answers(ann, id, `{"owns":"yes"}`)
+    expect office.asked() == "1: none" and office.due_in() == day
+  })
+}
+
 test "managers see how many rounds each claim took, and why each began" with scenarios {
   with_office((Office { mia, sam, ann, id }) => {
     finish_all(sam, open_claim(ann), `{}`)
