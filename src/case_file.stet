@@ -133,6 +133,19 @@ pub type CaseFile {
     }
   }
 
+  // Between rounds, no way of filling in the form comes to need an answer that it didn't need.
+  claim every method {
+    if @form.rounds.size == old @form.rounds.size {
+      every fact: Text {
+        every filled: Map<Text, Text> {
+          if agrees(filled, @answers, @settled_at) and @asks(fact, filled) {
+            (old self).asks(fact, filled)
+          }
+        }
+      }
+    }
+  }
+
   // The customer sees every question that counts as sent. This isn't claimed of every value, since
   // a row that an earlier release saved may break it until it's next brought up to date.
   claim every method {
@@ -318,6 +331,18 @@ pub spec fn CaseFile.needs(self, fact: Str, filled: Map<Text, Text>) -> Bool {
         and question.is_open(@answers, @settled_at)
         and @meets(question.only_if, filled)
     }
+  }
+}
+
+// Whether the form asks for this fact, if the customer fills it in like this.
+pub spec fn CaseFile.asks(self, fact: Str, filled: Map<Text, Text>) -> Bool {
+  @form.is_sent(fact) and @needs(fact, filled)
+}
+
+// Whether `filled` has each answer that's on file and valid.
+spec fn agrees(filled: Map<Text, Text>, answers: Answers, now: Moment) -> Bool {
+  every fact, given in answers {
+    if given.is_valid(now) { filled.get(fact) == given.value }
   }
 }
 
