@@ -1,6 +1,9 @@
 # Notes
 
 ## Open questions about the spec
+- **Do a question's cases add up to "always"?** Say that a form asks for a landlord if `owns` is `yes`,
+  and also if it's `no`, and a job then needs one with no condition. Today that's a further case, and a
+  round, since a customer may leave `owns` blank. The alternative is to work through each fact's choices.
 - **Does "on file" reach across a customer's claims?** Taken as: it depends on the fact. A manager
   says whether a fact is about one claim (a receipt) or about the customer (a bank account).
 - **May a second form go out while the first is unanswered?** Taken as yes, since the spec's rule for
@@ -14,9 +17,6 @@
 - **Should each expiry count as a round?** Today, once every job is examined, answers that expire at
   different times each release a form, even seconds apart. The alternative is not to count a form that's
   replaced before the customer replies.
-- **Is it a new round when a follow-up comes to apply more widely?** Today it isn't. If the form asks for
-  a landlord only from renters, and a later job needs one from anyone, the form changes at once. An owner
-  who answers the form as it was sent is then asked again, and the claim shows one round.
 - **Should dismissing a specialist free their jobs?** Today they lose access at once, but nobody else
   can take a job that they held until its hour is up.
 - **What if an answer on file is no use, such as a dead link?** Today a specialist can't ask for it again,
@@ -38,6 +38,8 @@
    an answer that I've since changed.
 6. Only I, the managers and the specialists who work on my claim can see it, and only I can answer.
 7. An answer or a finding that the service has acknowledged is never lost.
+8. If I fill in my form as it was sent, I'm asked for nothing more until a new round is counted. Between
+   rounds a form may ask for less, but no way of filling it in comes to need a further answer.
 
 ## Other rules
 - A job is "available" while it's ready, whether or not a specialist holds it. A claim has one job for
@@ -56,7 +58,14 @@
 - A correction also reopens a parked job that used the answer, and withdraws its questions.
 - A dropped question comes back, in a new round, if its job is still parked when the answer that
   dropped it is corrected.
-- A question that's already on the customer's form doesn't start another round.
+- Asking for a question that's on the form, in the same cases or fewer, doesn't start another round.
+- A need for a sent question in further cases waits like a new question, from the moment that it arises.
+  Meanwhile the question stays on the form for the cases that were sent, while a job still needs it in
+  those. A fact has one wait, which lasts for as long as any job has such a need.
+- That wait ends with no round if the fact is answered, the need goes away, or an answer makes the form
+  ask for all that's needed. If that answer is then corrected, the need waits afresh.
+- A case that has left the form comes back only in a round.
+- A form that was stored before its cases were recorded counts as sent just as it was shown then.
 - A sent question leaves the form if the only jobs that still need it make it hang on a question that
   hasn't been sent. It then waits like a new one, and comes back only in a round.
 - A job that's parked with nothing to wait for goes straight back to the queue.

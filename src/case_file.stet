@@ -1,13 +1,13 @@
 // Everything about one insurance claim, and each way that it can change. Nothing here uses a port:
 // the caller says what time it is.
-part proofs/case_file
+part gathering, proofs/case_file
 
 import server/store
 import ./answer { Answers, Statement }
 import ./catalog { Kind, Seconds }
-import ./form { Form, Round, Stage }
+import ./form { CasesByFact, Form, hangs_only_on, has_case, is_whole, Round, Stage }
 import ./job { Job, Report, Used }
-import ./question { Conditions, includes, is_self_contained, Question }
+import ./question { Conditions, covers, includes, is_implied, is_self_contained, Question }
 
 // By specialty.
 pub type Jobs = Map<Text, Job>
@@ -57,7 +57,7 @@ pub type CaseFile {
   // A question is held back only while there's a job left to examine, and never past its limit.
   // allow(slow-guard): a claim has at most 20 jobs.
   claim every _, stage in @form.questions {
-    if stage is :waiting(since) {
+    if stage.waiting_since() is some(since) {
       has_ready_job(@jobs) and @settled_at - since < Duration.from_seconds(@waiting_limit_seconds)
     }
   }
@@ -113,24 +113,36 @@ pub type CaseFile {
   claim every method {
     @form.rounds == old @form.rounds
       or (@form.rounds == old @form.rounds + [round_of(@jobs, @form, @settled_at)]
-        and any fact, _ in @form.questions {
-          not is_shown(fact, @jobs, old @form, @answers, @settled_at)
-        })
+        and not (old @form).may_ask_all(
+          needed_cases(@jobs, @answers, @settled_at),
+          (old self).shown_cases(),
+          @answers,
+          @settled_at,
+        ))
   }
 
   // A question reaches the customer only in a round that's counted, and its wait never restarts.
-  // One that was sent waits again only if the customer can no longer be shown it.
   claim every method {
     every fact, stage in @form.questions {
       if @form.rounds.size > old @form.rounds.size {
         stage is :sent
       } else {
-        stage == ((old @form).questions.get(fact) else :waiting(@settled_at))
-          or ((old @form).is_sent(fact)
-            and stage == :waiting(@settled_at)
-            and not is_shown(fact, @jobs, old @form, @answers, @settled_at))
+        stage.goes_on_from(old @form, fact, @settled_at)
+          and (stage is :waiting(_) or (old @form).is_sent(fact))
       }
     }
+  }
+
+  // Nothing is taken off the form, or waits for a round, unless it would ask for more.
+  claim every method {
+    identical(@form, old @form)
+      or @form.holds_back_only_more(
+        old @form,
+        needed_cases(@jobs, @answers, @settled_at),
+        (old self).shown_cases(),
+        @answers,
+        @settled_at,
+      )
   }
 
   // Between rounds, no way of filling in the form comes to need an answer that it didn't need.
@@ -143,6 +155,26 @@ pub type CaseFile {
           }
         }
       }
+    }
+  }
+
+  // Nor does it come to need one that it didn't when the form was released.
+  claim every method {
+    if (old self).keeps_to_release() { @keeps_to_release() }
+  }
+
+  // What the form was released with is remembered until the next round.
+  claim every method {
+    if @form.rounds.size == old @form.rounds.size {
+      every fact: Text {
+        every filled: Map<Text, Text> {
+          if @form.is_sent(fact) {
+            @asked_at_release(fact, filled) == (old self).asked_at_release(fact, filled)
+          }
+        }
+      }
+    } else {
+      @form.as_released.is_empty()
     }
   }
 
@@ -184,7 +216,7 @@ spec fn round_of(jobs: Jobs, form: Form, now: Moment) -> Round {
 
 spec fn has_overdue_question(form: Form, limit_seconds: Seconds, now: Moment) -> Bool {
   any _, stage in form.questions {
-    stage is :waiting(since) and now - since >= Duration.from_seconds(limit_seconds)
+    stage.waiting_since() is some(since) and now - since >= Duration.from_seconds(limit_seconds)
   }
 }
 
@@ -267,8 +299,10 @@ pub fn CaseFile.examine_job(edit self, specialty: Str, report: Report, now: Mome
   claim keeps_ready_jobs(old @jobs, @jobs, specialty)
   claim identical(@answers, old @answers) and @is_closed == old @is_closed
 
+  shown = @shown_cases()
   @jobs[specialty].examine(report, @answers, now)
-  settle(edit @jobs, edit @form, @answers, @waiting_limit_seconds, now)
+  prove @jobs[specialty].is_current(@answers)
+  settle(edit @jobs, edit @form, shown, @answers, @waiting_limit_seconds, now)
   @settled_at = now
 }
 
@@ -318,40 +352,84 @@ pub fn CaseFile.reply(edit self, statements: Map<Text, Statement>, now: Moment) 
   claim if succeeds { @settled_at == now and @has_received(statements, old self) }
 
   if @is_closed { fail Closed {} }
+  shown = @shown_cases()
   answer.record(edit @answers, statements)
-  settle(edit @jobs, edit @form, @answers, @waiting_limit_seconds, now)
+  settle(edit @jobs, edit @form, shown, @answers, @waiting_limit_seconds, now)
   @settled_at = now
 }
 
-// Whether a parked job would still need this fact, if the customer filled in their form like this.
-pub spec fn CaseFile.needs(self, fact: Str, filled: Map<Text, Text>) -> Bool {
-  any _, job in @jobs {
+// Whether a parked job would still need this fact, in a case that has been sent, if the customer
+// filled in their form like this.
+pub spec fn CaseFile.asks(self, fact: Str, filled: Map<Text, Text>) -> Bool {
+  is_asked(fact, filled, @jobs, @form, @answers, @settled_at)
+}
+
+spec fn is_asked(
+  fact: Str,
+  filled: Map<Text, Text>,
+  jobs: Jobs,
+  form: Form,
+  answers: Answers,
+  now: Moment,
+) -> Bool {
+  opaque
+  any _, job in jobs {
     job.status is :parked and any question in job.questions {
       question.fact == fact
-        and question.is_open(@answers, @settled_at)
-        and @meets(question.only_if, filled)
+        and question.is_open(answers, now)
+        and form.has_sent(fact, question.only_if, answers, now)
+        and meets(question.only_if, filled, form, answers, now)
     }
   }
 }
 
-// Whether the form asks for this fact, if the customer fills it in like this.
-pub spec fn CaseFile.asks(self, fact: Str, filled: Map<Text, Text>) -> Bool {
-  @form.is_sent(fact) and @needs(fact, filled)
+spec fn CaseFile.asked_at_release(self, fact: Str, filled: Map<Text, Text>) -> Bool {
+  if @form.as_released.has(fact) {
+    applies(@form.as_released, fact, filled)
+  } else {
+    @asks(fact, filled)
+  }
+}
+
+spec fn CaseFile.keeps_to_release(self) -> Bool {
+  is_within_release(@jobs, @form, @answers, @settled_at)
+}
+
+// Whether the form asks for no more than it was released with, going by the answers given since.
+spec fn is_within_release(jobs: Jobs, form: Form, answers: Answers, now: Moment) -> Bool {
+  opaque
+  every fact, _ in form.as_released {
+    every filled: Map<Text, Text> {
+      if form.rounds.last() is some(round)
+          and agrees(filled, answers, round.released_at)
+          and agrees(filled, answers, now)
+          and is_asked(fact, filled, jobs, form, answers, now) {
+        applies(form.as_released, fact, filled)
+      }
+    }
+  }
 }
 
 // Whether `filled` has each answer that's on file and valid.
 spec fn agrees(filled: Map<Text, Text>, answers: Answers, now: Moment) -> Bool {
+  opaque
   every fact, given in answers {
     if given.is_valid(now) { filled.get(fact) == given.value }
   }
 }
 
-spec fn CaseFile.meets(self, conditions: Conditions, filled: Map<Text, Text>) -> Bool {
+spec fn meets(
+  conditions: Conditions,
+  filled: Map<Text, Text>,
+  form: Form,
+  answers: Answers,
+  now: Moment,
+) -> Bool {
   every fact, choice in conditions {
-    if @answers.get(fact) is some(given) and given.is_valid(@settled_at) {
+    if answers.get(fact) is some(given) and given.is_valid(now) {
       given.value == choice
     } else {
-      @form.is_sent(fact) and filled.get(fact) == choice
+      form.is_sent(fact) and filled.get(fact) == choice
     }
   }
 }
@@ -367,17 +445,17 @@ pub fn CaseFile.asked_when(self, fact: Str) -> List<Conditions> {
     every parent, _ in case { @form.is_sent(parent) }
   }
 
-  claim if @form.is_sent(fact) {
-    every filled: Map<Text, Text> {
-      (any case in result { includes(filled, case) }) == @needs(fact, filled)
-    }
+  claim every filled: Map<Text, Text> {
+    (any case in result { includes(filled, case) }) == @asks(fact, filled)
   }
 
   var cases = List<Conditions>()
   if not @form.is_sent(fact) { return cases }
   for _, job in @jobs {
     invariant every specialty, seen in @jobs {
-      _rest.has(specialty) or seen.status is not :parked or @has_cases(cases, fact, seen.questions)
+      _rest.has(specialty)
+        or seen.status is not :parked
+        or has_cases(cases, fact, seen.questions, @form, @answers, @settled_at)
     }
 
     if job.status is not :parked { continue }
@@ -385,7 +463,7 @@ pub fn CaseFile.asked_when(self, fact: Str) -> List<Conditions> {
     for at, question in job.questions {
       invariant earlier.size <= cases.size
         and every i in 0..earlier.size { identical(cases[i], earlier[i]) }
-      invariant @has_cases(cases, fact, job.questions[..at])
+      invariant has_cases(cases, fact, job.questions[..at], @form, @answers, @settled_at)
 
       if question.fact == fact and @form.shows(question, @answers, @settled_at) {
         cases.push_unique(question.undecided(@answers, @settled_at))
@@ -393,7 +471,7 @@ pub fn CaseFile.asked_when(self, fact: Str) -> List<Conditions> {
     }
   }
 
-  proof cases_match_needs(self, fact, cases)
+  proof cases_match_needs(cases, fact, @jobs, @form, @answers, @settled_at)
   cases
 }
 
@@ -407,9 +485,11 @@ pub fn CaseFile.form_due_at(self) -> Moment? {
   // It's the earliest time at which a question will have waited its limit.
   claim if result is some(due) {
     limit = Duration.from_seconds(@waiting_limit_seconds)
-    (any _, stage in @form.questions { stage is :waiting(since) and due == since + limit })
+    (any _, stage in @form.questions {
+      stage.waiting_since() is some(since) and due == since + limit
+    })
       and every _, stage in @form.questions {
-        if stage is :waiting(since) { due <= since + limit }
+        if stage.waiting_since() is some(since) { due <= since + limit }
       }
   }
 
@@ -453,7 +533,8 @@ pub fn CaseFile.catch_up(edit self, now: Moment) {
   claim if old @is_closed { identical(self, old self) } else { @settled_at == now }
 
   if @is_closed { return }
-  settle(edit @jobs, edit @form, @answers, @waiting_limit_seconds, now)
+  shown = @shown_cases()
+  settle(edit @jobs, edit @form, shown, @answers, @waiting_limit_seconds, now)
   @settled_at = now
 }
 
@@ -482,29 +563,25 @@ pub fn CaseFile.progress(self) -> Progress {
   if has_form { :with_customer } else { :in_review }
 }
 
+spec fn applies(all: CasesByFact, fact: Str, filled: Map<Text, Text>) -> Bool {
+  opaque
+  all.get(fact) is some(cases) and any case in cases { includes(filled, case) }
+}
+
 // Brings the jobs and the form up to date. Jobs wake first, since a form waits for those too.
-fn settle(edit jobs: Jobs, edit form: Form, answers: Answers, limit_seconds: Seconds, now: Moment) {
+fn settle(
+  edit jobs: Jobs,
+  edit form: Form,
+  shown: CasesByFact,
+  answers: Answers,
+  limit_seconds: Seconds,
+  now: Moment,
+) {
   proved require every _, job in jobs { is_self_contained(job.questions) }
-  claim are_sent_shown(jobs, form, answers, now)
-  claim every _, job in jobs {
-    every question in job.questions {
-      if job.status is :parked and question.is_open(answers, now) {
-        form.questions.has(question.fact)
-      }
-    }
-  }
+  proved require every fact, _ in shown { form.is_sent(fact) }
 
   wake_jobs(edit jobs, answers, now)
-  spec before = form
-  form.withdraw_all_but(shown_facts(jobs, form, answers, now))
-  form.gather(wanted_facts(jobs, answers, now), now)
-  limit = Duration.from_seconds(limit_seconds)
-  if form.reason_to_release(has_ready_job(jobs), limit, now) is some(reason) {
-    form.release(reason, now)
-    proof released_are_shown(jobs, form, answers, now)
-  } else {
-    proof kept_are_shown(jobs, before, form, answers, now)
-  }
+  update_form(edit form, jobs, shown, answers, limit_seconds, now)
 }
 
 fn wake_jobs(edit jobs: Jobs, answers: Answers, now: Moment) {
@@ -520,42 +597,6 @@ fn wake_jobs(edit jobs: Jobs, answers: Answers, now: Moment) {
   for _, edit job in jobs {
     if job.needs_another_look(answers, now) { job.status = :ready }
   }
-}
-
-fn wanted_facts(jobs: Jobs, answers: Answers, now: Moment) -> Set<Text> {
-  claim every fact: Text {
-    result.has(fact) == any _, job in jobs { job.waits_for(fact, answers, now) }
-  }
-
-  var wanted = Set<Text>()
-  for _, job in jobs {
-    invariant every fact: Text {
-      wanted.has(fact) == any specialty, seen in jobs {
-        not _rest.has(specialty) and seen.waits_for(fact, answers, now)
-      }
-    }
-
-    wanted.add_all(job.awaited_facts(answers, now))
-  }
-
-  wanted
-}
-
-fn shown_facts(jobs: Jobs, form: Form, answers: Answers, now: Moment) -> Set<Text> {
-  claim every fact: Text { result.has(fact) == is_shown(fact, jobs, form, answers, now) }
-
-  var shown = Set<Text>()
-  for _, job in jobs {
-    invariant every fact: Text {
-      shown.has(fact) == any specialty, seen in jobs {
-        not _rest.has(specialty) and seen.shows(fact, form, answers, now)
-      }
-    }
-
-    shown.add_all(job.shown_facts(form, answers, now))
-  }
-
-  shown
 }
 
 fn has_ready_job(jobs: Jobs) -> Bool {

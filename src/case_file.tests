@@ -1,7 +1,8 @@
-import ./question { Question }
+import ./job { Report }
+import ./question { Question, Questions }
 
-// An earlier release could save this: `landlord` counts as sent, but hangs on a waiting question.
-fn saved_with_a_hidden_question() -> CaseFile {
+// What an earlier release could save, when it didn't record the cases that `landlord` was sent for.
+fn saved_with(owns_home: Stage) -> CaseFile {
   questions: List<Question> = [
     Question { fact: "owns_home" },
     Question { fact: "landlord", only_if: Map.of_pairs([("owns_home", "no")]) },
@@ -13,22 +14,38 @@ fn saved_with_a_hidden_question() -> CaseFile {
     waiting_limit_seconds: 60,
     jobs: Map.of_pairs([
       ("plumbing", Job { brief: "Find the leak." }),
+      ("contents", Job { brief: "Value what was lost." }),
       ("building", Job { brief: "Price the repairs.", status: :parked, questions }),
     ]),
     form: Form {
-      questions: Map.of_pairs([
-        ("landlord", Stage.sent),
-        ("owns_home", Stage.waiting(Moment.epoch())),
-      ]),
+      questions: Map.of_pairs([("landlord", Stage.sent), ("owns_home", owns_home)]),
+      rounds: [Round { released_at: Moment.epoch(), reason: :waiting_limit, question_count: 2 }],
     },
     settled_at: Moment.epoch(),
   }
 }
 
 test "a hidden question that an earlier release saved as sent goes back to waiting" {
-  var file = saved_with_a_hidden_question()
+  var file = saved_with(:waiting(Moment.epoch()))
   expect file.progress() is :in_review and file.asked_when("landlord").is_empty()
 
   file.catch_up(Moment.epoch() + 1s)
   expect file.form.questions["landlord"] == :waiting(Moment.epoch() + 1s)
+}
+
+test "a form that an earlier release saved is shown as it was, and asks for no more" {
+  if_renting: List<Conditions> = [Map.of_pairs([("owns_home", "no")])]
+  var file = saved_with(:sent)
+  expect file.asked_when("landlord") == if_renting
+
+  var questions = Questions()
+  questions.add("landlord", Map())
+  now = Moment.epoch() + 1s
+  file.take_job("plumbing", "sam", now)
+  file.examine_job(
+    "plumbing",
+    Report { specialist: "sam", used: Map(), outcome: :park(questions) },
+    now,
+  )
+  expect file.asked_when("landlord") == if_renting and file.form_due_at() == now + 60s
 }

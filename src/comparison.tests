@@ -196,13 +196,14 @@ fn Comparison.compare_claim(self, flood: Int) {
     })
   }
 
-  expect shown.form?.round == if expected.sent.is_empty() { none } else { some(expected.rounds) }
+  expect shown.form?.round == if expected.form.is_empty() { none } else { some(expected.rounds) }
   questions = shown.form?.questions else []
-  expect questions.size == expected.sent.size
-  for topic in expected.sent {
+  by_topic = expected.form.group_by(need => need.topic)
+  expect questions.size == by_topic.size
+  for topic, needs in by_topic {
     question =
       questions.first_where(each => each.fact == topic.name) else panic("{topic} isn't asked")
-    cases = @model.cases_on_form(flood, topic).map(case => as_choices(case))
+    cases = needs.map(need => as_choices(need.case))
     var only_if = in_order(cases)
     only_if.dedup()
     if cases.any(case => case.is_empty()) { only_if.clear() }

@@ -1,7 +1,7 @@
 // One specialist's share of a claim.
 import ./answer { Answers }
 import ./form { Form }
-import ./question { Question, Questions }
+import ./question { is_self_contained, Question, Questions }
 
 pub type Status = ready | parked | finished
 
@@ -54,6 +54,23 @@ pub fn Job.hold_for(edit self, specialist: Str, now: Moment) {
 // An answer can change or expire while a specialist works, so they name the versions that they
 // read.
 pub fn Job.examine(edit self, report: Report, answers: Answers, now: Moment) {
+  claim succeeds
+    == ((old self).is_held_by(report.specialist) and every fact, version in report.used {
+      answers.get(fact) is some(on_file) and on_file.version == version and on_file.is_valid(now)
+    })
+
+  claim if fails { identical(self, old self) }
+  claim if succeeds {
+    @hold is none
+      and @examined_by == report.specialist
+      and identical(@used, report.used)
+      and is_self_contained(@questions)
+      and match report.outcome {
+        :finish(finding) => @status is :finished and @finding == finding
+        :park(questions) => @status is :parked and identical(@questions, questions.items)
+      }
+  }
+
   Report { specialist, used, outcome } = report
   if not @is_held_by(specialist) { fail Refusal.not_held }
   for fact, version in used {
@@ -96,37 +113,15 @@ pub fn Job.has_open_question(self, answers: Answers, now: Moment) -> Bool {
 }
 
 // Whether the job is parked, and needs the customer to give this fact.
-pub fn Job.waits_for(self, fact: Str, answers: Answers, now: Moment) -> Bool {
+pub spec fn Job.waits_for(self, fact: Str, answers: Answers, now: Moment) -> Bool {
   @status is :parked
-    and @questions.any(question => question.fact == fact and question.is_open(answers, now))
-}
-
-pub fn Job.awaited_facts(self, answers: Answers, now: Moment) -> Set<Text> {
-  claim every fact: Text { result.has(fact) == @waits_for(fact, answers, now) }
-
-  if @status is not :parked { return Set() }
-  Set.of(
-    @questions
-      .filter(question => question.is_open(answers, now))
-      .map(question => copy question.fact)
-  )
+    and any question in @questions { question.fact == fact and question.is_open(answers, now) }
 }
 
 // Whether the job is parked, and the customer sees its question about this fact.
 pub spec fn Job.shows(self, fact: Str, form: Form, answers: Answers, now: Moment) -> Bool {
   @status is :parked
     and any question in @questions { question.fact == fact and form.shows(question, answers, now) }
-}
-
-pub fn Job.shown_facts(self, form: Form, answers: Answers, now: Moment) -> Set<Text> {
-  claim every fact: Text { result.has(fact) == @shows(fact, form, answers, now) }
-
-  if @status is not :parked { return Set() }
-  Set.of(
-    @questions
-      .filter(question => form.shows(question, answers, now))
-      .map(question => copy question.fact)
-  )
 }
 
 // If the job is parked, the first time after `now` that an answer to one of its questions expires.

@@ -5,7 +5,8 @@ import server/access_test { Customer }
 import server/request_search
 import server/scenarios { Reply, TestClient, anonymous, as_user, day, kill, start, wait }
 import server/two_worlds
-import ./comparison { Action, Comparison, Links, People }
+import ./comparison { Action, Comparison, Link, Links, People }
+import ./model { Topic }
 
 fn with_server(scene: fn()) {
   scenarios.run(main, settings: ["MANAGER_NAME=mia", "MANAGER_PASSWORD=mia password"], scene)
@@ -736,6 +737,58 @@ test "correcting an answer doesn't bring a question that the form as sent didn't
   })
 }
 
+test "asking again for fewer cases starts no round, and for the first ones again then does"
+    with scenarios {
+  with_abc(office => {
+    Office { sam, ann, id, .. } = office
+    _ = send_answers(ann, id, `{"receipt":"r-1"}`)
+    _ = park(
+      sam,
+      "a",
+      id,
+      `{"used":{"receipt":1},"questions":[{"fact":"owns"},{"fact":"landlord"}]}`,
+    )
+    wait(day + 1m)
+    _ = park(sam, "b", id, landlord_if_not_owner)
+    _ = finish(sam, "c", id, `{}`)
+    expect office.asked() == "1: owns [], landlord []" and office.due_in() is none
+
+    _ = send_answers(ann, id, `{"receipt":"r-2"}`)
+    expect office.asked() == as_first_sent and office.due_in() is none
+
+    _ = park(sam, "a", id, asking(["landlord"]))
+    expect office.asked() == "2: owns [], landlord []"
+  })
+}
+
+test "a further need leaves the question on the form only while its first job waits for it"
+    with scenarios {
+  with_abc(office => {
+    Office { sam, ann, id, .. } = office
+    _ = send_answers(ann, id, `{"receipt":"r-1"}`)
+    _ = park(sam, "a", id, landlord_if_not_owner.replace("]", `],"used":{"receipt":1}`))
+    wait(day + 1m)
+    _ = park(sam, "b", id, asking(["owns", "landlord"]))
+    expect office.asked() == as_first_sent
+
+    wait(2h)
+    _ = send_answers(ann, id, `{"receipt":"r-2"}`)
+    expect office.asked() == "1: owns []" and office.due_in() == day - 2h
+  })
+}
+
+test "a further need that's withdrawn starts no round" with scenarios {
+  with_first_form(office => {
+    Office { sam, ann, id, .. } = office
+    _ = park(sam, "b", id, `{"used":{"receipt":1},"questions":[{"fact":"landlord"}]}`)
+    _ = send_answers(ann, id, `{"receipt":"r-2"}`)
+    expect office.due_in() is none
+
+    for specialty in ["b", "c"] { _ = finish(sam, specialty, id, `{}`) }
+    expect office.asked() == as_first_sent
+  })
+}
+
 test "managers see how many rounds each claim took, and why each began" with scenarios {
   with_office((Office { mia, sam, ann, id }) => {
     finish_all(sam, open_claim(ann), `{}`)
@@ -849,6 +902,28 @@ test "the model agrees when a form's job is reopened while a later job's questio
     :long_wait,
     :park(1, :is_damp, waiting),
     :answer(:has_receipt, false),
+  ]
+  compare_with_model(opening + actions)
+}
+
+test "the model agrees when a later job needs a follow-up that was sent" (
+  follow_up: Topic,
+  next: Link?,
+  later: Link?,
+  actions: FewActions,
+) with scenarios {
+  set_time_limit(5m)
+  sent = Links {
+    first: :is_damp,
+    second: Link { topic: follow_up, if_previous: true },
+    third: next,
+  }
+
+  opening: List<Action> = [
+    :answer(:has_receipt, true),
+    :park(0, :has_receipt, sent),
+    :long_wait,
+    :park(1, :is_damp, Links { first: follow_up, second: later }),
   ]
   compare_with_model(opening + actions)
 }

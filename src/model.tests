@@ -21,11 +21,16 @@ pub data Work {
   asks: List<Ask> = [],
 }
 
+// One case in which a topic has to be answered.
+pub data Need { topic: Topic, case: List<Condition> }
+
 pub data Flood {
   customer: Text,
   jobs: List<Work> = List.filled(3, Work {}),
   waiting: List<(Topic, Int)> = [],
-  sent: List<Topic> = [],
+  form: List<Need> = [],
+  form_as_sent: List<Need> = [],
+  sent_after: Int = 0,  // how long the history was then
   rounds: Int = 0,
   closed_after: Int? = none,  // how long the history was then
 }
@@ -97,13 +102,27 @@ fn Model.needs(self, flood: Int, job: Work, topic: Topic) -> List<List<Condition
   cases
 }
 
-fn Model.all_needs(self, flood: Int, topic: Topic) -> List<List<Condition>> {
-  @floods[flood].jobs.flat_map(job => @needs(flood, job, topic))
+fn Model.all_needs(self, flood: Int) -> List<Need> {
+  Topic.all.flat_map(
+    topic => @floods[flood].jobs
+      .flat_map(job => @needs(flood, job, topic))
+      .map(case => Need { topic, case })
+  )
 }
 
-// Those of `all_needs` that the customer could decide from the form that they have.
-pub fn Model.cases_on_form(self, flood: Int, topic: Topic) -> List<List<Condition>> {
-  @all_needs(flood, topic).filter(case => case.all(((other, _)) => @floods[flood].sent.has(other)))
+// Whether a customer to whom this need applies, and who has given these answers, would be asked.
+fn meets_need(form: [Need], need: Need, answers: [Condition]) -> Bool {
+  form.any(
+    asked => asked.topic == need.topic
+      and asked.case.all(condition => need.case.has(condition) or answers.has(condition))
+  )
+}
+
+fn Model.answers_since_sent(self, flood: Int) -> List<Condition> {
+  since = @history[@floods[flood].sent_after..].filter(given => @concerns(given, flood))
+  Topic.all.filter_map(
+    topic => since.last_where(given => given.topic == topic).map(given => (topic, given.is_yes))
+  )
 }
 
 pub fn Model.due_at(self, flood: Int) -> Int? {
@@ -117,24 +136,33 @@ fn Model.update(edit self, flood: Int) {
     }
   }
 
+  needs = @all_needs(flood)
+  known = Topic.all.filter_map(topic => @known(flood, topic).map(is_yes => (topic, is_yes)))
+  filled_in = @answers_since_sent(flood)
+  edit it = @floods[flood]
+
+  // The form may ask for less than it did, and than it was sent with, but never for more.
+  it.form = needs.filter(
+    need => meets_need(it.form, need, known) and meets_need(it.form_as_sent, need, filled_in)
+  )
+
   // One question's leaving the form might take others with it.
   for _ in Topic.all {
-    staying = @floods[flood].sent.filter(topic => not @cases_on_form(flood, topic).is_empty())
-    @floods[flood].sent = staying
+    asked = it.form.map(need => need.topic)
+    it.form.retain(need => need.case.all(((other, _)) => asked.has(other)))
   }
 
-  wanted = Topic.all.filter(topic => not @all_needs(flood, topic).is_empty())
-  edit it = @floods[flood]
-  it.waiting.retain(((topic, _)) => wanted.has(topic))
-  for topic in wanted {
-    if not it.sent.has(topic) and not it.waiting.any(((other, _)) => other == topic) {
-      it.waiting.push((topic, @now))
-    }
+  unmet = needs.filter(need => not meets_need(it.form, need, known)).map(need => need.topic)
+  it.waiting.retain(((topic, _)) => unmet.has(topic))
+  for topic in unmet {
+    if not it.waiting.any(((other, _)) => other == topic) { it.waiting.push((topic, @now)) }
   }
 
   (_, oldest) = it.waiting.first() else return
   if it.jobs.all(job => job.status != "ready") or @now >= oldest + waiting_limit {
-    it.sent = wanted
+    it.form = needs
+    it.form_as_sent = needs
+    it.sent_after = @history.size
     it.waiting = []
     it.rounds += 1
   }
@@ -144,7 +172,7 @@ pub fn Model.progress(self, flood: Int) -> Text {
   it = @floods[flood]
   if it.closed_after is not none { return "closed" }
   if it.jobs.all(job => job.status == "finished") { return "complete" }
-  if it.sent.is_empty() { "in_review" } else { "with_customer" }
+  if it.form.is_empty() { "in_review" } else { "with_customer" }
 }
 
 // Returns false if the claim is closed.

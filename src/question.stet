@@ -4,6 +4,9 @@ import ./answer { Answers }
 // The choice that each of these facts has to have.
 pub type Conditions = Map<Text, Text>
 
+// A fact is needed if all the conditions of any one of these are met.
+pub type Cases = List<Conditions>
+
 pub data Question { fact: Text, only_if: Conditions = Map() }
 
 // Whether the customer still has to answer it. An answer that has expired rules nothing out.
@@ -22,18 +25,56 @@ pub fn Question.is_open(self, answers: Answers, now: Moment) -> Bool {
   answer.valid_value(answers, @fact, now) is none and not is_ruled_out
 }
 
-// The conditions that the answers on file don't decide.
-pub fn Question.undecided(self, answers: Answers, now: Moment) -> Conditions {
-  claim every fact: Text {
-    result.get(fact)
+// Whether `case` is just the conditions that the answers on file don't decide.
+pub spec fn Question.leaves(self, case: Conditions, answers: Answers, now: Moment) -> Bool {
+  every fact: Text {
+    case.get(fact)
       == if answers.get(fact) is some(given) and given.is_valid(now) {
         none
       } else {
         @only_if.get(fact)
       }
   }
+}
+
+pub fn Question.undecided(self, answers: Answers, now: Moment) -> Conditions {
+  claim @leaves(result, answers, now)
 
   @only_if.filter((fact, _) => answer.valid_value(answers, fact, now) is none)
+}
+
+// Whether one of the cases applies whenever `only_if` does, given the answers on file.
+pub fn covers(cases: [Conditions], only_if: Conditions, answers: Answers, now: Moment) -> Bool {
+  claim result == any case in cases { is_implied(case, only_if, answers, now) }
+
+  cases.any(case => follows_from(case, only_if, answers, now))
+}
+
+pub spec fn is_implied(
+  case: Conditions,
+  only_if: Conditions,
+  answers: Answers,
+  now: Moment,
+) -> Bool {
+  every fact, choice in case {
+    only_if.get(fact) == choice
+      or (answers.get(fact) is some(given) and given.is_valid(now) and given.value == choice)
+  }
+}
+
+fn follows_from(case: Conditions, only_if: Conditions, answers: Answers, now: Moment) -> Bool {
+  claim result == is_implied(case, only_if, answers, now)
+
+  // Inherited conditions come first, so a difference is found soonest from the end.
+  for at in reverse 0..case.size {
+    fact = case.key_at(at)
+    choice = case.value_at(at)
+    if only_if.get(fact) != choice and answer.valid_value(answers, fact, now) != choice {
+      return false
+    }
+  }
+
+  true
 }
 
 pub type BadCondition = not_asked_earlier | contradictory

@@ -88,9 +88,9 @@ spec fn is_asked_rightly(question: FormQuestion, file: CaseFile) -> Bool {
     and (every case in question.only_if {
       every parent, _ in case { file.form.is_sent(parent) }
     })
-    // However they answer those, it applies just if a job needs it.
+    // However they answer those, it applies just if a job needs it in a case that was sent.
     and every filled: Map<Text, Text> {
-      file.needs(question.fact, filled)
+      file.asks(question.fact, filled)
         == (question.only_if.is_empty() or any case in question.only_if { includes(filled, case) })
     }
 }

@@ -1,4 +1,5 @@
-// Why the customer sees every question that counts as sent. None of this is compiled.
+// Why the customer sees every question that counts as sent, and between rounds is asked for no
+// more. None of this is compiled.
 part of case_file
 
 // If a question is open, so is the one about each fact that it still hangs on.
@@ -21,14 +22,8 @@ proof fn parents_are_open(job: Job, question: Question, answers: Answers, now: M
 
 proof fn released_are_shown(jobs: Jobs, form: Form, answers: Answers, now: Moment) {
   require every _, job in jobs { is_self_contained(job.questions) }
-  require every fact: Text {
-    form.questions.get(fact)
-      == if (any _, job in jobs { job.waits_for(fact, answers, now) }) {
-        some(Stage.sent)
-      } else {
-        none
-      }
-  }
+  require has_all_awaited(form, jobs, answers, now)
+  require every _, stage in form.questions { stage is :sent }
 
   claim are_sent_shown(jobs, form, answers, now)
 
@@ -43,109 +38,451 @@ proof fn released_are_shown(jobs: Jobs, form: Form, answers: Answers, now: Momen
   }
 }
 
-// Withdrawing the questions that aren't shown hides no others, since a shown one's parents are
-// shown.
-proof fn kept_are_shown(jobs: Jobs, before: Form, after: Form, answers: Answers, now: Moment) {
-  require every _, job in jobs { is_self_contained(job.questions) }
-  require every fact: Text {
-    after.is_sent(fact) == is_shown(fact, jobs, before, answers, now)
-  }
-
-  claim are_sent_shown(jobs, after, answers, now)
-
-  prove every _, job in jobs {
-    every question in job.questions {
-      if job.status is :parked and before.shows(question, answers, now) {
-        after.shows(question, answers, now)
-      }
+// Whether the form's stages are those that `Form.gather` gives it, for some of the jobs' needs.
+spec fn is_gathered(
+  form: Form,
+  needs: CasesByFact,
+  kept: CasesByFact,
+  answers: Answers,
+  now: Moment,
+) -> Bool {
+  is_whole(kept)
+    and (every fact, cases in kept {
+      every case in cases { has_case(needs, fact, case) }
+    })
+    and (every fact: Text { form.questions.has(fact) == needs.has(fact) })
+    and every fact, stage in form.questions {
+      needs.get(fact) is some(needed) and stage.is_for(fact, needed, kept, answers, now)
     }
-  } by {
-    parents_are_open(job, question, answers, now)
-    prove job.shows(question.fact, before, answers, now)
-    prove every fact, _ in question.only_if {
-      (answers.get(fact) is some(given) and given.is_valid(now))
-        or job.shows(fact, before, answers, now)
+}
+
+proof fn kept_case_is_shown(
+  form: Form,
+  needs: CasesByFact,
+  kept: CasesByFact,
+  question: Question,
+  case: Conditions,
+  answers: Answers,
+  now: Moment,
+) {
+  require is_gathered(form, needs, kept, answers, now), has_case(kept, question.fact, case)
+  require question.is_open(answers, now), question.leaves(case, answers, now)
+  claim form.shows(question, answers, now)
+
+  prove every fact: Text { form.is_sent(fact) == kept.has(fact) }
+  prove is_implied(case, question.only_if, answers, now)
+  prove covers(kept[question.fact], question.only_if, answers, now)
+}
+
+proof fn kept_are_shown(
+  jobs: Jobs,
+  form: Form,
+  needs: CasesByFact,
+  kept: CasesByFact,
+  answers: Answers,
+  now: Moment,
+) {
+  require are_needs(needs, jobs, answers, now), is_gathered(form, needs, kept, answers, now)
+  claim are_sent_shown(jobs, form, answers, now)
+
+  prove every fact, cases in kept { is_shown(fact, jobs, form, answers, now) } by {
+    spec case = cases[0]
+    prove has_case(needs, fact, case)
+    prove every question: Question {
+      if question.fact == fact
+          and question.is_open(answers, now)
+          and question.leaves(case, answers, now) {
+        form.shows(question, answers, now)
+      }
+    } by {
+      kept_case_is_shown(form, needs, kept, question, case, answers, now)
     }
   }
 }
 
-// Whether `case` is what the answers on file leave undecided of a question's conditions.
-spec fn CaseFile.is_left_of(self, case: Conditions, question: Question) -> Bool {
-  every fact: Text {
-    case.get(fact)
-      == if @answers.get(fact) is some(given) and given.is_valid(@settled_at) {
-        none
-      } else {
-        question.only_if.get(fact)
-      }
-  }
-}
-
-spec fn CaseFile.is_case(self, case: Conditions, fact: Str) -> Bool {
-  any _, job in @jobs {
+spec fn is_case(
+  case: Conditions,
+  fact: Str,
+  jobs: Jobs,
+  form: Form,
+  answers: Answers,
+  now: Moment,
+) -> Bool {
+  any _, job in jobs {
     job.status is :parked and any question in job.questions {
       question.fact == fact
-        and @form.shows(question, @answers, @settled_at)
-        and @is_left_of(case, question)
+        and form.shows(question, answers, now)
+        and question.leaves(case, answers, now)
     }
   }
 }
 
-spec fn CaseFile.has_cases(self, cases: [Conditions], fact: Str, questions: [Question]) -> Bool {
+spec fn has_cases(
+  cases: [Conditions],
+  fact: Str,
+  questions: [Question],
+  form: Form,
+  answers: Answers,
+  now: Moment,
+) -> Bool {
   every question in questions {
-    if question.fact == fact and @form.shows(question, @answers, @settled_at) {
-      any case in cases { @is_left_of(case, question) }
+    if question.fact == fact and form.shows(question, answers, now) {
+      any case in cases { question.leaves(case, answers, now) }
     }
   }
 }
 
-proof fn cases_match_needs(file: CaseFile, fact: Str, cases: [Conditions]) {
-  require file.form.is_sent(fact)
-  require every case in cases { file.is_case(case, fact) }
-  require every _, job in file.jobs {
-    job.status is not :parked or file.has_cases(cases, fact, job.questions)
+proof fn cases_match_needs(
+  cases: [Conditions],
+  fact: Str,
+  jobs: Jobs,
+  form: Form,
+  answers: Answers,
+  now: Moment,
+) {
+  require every case in cases { is_case(case, fact, jobs, form, answers, now) }
+  require every _, job in jobs {
+    job.status is not :parked or has_cases(cases, fact, job.questions, form, answers, now)
   }
 
-  claim cases.is_empty() == not file.shows(fact)
+  claim cases.is_empty() == not is_shown(fact, jobs, form, answers, now)
   claim every case in cases {
-    every parent, _ in case { file.form.is_sent(parent) }
+    every parent, _ in case { form.is_sent(parent) }
   }
 
   claim every filled: Map<Text, Text> {
-    (any case in cases { includes(filled, case) }) == file.needs(fact, filled)
+    (any case in cases { includes(filled, case) })
+      == is_asked(fact, filled, jobs, form, answers, now)
   }
 
-  prove cases.is_empty() or file.is_case(cases[0], fact)
+  prove cases.is_empty() or is_case(cases[0], fact, jobs, form, answers, now)
   prove every filled: Map<Text, Text> {
-    (any case in cases { includes(filled, case) }) == file.needs(fact, filled)
+    (any case in cases { includes(filled, case) })
+      == is_asked(fact, filled, jobs, form, answers, now)
   } by {
     prove every question: Question {
-      if file.form.is_sent(question.fact)
-          and question.is_open(file.answers, file.settled_at)
-          and file.meets(question.only_if, filled) {
-        file.form.shows(question, file.answers, file.settled_at)
+      if form.has_sent(question.fact, question.only_if, answers, now)
+          and question.is_open(answers, now)
+          and meets(question.only_if, filled, form, answers, now) {
+        form.shows(question, answers, now)
       }
     }
 
     prove every case in cases {
       every question: Question {
-        if file.form.shows(question, file.answers, file.settled_at)
-            and file.is_left_of(case, question) {
-          includes(filled, case) == file.meets(question.only_if, filled)
+        if form.shows(question, answers, now) and question.leaves(case, answers, now) {
+          includes(filled, case) == meets(question.only_if, filled, form, answers, now)
         }
       }
     } by {
-      case_is_met(file, case, question, filled)
+      case_is_met(case, question, filled, form, answers, now)
     }
   }
 }
 
 proof fn case_is_met(
-  file: CaseFile,
   case: Conditions,
   question: Question,
   filled: Map<Text, Text>,
+  form: Form,
+  answers: Answers,
+  now: Moment,
 ) {
-  require file.form.shows(question, file.answers, file.settled_at), file.is_left_of(case, question)
-  claim includes(filled, case) == file.meets(question.only_if, filled)
+  require form.shows(question, answers, now), question.leaves(case, answers, now)
+  claim includes(filled, case) == meets(question.only_if, filled, form, answers, now)
+}
+
+proof fn shown_are_asked(
+  shown: CasesByFact,
+  jobs: Jobs,
+  form: Form,
+  answers: Answers,
+  now: Moment,
+) {
+  require every fact, cases in shown {
+    every case in cases { is_case(case, fact, jobs, form, answers, now) }
+  }
+
+  require every _, job in jobs {
+    every question in job.questions {
+      if job.status is :parked and form.shows(question, answers, now) {
+        has_case_of(shown, question, answers, now)
+      }
+    }
+  }
+
+  claim every fact: Text {
+    every filled: Map<Text, Text> {
+      applies(shown, fact, filled) == is_asked(fact, filled, jobs, form, answers, now)
+    }
+  } by {
+    if shown.get(fact) is some(cases) {
+      cases_match_needs(cases, fact, jobs, form, answers, now)
+    } else {
+      cases_match_needs([], fact, jobs, form, answers, now)
+    }
+  }
+}
+
+proof fn needs_are_awaited(jobs: Jobs, needs: CasesByFact, answers: Answers, now: Moment) {
+  require are_needs(needs, jobs, answers, now)
+  claim every fact: Text {
+    needs.has(fact) == any _, job in jobs { job.waits_for(fact, answers, now) }
+  }
+
+  prove every fact, cases in needs {
+    any _, job in jobs { job.waits_for(fact, answers, now) }
+  } by {
+    prove has_case(needs, fact, cases[0])
+  }
+}
+
+proof fn needs_are_whole(jobs: Jobs, needs: CasesByFact, answers: Answers, now: Moment) {
+  require every _, job in jobs { is_self_contained(job.questions) }
+  require are_needs(needs, jobs, answers, now)
+  claim is_whole(needs)
+
+  prove every _, job in jobs {
+    every question in job.questions {
+      every case: Conditions {
+        if job.status is :parked
+            and question.is_open(answers, now)
+            and question.leaves(case, answers, now) {
+          hangs_only_on(needs, case)
+        }
+      }
+    }
+  } by {
+    parents_are_open(job, question, answers, now)
+  }
+}
+
+proof fn kept_are_needed(
+  earlier: Form,
+  needs: CasesByFact,
+  shown: CasesByFact,
+  kept: CasesByFact,
+  answers: Answers,
+  now: Moment,
+) {
+  require earlier.keeps(kept, needs, shown, answers, now)
+  claim is_whole(kept)
+  claim every fact, _ in kept { needs.has(fact) and shown.has(fact) }
+
+  prove every fact, cases in kept {
+    has_case(needs, fact, cases[0]) and earlier.may_ask(shown, fact, cases[0], answers, now)
+  }
+}
+
+proof fn covers_itself(
+  all: CasesByFact,
+  fact: Str,
+  case: Conditions,
+  answers: Answers,
+  now: Moment,
+) {
+  require has_case(all, fact, case)
+  claim covers(all[fact], case, answers, now)
+
+  prove is_implied(case, case, answers, now)
+}
+
+proof fn only_more_is_held_back(
+  form: Form,
+  earlier: Form,
+  needs: CasesByFact,
+  shown: CasesByFact,
+  kept: CasesByFact,
+  answers: Answers,
+  now: Moment,
+) {
+  require earlier.keeps(kept, needs, shown, answers, now),
+    is_gathered(form, needs, kept, answers, now),
+    is_whole(needs)
+  claim every fact: Text { form.is_sent(fact) == kept.has(fact) }
+  claim form.holds_back_only_more(earlier, needs, shown, answers, now)
+  claim if earlier.may_ask_all(needs, shown, answers, now)
+      and every fact, _ in needs { kept.has(fact) } {
+    every _, stage in form.questions { stage is :sent }
+  }
+
+  prove every fact: Text { form.is_sent(fact) == kept.has(fact) }
+  prove every fact, cases in needs {
+    every case in cases {
+      if earlier.may_ask(shown, fact, case, answers, now) and hangs_only_on(kept, case) {
+        kept.has(fact) and covers(kept[fact], case, answers, now)
+      }
+    }
+  } by {
+    covers_itself(kept, fact, case, answers, now)
+  }
+
+  prove every fact, cases in needs {
+    form.questions.get(fact) is some(:sent)
+      or any case in cases { not form.has_sent(fact, case, answers, now) }
+  } by {
+    prove kept.has(fact) or not form.has_sent(fact, cases[0], answers, now)
+  }
+}
+
+proof fn cover_applies(
+  cases: [Conditions],
+  case: Conditions,
+  filled: Map<Text, Text>,
+  answers: Answers,
+  now: Moment,
+) {
+  require includes(filled, case)
+  claim if covers(cases, case, answers, now) and agrees(filled, answers, now) {
+    any other in cases { includes(filled, other) }
+  }
+
+  prove every other in cases {
+    if is_implied(other, case, answers, now) and agrees(filled, answers, now) {
+      includes(filled, other)
+    }
+  }
+}
+
+proof fn kept_were_asked(
+  earlier: Form,
+  needs: CasesByFact,
+  shown: CasesByFact,
+  kept: CasesByFact,
+  answers: Answers,
+  now: Moment,
+) {
+  require earlier.keeps(kept, needs, shown, answers, now)
+  claim every fact: Text {
+    every filled: Map<Text, Text> {
+      if applies(kept, fact, filled) { was_asked(fact, filled, earlier, shown, answers, now) }
+    }
+  }
+
+  prove every fact, cases in kept {
+    every case in cases {
+      every filled: Map<Text, Text> {
+        if includes(filled, case) { was_asked(fact, filled, earlier, shown, answers, now) }
+      }
+    }
+  } by {
+    prove earlier.may_ask(shown, fact, case, answers, now)
+    cover_applies(shown[fact], case, filled, answers, now)
+    if earlier.as_released.get(fact) is some(released) and earlier.rounds.last() is some(round) {
+      cover_applies(released, case, filled, answers, round.released_at)
+    }
+  }
+}
+
+spec fn was_asked(
+  fact: Str,
+  filled: Map<Text, Text>,
+  earlier: Form,
+  shown: CasesByFact,
+  answers: Answers,
+  now: Moment,
+) -> Bool {
+  (if agrees(filled, answers, now) { applies(shown, fact, filled) })
+    and if earlier.as_released.has(fact)
+        and earlier.rounds.last() is some(round)
+        and agrees(filled, answers, round.released_at) {
+          applies(earlier.as_released, fact, filled)
+        }
+}
+
+// The form asks for a fact just when one of the cases that were kept applies.
+proof fn kept_are_asked(
+  jobs: Jobs,
+  form: Form,
+  needs: CasesByFact,
+  kept: CasesByFact,
+  answers: Answers,
+  now: Moment,
+) {
+  require are_needs(needs, jobs, answers, now), is_gathered(form, needs, kept, answers, now)
+  claim every fact: Text {
+    every filled: Map<Text, Text> {
+      applies(kept, fact, filled) == is_asked(fact, filled, jobs, form, answers, now)
+    }
+  }
+
+  prove every fact, cases in kept {
+    every case in cases {
+      every filled: Map<Text, Text> {
+        if includes(filled, case) { is_asked(fact, filled, jobs, form, answers, now) }
+      }
+    }
+  } by {
+    prove has_case(kept, fact, case) and has_case(needs, fact, case)
+    prove every question: Question {
+      if question.fact == fact
+          and question.is_open(answers, now)
+          and question.leaves(case, answers, now) {
+        form.has_sent(fact, question.only_if, answers, now)
+          and meets(question.only_if, filled, form, answers, now)
+      }
+    } by {
+      kept_case_is_shown(form, needs, kept, question, case, answers, now)
+      case_is_met(case, question, filled, form, answers, now)
+    }
+  }
+
+  prove every _, job in jobs {
+    every question in job.questions {
+      every filled: Map<Text, Text> {
+        if job.status is :parked
+            and question.is_open(answers, now)
+            and form.has_sent(question.fact, question.only_if, answers, now)
+            and meets(question.only_if, filled, form, answers, now) {
+          applies(kept, question.fact, filled)
+        }
+      }
+    }
+  } by {
+    prove has_case_of(needs, question, answers, now)
+    sent_is_covered(form, needs, kept, question, answers, now)
+    prove every case in kept[question.fact] {
+      if is_implied(case, question.only_if, answers, now) { includes(filled, case) }
+    } by {
+      prove has_case(needs, question.fact, case)
+      prove every fact, _ in case {
+        not (answers.get(fact) is some(given) and given.is_valid(now))
+      }
+    }
+  }
+}
+
+proof fn sent_is_covered(
+  form: Form,
+  needs: CasesByFact,
+  kept: CasesByFact,
+  question: Question,
+  answers: Answers,
+  now: Moment,
+) {
+  require is_gathered(form, needs, kept, answers, now), has_case_of(needs, question, answers, now)
+  require form.has_sent(question.fact, question.only_if, answers, now)
+  claim kept.get(question.fact) is some(cases) and covers(cases, question.only_if, answers, now)
+
+  prove every case in needs[question.fact] {
+    every other: Conditions {
+      if question.leaves(case, answers, now) and is_implied(other, case, answers, now) {
+        is_implied(other, question.only_if, answers, now)
+      }
+    }
+  }
+}
+
+proof fn equal_cases_apply_alike(one: CasesByFact, other: CasesByFact) {
+  claim every fact, cases in one {
+    every filled: Map<Text, Text> {
+      if other.get(fact) is some(same) and cases == same {
+        applies(one, fact, filled) == applies(other, fact, filled)
+      }
+    }
+  } by {
+    prove every at in 0..cases.size {
+      includes(filled, cases[at]) == includes(filled, other[fact][at])
+    }
+  }
 }
