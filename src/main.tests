@@ -831,6 +831,38 @@ test "a manager closes a claim once its jobs are finished, which ends correction
   })
 }
 
+// Adds a second manager, as README.md says to.
+fn add_max() -> TestClient {
+  kill()
+  start(["MANAGER_NAME=max", "MANAGER_PASSWORD=max password"])
+  log_in("max")
+}
+
+fn is_refused_as_manager(manager: TestClient, id: Str) -> Bool {
+  [manager.get("/manage/claims/{id}"), manager.post("/manage/claims/{id}/close", "")].all(
+    reply => reply.status() == 403 and reply.text_at("error") == "forbidden"
+  )
+}
+
+test "on her own claim a manager is only a customer" with scenarios {
+  with_office((Office { mia, sam, .. }) => {
+    id = open_claim(mia)
+    expect is_refused_as_manager(mia, id)
+
+    finish_all(sam, id, `{}`)
+    expect is_refused_as_manager(mia, id)
+    shown = mia.get("/claims/{id}")
+    expect shown.text_at("progress") == "complete" and not shown.contains("Covered.")
+    expect mia.get("/manage/claims").json_at("items.1") == mia.get("/claims").json_at("items.0")
+
+    other = add_max()
+    expect other.get("/manage/claims/{id}").text_at("jobs.contents.finding") == "Covered."
+    closed = other.post("/manage/claims/{id}/close", "")
+    expect closed.status() == 200 and closed.text_at("progress") == "closed"
+    expect is_refused_as_manager(mia, id)
+  })
+}
+
 test "a shared fact is asked once for all of a customer's claims" with scenarios {
   with_office((Office { sam, ann, id, .. }) => {
     other = open_claim(ann)
