@@ -77,6 +77,10 @@ pub fn find_as_specialist(
 }
 
 // Managers see every claim.
-pub fn as_manager(_: Staff<Text>, stored: Private<CaseFile>) -> read CaseFile {
+pub fn as_manager(caller: Staff<Text>, stored: Private<CaseFile>) -> read CaseFile {
+  // Nobody reads the findings of their own claim.
+  claim succeeds == (stored.owner != caller.id)
+  claim if succeeds { identical(result, file_in(stored)) }
+
   stored.read(private_rows.read_as(stored.owner)) else panic("its owner can read it")
 }

@@ -1107,6 +1107,26 @@ test "a customer can't tell what a specialist found, even if they have that spec
   })
 }
 
+test "a customer can't tell what a specialist found, even if they're a manager" with scenarios {
+  set_time_limit(5m)
+  two_worlds.run(with_server, worlds => {
+    mia = log_in("mia")
+    set_up_catalog(mia)
+    (sam, _) = hire(mia, "sam", ["plumbing"])
+    id = open_claim(mia)
+    _ = take_job(sam, "plumbing", id)
+    path = "/queue/plumbing/{id}"
+    _ = worlds.secretly_either(
+      owner: add_max(),
+      outsiders: [mia],
+      () => sam.post("{path}/finish", `{"finding":"Covered.","used":{}}`),
+      () => sam.post("{path}/finish", `{"finding":"It looks like fraud.","used":{}}`),
+    )
+    try_to_report(mia, "plumbing", id)
+    worlds.also_get([path, "/manage/claims/{id}"])
+  })
+}
+
 // The next two tests find each route by themselves. If one of them can't make a request work, send
 // that route one here.
 fn set_up_customer(name: Str) -> Customer {

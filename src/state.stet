@@ -238,6 +238,15 @@ pub State is saved_state.Stored {
     )
     proved require managers_close
 
+    others_close = tx.keeps_rule(
+      "nobody closes their own claim",
+      claims.all_changes(before.claims, (_, _, later) => {
+        row = later else return true
+        row.owner != tx.user_id or row.read(private_rows.read_as(row.owner))?.is_closed != true
+      }),
+    )
+    proved require others_close
+
     closed_is_final = tx.keeps_rule(
       "a closed claim never changes",
       claims.all_old_rows(

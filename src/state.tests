@@ -98,6 +98,11 @@ test "only managers close claims" {
   expect not is_allowed(each("ann", "sam"), state => state.save("c1", closed))
 }
 
+test "nobody closes their own claim" {
+  closed = closed_file()
+  expect not is_allowed("mia", state => state.claims.put("c2", Private("mia", closed)))
+}
+
 test "a closed claim never changes" {
   var before = State {}
   before.claims.put("c1", Private("ann", closed_file()))
