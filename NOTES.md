@@ -12,8 +12,6 @@
 - **How late may an answer be corrected?** Taken as: until a manager closes the claim. Without an end,
   a new bank account would reopen claims that were paid years ago.
 - **Is a receipt a file?** Taken as no. An answer is text, such as a link to the document.
-- **May a manager handle their own claim?** Today they can read its findings and close it, as with any
-  claim, though they can't assess it. The alternative is to hide it from them, and need a second manager.
 - **Should each expiry count as a round?** Today, once every job is examined, answers that expire at
   different times each release a form, even seconds apart. The alternative is not to count a form that's
   replaced before the customer replies.
@@ -40,6 +38,7 @@
 7. An answer or a finding that the service has acknowledged is never lost.
 8. If I fill in my form as it was sent, I'm asked for nothing more until a new round is counted. Between
    rounds a form may ask for less, but no way of filling it in comes to need a further answer.
+9. Nobody reads the findings of their own claim, or closes it.
 
 ## Other rules
 - A job is "available" while it's ready, whether or not a specialist holds it. A claim has one job for
@@ -72,8 +71,7 @@
 - A condition names a choice of an earlier question in the same list, and inherits that question's
   conditions. If the fact is there twice, the nearer one counts.
 - A hold lasts an hour, and after that until someone else takes the job. Taking it again renews it.
-- Anyone may join as a customer. Nobody assesses their own claim, and customers don't see findings
-  unless they're managers.
+- Anyone may join as a customer. Nobody assesses their own claim.
 - Facts, claims and accounts are never deleted. A fact's choices and sharing can't change, and a new
   validity applies only to later answers.
 - A name is 1 to 64 lower-case letters, digits or underscores. An answer has at most 1,000 bytes, and

@@ -4,6 +4,7 @@ import server/http { SignedIn, Staff }
 import server/private_rows { Private }
 import ./case_file { CaseFile }
 import ./state { file_in, Profile, State }
+import ./views { Summary }
 
 // Someone else's claim gets 404, as if it didn't exist.
 pub fn as_customer(state: State, caller: SignedIn<Text>, id: Str) -> CaseFile {
@@ -76,11 +77,21 @@ pub fn find_as_specialist(
   error.found(as_specialist(state, caller, specialty, stored))
 }
 
-// Managers see every claim.
+// On their own claim, a manager is only a customer.
 pub fn as_manager(caller: Staff<Text>, stored: Private<CaseFile>) -> read CaseFile {
   // Nobody reads the findings of their own claim.
   claim succeeds == (stored.owner != caller.id)
   claim if succeeds { identical(result, file_in(stored)) }
 
+  if stored.owner == caller.id {
+    fail error.forbidden("another manager has to handle your claim")
+  }
+
   stored.read(private_rows.read_as(stored.owner)) else panic("its owner can read it")
+}
+
+// Managers list every claim, even their own, since a summary has only what its customer sees.
+pub fn summary_for_manager(_: Staff<Text>, id: Str, stored: Private<CaseFile>) -> Summary {
+  file = stored.read(private_rows.read_as(stored.owner)) else panic("its owner can read it")
+  views.summary(id, file)
 }

@@ -25,6 +25,7 @@ claim never uses private_rows.read_as except [
   access.as_customer,
   access.as_specialist,
   access.as_manager,
+  access.summary_for_manager,
   access.profile,
   state.State.rules,
   timer.release_form,

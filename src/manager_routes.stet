@@ -1,10 +1,11 @@
 // The routes by which managers follow claims and close them.
 import error
 import server/http { Request, Response, Staff }
+import server/saved_state { Tx }
 import server/verbs { Verbs }
 import ./access
 import ./case_file { CaseFile }
-import ./state { database }
+import ./state { database, State }
 import ./views { Page, Paging, Summary }
 
 pub fn add_routes(edit router: http.Router<Text>) {
@@ -18,7 +19,7 @@ fn list(caller: Staff<Text>, request: Request, paging: Paging) -> Page<Summary> 
     page = state.claims.all().page(
       paging.from,
       paging.limit,
-      (id, stored) => views.summary(id, access.as_manager(caller, stored)),
+      (id, stored) => access.summary_for_manager(caller, id, stored),
     )
     Page { items: page.items, next: page.next }
   })
@@ -33,14 +34,22 @@ fn show(caller: Staff<Text>, request: Request, id: Str) -> views.ForManager {
 }
 
 fn close(caller: Staff<Text>, request: Request, id: Str) -> Response {
-  database.write(request, caller, (state, _) => {
-    stored = error.found(state.claims.get(id))
-    var file: CaseFile = access.as_manager(caller, stored)
-    file.close() catch _ {
-      fail error.conflict("the claim has unfinished jobs", code: "unfinished")
-    }
+  database.write(
+    request,
+    caller,
+    (state, tx) => http.json_of(200, close_claim(edit state, tx, caller, id)),
+  )
+}
 
-    state.save(id, file)
-    http.json_of(200, views.summary(id, file))
-  })
+fn close_claim(edit state: State, tx: Tx, caller: Staff<Text>, id: Str) -> Summary {
+  require caller.id == tx.user_id
+
+  stored = error.found(state.claims.get(id))
+  var file: CaseFile = access.as_manager(caller, stored)
+  file.close() catch _ {
+    fail error.conflict("the claim has unfinished jobs", code: "unfinished")
+  }
+
+  state.save(id, file)
+  views.summary(id, file)
 }
