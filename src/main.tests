@@ -23,13 +23,16 @@ fn log_in(name: Str) -> TestClient {
     .with_login(anonymous().post("/login", "name={name}&password={name}+password", :form))
 }
 
+fn appoint(manager: TestClient, id: Str, specialties: List<Text>) {
+  body = json.object().put("specialties", specialties).finish()
+  expect manager.put("/specialists/{id}", body).status() == 200
+}
+
 // Returns the new specialist, and their id.
 fn hire(manager: TestClient, name: Str, specialties: List<Text>) -> (TestClient, Text) {
   joined = join(name)
   id = joined.text_at("id")
-  expect manager.put("/specialists/{id}", json.object().put("specialties", specialties).finish())
-      .status()
-    == 200
+  appoint(manager, id, specialties)
   (as_user(name).with_login(joined), id)
 }
 
@@ -308,6 +311,51 @@ test "specialists keep to their specialties and off their own claims" with scena
     expect mia.put("/specialists/{pat_id}", `{"specialties":[]}`).status() == 200
     expect pat.get("/queue/plumbing/{id}").status() == 403
     expect not take_job(repeating, "plumbing", id).contains("kitchen")
+  })
+}
+
+test "a specialist who loses a specialty no longer keeps others from its job" with scenarios {
+  with_abc((Office { mia, sam, id, .. }) => {
+    (sue, sue_id) = hire(mia, "sue", ["a", "b"])
+    for specialty in ["a", "b"] { expect take_job(sue, specialty, id).status() == 200 }
+    appoint(mia, sue_id, ["b"])
+    expect sam.get("/queue/a").int_at("items.size") == 1
+    expect sam.get("/queue/a").text_at("items.0.id") == id
+    expect take_job(sam, "a", id).status() == 200
+    taken = take_job(sam, "b", id)
+    expect taken.status() == 409 and taken.text_at("error") == "taken"
+
+    appoint(mia, sue_id, ["a", "b"])
+    report = `{"finding":"Fine.","used":{}}`
+    refused = sue.post("/queue/a/{id}/finish", report)
+    expect refused.status() == 409 and refused.text_at("error") == "not_held"
+    expect sue.post("/queue/b/{id}/finish", report).status() == 200
+  })
+}
+
+test "a hold counts again if its specialty is given back before anyone takes the job"
+    with scenarios {
+  with_abc((Office { mia, sam, id, .. }) => {
+    (sue, sue_id) = hire(mia, "sue", ["a"])
+    _ = take_job(sue, "a", id)
+    appoint(mia, sue_id, [])
+    expect sam.get("/queue/a").int_at("items.size") == 1
+
+    appoint(mia, sue_id, ["a"])
+    expect take_job(sam, "a", id).text_at("error") == "taken"
+    expect sue.get("/queue/a/{id}").status() == 200
+  })
+}
+
+test "when two specialists take a dismissed one's job at once, one gets it" with scenarios {
+  with_abc((Office { mia, sam, id, .. }) => {
+    (sue, sue_id) = hire(mia, "sue", ["a"])
+    _ = take_job(sue, "a", id)
+    appoint(mia, sue_id, [])
+    rivals = [copy sam, hire(mia, "pat", ["a"]).0]
+    statuses =
+      simulate(only: [], () => tasks.map_index(2, i => take_job(rivals[i], "a", id).status()))
+    expect statuses.has(200) and statuses.has(409)
   })
 }
 
