@@ -19,6 +19,8 @@ pub type Action =
   | park(JobNumber, Topic, Links)
   | park_all(Topic, Links, Links)
   | pat_takes(JobNumber)
+  | pat_loses(JobNumber)
+  | pat_regains_all
   | finish_all_and_close(Topic)
   | open(is_bo: Bool)
   | next_claim
@@ -26,11 +28,12 @@ pub type Action =
   | long_wait
   | crash
 
-// Sam and Pat have every specialty, and Ann and Bo are customers.
+// Sam and Pat start with every specialty, and Ann and Bo are customers.
 pub data People {
   mia: TestClient,
   sam: TestClient,
   pat: TestClient,
+  pat_id: Text,
   ann: TestClient,
   bo: TestClient,
 }
@@ -72,6 +75,8 @@ pub fn Comparison.step(edit self, action: Action) {
       @examine(2, topic, [])
     }
     :pat_takes(job) => _ = @take_job(copy @people.pat, job)
+    :pat_loses(job) => @appoint_pat(@model.lacking + [("pat", job)])
+    :pat_regains_all => @appoint_pat([])
     :finish_all_and_close(topic) => {
       for job in 0..3 { @examine(job, topic, []) }
       status = @people.mia.post("/manage/claims/{@ids[@in_hand]}/close", "").status()
@@ -96,6 +101,14 @@ fn Comparison.open(edit self, customer: TestClient) {
   @in_hand = @ids.size
   @ids.push(customer.post("/claims", `{"kind":"flood","description":"Wet."}`).text_at("id"))
   @model.floods.push(Flood { customer: customer.name })
+}
+
+fn Comparison.appoint_pat(edit self, take lacking: List<(Text, Int)>) {
+  kept =
+    specialties.filter(specialty => not lacking.any(((_, job)) => specialties[job] == specialty))
+  body = json.object().put("specialties", kept).finish()
+  expect @people.mia.put("/specialists/{@people.pat_id}", body).status() == 200
+  @model.lacking = lacking
 }
 
 fn Comparison.pass(edit self, minutes: Int) {
@@ -139,6 +152,11 @@ fn asks_of(links: Links) -> List<Ask> {
 
 fn Comparison.take_job(edit self, specialist: TestClient, job: Int) -> Reply? {
   reply = specialist.post("/queue/{specialties[job]}/{@ids[@in_hand]}/take", "")
+  if @model.lacking.has((specialist.name, job)) {
+    expect reply.status() == 403
+    return none
+  }
+
   is_taken = @model.hold(@in_hand, job, specialist.name)
   expect reply.status() == if is_taken { 200 } else { 409 }
   if is_taken { reply } else { none }

@@ -5,7 +5,7 @@ import server/access_test { Customer }
 import server/request_search
 import server/scenarios { Reply, TestClient, anonymous, as_user, day, kill, start, wait }
 import server/two_worlds
-import ./comparison { Action, Comparison, Link, Links, People }
+import ./comparison { Action, Comparison, JobNumber, Link, Links, People }
 import ./model { Topic }
 
 fn with_server(scene: fn()) {
@@ -948,10 +948,12 @@ fn compare_with_model(actions: [Action]) {
   with_server(() => {
     mia = log_in("mia")
     expect mia.put("/kinds/flood", flood).status() == 200
+    (pat, pat_id) = hire(mia, "pat", ["plumbing", "contents", "building"])
     var both = Comparison(People {
       mia,
       sam: hire(mia, "sam", ["plumbing", "contents", "building"]).0,
-      pat: hire(mia, "pat", ["plumbing", "contents", "building"]).0,
+      pat,
+      pat_id,
       ann: sign_up("ann"),
       bo: sign_up("bo"),
     })
@@ -1005,6 +1007,15 @@ test "the model agrees when a later job needs a follow-up that was sent" (
     :long_wait,
     :park(1, :is_damp, Links { first: follow_up, second: later }),
   ]
+  compare_with_model(opening + actions)
+}
+
+test "the model agrees when a specialist who holds jobs loses a specialty" (
+  lost: JobNumber,
+  actions: FewActions,
+) with scenarios {
+  set_time_limit(5m)
+  opening: List<Action> = [:pat_takes(0), :pat_takes(1), :pat_loses(lost)]
   compare_with_model(opening + actions)
 }
 

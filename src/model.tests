@@ -46,7 +46,12 @@ pub data Given {
 }
 
 // Answers aren't copied between claims here. Each claim looks them up in the one history.
-pub data Model { now: Int = 0, floods: List<Flood> = [], history: List<Given> = [] }
+pub data Model {
+  now: Int = 0,
+  floods: List<Flood> = [],
+  history: List<Given> = [],
+  lacking: List<(Text, Int)> = [],  // who doesn't have which job's specialty
+}
 
 const waiting_limit = 60
 const hold_time = 60
@@ -199,8 +204,9 @@ pub fn Model.answer(edit self, flood: Int, answers: [Condition]) -> Bool {
 
 pub fn Model.may_take(self, flood: Int, job: Int, specialist: Str) -> Bool {
   work = @floods[flood].jobs[job]
-  work.status == "ready"
-    and (work.holder is none or work.holder == specialist or @now >= work.held_until)
+  if work.status != "ready" { return false }
+  holder = work.holder else return true
+  holder == specialist or @now >= work.held_until or @lacking.has((holder, job))
 }
 
 // Returns false if it's refused.

@@ -4,6 +4,7 @@ import json { Json }
 import server/http { Request, Response, SignedIn }
 import server/verbs { Verbs }
 import ./access
+import ./case_file { CaseFile }
 import ./catalog { Name, Prose }
 import ./job { Outcome, Refusal, Report, Used }
 import ./question { BadCondition, Conditions, Questions }
@@ -61,11 +62,33 @@ pub fn view(
 
 fn take_job(caller: SignedIn<Text>, request: Request, specialty: Name, id: Str) -> Response {
   database.write(request, caller, (state, tx) => {
-    var file = access.find_as_specialist(state, caller, specialty, id)
-    file.take_job(specialty, caller.id, tx.now) catch refusal { fail explain(refusal) }
+    file = with_job_taken(state, caller, specialty, id, tx.now)
     state.save(id, file)
     http.json_of(200, views.for_specialist(id, file, specialty, tx.now))
   })
+}
+
+fn with_job_taken(
+  state: State,
+  caller: SignedIn<Text>,
+  specialty: Str,
+  id: Str,
+  now: Moment,
+) -> CaseFile {
+  // Only someone who has a job's specialty can keep others from taking it, and only for their hour.
+  claim if access.find_as_specialist(state, caller, specialty, id) returns found {
+    succeeds
+      == (found.jobs[specialty].status is :ready
+        and not (found.jobs[specialty].hold is some(hold)
+          and hold.specialist != caller.id
+          and now < hold.until
+          and state.specialists.row(hold.specialist) is some(theirs)
+          and any each in theirs { each == specialty }))
+  }
+
+  var file = access.find_as_specialist(state, caller, specialty, id)
+  file.take_job(specialty, caller.id, now) catch refusal { fail explain(refusal) }
+  file
 }
 
 data Finishing is Json { used: Used, finding: Prose }
