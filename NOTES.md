@@ -15,8 +15,6 @@
 - **Should each expiry count as a round?** Today, once every job is examined, answers that expire at
   different times each release a form, even seconds apart. The alternative is not to count a form that's
   replaced before the customer replies.
-- **Should dismissing a specialist free their jobs?** Today they lose access at once, but nobody else
-  can take a job that they held until its hour is up.
 - **What if an answer on file is no use, such as a dead link?** Today a specialist can't ask for it again,
   since it's valid. The alternative is to let them reject it.
 - **May anyone join?** Today they may, at 600 accounts an hour from one address. Every quota is for one
@@ -39,6 +37,7 @@
 8. If I fill in my form as it was sent, I'm asked for nothing more until a new round is counted. Between
    rounds a form may ask for less, but no way of filling it in comes to need a further answer.
 9. Nobody reads the findings of their own claim, or closes it.
+10. Only someone who has a job's specialty can keep others from taking it.
 
 ## Other rules
 - A job is "available" while it's ready, whether or not a specialist holds it. A claim has one job for
@@ -71,6 +70,8 @@
 - A condition names a choice of an earlier question in the same list, and inherits that question's
   conditions. If the fact is there twice, the nearer one counts.
 - A hold lasts an hour, and after that until someone else takes the job. Taking it again renews it.
+- While a holder lacks the job's specialty, the hold is as if its hour were up. If they're given the
+  specialty back before anyone takes the job, the rest of the hour counts again.
 - Anyone may join as a customer. Nobody assesses their own claim.
 - Facts, claims and accounts are never deleted. A fact's choices and sharing can't change, and a new
   validity applies only to later answers.

@@ -28,6 +28,11 @@ fn has_specialty(state: State, member: Str, specialty: Str) -> Bool {
   state.specialists.get(member) is some(specialties) and specialties.any(each => each == specialty)
 }
 
+// Whether someone holds the claim's job of this specialty, and still has the specialty.
+pub fn holder_has_specialty(state: State, file: CaseFile, specialty: Str) -> Bool {
+  file.jobs[specialty].hold is some(hold) and has_specialty(state, hold.specialist, specialty)
+}
+
 pub fn check_specialty(state: State, caller: SignedIn<Text>, specialty: Str) {
   if not has_specialty(state, caller.id, specialty) {
     fail error.forbidden("that isn't one of your specialties")

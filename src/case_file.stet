@@ -246,15 +246,22 @@ pub fn CaseFile.new(kind_name: Str, kind: Kind, description: Str, now: Moment) -
   }
 }
 
-pub fn CaseFile.take_job(edit self, specialty: Str, specialist: Str, now: Moment) {
+pub fn CaseFile.take_job(
+  edit self,
+  specialty: Str,
+  specialist: Str,
+  holder_has_specialty: Bool,
+  now: Moment,
+) {
   require @jobs.has(specialty)
 
-  // Nobody loses a job within their hold, and any other ready job can be taken.
+  // Nobody with the specialty loses a job within their hold, and any other ready job can be taken.
   claim succeeds
     == ((old @jobs)[specialty].status is :ready
       and not ((old @jobs)[specialty].hold is some(hold)
         and hold.specialist != specialist
-        and now < hold.until))
+        and now < hold.until
+        and holder_has_specialty))
   claim if succeeds {
     @jobs[specialty].is_held_by(specialist)
       and @jobs[specialty].hold?.until == now + 1h
@@ -263,7 +270,7 @@ pub fn CaseFile.take_job(edit self, specialty: Str, specialist: Str, now: Moment
 
   claim keeps_ready_jobs(old @jobs, @jobs, if succeeds { specialty } else { none })
 
-  @jobs[specialty].hold_for(specialist, now)
+  @jobs[specialty].hold_for(specialist, holder_has_specialty, now)
 }
 
 spec fn records(job: Job, report: Report) -> Bool {

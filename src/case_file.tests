@@ -41,7 +41,7 @@ test "a form that an earlier release saved is shown as it was, and asks for no m
   var questions = Questions()
   questions.add("landlord", Map())
   now = Moment.epoch() + 1s
-  file.take_job("plumbing", "sam", now)
+  file.take_job("plumbing", "sam", holder_has_specialty: false, now: now)
   file.examine_job(
     "plumbing",
     Report { specialist: "sam", used: Map(), outcome: :park(questions) },

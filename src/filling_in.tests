@@ -43,7 +43,7 @@ fn park(edit file: CaseFile, specialty: Str, asks: [Ask], using: Fact?, now: Mom
     used[fact.name] = given.version
   }
 
-  file.take_job(specialty, "sam", now) catch :not_ready { return }
+  file.take_job(specialty, "sam", holder_has_specialty: false, now: now) catch :not_ready { return }
   file.examine_job(specialty, Report { specialist: "sam", used, outcome: :park(questions) }, now)
 }
 

@@ -39,15 +39,16 @@ pub fn Job.is_held_by(self, specialist: Str) -> Bool {
   @status is :ready and @hold is some(hold) and hold.specialist == specialist
 }
 
-pub fn Job.is_open_to(self, specialist: Str, now: Moment) -> Bool {
-  @status is :ready
-    and not (@hold is some(hold) and hold.specialist != specialist and now < hold.until)
+// While its holder lacks the job's specialty, a hold is as if its hour were up.
+pub fn Job.is_open_to(self, specialist: Str, holder_has_specialty: Bool, now: Moment) -> Bool {
+  is_anothers = @hold is some(hold) and hold.specialist != specialist and now < hold.until
+  @status is :ready and not (is_anothers and holder_has_specialty)
 }
 
 // Taking a job again renews the hold.
-pub fn Job.hold_for(edit self, specialist: Str, now: Moment) {
+pub fn Job.hold_for(edit self, specialist: Str, holder_has_specialty: Bool, now: Moment) {
   if @status is not :ready { fail Refusal.not_ready }
-  if not @is_open_to(specialist, now) { fail Refusal.taken }
+  if not @is_open_to(specialist, holder_has_specialty, now) { fail Refusal.taken }
   @hold = Hold { specialist, until: now + hold_time }
 }
 

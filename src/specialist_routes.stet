@@ -32,7 +32,8 @@ fn list(
     rows = state.claims.all_with_key(it => it.ready, specialty)
     page = rows.page(paging.from, paging.limit, (id, stored) => {
       file = try access.as_specialist(state, caller, specialty, stored)
-      if file.jobs[specialty].is_open_to(caller.id, now) {
+      holder_has_specialty = access.holder_has_specialty(state, file, specialty)
+      if file.jobs[specialty].is_open_to(caller.id, holder_has_specialty, now) {
         views.queued(id, file, specialty)
       } else {
         none
@@ -87,7 +88,11 @@ fn with_job_taken(
   }
 
   var file = access.find_as_specialist(state, caller, specialty, id)
-  file.take_job(specialty, caller.id, now) catch refusal { fail explain(refusal) }
+  holder_has_specialty = access.holder_has_specialty(state, file, specialty)
+  file.take_job(specialty, caller.id, holder_has_specialty, now) catch refusal {
+    fail explain(refusal)
+  }
+
   file
 }
 

@@ -82,7 +82,7 @@ test "only a claim's customer answers for it" {
 
 fn closed_file() -> CaseFile {
   var file = new_file()
-  file.take_job("plumbing", "sam", Moment.epoch())
+  file.take_job("plumbing", "sam", holder_has_specialty: false, now: Moment.epoch())
   file.examine_job(
     "plumbing",
     Report { specialist: "sam", used: Map(), outcome: :finish("Dry.") },
