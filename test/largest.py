@@ -63,9 +63,9 @@ def hand_in(sam, id, specialty, action, report):
     call(sam, "POST /queue/{specialty}/{id}/" + action, report, specialty=specialty, id=id)
 
 
-def park_on_longest_chains(sam, id, used):
+def park_on_longest_chains(sam, id, used, specialties=SPECIALTIES):
     """Each question hangs on the one before it, and each job wants different choices."""
-    for specialty, choice in zip(SPECIALTIES, CHOICES):
+    for specialty, choice in zip(specialties, CHOICES):
         questions = [{"fact": CHAIN[0]}]
         for parent, fact in zip(CHAIN, CHAIN[1:] + TEXTS[:1]):
             questions.append({"fact": fact, "only_if": {parent: choice}})
@@ -92,16 +92,31 @@ try:
     for specialty in SPECIALTIES:
         hand_in(sam, ids[1], specialty, "finish", {"used": used, "finding": PROSE})
 
+    # Once this claim's form has gone out, one job comes to need every chained fact in all cases.
+    answer(ann, ids[2], CHAIN[-1:], CHOICES[0])
+    for specialty in SPECIALTIES[-2:]:
+        hand_in(sam, ids[2], specialty, "finish", {"used": {CHAIN[-1]: 1}, "finding": PROSE})
+    park_on_longest_chains(sam, ids[2], used, SPECIALTIES[:-2])
+    sent = answer(ann, ids[2], CHAIN[-1:], CHOICES[1])["form"]
+    hand_in(sam, ids[2], SPECIALTIES[-2], "park", {"questions": [{"fact": fact} for fact in CHAIN]})
+
     server.kill()
     server.wait()
     server = start()
+    assert call(ann, "GET /claims/{id}", id=ids[2])["form"] == sent
+    hand_in(sam, ids[2], SPECIALTIES[-1], "finish", {"used": used, "finding": PROSE})
+    form = call(ann, "GET /claims/{id}", id=ids[2])["form"]
+    assert (sent["round"], form["round"]) == (1, 2)
+    assert [question["fact"] for question in sent["questions"] if not question["only_if"]] == CHAIN[:1]
+    assert [question["fact"] for question in form["questions"] if not question["only_if"]] == CHAIN[:-1]
+
     form = call(ann, "GET /claims/{id}", id=ids[0])["form"]
     assert form["round"] == 1 and len(form["questions"]) == 50
     assert call(mia, "GET /manage/claims/{id}", id=ids[1])["progress"] == "complete"
     assert call(mia, "GET /manage/claims/{id}", id=ids[0])["progress"] == "with_customer"
     assert len(call(mia, "GET /manage/claims")["items"]) == 50
     assert len(call(ann, "GET /claims")["items"]) == 50
-    assert len(call(sam, "GET /queue/{specialty}", specialty=SPECIALTIES[0])["items"]) == 48
+    assert len(call(sam, "GET /queue/{specialty}", specialty=SPECIALTIES[0])["items"]) == 47
 
     # The first choice rules out every job's chain but the first.
     jobs = answer(ann, ids[0], CHAIN, CHOICES[0])["jobs"]
