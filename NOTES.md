@@ -4,24 +4,6 @@
 - **Do a question's cases add up to "always"?** Say that a form asks for a landlord if `owns` is `yes`,
   and also if it's `no`, and a job then needs one with no condition. Today that's a further case, and a
   round, since a customer may leave `owns` blank. The alternative is to work through each fact's choices.
-- **Does "on file" reach across a customer's claims?** Taken as: it depends on the fact. A manager
-  says whether a fact is about one claim (a receipt) or about the customer (a bank account).
-- **May a second form go out while the first is unanswered?** Taken as yes, since the spec's rule for
-  a release has no exception. The new form replaces the old one, carries over what's unanswered, and
-  counts as a round.
-- **How late may an answer be corrected?** Taken as: until a manager closes the claim. Without an end,
-  a new bank account would reopen claims that were paid years ago.
-- **Is a receipt a file?** Taken as no. An answer is text, such as a link to the document.
-- **Should each expiry count as a round?** Today, once every job is examined, answers that expire at
-  different times each release a form, even seconds apart. The alternative is not to count a form that's
-  replaced before the customer replies.
-- **What if an answer on file is no use, such as a dead link?** Today a specialist can't ask for it again,
-  since it's valid. The alternative is to let them reject it.
-- **May anyone join?** Today they may, at 600 accounts an hour from one address. Every quota is for one
-  account, so many accounts could fill the server. The alternative is to invite policyholders.
-- **Must a shared answer fit when every quota is used at once?** Today it gets 413 if the customer's open
-  claims come to over 64 MiB, and jobs that wait for it stay parked. Fourteen claims of the largest
-  size among 50 do that. The alternatives are lower quotas, or storing jobs apart from answers.
 
 ## Rules that must always hold
 1. I'm never asked for something that's on file and still valid.
@@ -42,9 +24,16 @@
 ## Other rules
 - A job is "available" while it's ready, whether or not a specialist holds it. A claim has one job for
   each specialty, and jobs don't depend on each other.
+- Sharing is by fact. A manager says whether one is about a claim (a receipt) or about the customer (a
+  bank account).
 - The waiting limit belongs to the kind of claim. A claim keeps the limit and the jobs that it was
   opened with.
 - A released form appears on the customer's claim. Nothing is mailed.
+- A second form may go out while the first is unanswered. It replaces the first, and carries over what's
+  unanswered.
+- Every release counts as a round, including one that an expiry causes.
+- An answer is text, such as a link to a document. It may be corrected until a manager closes the claim.
+- A specialist can't reject an answer that's valid, or ask for it again.
 - A customer may answer part of a form, or a fact that nobody asked for. One bad answer refuses the
   whole reply.
 - A correction is an answer whose text differs, byte for byte, from the last one, even if that had
@@ -62,7 +51,7 @@
   those. A fact has one wait, which lasts for as long as any job has such a need.
 - That wait ends with no round if the fact is answered, the need goes away, or an answer makes the form
   ask for all that's needed. If that answer is then corrected, the need waits afresh.
-- A case that has left the form comes back only in a round.
+- Once a form has come to ask for less, it takes a round to ask for the rest again.
 - A form that was stored before its cases were recorded counts as sent just as it was shown then.
 - A sent question leaves the form if the only jobs that still need it make it hang on a question that
   hasn't been sent. It then waits like a new one, and comes back only in a round.
@@ -72,14 +61,16 @@
 - A hold lasts an hour, and after that until someone else takes the job. Taking it again renews it.
 - While a holder lacks the job's specialty, the hold is as if its hour were up. If they're given the
   specialty back before anyone takes the job, the rest of the hour counts again.
-- Anyone may join as a customer. Nobody assesses their own claim.
+- Anyone may join as a customer, at 600 accounts an hour from one address. Nobody assesses their own
+  claim.
 - Facts, claims and accounts are never deleted. A fact's choices and sharing can't change, and a new
   validity applies only to later answers.
 - A name is 1 to 64 lower-case letters, digits or underscores. An answer has at most 1,000 bytes, and
   other text 2,000.
 - Quotas: 500 facts of 50 choices, 500 kinds of 20 jobs, 50 questions for a job, 100 specialties for a
-  member, 50 open claims for a customer and 1,000 versions of an answer. A shared answer rewrites all
-  of the customer's open claims in one change, which the store limits to 64 MiB.
+  member, 50 open claims for a customer and 1,000 versions of an answer.
+- A shared answer that would pass the store's 64 MiB is refused, and changes nothing. Jobs that wait for
+  it stay parked.
 - A customer has an allowance of 5,000 replies, which refills over a day and at a restart. A reply with
   a shared fact counts once for each of their open claims. Refused and repeated replies count too.
   Past the allowance, a reply gets 429 and a Retry-After.
