@@ -191,14 +191,6 @@ fn cases_of(
 
   var all = CasesByFact()
   for _, job in jobs {
-    invariant every specialty, seen in jobs {
-      every question in seen.questions {
-        if not _rest.has(specialty) and seen.status is :parked and is_included(question) {
-          has_case_of(all, question, answers, now)
-        }
-      }
-    }
-
     if job.status is not :parked { continue }
     spec earlier = all
     for at, question in job.questions {

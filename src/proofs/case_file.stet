@@ -74,6 +74,7 @@ proof fn kept_case_is_shown(
   prove covers(kept[question.fact], question.only_if, answers, now)
 }
 
+// Each kept case comes from a parked job's question, which the customer is then shown.
 proof fn kept_are_shown(
   jobs: Jobs,
   form: Form,
@@ -87,7 +88,6 @@ proof fn kept_are_shown(
 
   prove every fact, cases in kept { is_shown(fact, jobs, form, answers, now) } by {
     spec case = cases[0]
-    prove has_case(needs, fact, case)
     prove every question: Question {
       if question.fact == fact
           and question.is_open(answers, now)
@@ -155,41 +155,18 @@ proof fn cases_match_needs(
       == is_asked(fact, filled, jobs, form, answers, now)
   }
 
-  prove cases.is_empty() or is_case(cases[0], fact, jobs, form, answers, now)
   prove every filled: Map<Text, Text> {
     (any case in cases { includes(filled, case) })
       == is_asked(fact, filled, jobs, form, answers, now)
   } by {
-    prove every question: Question {
-      if form.has_sent(question.fact, question.only_if, answers, now)
-          and question.is_open(answers, now)
-          and meets(question.only_if, filled, form, answers, now) {
-        form.shows(question, answers, now)
-      }
-    }
-
     prove every case in cases {
       every question: Question {
         if form.shows(question, answers, now) and question.leaves(case, answers, now) {
           includes(filled, case) == meets(question.only_if, filled, form, answers, now)
         }
       }
-    } by {
-      case_is_met(case, question, filled, form, answers, now)
     }
   }
-}
-
-proof fn case_is_met(
-  case: Conditions,
-  question: Question,
-  filled: Map<Text, Text>,
-  form: Form,
-  answers: Answers,
-  now: Moment,
-) {
-  require form.shows(question, answers, now), question.leaves(case, answers, now)
-  claim includes(filled, case) == meets(question.only_if, filled, form, answers, now)
 }
 
 proof fn shown_are_asked(
@@ -216,11 +193,7 @@ proof fn shown_are_asked(
       applies(shown, fact, filled) == is_asked(fact, filled, jobs, form, answers, now)
     }
   } by {
-    if shown.get(fact) is some(cases) {
-      cases_match_needs(cases, fact, jobs, form, answers, now)
-    } else {
-      cases_match_needs([], fact, jobs, form, answers, now)
-    }
+    if shown.get(fact) is some(cases) { cases_match_needs(cases, fact, jobs, form, answers, now) }
   }
 }
 
@@ -228,12 +201,6 @@ proof fn needs_are_awaited(jobs: Jobs, needs: CasesByFact, answers: Answers, now
   require are_needs(needs, jobs, answers, now)
   claim every fact: Text {
     needs.has(fact) == any _, job in jobs { job.waits_for(fact, answers, now) }
-  }
-
-  prove every fact, cases in needs {
-    any _, job in jobs { job.waits_for(fact, answers, now) }
-  } by {
-    prove has_case(needs, fact, cases[0])
   }
 }
 
@@ -268,23 +235,6 @@ proof fn kept_are_needed(
   require earlier.keeps(kept, needs, shown, answers, now)
   claim is_whole(kept)
   claim every fact, _ in kept { needs.has(fact) and shown.has(fact) }
-
-  prove every fact, cases in kept {
-    has_case(needs, fact, cases[0]) and earlier.may_ask(shown, fact, cases[0], answers, now)
-  }
-}
-
-proof fn covers_itself(
-  all: CasesByFact,
-  fact: Str,
-  case: Conditions,
-  answers: Answers,
-  now: Moment,
-) {
-  require has_case(all, fact, case)
-  claim covers(all[fact], case, answers, now)
-
-  prove is_implied(case, case, answers, now)
 }
 
 proof fn only_more_is_held_back(
@@ -313,8 +263,6 @@ proof fn only_more_is_held_back(
         kept.has(fact) and covers(kept[fact], case, answers, now)
       }
     }
-  } by {
-    covers_itself(kept, fact, case, answers, now)
   }
 
   prove every fact, cases in needs {
@@ -325,25 +273,7 @@ proof fn only_more_is_held_back(
   }
 }
 
-proof fn cover_applies(
-  cases: [Conditions],
-  case: Conditions,
-  filled: Map<Text, Text>,
-  answers: Answers,
-  now: Moment,
-) {
-  require includes(filled, case)
-  claim if covers(cases, case, answers, now) and agrees(filled, answers, now) {
-    any other in cases { includes(filled, other) }
-  }
-
-  prove every other in cases {
-    if is_implied(other, case, answers, now) and agrees(filled, answers, now) {
-      includes(filled, other)
-    }
-  }
-}
-
+// A case is kept only if the form asked for it before the change, and when it was released.
 proof fn kept_were_asked(
   earlier: Form,
   needs: CasesByFact,
@@ -367,10 +297,6 @@ proof fn kept_were_asked(
     }
   } by {
     prove earlier.may_ask(shown, fact, case, answers, now)
-    cover_applies(shown[fact], case, filled, answers, now)
-    if earlier.as_released.get(fact) is some(released) and earlier.rounds.last() is some(round) {
-      cover_applies(released, case, filled, answers, round.released_at)
-    }
   }
 }
 
@@ -423,7 +349,6 @@ proof fn kept_are_asked(
       }
     } by {
       kept_case_is_shown(form, needs, kept, question, case, answers, now)
-      case_is_met(case, question, filled, form, answers, now)
     }
   }
 
@@ -439,7 +364,6 @@ proof fn kept_are_asked(
       }
     }
   } by {
-    prove has_case_of(needs, question, answers, now)
     sent_is_covered(form, needs, kept, question, answers, now)
     prove every case in kept[question.fact] {
       if is_implied(case, question.only_if, answers, now) { includes(filled, case) }
@@ -463,14 +387,6 @@ proof fn sent_is_covered(
   require is_gathered(form, needs, kept, answers, now), has_case_of(needs, question, answers, now)
   require form.has_sent(question.fact, question.only_if, answers, now)
   claim kept.get(question.fact) is some(cases) and covers(cases, question.only_if, answers, now)
-
-  prove every case in needs[question.fact] {
-    every other: Conditions {
-      if question.leaves(case, answers, now) and is_implied(other, case, answers, now) {
-        is_implied(other, question.only_if, answers, now)
-      }
-    }
-  }
 }
 
 proof fn equal_cases_apply_alike(one: CasesByFact, other: CasesByFact) {
