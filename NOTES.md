@@ -39,7 +39,8 @@
 - A correction is an answer whose text differs, byte for byte, from the last one, even if that had
   expired. Sending the same text renews it and reopens nothing.
 - Expiry doesn't reopen a finished job. If an answer that a parked job asked for expires, its
-  question comes back at that moment, and goes out like a new one.
+  question comes back at that moment, and goes out like a new one. If the server is down then, its wait
+  begins once the server is back.
 - A job used only the answers that its specialist named. One that dropped a question of the job's
   isn't added for them.
 - A correction also reopens a parked job that used the answer, and withdraws its questions.

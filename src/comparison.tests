@@ -112,7 +112,8 @@ fn Comparison.appoint_pat(edit self, take lacking: List<(Text, Int)>) {
 }
 
 fn Comparison.pass(edit self, minutes: Int) {
-  wait(1m * minutes)
+  // A timer may not run until the clock's next jump, so there's one at every possible deadline.
+  wait(1m * minutes, jumps: minutes / 5)
   @model.pass(minutes)
 }
 

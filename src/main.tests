@@ -1035,6 +1035,20 @@ test "the model agrees when answers expire while jobs are parked" (
   compare_with_model(opening + before + [:long_wait, :long_wait] + after)
 }
 
+test "the model agrees when an answer expires after a restart, and its question then waits"
+    with scenarios {
+  second = Links { first: :has_receipt, second: Link { topic: :is_damp } }
+  compare_with_model([
+    :park_all(:is_damp, Links { first: :owns_home }, second),
+    :short_wait,
+    :answer_two(:owns_home, false, :is_damp, false),
+    :long_wait,
+    :crash,
+    :short_wait,
+    :long_wait,
+  ])
+}
+
 // This runs many times, with a crash, a power loss, a full disk or a failed sync at each write.
 test "whatever fails, what was acknowledged is kept and retries make one round" with scenarios {
   set_time_limit(120s)
