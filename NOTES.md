@@ -1,12 +1,12 @@
 # Notes
 
 ## Open questions about the spec
-- **Do a question's cases add up to "always"?** Say that a form asks for a landlord if `owns` is `yes`,
-  and also if it's `no`, and a job then needs one with no condition. Today that's a further case, and a
-  round, since a customer may leave `owns` blank. The alternative is to work through each fact's choices.
+- **Is an empty reply "a reply with neither"?** `{}` gets 400. `{"answers": {}}` has always got 200 and
+  filed nothing, so it still does, and so does `{"cannot_answer": {}}`. The alternative is 400 for any
+  reply that names no fact.
 
 ## Rules that must always hold
-1. I'm never asked for something that's on file and still valid.
+1. I'm never asked for something that's on file and still valid on that claim.
 2. I get one form, with each question once, and none that my other answers have made irrelevant.
 3. My form goes out as soon as every available job has been examined or its oldest question has
    waited its limit, and not before.
@@ -20,6 +20,9 @@
    rounds a form may ask for less, but no way of filling it in comes to need a further answer.
 9. Nobody reads the findings of their own claim, or closes it.
 10. Only someone who has a job's specialty can keep others from taking it.
+11. When I'm asked again for an answer that hasn't expired, I'm told why.
+12. Once I've stood by an answer, nobody can send it back on that claim.
+13. Nobody but me changes what my answer says.
 
 ## Other rules
 - A job is "available" while it's ready, whether or not a specialist holds it. A claim has one job for
@@ -33,20 +36,34 @@
   unanswered.
 - Every release counts as a round, including one that an expiry causes.
 - An answer is text, such as a link to a document. It may be corrected until a manager closes the claim.
-- A specialist can't reject an answer that's valid, or ask for it again.
+- A customer who can't answer gives a note instead, even for a fact with choices. It's an answer in every
+  way, but matches no choice, so the follow-ups that hang on it are dropped.
+- A specialist can ask again for a valid answer only by sending it back, with a reason, as they park. On
+  that claim it's then as if it had expired, but keeps its text and version. Her other claims go on
+  using a shared one.
+- An answer has one reason for each job that sent it back, and a job's later reason replaces its earlier
+  one. Reasons show at once, and a further one starts no round. They stay until she next answers that
+  fact, even if it expires or those jobs move on.
+- Giving the same answer to one that was sent back stands by it. For a shared fact, that goes for each
+  claim where it was sent back, whichever one she replies on. It stays confirmed there through expiry and
+  renewal, until it's corrected. Changing it back makes a new version, which can be sent back.
+- A park that sends back is refused as a whole. Any stale answer, in `used` or sent back, is reported
+  before a confirmed one. The list may also ask for the same fact without sending it back.
 - A customer may answer part of a form, or a fact that nobody asked for. One bad answer refuses the
   whole reply.
 - A correction is an answer whose text differs, byte for byte, from the last one, even if that had
-  expired. Sending the same text renews it and reopens nothing.
-- Expiry doesn't reopen a finished job. If an answer that a parked job asked for expires, its
-  question comes back at that moment, and goes out like a new one. If the server is down then, its wait
-  begins once the server is back.
+  expired. So is going between a note and a value. Sending the same again renews it and reopens nothing.
+- Neither expiry nor sending back reopens a job that used the answer. If an answer that a parked job
+  asked for expires, its question comes back at that moment, and goes out like a new one. If the server
+  is down then, its wait begins once the server is back.
 - A job used only the answers that its specialist named. One that dropped a question of the job's
   isn't added for them.
 - A correction also reopens a parked job that used the answer, and withdraws its questions.
 - A dropped question comes back, in a new round, if its job is still parked when the answer that
   dropped it is corrected.
 - Asking for a question that's on the form, in the same cases or fewer, doesn't start another round.
+- A question's cases never add up to "always". If a form asks for a landlord when `owns` is `yes` and
+  also when it's `no`, a need with no condition is still a further case.
 - A need for a sent question in further cases waits like a new question, from the moment that it arises.
   Meanwhile the question stays on the form for the cases that were sent, while a job still needs it in
   those. A fact has one wait, which lasts for as long as any job has such a need.
@@ -66,8 +83,8 @@
   claim.
 - Facts, claims and accounts are never deleted. A fact's choices and sharing can't change, and a new
   validity applies only to later answers.
-- A name is 1 to 64 lower-case letters, digits or underscores. An answer has at most 1,000 bytes, and
-  other text 2,000.
+- A name is 1 to 64 lower-case letters, digits or underscores. An answer or a note has at most 1,000
+  bytes, a reason 500, and other text 2,000. None may be blank.
 - Quotas: 500 facts of 50 choices, 500 kinds of 20 jobs, 50 questions for a job, 100 specialties for a
   member, 50 open claims for a customer and 1,000 versions of an answer.
 - A shared answer that would pass the store's 64 MiB is refused, and changes nothing. Jobs that wait for
