@@ -313,10 +313,10 @@ pub fn CaseFile.examine_job(edit self, specialty: Str, report: Report, now: Mome
   @settled_at = now
 }
 
-// Whether the statements give a new value to any of the answers that were used.
+// Whether the statements give a new value or note to any of the answers that were used.
 spec fn is_corrected(used: Used, answers: Answers, statements: Map<Text, Statement>) -> Bool {
   any fact, _ in used {
-    statements.get(fact) is some(new) and answers.get(fact)?.value != new.value
+    statements.get(fact) is some(new) and not (answers.get(fact) is some(last) and last.says(new))
   }
 }
 
@@ -345,7 +345,7 @@ spec fn has_filed(after: Answers, before: Answers, statements: Map<Text, Stateme
   every fact: Text {
     match statements.get(fact) {
       some(statement) => after.get(fact) is some(filed)
-        and filed.value == statement.value
+        and filed.says(statement)
         and filed.expires_at == statement.expires_at
       none => after.get(fact) == before.get(fact)
     }

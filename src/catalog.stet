@@ -42,17 +42,35 @@ pub fn Fact.statement(self, value: Str, now: Moment) -> Statement? {
       and (@choices.is_empty() or any choice in @choices { choice == value }))
 
   claim if result is some(statement) {
-    statement.value == value and match @valid_for_seconds {
-      none => statement.expires_at is none
-      some(seconds) => statement.expires_at == now + 1s * seconds
-    }
+    statement.value == value and statement.note is none and @sets_expiry_of(statement, now)
   }
 
-  if value.is_blank() or value.size > 1_000 { return none }
+  if not is_answer_text(value) { return none }
   if not @choices.is_empty() and not @has_choice(value) { return none }
-  Statement {
-    value,
-    expires_at: @valid_for_seconds.map(seconds => now + Duration.from_seconds(seconds)),
+  Statement { value, expires_at: @expiry(now) }
+}
+
+// For a customer who can't answer. Returns none if the note is blank or is over 1,000 bytes.
+pub fn Fact.note(self, note: Str, now: Moment) -> Statement? {
+  claim (result is not none) == (not note.is_blank() and note.size <= 1_000)
+  claim if result is some(statement) {
+    statement.value is none and statement.note == note and @sets_expiry_of(statement, now)
+  }
+
+  if not is_answer_text(note) { return none }
+  Statement { value: none, note, expires_at: @expiry(now) }
+}
+
+fn is_answer_text(text: Str) -> Bool { not text.is_blank() and text.size <= 1_000 }
+
+fn Fact.expiry(self, now: Moment) -> Moment? {
+  @valid_for_seconds.map(seconds => now + Duration.from_seconds(seconds))
+}
+
+spec fn Fact.sets_expiry_of(self, statement: Statement, now: Moment) -> Bool {
+  match @valid_for_seconds {
+    none => statement.expires_at is none
+    some(seconds) => statement.expires_at == now + 1s * seconds
   }
 }
 

@@ -54,7 +54,8 @@ pub fn view(state: State, caller: SignedIn<Text>, id: Str, now: Moment) -> views
   views.for_customer(state, id, access.as_customer(state, caller, id), now)
 }
 
-data NewAnswers is Json { answers: Map<Text, Text> }
+// A reply needs at least one of these. `cannot_answer` has a note for each fact.
+data NewAnswers is Json { answers: Map<Text, Text>?, cannot_answer: Map<Text, Text>? }
 
 // A reply of a few bytes rewrites whole claims. This is enough to send 100 answers, one at a time,
 // to each of 50 open claims.
@@ -62,6 +63,10 @@ const claim_rewrites = rate.Rate { name: "claim rewrites", n: 5_000, per: 24h, b
 
 // Any fact in the catalog may be answered, whether or not it has been asked for.
 fn reply(caller: SignedIn<Text>, request: Request, id: Str, sent: NewAnswers) -> Response {
+  if sent.answers is none and sent.cannot_answer is none {
+    fail error.with_field(error.bad_request("is needed, unless there's cannot_answer"), "answers")
+  }
+
   count = database.read(request, state => count_rewrites(state, caller, sent))
   rate.enforce(claim_rewrites, caller.id, count)
   database.write(request, caller, (state, tx) => {
@@ -72,13 +77,17 @@ fn reply(caller: SignedIn<Text>, request: Request, id: Str, sent: NewAnswers) ->
 
 // How many claims a reply goes into.
 fn count_rewrites(state: State, caller: SignedIn<Text>, sent: NewAnswers) -> Int {
-  if not sent.answers.any((name, _) => state.facts.get(name)?.is_shared == true) { return 1 }
+  if not has_shared(state, sent.answers) and not has_shared(state, sent.cannot_answer) { return 1 }
   state.claims.count_by(it => it.open, caller.id)
+}
+
+fn has_shared(state: State, by_fact: Map<Text, Text>?) -> Bool {
+  by_fact is some(texts) and texts.any((name, _) => state.facts.get(name)?.is_shared == true)
 }
 
 fn read_statements(state: State, sent: NewAnswers, now: Moment) -> Map<Text, Statement> {
   var statements = Map<Text, Statement>()
-  for name, value in sent.answers {
+  for name, value in sent.answers else Map() {
     field = "answers.{name}"
     fact = error.check_field(field, state.facts.get(name), "isn't a fact in the catalog")
     statements[name] = error.check_field(
@@ -86,6 +95,17 @@ fn read_statements(state: State, sent: NewAnswers, now: Moment) -> Map<Text, Sta
       fact.statement(value, now),
       "must be one of the fact's choices, or if it has none, 1 to 1,000 bytes and not blank",
     )
+  }
+
+  for name, note in sent.cannot_answer else Map() {
+    field = "cannot_answer.{name}"
+    fact = error.check_field(field, state.facts.get(name), "isn't a fact in the catalog")
+    if statements.has(name) {
+      fail error.with_field(error.bad_request("can't be in answers too"), field)
+    }
+
+    statements[name] =
+      error.check_field(field, fact.note(note, now), "must be 1 to 1,000 bytes, and not blank")
   }
 
   statements

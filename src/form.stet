@@ -60,7 +60,7 @@ pub fn Form.shows(self, question: Question, answers: Answers, now: Moment) -> Bo
   @has_sent(question.fact, question.only_if, answers, now)
     and question.is_open(answers, now)
     and question.only_if.all(
-      (parent, _) => @is_sent(parent) or answer.valid_value(answers, parent, now) is not none
+      (parent, _) => @is_sent(parent) or answer.valid_answer(answers, parent, now) is not none
     )
 }
 

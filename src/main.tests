@@ -69,6 +69,10 @@ fn send_answers(customer: TestClient, id: Str, answers: Str) -> Reply {
   customer.post("/claims/{id}/answers", "\{\"answers\":{answers}}")
 }
 
+fn send_notes(customer: TestClient, id: Str, notes: Str) -> Reply {
+  customer.post("/claims/{id}/answers", "\{\"cannot_answer\":{notes}}")
+}
+
 fn take_job(specialist: TestClient, specialty: Str, id: Str) -> Reply {
   specialist.post("/queue/{specialty}/{id}/take", "")
 }
@@ -837,6 +841,114 @@ test "a further need that's withdrawn starts no round" with scenarios {
   })
 }
 
+test "a question's cases never add up to always" with scenarios {
+  with_abc(office => {
+    Office { sam, id, .. } = office
+    _ = park(sam, "a", id, landlord_if_not_owner)
+    _ = park(sam, "b", id, landlord_if_not_owner.replace(`"no"`, `"yes"`))
+    wait(day + 1m)
+    expect office.asked() == `1: owns [], landlord [{"owns":"no"},{"owns":"yes"}]`
+
+    _ = park(sam, "c", id, asking(["landlord"]))
+    expect office.asked() == "2: owns [], landlord []"
+  })
+}
+
+// Some fields of an answer, as JSON with spaces between them.
+fn fields_of(shown: Reply, fact: Str, fields: [Str]) -> Text {
+  fields.map(field => shown.json_at("answers.{fact}.{field}")).join(" ")
+}
+
+fn wording(shown: Reply, fact: Str) -> Text { fields_of(shown, fact, ["version", "value", "note"]) }
+
+test "a customer who can't answer says so, which settles the question and drops its follow-ups"
+    with scenarios {
+  note = each("It's in probate.", "no")
+  with_abc((Office { sam, ann, id, .. }) => {
+    _ = park(sam, "a", id, landlord_if_not_owner)
+    for specialty in ["b", "c"] { _ = finish(sam, specialty, id, `{}`) }
+    shown = send_notes(ann, id, json.object().put("owns", note).finish())
+    expect wording(shown, "owns") == "1 null \"{note}\""
+    expect shown.json_at("answers.owns.is_valid") == "true" and shown.json_at("form") == "null"
+    expect shown.text_at("jobs.a") == "ready"
+
+    expect wording(finish(sam, "a", id, `{"owns":1}`), "owns") == wording(shown, "owns")
+    expect ann.get("/claims/{id}").text_at("progress") == "complete"
+
+    corrected = send_answers(ann, id, `{"owns":"yes"}`)
+    expect wording(corrected, "owns") == `2 "yes" null`
+    expect corrected.json_at("jobs") == `{"a":"ready","b":"finished","c":"finished"}`
+  })
+}
+
+test "changing a note is a correction, and so is going between a note and a value" with scenarios {
+  with_abc((Office { ann, id, .. }) => {
+    for (body, expected) in [
+      (`{"cannot_answer":{"receipt":"lost"}}`, `1 null "lost"`),
+      (`{"cannot_answer":{"receipt":"lost"}}`, `1 null "lost"`),
+      (`{"answers":{"receipt":"lost"}}`, `2 "lost" null`),
+      (`{"answers":{"owns":"no"},"cannot_answer":{"receipt":"lost"}}`, `3 null "lost"`),
+      (`{"cannot_answer":{"receipt":"wet"}}`, `4 null "wet"`),
+    ] {
+      expect wording(ann.post("/claims/{id}/answers", body), "receipt") == expected
+    }
+
+    expect wording(ann.get("/claims/{id}"), "owns") == `1 "no" null`
+  })
+}
+
+test "a note expires and is shared, like any answer" with scenarios {
+  with_abc((Office { ann, id, .. }) => {
+    other = open_claim(ann)
+    _ = send_notes(ann, id, `{"account":"I have none.","damp":"No meter."}`)
+    kill()
+    start([])
+    for each_id in [other, open_claim(ann)] {
+      expect wording(ann.get("/claims/{each_id}"), "account") == `1 null "I have none."`
+    }
+
+    wait(day)
+    expect ann.get("/claims/{id}").json_at("answers.damp.is_valid") == "false"
+  })
+}
+
+test "a shared note counts against the allowance once for each open claim" with scenarios {
+  with_office((Office { ann, id, .. }) => {
+    for _ in 1..50 { _ = open_claim(ann) }
+    for count in 1..=101 {
+      expect send_notes(ann, id, `{"account":"None."}`).status()
+        == if count <= 100 { 200 } else { 429 }
+    }
+  })
+}
+
+test "a reply with a bad note, a fact in both parts or neither part changes nothing"
+    with scenarios {
+  with_abc((Office { ann, id, .. }) => {
+    before = send_answers(ann, id, `{"receipt":"dunno"}`).body
+    too_long = `{"cannot_answer":{"owns":"NOTE"}}`.replace("NOTE", "n".repeat(1_001))
+    for (body, field) in [
+      (`{"answers":{"owns":"no"},"cannot_answer":{"receipt":" "}}`, "cannot_answer.receipt"),
+      (too_long[..], "cannot_answer.owns"),
+      (`{"cannot_answer":{"shoe_size":"Who knows?"}}`, "cannot_answer.shoe_size"),
+      (
+        `{"answers":{"receipt":"r-1"},"cannot_answer":{"receipt":"Lost."}}`,
+        "cannot_answer.receipt",
+      ),
+      (`{}`, "answers"),
+      (`{"answers":null,"cannot_answer":null}`, "answers"),
+    ] {
+      refused = ann.post("/claims/{id}/answers", body)
+      expect refused.status() == 400 and refused.text_at("field") == field
+      expect ann.get("/claims/{id}").body == before
+    }
+
+    expect send_notes(ann, id, `{}`).body == before
+    expect send_notes(ann, id, json.object().put("owns", "n".repeat(1_000)).finish()).status()
+      == 200
+  })
+}
+
 test "managers see how many rounds each claim took, and why each began" with scenarios {
   with_office((Office { mia, sam, ann, id }) => {
     finish_all(sam, open_claim(ann), `{}`)
@@ -1113,6 +1225,10 @@ fn try_to_report(outsider: TestClient, specialty: Str, id: Str) {
   _ = outsider.post("{path}/finish", `{"finding":"Fine.","used":{"receipt":1}}`)
   _ = outsider.post("{path}/park", `{"used":{"receipt":1},"questions":[{"fact":"receipt"}]}`)
   _ = outsider.post("/manage/claims/{id}/close", "")
+  _ = outsider.post(
+    "/claims/{id}/answers",
+    `{"answers":{"damp":"12"},"cannot_answer":{"landlord":"I forget."}}`,
+  )
 }
 
 test "other customers, and specialists in other trades, can't tell that Ann has a claim"
@@ -1216,6 +1332,9 @@ fn set_up_customer(name: Str) -> Customer {
       .put("account", "{name}'s account")
       .finish(),
   ).status() == 200
+  _ = mia.put("/facts/photo", `{"prompt":"Where is a photo?"}`)
+  notes = json.object().put("landlord", "{name} forgets").put("photo", "{name} has none").finish()
+  expect send_notes(owner, id, notes).status() == 200
   expect take_job(sam, "plumbing", id).status() == 200
   expect finish(sam, "contents", id, `{"receipt":1,"owns_home":1}`).status() == 200
   expect park(

@@ -20,9 +20,10 @@ pub fn Question.is_open(self, answers: Answers, now: Moment) -> Bool {
       })
 
   is_ruled_out = @only_if.any(
-    (fact, choice) => answer.valid_value(answers, fact, now) is some(value) and value != choice
+    (fact, choice) => answer.valid_answer(answers, fact, now) is some(given)
+      and given.value != choice
   )
-  answer.valid_value(answers, @fact, now) is none and not is_ruled_out
+  answer.valid_answer(answers, @fact, now) is none and not is_ruled_out
 }
 
 // Whether `case` is just the conditions that the answers on file don't decide.
@@ -40,7 +41,7 @@ pub spec fn Question.leaves(self, case: Conditions, answers: Answers, now: Momen
 pub fn Question.undecided(self, answers: Answers, now: Moment) -> Conditions {
   claim @leaves(result, answers, now)
 
-  @only_if.filter((fact, _) => answer.valid_value(answers, fact, now) is none)
+  @only_if.filter((fact, _) => answer.valid_answer(answers, fact, now) is none)
 }
 
 // Whether one of the cases applies whenever `only_if` does, given the answers on file.
@@ -69,7 +70,7 @@ fn follows_from(case: Conditions, only_if: Conditions, answers: Answers, now: Mo
   for at in reverse 0..case.size {
     fact = case.key_at(at)
     choice = case.value_at(at)
-    if only_if.get(fact) != choice and answer.valid_value(answers, fact, now) != choice {
+    if only_if.get(fact) != choice and answer.valid_answer(answers, fact, now)?.value != choice {
       return false
     }
   }

@@ -86,8 +86,7 @@ pub spec fn State.latest(self, customer: Str, name: Str) -> Statement? {
 pub spec fn State.is_in_step(self, customer: Str, file: CaseFile) -> Bool {
   file.is_closed or every name: Text {
     match (file.answers.get(name), @latest(customer, name)) {
-      (some(answer), some(latest)) =>
-        answer.value == latest.value and answer.expires_at == latest.expires_at
+      (some(answer), some(latest)) => answer.says(latest) and answer.expires_at == latest.expires_at
       (some(_), none) => @facts.row(name)?.is_shared == false
       (none, latest) => latest is none
     }
@@ -125,7 +124,8 @@ pub proof fn shared_answer_is_current(state: State, id: Str, name: Str) {
       if job.status is not :ready and job.used.get(name) is some(version) {
         file_in(row).answers.get(name) is some(used)
           and used.version == version
-          and state.latest(row.owner, name)?.value == used.value
+          and state.latest(row.owner, name) is some(latest)
+          and used.says(latest)
       }
     }
   }

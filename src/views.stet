@@ -39,14 +39,14 @@ pub fn summary(id: Str, file: CaseFile) -> Summary {
   }
 }
 
-pub data AnswerView { value: Text, version: Int, expires_at: Moment?, is_valid: Bool }
+pub data AnswerView { value: Text?, note: Text?, version: Int, expires_at: Moment?, is_valid: Bool }
 pub AnswerView is Json { writes_null = true }
 
 fn answer_views(file: CaseFile, now: Moment) -> Map<Text, AnswerView> {
   var views = Map<Text, AnswerView>()
   for fact, answer in file.answers {
-    Answer { value, version, expires_at } = answer
-    views[fact] = AnswerView { value, version, expires_at, is_valid: answer.is_valid(now) }
+    Answer { value, note, version, expires_at } = answer
+    views[fact] = AnswerView { value, note, version, expires_at, is_valid: answer.is_valid(now) }
   }
 
   views
