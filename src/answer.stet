@@ -5,17 +5,40 @@
 pub data Statement { value: Text?, expires_at: Moment?, note: Text? = none }
   where (value is none) != (note is none)
 
+// Why an answer was sent back, by specialty.
+pub type Reasons = Map<Text, Text> where not it.is_empty()
+
+// What has become of an answer on one claim. `after_round` is how many rounds the claim had taken
+// when the first of the reasons was given.
+pub type Standing = unquestioned | sent_back(Reasons, after_round: Int)
+
 // `version` starts at 1, and goes up each time that the value or the note changes.
-pub data Answer { value: Text?, version: Int, expires_at: Moment?, note: Text? = none }
-  where (value is none) != (note is none)
+pub data Answer {
+  value: Text?,
+  version: Int,
+  expires_at: Moment?,
+  note: Text? = none,
+  standing: Standing = :unquestioned,
+} where (value is none) != (note is none)
 
 // By fact. An expired answer is kept, to tell whether the next one differs from it.
 pub type Answers = Map<Text, Answer>
 
-pub fn Answer.is_valid(self, now: Moment) -> Bool {
-  claim result == not (@expires_at is some(end) and end <= now)
+pub fn Answer.has_expired(self, now: Moment) -> Bool { @expires_at is some(end) and end <= now }
 
-  if @expires_at is some(end) { now < end } else { true }
+pub fn Answer.is_valid(self, now: Moment) -> Bool {
+  claim result == not ((@expires_at is some(end) and end <= now) or @standing is :sent_back(_, _))
+
+  not @has_expired(now) and @standing is not :sent_back(_, _)
+}
+
+// Why the answer about this fact has been sent back, which is empty if it hasn't.
+pub fn reasons(answers: Answers, fact: Str) -> Map<Text, Text> {
+  if answers.get(fact) is some(answer) and answer.standing is :sent_back(given, _) {
+    given
+  } else {
+    Map()
+  }
 }
 
 pub fn valid_answer(answers: Answers, fact: Str, now: Moment) -> read Answer? {
@@ -32,9 +55,9 @@ fn revised(current: Answer?, statement: Statement) -> Answer {
   Statement { value, note, expires_at } = statement
   answer = current else return Answer { value, note, version: 1, expires_at }
   if answer.value == value and answer.note == note {
-    Answer { ..answer, expires_at }
+    Answer { ..answer, expires_at, standing: :unquestioned }
   } else {
-    Answer { value, note, version: answer.version + 1, expires_at }
+    Answer { value, note, version: answer.version + 1, expires_at, standing: :unquestioned }
   }
 }
 
@@ -59,4 +82,36 @@ pub fn record(edit answers: Answers, statements: Map<Text, Statement>) {
   }
 
   for fact, statement in statements { answers[fact] = revised(answers.get(fact), statement) }
+}
+
+// A specialist's reason for sending back one version of an answer. `question_at` is where it was in
+// their list of questions.
+pub data SendBack { version: Int, reason: Text, question_at: Int }
+
+// By fact.
+pub type SendBacks = Map<Text, SendBack>
+
+// The job's reason joins any others, or replaces its own.
+pub fn send_back(edit answers: Answers, sent: SendBacks, specialty: Str, round_count: Int) {
+  require every fact, _ in sent { answers.has(fact) }
+
+  for fact, SendBack { reason, .. } in sent {
+    var all = reasons(answers, fact)
+    all[specialty] = reason
+    edit answer = answers[fact]
+    after_round = if answer.standing is :sent_back(_, first) { first } else { round_count }
+    answer.standing = :sent_back(all, after_round)
+  }
+}
+
+// Whether the answers are as they were, except that some may have been sent back.
+pub fn are_only_sent_back(before: Answers, after: Answers) -> Bool {
+  after.all((fact, _) => before.has(fact)) and before.all((fact, earlier) => {
+    later = after.get(fact) else return false
+    later.value == earlier.value
+      and later.note == earlier.note
+      and later.version == earlier.version
+      and later.expires_at == earlier.expires_at
+      and (later.standing == earlier.standing or later.standing is :sent_back(_, _))
+  })
 }

@@ -5,7 +5,7 @@ part gathering, proofs/case_file
 import server/store
 import ./answer { Answers, Statement }
 import ./catalog { Kind, Seconds }
-import ./form { CasesByFact, Form, hangs_only_on, has_case, is_whole, Round, Stage }
+import ./form { CasesByFact, fills_in_last, Form, hangs_only_on, has_case, is_whole, Round, Stage }
 import ./job { Job, Report, Used }
 import ./question { Conditions, covers, includes, is_implied, is_self_contained, Question }
 
@@ -95,7 +95,9 @@ pub type CaseFile {
       and @waiting_limit_seconds == old @waiting_limit_seconds
   }
 
-  claim every method except [reply] { identical(@answers, old @answers) }
+  // Only the customer's reply changes what an answer says.
+  claim every method except [reply] { answer.are_only_sent_back(old @answers, @answers) }
+  claim every method except [reply, examine_job] { identical(@answers, old @answers) }
   claim every method except [close] { @is_closed == old @is_closed }
   claim every method {
     if old @is_closed { identical(self, old self) }
@@ -287,15 +289,8 @@ spec fn records(job: Job, report: Report) -> Bool {
 pub fn CaseFile.examine_job(edit self, specialty: Str, report: Report, now: Moment) {
   require @jobs.has(specialty)
 
-  // A report is accepted from the job's holder, if the answers that it used are current and valid.
   claim succeeds
-    == ((old @jobs)[specialty].is_held_by(report.specialist)
-      and every fact, version in report.used {
-        (old @answers).get(fact) is some(on_file)
-          and on_file.version == version
-          and on_file.is_valid(now)
-      })
-
+    == ((old @jobs)[specialty].is_held_by(report.specialist) and report.is_fresh(old @answers, now))
   claim if succeeds { @settled_at == now and records(@jobs[specialty], report) }
   claim if succeeds and report.outcome is :park(questions) {
     (@jobs[specialty].status is :parked)
@@ -304,10 +299,15 @@ pub fn CaseFile.examine_job(edit self, specialty: Str, report: Report, now: Mome
 
   claim if fails { identical(self, old self) }
   claim keeps_ready_jobs(old @jobs, @jobs, specialty)
-  claim identical(@answers, old @answers) and @is_closed == old @is_closed
+  claim answer.are_only_sent_back(old @answers, @answers) and @is_closed == old @is_closed
+  claim if report.sent_back().is_empty() { identical(@answers, old @answers) }
 
   shown = @shown_cases()
   @jobs[specialty].examine(report, @answers, now)
+  if report.outcome is :park(questions) {
+    answer.send_back(edit @answers, questions.sent_back, specialty, @form.rounds.size)
+  }
+
   prove @jobs[specialty].is_current(@answers)
   settle(edit @jobs, edit @form, shown, @answers, @waiting_limit_seconds, now)
   @settled_at = now
@@ -407,8 +407,7 @@ spec fn is_within_release(jobs: Jobs, form: Form, answers: Answers, now: Moment)
   opaque
   every fact, _ in form.as_released {
     every filled: Map<Text, Text> {
-      if form.rounds.last() is some(round)
-          and agrees(filled, answers, round.released_at)
+      if agrees_since_release(filled, answers, form.rounds)
           and agrees(filled, answers, now)
           and is_asked(fact, filled, jobs, form, answers, now) {
         applies(form.as_released, fact, filled)
@@ -422,6 +421,14 @@ spec fn agrees(filled: Map<Text, Text>, answers: Answers, now: Moment) -> Bool {
   opaque
   every fact, given in answers {
     if given.is_valid(now) { filled.get(fact) == given.value }
+  }
+}
+
+// Whether `filled` has each answer that says how the last round's form was filled in.
+spec fn agrees_since_release(filled: Map<Text, Text>, answers: Answers, rounds: [Round]) -> Bool {
+  opaque
+  every fact, given in answers {
+    if fills_in_last(rounds, given) { filled.get(fact) == given.value }
   }
 }
 

@@ -1,6 +1,6 @@
 // The one form of a claim, in which every parked job's questions are gathered.
-import ./answer { Answers }
-import ./question { Cases, Conditions, covers, is_implied, Question }
+import ./answer { Answer, Answers }
+import ./question { Cases, Conditions, covers, covers_given, is_implied, Question }
 
 // A question waits, from the given time, until a form is released with it. One that's `partly_sent`
 // is on the form for the given cases, and waits for the others in which it's needed.
@@ -64,9 +64,16 @@ pub fn Form.shows(self, question: Question, answers: Answers, now: Moment) -> Bo
     )
 }
 
+// Whether the answer says how the last round's form was filled in. One that's been given since the
+// release does, even once it has expired or been sent back.
+pub fn fills_in_last(rounds: [Round], given: Answer) -> Bool {
+  rounds.last() is some(round)
+    and not given.has_expired(round.released_at)
+    and not (given.standing is :sent_back(_, after_round) and after_round < rounds.size)
+}
+
 // Whether the form may ask for a fact in this case with no new round. It has to ask that much
-// already, and to have done so when it was released. An answer that's been given since the release
-// still says how that form was filled in, even once it has expired.
+// already, and to have done so when it was released.
 pub fn Form.may_ask(
   self,
   shown: CasesByFact,
@@ -79,13 +86,19 @@ pub fn Form.may_ask(
     == (shown.has(fact)
       and (any other in shown[fact] { is_implied(other, case, answers, now) })
       and if @as_released.get(fact) is some(first_cases) {
-        @rounds.last() is some(last)
-          and any other in first_cases { is_implied(other, case, answers, last.released_at) }
+        any other in first_cases {
+          every parent, choice in other {
+            case.get(parent) == choice
+              or (answers.get(parent) is some(given)
+                and fills_in_last(@rounds, given)
+                and given.value == choice)
+          }
+        }
       })
 
   if not (shown.get(fact) is some(cases) and covers(cases, case, answers, now)) { return false }
   released = @as_released.get(fact) else return true
-  @rounds.last() is some(round) and covers(released, case, answers, round.released_at)
+  covers_given(released, case, answers, given => fills_in_last(@rounds, given))
 }
 
 // Whether `kept` has just the needs that the form may ask for, and that hang only on kept facts.

@@ -1,5 +1,5 @@
 // One specialist's share of a claim.
-import ./answer { Answers }
+import ./answer { Answers, SendBacks }
 import ./form { Form }
 import ./question { is_self_contained, Question, Questions }
 
@@ -31,7 +31,24 @@ pub type Outcome = finish(Text) | park(Questions)
 // What a specialist hands in after examining a job.
 pub data Report { specialist: Text, used: Used, outcome: Outcome }
 
-pub type Refusal = not_ready | taken | not_held | stale(Text)
+pub spec fn Report.sent_back(self) -> SendBacks {
+  if @outcome is :park(questions) { questions.sent_back } else { Map() }
+}
+
+// Whether each answer that it uses is current and valid, and each that it sends back is current and
+// hasn't expired.
+pub spec fn Report.is_fresh(self, answers: Answers, now: Moment) -> Bool {
+  (every fact, version in @used {
+    answers.get(fact) is some(on_file) and on_file.version == version and on_file.is_valid(now)
+  })
+    and every fact, sent in @sent_back() {
+      answers.get(fact) is some(on_file)
+        and on_file.version == sent.version
+        and not (on_file.expires_at is some(end) and end <= now)
+    }
+}
+
+pub type Refusal = not_ready | taken | not_held | stale(Text) | stale_send_back(question_at: Int)
 
 pub fn Job.is_held_by(self, specialist: Str) -> Bool {
   claim result == (@status is :ready and @hold?.specialist == specialist)
@@ -55,11 +72,7 @@ pub fn Job.hold_for(edit self, specialist: Str, holder_has_specialty: Bool, now:
 // An answer can change or expire while a specialist works, so they name the versions that they
 // read.
 pub fn Job.examine(edit self, report: Report, answers: Answers, now: Moment) {
-  claim succeeds
-    == ((old self).is_held_by(report.specialist) and every fact, version in report.used {
-      answers.get(fact) is some(on_file) and on_file.version == version and on_file.is_valid(now)
-    })
-
+  claim succeeds == ((old self).is_held_by(report.specialist) and report.is_fresh(answers, now))
   claim if fails { identical(self, old self) }
   claim if succeeds {
     @hold is none
@@ -80,6 +93,8 @@ pub fn Job.examine(edit self, report: Report, answers: Answers, now: Moment) {
     if not is_usable { fail Refusal.stale(fact) }
   }
 
+  if outcome is :park(questions) { check_send_backs(questions.sent_back, answers, now) }
+
   self = match outcome {
     :finish(finding) => Job {
       brief: @brief,
@@ -95,6 +110,15 @@ pub fn Job.examine(edit self, report: Report, answers: Answers, now: Moment) {
       used,
       questions: questions.items,
     }
+  }
+}
+
+fn check_send_backs(sent_back: SendBacks, answers: Answers, now: Moment) {
+  for fact, sent in sent_back {
+    is_fresh = answers.get(fact) is some(answer)
+      and answer.version == sent.version
+      and not answer.has_expired(now)
+    if not is_fresh { fail Refusal.stale_send_back(sent.question_at) }
   }
 }
 

@@ -949,6 +949,189 @@ test "a reply with a bad note, a fact in both parts or neither part changes noth
   })
 }
 
+// One question, as JSON.
+fn sent_back(fact: Str, reason: Str, version: Int = 1) -> Text {
+  json.object()
+    .put("fact", fact)
+    .object("send_back", json.object().put("version", version).put("reason", reason))
+    .finish()
+}
+
+// A body for `park`, from questions that are JSON.
+fn listing(questions: [Text]) -> Text { "\{\"questions\":[{questions.join(",")}]}" }
+
+fn Office.send_back(self, specialty: Str, fact: Str, reason: Str, version: Int = 1) -> Reply {
+  park(@sam, specialty, @id, listing([sent_back(fact, reason, version)]))
+}
+
+fn Office.shown(self) -> Reply { @ann.get("/claims/{@id}") }
+
+fn standing(shown: Reply, fact: Str) -> Text {
+  fields_of(shown, fact, ["version", "is_valid", "sent_back"])
+}
+
+// The number of rounds, and each question on Ann's form with its reasons.
+fn Office.told(self) -> Text {
+  shown = @shown()
+  var questions = List<Text>()
+  for i, fact in asked_facts(shown) {
+    questions.push("{fact} {shown.json_at("form.questions.{i}.sent_back")}")
+  }
+
+  expect @managed().json_at("form") == shown.json_at("form")
+  expect @managed().json_at("answers") == shown.json_at("answers")
+  "{shown.int_at("rounds")}: {if questions.is_empty() { "none" } else { questions.join(", ") }}"
+}
+
+fn is_conflict(reply: Reply, code: Str) -> Bool {
+  reply.status() == 409 and reply.text_at("error") == code
+}
+
+const receipt_asked_again = `1: receipt {"a":"No such number.","c":"Which shop?"}`
+
+// Job b has used Ann's receipt, and a and c have sent it back.
+fn with_receipt_sent_back(scene: fn(Office)) {
+  with_abc(office => {
+    Office { sam, ann, id, .. } = office
+    _ = send_answers(ann, id, `{"receipt":"dunno"}`)
+    _ = finish(sam, "b", id, `{"receipt":1}`)
+    wait(2h)
+    parked = office.send_back("a", "receipt", "No such number.")
+    shown = office.shown()
+    expect shown.json_at("jobs") == `{"a":"parked","b":"finished","c":"ready"}`
+    expect office.told() == "0: none" and office.due_in() == day
+    expect wording(shown, "receipt") == `1 "dunno" null`
+    expect standing(shown, "receipt") == `1 false {"a":"No such number."}`
+    expect parked.json_at("answers") == shown.json_at("answers")
+    expect is_conflict(finish(sam, "c", id, `{"receipt":1}`), "stale_answer")
+
+    _ = office.send_back("c", "receipt", "Which shop?")
+    expect office.told() == receipt_asked_again
+    scene(office)
+  })
+}
+
+test "an answer that's sent back is asked for again with its reasons, until it's corrected"
+    with scenarios {
+  with_receipt_sent_back(office => {
+    kill()
+    start([])
+    expect office.told() == receipt_asked_again
+
+    shown = send_answers(office.ann, office.id, `{"receipt":"no. 1041"}`)
+    expect standing(shown, "receipt") == `2 true {}` and office.told() == "1: none"
+    expect shown.json_at("jobs") == `{"a":"ready","b":"ready","c":"ready"}`
+  })
+}
+
+test "an answer that's put right before a form goes out costs no round" with scenarios {
+  with_abc(office => {
+    Office { sam, ann, id, .. } = office
+    _ = send_answers(ann, id, `{"receipt":"dunno"}`)
+    expect office.send_back("a", "receipt", "No such number.").text_at("job.status") == "parked"
+    expect send_answers(ann, id, `{"receipt":"no. 1041"}`).text_at("jobs.a") == "ready"
+    expect office.due_in() is none
+
+    for specialty in ["a", "b", "c"] { _ = finish(sam, specialty, id, `{}`) }
+    expect office.told() == "0: none" and office.shown().text_at("progress") == "complete"
+  })
+}
+
+test "an answer that's sent back rules out no follow-up" with scenarios {
+  with_abc(office => {
+    Office { sam, ann, id, .. } = office
+    _ = park(sam, "a", id, landlord_if_not_owner.replace("[", `[{"fact":"receipt"},`))
+    _ = park(sam, "b", id, asking(["owns"]))
+    _ = finish(sam, "c", id, `{}`)
+    _ = send_answers(ann, id, `{"owns":"yes"}`)
+    expect office.asked() == "1: receipt []"
+
+    _ = office.send_back("b", "owns", "The deeds name someone else.")
+    expect office.managed().int_at("releases.1.question_count") == 3
+    expect office.asked() == `2: receipt [], owns [], landlord [{"owns":"no"}]`
+    expect office.told() == `2: receipt {}, owns {"b":"The deeds name someone else."}, landlord {}`
+  })
+}
+
+test "a park that sends back wrongly is refused, and changes nothing" with scenarios {
+  with_abc(office => {
+    Office { sam, ann, id, .. } = office
+    _ = send_answers(ann, id, `{"receipt":"dunno"}`)
+    receipt = sent_back("receipt", "No such number.")
+    with_condition = receipt.replace(`"send_back"`, `"only_if":{"owns":"no"},"send_back"`)
+    stale = listing([receipt, sent_back("landlord", "Who?")])
+    refusals: List<(Text, Int, Text)> = [
+      (listing([sent_back("receipt", " ")]), 400, "questions[0].send_back.reason"),
+      (listing([sent_back("receipt", "r".repeat(501))]), 400, "questions[0].send_back.reason"),
+      (listing([`{"fact":"owns"}`, with_condition]), 400, "questions[1].send_back"),
+      (listing([receipt]).replace("]", `],"used":{"receipt":1}`), 400, "questions[0].send_back"),
+      (listing([receipt, receipt]), 400, "questions[1].send_back"),
+      (listing([sent_back("receipt", "Which?", 2)]), 409, "questions[0].send_back"),
+      (stale, 409, "questions[1].send_back"),
+    ]
+
+    for is_held in [false, true] {
+      if is_held { _ = take_job(sam, "a", id) }
+      before = office.managed().body
+      for (body, status, field) in refusals {
+        refused = sam.post("/queue/a/{id}/park", body)
+        expect refused.status() == status and office.managed().body == before
+        if status == 409 {
+          expect is_conflict(refused, if is_held { "stale_answer" } else { "not_held" })
+        }
+
+        if status == 400 or is_held { expect refused.text_at("field") == field }
+      }
+    }
+
+    expect standing(office.shown(), "receipt") == `1 true {}`
+    longest = sent_back("receipt", "r".repeat(500))
+    expect park(sam, "a", id, listing([`{"fact":"receipt"}`, longest])).status() == 200
+  })
+}
+
+test "a form keeps what it asked on the strength of an answer that then expires or is sent back"
+    with scenarios {
+  is_sent_back = each(false, true)
+  with_first_form(office => {
+    Office { mia, sam, ann, id } = office
+    _ = mia.put(
+      "/facts/owns",
+      `{"prompt":"Own it?","choices":["yes","no"],"valid_for_seconds":600}`,
+    )
+    _ = send_answers(ann, id, `{"owns":"no"}`)
+    if is_sent_back {
+      _ = park(sam, "b", id, listing([sent_back("owns", "Are you sure?"), `{"fact":"landlord"}`]))
+    } else {
+      _ = park(sam, "b", id, asking(["landlord"]))
+      wait(11m)
+    }
+
+    expect office.asked() == "1: landlord []" and office.due_in() is not none
+  })
+}
+
+test "an answer that was sent back before a form went out doesn't say how it was filled in"
+    with scenarios {
+  with_abc(office => {
+    Office { sam, ann, id, .. } = office
+    _ = send_answers(ann, id, `{"owns":"no"}`)
+    _ = park(sam, "a", id, listing([
+      sent_back("owns", "Are you sure?"),
+      `{"fact":"owns_home"}`,
+      `{"fact":"landlord","only_if":{"owns":"no"}}`,
+      `{"fact":"landlord","only_if":{"owns_home":"no"}}`,
+    ]))
+    wait(day + 1m)
+    _ = send_answers(ann, id, `{"owns_home":"no"}`)
+    _ = park(sam, "b", id, listing([sent_back("owns", "Really?"), `{"fact":"landlord"}`]))
+    expect office.asked() == "1: owns [], landlord []" and office.due_in() is none
+
+    _ = send_answers(ann, id, `{"owns_home":"yes"}`)
+    expect office.asked() == as_first_sent and office.due_in() == day
+  })
+}
+
 test "managers see how many rounds each claim took, and why each began" with scenarios {
   with_office((Office { mia, sam, ann, id }) => {
     finish_all(sam, open_claim(ann), `{}`)
@@ -1224,6 +1407,7 @@ fn try_to_report(outsider: TestClient, specialty: Str, id: Str) {
   path = "/queue/{specialty}/{id}"
   _ = outsider.post("{path}/finish", `{"finding":"Fine.","used":{"receipt":1}}`)
   _ = outsider.post("{path}/park", `{"used":{"receipt":1},"questions":[{"fact":"receipt"}]}`)
+  _ = outsider.post("{path}/park", listing([sent_back("receipt", "Which shop?")]))
   _ = outsider.post("/manage/claims/{id}/close", "")
   _ = outsider.post(
     "/claims/{id}/answers",
@@ -1335,13 +1519,17 @@ fn set_up_customer(name: Str) -> Customer {
   _ = mia.put("/facts/photo", `{"prompt":"Where is a photo?"}`)
   notes = json.object().put("landlord", "{name} forgets").put("photo", "{name} has none").finish()
   expect send_notes(owner, id, notes).status() == 200
+  expect park(sam, "plumbing", id, listing([sent_back("photo", "{name} must have one")])).status()
+    == 200
+  expect send_answers(owner, id, json.object().put("photo", "{name}'s photo").finish()).status()
+    == 200
   expect take_job(sam, "plumbing", id).status() == 200
   expect finish(sam, "contents", id, `{"receipt":1,"owns_home":1}`).status() == 200
   expect park(
     sam,
     "building",
     id,
-    `{"used":{"owns_home":1},"questions":[{"fact":"owns_home"},{"fact":"damp","only_if":{"owns_home":"yes"}}]}`,
+    `{"used":{"owns_home":1,"receipt":1},"questions":[{"fact":"owns_home"},{"fact":"damp","only_if":{"owns_home":"yes"}}]}`,
   ).status() == 200
   complete = open_claim(owner)
   finish_all(sam, complete, `{}`)

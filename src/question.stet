@@ -1,5 +1,5 @@
 // What a specialist wants to know from the customer.
-import ./answer { Answers }
+import ./answer { Answer, Answers, SendBack, SendBacks }
 
 // The choice that each of these facts has to have.
 pub type Conditions = Map<Text, Text>
@@ -9,7 +9,7 @@ pub type Cases = List<Conditions>
 
 pub data Question { fact: Text, only_if: Conditions = Map() }
 
-// Whether the customer still has to answer it. An answer that has expired rules nothing out.
+// Whether the customer still has to answer it. An answer that isn't valid rules nothing out.
 pub fn Question.is_open(self, answers: Answers, now: Moment) -> Bool {
   // A question is dropped for a valid answer to it, or for one that makes it irrelevant, and for
   // nothing else.
@@ -48,7 +48,24 @@ pub fn Question.undecided(self, answers: Answers, now: Moment) -> Conditions {
 pub fn covers(cases: [Conditions], only_if: Conditions, answers: Answers, now: Moment) -> Bool {
   claim result == any case in cases { is_implied(case, only_if, answers, now) }
 
-  cases.any(case => follows_from(case, only_if, answers, now))
+  covers_given(cases, only_if, answers, given => given.is_valid(now))
+}
+
+// The same, given just the answers that `counts` picks.
+pub fn covers_given(
+  cases: [Conditions],
+  only_if: Conditions,
+  answers: Answers,
+  counts: fn(Answer) -> Bool,
+) -> Bool {
+  claim result == any case in cases {
+    every fact, choice in case {
+      only_if.get(fact) == choice
+        or (answers.get(fact) is some(given) and counts(given) and given.value == choice)
+    }
+  }
+
+  cases.any(case => follows_from(case, only_if, answers, counts))
 }
 
 pub spec fn is_implied(
@@ -63,14 +80,23 @@ pub spec fn is_implied(
   }
 }
 
-fn follows_from(case: Conditions, only_if: Conditions, answers: Answers, now: Moment) -> Bool {
-  claim result == is_implied(case, only_if, answers, now)
+fn follows_from(
+  case: Conditions,
+  only_if: Conditions,
+  answers: Answers,
+  counts: fn(Answer) -> Bool,
+) -> Bool {
+  claim result == every fact, choice in case {
+    only_if.get(fact) == choice
+      or (answers.get(fact) is some(given) and counts(given) and given.value == choice)
+  }
 
   // Inherited conditions come first, so a difference is found soonest from the end.
   for at in reverse 0..case.size {
     fact = case.key_at(at)
     choice = case.value_at(at)
-    if only_if.get(fact) != choice and answer.valid_answer(answers, fact, now)?.value != choice {
+    if only_if.get(fact) != choice
+        and not (answers.get(fact) is some(given) and counts(given) and given.value == choice) {
       return false
     }
   }
@@ -96,9 +122,15 @@ pub spec fn is_self_contained(questions: [Question]) -> Bool {
   every question in questions { asks_for_parents(questions, question.only_if) }
 }
 
-// The questions that a job is parked with.
-pub type Questions { pub readonly items: List<Question> = [] }
+// The questions that a job is parked with, and the answers that they send back.
+pub type Questions {
+  pub readonly items: List<Question> = [],
+  pub readonly sent_back: SendBacks = Map(),
+}
   claim is_self_contained(@items)
+  claim every fact, _ in @sent_back {
+    any question in @items { question.fact == fact and question.only_if.is_empty() }
+  }
 
 pub fn Questions.new() -> Questions { Questions {} }
 
@@ -107,6 +139,7 @@ pub fn Questions.new() -> Questions { Questions {} }
 // follow-ups.
 pub fn Questions.add(edit self, fact: Str, conditions: Conditions) {
   claim if conditions.is_empty() { succeeds }
+  claim identical(@sent_back, old @sent_back)
   claim if succeeds {
     @items.size == old @items.size + 1
       and identical(@items[..@items.size - 1], (old @items)[..])
@@ -117,6 +150,12 @@ pub fn Questions.add(edit self, fact: Str, conditions: Conditions) {
   only_if = with_inherited(@items, conditions)
   proof inherited_has_parents(only_if, @items, conditions)
   @items.push(Question { fact, only_if })
+}
+
+// Adds a question with no condition, which sends back the answer that's on file.
+pub fn Questions.send_back(edit self, fact: Str, version: Int, reason: Str) {
+  @sent_back[fact] = SendBack { version, reason, question_at: @items.size }
+  @items.push(Question { fact })
 }
 
 // Whether `all` is just these conditions, and those of the nearest question that each is about.

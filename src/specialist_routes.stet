@@ -108,7 +108,11 @@ fn finish_job(
   hand_in(caller, request, specialty, id, sent.used, :finish(sent.finding))
 }
 
-data NewQuestion is Json { fact: Name, only_if: Conditions = Map() }
+type Reason = Text
+  where it.size <= 500 and not it.is_blank(), "must be 1 to 500 bytes, and not blank"
+
+data NewSendBack is Json { version: Int, reason: Reason }
+data NewQuestion is Json { fact: Name, only_if: Conditions = Map(), send_back: NewSendBack? }
 type NewQuestions = List<NewQuestion> where 1 <= it.size <= 50
 
 // `used` has the answers that led to these questions.
@@ -124,20 +128,29 @@ fn park_job(
   // Facts are never removed and keep their choices, so what's checked here holds when it's saved.
   questions = database.read(request, state => {
     access.check_specialty(state, caller, specialty)
-    read_questions(state, sent.questions)
+    read_questions(state, sent)
   })
 
   hand_in(caller, request, specialty, id, sent.used, :park(questions))
 }
 
-fn read_questions(state: State, sent: [NewQuestion]) -> Questions {
+fn read_questions(state: State, sent: Parking) -> Questions {
   var questions = Questions()
-  for at, new in sent {
+  for at, new in sent.questions {
     _ = error.check_field(
       "questions[{at}].fact",
       state.facts.get(new.fact),
       "isn't a fact in the catalog",
     )
+    if new.send_back is some(send_back) {
+      if why_not_sent_back(new, sent.used, questions) is some(problem) {
+        fail error.with_field(problem, "questions[{at}].send_back")
+      }
+
+      questions.send_back(new.fact, send_back.version, send_back.reason)
+      continue
+    }
+
     field = "questions[{at}].only_if"
     for name, choice in new.only_if {
       if not (state.facts.get(name) is some(fact) and fact.has_choice(choice)) {
@@ -151,6 +164,18 @@ fn read_questions(state: State, sent: [NewQuestion]) -> Questions {
   }
 
   questions
+}
+
+fn why_not_sent_back(new: NewQuestion, used: Used, earlier: Questions) -> error.Error? {
+  if not new.only_if.is_empty() {
+    error.bad_request("can't go with a condition")
+  } else if used.has(new.fact) {
+    error.bad_request("can't be about an answer that was used")
+  } else if earlier.sent_back.has(new.fact) {
+    error.bad_request("repeats an earlier one in the list")
+  } else {
+    none
+  }
 }
 
 fn hand_in(
@@ -176,8 +201,12 @@ fn explain(refusal: Refusal) -> error.Error {
     :taken => error.conflict("another specialist has taken the job", code: "taken")
     :not_held => error.conflict("take the job first", code: "not_held")
     :stale(fact) => error.with_field(
-      error.conflict("isn't on file at that version, or has expired", code: "stale_answer"),
+      error.conflict("isn't on file at that version, or is no longer valid", code: "stale_answer"),
       "used.{fact}",
+    )
+    :stale_send_back(at) => error.with_field(
+      error.conflict("isn't on file at that version, or has expired", code: "stale_answer"),
+      "questions[{at}].send_back",
     )
   }
 }

@@ -106,13 +106,14 @@ pub spec fn State.shares_answers(self) -> Bool {
 pub proof fn new_state_shares_answers() { claim State {}.shares_answers() }
 
 // No claim's form asks for a shared fact that its customer has given on any claim and is still
-// valid.
+// valid, unless it's been sent back on that claim.
 pub proof fn shared_fact_is_asked_once(state: State, id: Str, name: Str) {
   require state.shares_answers()
   claim if state.claims.row(id) is some(row)
       and state.latest(row.owner, name) is some(given)
       and file_in(row).form.questions.has(name) {
-    given.expires_at is some(end) and end <= file_in(row).settled_at
+    (given.expires_at is some(end) and end <= file_in(row).settled_at)
+      or file_in(row).answers.get(name)?.standing is some(:sent_back(_, _))
   }
 }
 
@@ -222,9 +223,11 @@ pub State is saved_state.Stored {
       claims.all_changes(before.claims, (_, earlier, later) => {
         old_row = earlier else return true
         new_row = later else return true
+        if new_row.owner == tx.user_id { return true }
         reader = private_rows.read_as(new_row.owner)
-        new_row.owner == tx.user_id
-          or old_row.read(reader)?.answers == new_row.read(reader)?.answers
+        old_row.read(reader) is some(old_file)
+          and new_row.read(reader) is some(new_file)
+          and answer.are_only_sent_back(old_file.answers, new_file.answers)
       }),
     )
     proved require customers_answer

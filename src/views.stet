@@ -39,21 +39,43 @@ pub fn summary(id: Str, file: CaseFile) -> Summary {
   }
 }
 
-pub data AnswerView { value: Text?, note: Text?, version: Int, expires_at: Moment?, is_valid: Bool }
+pub data AnswerView {
+  value: Text?,
+  note: Text?,
+  version: Int,
+  expires_at: Moment?,
+  is_valid: Bool,
+  sent_back: Map<Text, Text>,
+}
+
 pub AnswerView is Json { writes_null = true }
 
 fn answer_views(file: CaseFile, now: Moment) -> Map<Text, AnswerView> {
   var views = Map<Text, AnswerView>()
-  for fact, answer in file.answers {
-    Answer { value, note, version, expires_at } = answer
-    views[fact] = AnswerView { value, note, version, expires_at, is_valid: answer.is_valid(now) }
+  for fact, given in file.answers {
+    Answer { value, note, version, expires_at, .. } = given
+    views[fact] = AnswerView {
+      value,
+      note,
+      version,
+      expires_at,
+      is_valid: given.is_valid(now),
+      sent_back: answer.reasons(file.answers, fact),
+    }
   }
 
   views
 }
 
 // If `only_if` has any entries, the question applies only when the answers match one of them.
-pub data FormQuestion { fact: Text, prompt: Text, choices: Choices, only_if: List<Conditions> }
+pub data FormQuestion {
+  fact: Text,
+  prompt: Text,
+  choices: Choices,
+  only_if: List<Conditions>,
+  sent_back: Map<Text, Text>,
+}
+
 pub data FormView { round: Int, questions: List<FormQuestion> }
 pub FormView is Json
 
@@ -103,7 +125,8 @@ fn form_question(state: State, file: CaseFile, name: Str) -> FormQuestion? {
   if only_if.is_empty() { return none }
   if only_if.any(conditions => conditions.is_empty()) { only_if.clear() }
   fact = state.fact(name)
-  FormQuestion { fact: name, prompt: fact.prompt, choices: fact.choices, only_if }
+  sent_back = answer.reasons(file.answers, name)
+  FormQuestion { fact: name, prompt: fact.prompt, choices: fact.choices, only_if, sent_back }
 }
 
 // Returns the questions that have been sent and are still open, or none if there aren't any.

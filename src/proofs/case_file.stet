@@ -309,11 +309,9 @@ spec fn was_asked(
   now: Moment,
 ) -> Bool {
   (if agrees(filled, answers, now) { applies(shown, fact, filled) })
-    and if earlier.as_released.has(fact)
-        and earlier.rounds.last() is some(round)
-        and agrees(filled, answers, round.released_at) {
-          applies(earlier.as_released, fact, filled)
-        }
+    and if earlier.as_released.has(fact) and agrees_since_release(filled, answers, earlier.rounds) {
+      applies(earlier.as_released, fact, filled)
+    }
 }
 
 // The form asks for a fact just when one of the cases that were kept applies.
