@@ -9,8 +9,8 @@ pub data Statement { value: Text?, expires_at: Moment?, note: Text? = none }
 pub type Reasons = Map<Text, Text> where not it.is_empty()
 
 // What has become of an answer on one claim. `after_round` is how many rounds the claim had taken
-// when the first of the reasons was given.
-pub type Standing = unquestioned | sent_back(Reasons, after_round: Int)
+// when the first of the reasons was given. It's `confirmed` once the customer has stood by it.
+pub type Standing = unquestioned | sent_back(Reasons, after_round: Int) | confirmed
 
 // `version` starts at 1, and goes up each time that the value or the note changes.
 pub data Answer {
@@ -50,12 +50,14 @@ pub spec fn Answer.says(self, statement: Statement) -> Bool {
   @value == statement.value and @note == statement.note
 }
 
-// Saying the same thing again renews an answer without changing its version.
+// Saying the same thing again renews an answer without changing its version, and stands by one that
+// was sent back.
 fn revised(current: Answer?, statement: Statement) -> Answer {
   Statement { value, note, expires_at } = statement
   answer = current else return Answer { value, note, version: 1, expires_at }
   if answer.value == value and answer.note == note {
-    Answer { ..answer, expires_at, standing: :unquestioned }
+    standing: Standing = if answer.standing is :unquestioned { :unquestioned } else { :confirmed }
+    Answer { ..answer, expires_at, standing }
   } else {
     Answer { value, note, version: answer.version + 1, expires_at, standing: :unquestioned }
   }
@@ -104,7 +106,8 @@ pub fn send_back(edit answers: Answers, sent: SendBacks, specialty: Str, round_c
   }
 }
 
-// Whether the answers are as they were, except that some may have been sent back.
+// Whether the answers are as they were, except that some that weren't confirmed may have been sent
+// back.
 pub fn are_only_sent_back(before: Answers, after: Answers) -> Bool {
   after.all((fact, _) => before.has(fact)) and before.all((fact, earlier) => {
     later = after.get(fact) else return false
@@ -112,6 +115,7 @@ pub fn are_only_sent_back(before: Answers, after: Answers) -> Bool {
       and later.note == earlier.note
       and later.version == earlier.version
       and later.expires_at == earlier.expires_at
-      and (later.standing == earlier.standing or later.standing is :sent_back(_, _))
+      and (later.standing == earlier.standing
+        or (later.standing is :sent_back(_, _) and earlier.standing is not :confirmed))
   })
 }

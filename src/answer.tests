@@ -28,6 +28,8 @@ test "anything more than sending an answer back counts as changing it" {
   expect are_only_sent_back(on_file(given), on_file(sent))
   for (before, after) in [
     (on_file(sent), on_file(given)),
+    (on_file(sent), on_file(Answer { ..given, standing: :confirmed })),
+    (on_file(Answer { ..given, standing: :confirmed }), on_file(sent)),
     (on_file(given), on_file(Answer { ..sent, value: "15" })),
     (on_file(given), on_file(Answer { ..sent, value: none, note: "12" })),
     (on_file(given), on_file(Answer { ..sent, version: 2 })),

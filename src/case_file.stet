@@ -290,7 +290,9 @@ pub fn CaseFile.examine_job(edit self, specialty: Str, report: Report, now: Mome
   require @jobs.has(specialty)
 
   claim succeeds
-    == ((old @jobs)[specialty].is_held_by(report.specialist) and report.is_fresh(old @answers, now))
+    == ((old @jobs)[specialty].is_held_by(report.specialist)
+      and report.is_fresh(old @answers, now)
+      and not report.sends_back_confirmed(old @answers))
   claim if succeeds { @settled_at == now and records(@jobs[specialty], report) }
   claim if succeeds and report.outcome is :park(questions) {
     (@jobs[specialty].status is :parked)

@@ -48,7 +48,17 @@ pub spec fn Report.is_fresh(self, answers: Answers, now: Moment) -> Bool {
     }
 }
 
-pub type Refusal = not_ready | taken | not_held | stale(Text) | stale_send_back(question_at: Int)
+pub spec fn Report.sends_back_confirmed(self, answers: Answers) -> Bool {
+  any fact, _ in @sent_back() { answers.get(fact)?.standing is some(:confirmed) }
+}
+
+pub type Refusal =
+  | not_ready
+  | taken
+  | not_held
+  | stale(Text)
+  | stale_send_back(question_at: Int)
+  | confirmed(question_at: Int)
 
 pub fn Job.is_held_by(self, specialist: Str) -> Bool {
   claim result == (@status is :ready and @hold?.specialist == specialist)
@@ -72,7 +82,10 @@ pub fn Job.hold_for(edit self, specialist: Str, holder_has_specialty: Bool, now:
 // An answer can change or expire while a specialist works, so they name the versions that they
 // read.
 pub fn Job.examine(edit self, report: Report, answers: Answers, now: Moment) {
-  claim succeeds == ((old self).is_held_by(report.specialist) and report.is_fresh(answers, now))
+  claim succeeds
+    == ((old self).is_held_by(report.specialist)
+      and report.is_fresh(answers, now)
+      and not report.sends_back_confirmed(answers))
   claim if fails { identical(self, old self) }
   claim if succeeds {
     @hold is none
@@ -119,6 +132,11 @@ fn check_send_backs(sent_back: SendBacks, answers: Answers, now: Moment) {
       and answer.version == sent.version
       and not answer.has_expired(now)
     if not is_fresh { fail Refusal.stale_send_back(sent.question_at) }
+  }
+
+  // A stale answer anywhere in the list is reported first.
+  for fact, sent in sent_back {
+    if answers[fact].standing is :confirmed { fail Refusal.confirmed(sent.question_at) }
   }
 }
 

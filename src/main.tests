@@ -967,7 +967,7 @@ fn Office.send_back(self, specialty: Str, fact: Str, reason: Str, version: Int =
 fn Office.shown(self) -> Reply { @ann.get("/claims/{@id}") }
 
 fn standing(shown: Reply, fact: Str) -> Text {
-  fields_of(shown, fact, ["version", "is_valid", "sent_back"])
+  fields_of(shown, fact, ["version", "is_valid", "sent_back", "is_confirmed"])
 }
 
 // The number of rounds, and each question on Ann's form with its reasons.
@@ -1001,7 +1001,7 @@ fn with_receipt_sent_back(scene: fn(Office)) {
     expect shown.json_at("jobs") == `{"a":"parked","b":"finished","c":"ready"}`
     expect office.told() == "0: none" and office.due_in() == day
     expect wording(shown, "receipt") == `1 "dunno" null`
-    expect standing(shown, "receipt") == `1 false {"a":"No such number."}`
+    expect standing(shown, "receipt") == `1 false {"a":"No such number."} false`
     expect parked.json_at("answers") == shown.json_at("answers")
     expect is_conflict(finish(sam, "c", id, `{"receipt":1}`), "stale_answer")
 
@@ -1019,8 +1019,68 @@ test "an answer that's sent back is asked for again with its reasons, until it's
     expect office.told() == receipt_asked_again
 
     shown = send_answers(office.ann, office.id, `{"receipt":"no. 1041"}`)
-    expect standing(shown, "receipt") == `2 true {}` and office.told() == "1: none"
+    expect standing(shown, "receipt") == `2 true {} false` and office.told() == "1: none"
     expect shown.json_at("jobs") == `{"a":"ready","b":"ready","c":"ready"}`
+  })
+}
+
+test "an answer that she stands by can't be sent back until she corrects it" with scenarios {
+  with_receipt_sent_back(office => {
+    Office { sam, ann, id, .. } = office
+    shown = send_answers(ann, id, `{"receipt":"dunno"}`)
+    expect standing(shown, "receipt") == `1 true {} true` and office.told() == "1: none"
+    expect shown.json_at("jobs") == `{"a":"ready","b":"finished","c":"ready"}`
+    expect is_conflict(office.send_back("a", "receipt", "Try again."), "confirmed")
+    expect standing(sam.get("/queue/a/{id}"), "receipt") == `1 true {} true`
+
+    corrected = send_answers(ann, id, `{"receipt":"no. 1041"}`)
+    expect standing(corrected, "receipt") == `2 true {} false`
+    expect corrected.text_at("jobs.b") == "ready"
+    expect is_conflict(office.send_back("a", "receipt", "Try again."), "stale_answer")
+    expect office.send_back("a", "receipt", "Try again.", version: 2).status() == 200
+  })
+}
+
+test "a confirmed answer expires as usual, and stays confirmed when it's renewed" with scenarios {
+  with_abc(office => {
+    Office { ann, id, .. } = office
+    no_meter = `{"damp":"No meter."}`
+    for _ in 0..2 {
+      expect standing(send_notes(ann, id, no_meter), "damp") == `1 true {} false`
+    }
+
+    _ = office.send_back("a", "damp", "We sent you one.")
+    wait(2h)
+    _ = send_notes(ann, id, no_meter)
+    wait(day - 1m)
+    expect standing(office.shown(), "damp") == `1 true {} true`
+
+    wait(2m)
+    expect standing(office.shown(), "damp") == `1 false {} true`
+    expect is_conflict(office.send_back("a", "damp", "Look again."), "stale_answer")
+
+    expect standing(send_notes(ann, id, no_meter), "damp") == `1 true {} true`
+    expect is_conflict(office.send_back("a", "damp", "Look again."), "confirmed")
+  })
+}
+
+test "a stale answer is reported before a confirmed one, wherever it is in the park"
+    with scenarios {
+  with_receipt_sent_back(office => {
+    Office { sam, ann, id, .. } = office
+    _ = send_answers(ann, id, `{"receipt":"dunno","owns":"no"}`)
+    (receipt, owns) = (sent_back("receipt", "Try again."), sent_back("owns", "Are you sure?"))
+    for body in [
+      listing([receipt, sent_back("landlord", "Who?")]),
+      listing([receipt]).replace("]", `],"used":{"owns":2}`),
+    ] {
+      expect is_conflict(park(sam, "a", id, body), "stale_answer")
+    }
+
+    refused = park(sam, "a", id, listing([owns, receipt]))
+    expect is_conflict(refused, "confirmed")
+      and refused.text_at("field") == "questions[1].send_back"
+    expect standing(office.shown(), "owns") == `1 true {} false`
   })
 }
 
@@ -1084,7 +1144,7 @@ test "a park that sends back wrongly is refused, and changes nothing" with scena
       }
     }
 
-    expect standing(office.shown(), "receipt") == `1 true {}`
+    expect standing(office.shown(), "receipt") == `1 true {} false`
     longest = sent_back("receipt", "r".repeat(500))
     expect park(sam, "a", id, listing([`{"fact":"receipt"}`, longest])).status() == 200
   })

@@ -208,6 +208,10 @@ fn explain(refusal: Refusal) -> error.Error {
       error.conflict("isn't on file at that version, or has expired", code: "stale_answer"),
       "questions[{at}].send_back",
     )
+    :confirmed(at) => error.with_field(
+      error.conflict("the customer has stood by that answer", code: "confirmed"),
+      "questions[{at}].send_back",
+    )
   }
 }
 

@@ -46,6 +46,7 @@ pub data AnswerView {
   expires_at: Moment?,
   is_valid: Bool,
   sent_back: Map<Text, Text>,
+  is_confirmed: Bool,
 }
 
 pub AnswerView is Json { writes_null = true }
@@ -53,7 +54,7 @@ pub AnswerView is Json { writes_null = true }
 fn answer_views(file: CaseFile, now: Moment) -> Map<Text, AnswerView> {
   var views = Map<Text, AnswerView>()
   for fact, given in file.answers {
-    Answer { value, note, version, expires_at, .. } = given
+    Answer { value, note, version, expires_at, standing } = given
     views[fact] = AnswerView {
       value,
       note,
@@ -61,6 +62,7 @@ fn answer_views(file: CaseFile, now: Moment) -> Map<Text, AnswerView> {
       expires_at,
       is_valid: given.is_valid(now),
       sent_back: answer.reasons(file.answers, fact),
+      is_confirmed: standing is :confirmed,
     }
   }
 
