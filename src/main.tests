@@ -958,7 +958,9 @@ fn sent_back(fact: Str, reason: Str, version: Int = 1) -> Text {
 }
 
 // A body for `park`, from questions that are JSON.
-fn listing(questions: [Text]) -> Text { "\{\"questions\":[{questions.join(",")}]}" }
+fn listing(questions: [Text], used: Str = `{}`) -> Text {
+  "\{\"used\":{used},\"questions\":[{questions.join(",")}]}"
+}
 
 fn Office.send_back(self, specialty: Str, fact: Str, reason: Str, version: Int = 1) -> Reply {
   park(@sam, specialty, @id, listing([sent_back(fact, reason, version)]))
@@ -1072,7 +1074,7 @@ test "a stale answer is reported before a confirmed one, wherever it is in the p
     (receipt, owns) = (sent_back("receipt", "Try again."), sent_back("owns", "Are you sure?"))
     for body in [
       listing([receipt, sent_back("landlord", "Who?")]),
-      listing([receipt]).replace("]", `],"used":{"owns":2}`),
+      listing([receipt], used: `{"owns":2}`),
     ] {
       expect is_conflict(park(sam, "a", id, body), "stale_answer")
     }
@@ -1124,7 +1126,7 @@ test "a park that sends back wrongly is refused, and changes nothing" with scena
       (listing([sent_back("receipt", " ")]), 400, "questions[0].send_back.reason"),
       (listing([sent_back("receipt", "r".repeat(501))]), 400, "questions[0].send_back.reason"),
       (listing([`{"fact":"owns"}`, with_condition]), 400, "questions[1].send_back"),
-      (listing([receipt]).replace("]", `],"used":{"receipt":1}`), 400, "questions[0].send_back"),
+      (listing([receipt], used: `{"receipt":1}`), 400, "questions[0].send_back"),
       (listing([receipt, receipt]), 400, "questions[1].send_back"),
       (listing([sent_back("receipt", "Which?", 2)]), 409, "questions[0].send_back"),
       (stale, 409, "questions[1].send_back"),
@@ -1189,6 +1191,107 @@ test "an answer that was sent back before a form went out doesn't say how it was
 
     _ = send_answers(ann, id, `{"owns_home":"yes"}`)
     expect office.asked() == as_first_sent and office.due_in() == day
+  })
+}
+
+test "reasons join and replace each other with no round, and outlast their jobs and an expiry"
+    with scenarios {
+  with_abc(office => {
+    Office { sam, ann, id, .. } = office
+    _ = send_answers(ann, id, `{"damp":"wet","receipt":"r-1"}`)
+    _ = park(sam, "a", id, listing([sent_back("damp", "How wet?")], used: `{"receipt":1}`))
+    _ = park(sam, "b", id, asking(["damp"]))
+    _ = park(sam, "c", id, `{"used":{"receipt":1},"questions":[{"fact":"damp"}]}`)
+    expect office.told() == `1: damp {"a":"How wet?"}`
+
+    _ = send_answers(ann, id, `{"receipt":"r-2"}`)
+    _ = office.send_back("c", "damp", "A number, please.")
+    _ = park(sam, "a", id, listing([sent_back("damp", "In percent.")], used: `{"receipt":2}`))
+    both = `1: damp {"a":"In percent.","c":"A number, please."}`
+    expect office.told() == both and office.due_in() is none
+
+    _ = send_answers(ann, id, `{"receipt":"r-3"}`)
+    _ = finish(sam, "a", id, `{}`)
+    wait(day * 2)
+    expect office.told() == both
+    expect standing(send_answers(ann, id, `{"damp":"wet"}`), "damp") == `1 true {} true`
+  })
+}
+
+test "an answer stays sent back if the clock is set back" with scenarios {
+  with_abc(office => {
+    Office { sam, ann, id, .. } = office
+    _ = send_answers(ann, id, `{"receipt":"dunno"}`)
+    wait(2h)
+    _ = office.send_back("a", "receipt", "No such number.")
+    scenarios.move_clock(0s - 1h)
+    expect is_conflict(finish(sam, "b", id, `{"receipt":1}`), "stale_answer")
+  })
+}
+
+// Ann's shared answer has been sent back on her first claim, and used on the other, whose id is
+// passed.
+fn with_account_sent_back(scene: fn(Office, Str)) {
+  with_abc(office => {
+    Office { sam, ann, id, .. } = office
+    other = open_claim(ann)
+    _ = send_answers(ann, id, `{"account":"123"}`)
+    _ = office.send_back("a", "account", "Too short.")
+    for specialty in ["b", "c"] { _ = finish(sam, specialty, id, `{}`) }
+    expect office.told() == `1: account {"a":"Too short."}`
+    for each_id in [copy other, open_claim(ann)] {
+      expect standing(ann.get("/claims/{each_id}"), "account") == `1 true {} false`
+    }
+
+    expect finish(sam, "a", other, `{"account":1}`).status() == 200
+    scene(office, other)
+  })
+}
+
+test "a shared answer is sent back on one claim, and can be corrected on another" with scenarios {
+  with_account_sent_back((office, other) => {
+    expect send_answers(office.ann, other, `{"account":"456"}`).text_at("jobs.a") == "ready"
+    expect standing(office.shown(), "account") == `2 true {} false` and office.told() == "1: none"
+    expect office.shown().text_at("jobs.a") == "ready"
+  })
+}
+
+test "standing by a shared answer confirms it only where it was sent back" with scenarios {
+  with_account_sent_back((office, other) => {
+    shown = send_answers(office.ann, other, `{"account":"123"}`)
+    expect standing(shown, "account") == `1 true {} false` and shown.text_at("jobs.a") == "finished"
+    expect standing(office.shown(), "account") == `1 true {} true` and office.told() == "1: none"
+    expect is_conflict(office.send_back("a", "account", "Still short."), "confirmed")
+    expect park(office.sam, "b", other, listing([sent_back("account", "Short.")])).status() == 200
+  })
+}
+
+test "when two send-backs race with her reply, she's never asked for what she has stood by or changed"
+    with scenarios {
+  value = each("dunno", "no. 1041")
+  with_abc(office => {
+    Office { sam, ann, id, .. } = office
+    _ = send_answers(ann, id, `{"receipt":"dunno"}`)
+    _ = office.send_back("a", "receipt", "No such number.")
+    for specialty in ["b", "c"] { _ = take_job(sam, specialty, id) }
+    body = listing([sent_back("receipt", "Which shop?")])
+    replies = simulate(only: [], () => tasks.map_index(3, i => match i {
+      0 => sam.post("/queue/b/{id}/park", body)
+      1 => sam.post("/queue/c/{id}/park", body)
+      else => send_answers(ann, id, json.object().put("receipt", value).finish())
+    }))
+
+    (code, expected) = if value == "dunno" {
+      ("confirmed", `1 true {} true`)
+    } else {
+      ("stale_answer", `2 true {} false`)
+    }
+
+    expect replies[..2].all(reply => reply.status() == 200 or is_conflict(reply, code))
+    expect standing(office.shown(), "receipt") == expected
+    expect office.shown().json_at("jobs") == `{"a":"ready","b":"ready","c":"ready"}`
+    expect office.told()
+      == if replies.all(reply => reply.status() == 200) { "1: none" } else { "0: none" }
   })
 }
 
