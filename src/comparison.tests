@@ -1,7 +1,7 @@
 // Takes each step on both the running server and the plain model, and compares what they show.
 import json { Json }
 import server/scenarios { Reply, TestClient, kill, start, wait }
-import ./model { Ask, Condition, Flood, Model, Topic }
+import ./model { Ask, Condition, Flood, Model, Saying, Topic }
 
 const specialties: List<Text> = ["plumbing", "contents", "building"]
 
@@ -11,12 +11,15 @@ pub type JobNumber = Int where 0 <= it <= 2
 pub data Link { topic: Topic, if_previous: Bool? = none, if_first: Bool? = none }
 pub data Links { first: Topic, second: Link? = none, third: Link? = none, fourth: Link? = none }
 
-// A step is about the claim in hand. The Topic of a report is used, if it's on file.
+// A step is about the claim in hand. The Topic of a report is used, if it's on file. A job
+// that sends back does so with its first question.
 pub type Action =
   | answer(Topic, Bool)
   | answer_two(Topic, Bool, Topic, Bool)
+  | cannot_answer(Topic)
   | finish(JobNumber, Topic)
   | park(JobNumber, Topic, Links)
+  | send_back(JobNumber, Topic, Links)
   | park_all(Topic, Links, Links)
   | pat_takes(JobNumber)
   | pat_loses(JobNumber)
@@ -65,10 +68,14 @@ pub fn Comparison.new(people: People) -> Comparison {
 pub fn Comparison.step(edit self, action: Action) {
   match action {
     :answer(topic, is_yes) => @answer([(topic, is_yes)])
-    :answer_two(topic, is_yes, other, is_other_yes) =>
-      @answer([(topic, is_yes), (other, is_other_yes)][..if topic == other { 1 } else { 2 }])
+    :answer_two(topic, is_yes, other, is_other_yes) => {
+      both: List<Saying> = [(topic, is_yes), (other, is_other_yes)]
+      @answer(both[..if topic == other { 1 } else { 2 }])
+    }
+    :cannot_answer(topic) => @answer([(topic, none)])
     :finish(job, topic) => @examine(job, topic, [])
     :park(job, topic, links) => @examine(job, topic, asks_of(links))
+    :send_back(job, topic, links) => @examine(job, topic, asks_of(links), sends_back: true)
     :park_all(topic, first, second) => {
       @examine(0, topic, asks_of(first))
       @examine(1, none, asks_of(second))
@@ -129,8 +136,20 @@ fn yes_or_no(is_yes: Bool) -> Text {
   if is_yes { "yes" } else { "no" }
 }
 
-fn Comparison.answer(edit self, answers: [Condition]) {
-  body = json.object().put("answers", as_choices(answers)).finish()
+// A note that reads like a choice mustn't be taken for one.
+const note = "no"
+
+fn Comparison.answer(edit self, answers: [Saying]) {
+  var values = Map<Text, Text>(), notes = Map<Text, Text>()
+  for (topic, said) in answers {
+    if said is some(is_yes) {
+      values[topic.name] = yes_or_no(is_yes)
+    } else {
+      notes[topic.name] = note
+    }
+  }
+
+  body = json.object().put("answers", values).put("cannot_answer", notes).finish()
   status = @customer_of(@in_hand).post("/claims/{@ids[@in_hand]}/answers", body).status()
   expect status == if @model.answer(@in_hand, answers) { 200 } else { 409 }
 }
@@ -163,33 +182,66 @@ fn Comparison.take_job(edit self, specialist: TestClient, job: Int) -> Reply? {
   if is_taken { reply } else { none }
 }
 
-data SentQuestion is Json { fact: Text, only_if: Map<Text, Text> }
+data SentBack { version: Int, reason: Text }
+data SentQuestion is Json { fact: Text, only_if: Map<Text, Text>, send_back: SentBack? = none }
 
 // Has Sam take the job, and finish it if there's nothing to ask.
-fn Comparison.examine(edit self, job: Int, topic: Topic?, asks: List<Ask>) {
+fn Comparison.examine(
+  edit self,
+  job: Int,
+  topic: Topic?,
+  asks: List<Ask>,
+  sends_back: Bool = false,
+) {
   taken = @take_job(copy @people.sam, job) else return
   var used = List<Topic>(), versions = Map<Text, Int>()
-  if topic is some(read) and @model.known(@in_hand, read) is not none {
+  if topic is some(read) and @model.is_valid(@in_hand, read) {
     used.push(read)
     versions[read.name] = taken.int_at("answers.{read.name}.version")
   }
 
   path = "/queue/{specialties[job]}/{@ids[@in_hand]}"
   report = json.object().put("used", versions)
-  questions =
+  var questions =
     asks.map(ask => SentQuestion { fact: ask.topic.name, only_if: as_choices(ask.only_if) })
+  reason = "Reason {@model.floods[@in_hand].objections.size}."
+  if sends_back {
+    is_on_file = @model.latest(@in_hand, asks[0].topic) is not none
+    version = if is_on_file { taken.int_at("answers.{asks[0].topic.name}.version") } else { 1 }
+    questions[0].send_back = SentBack { version, reason }
+  }
+
   reply = if asks.is_empty() {
     @people.sam.post("{path}/finish", report.put("finding", "Covered.").finish())
   } else {
     @people.sam.post("{path}/park", report.put("questions", questions).finish())
   }
 
-  expect reply.status() == if model.are_possible(asks) { 200 } else { 400 }
-  if reply.status() == 200 { @model.examine(@in_hand, job, used, asks) }
+  if not model.are_possible(asks) or (sends_back and used.has(asks[0].topic)) {
+    expect reply.status() == 400
+  } else if sends_back and @model.send_back(@in_hand, job, asks[0].topic, reason) is some(code) {
+    expect reply.status() == 409 and reply.text_at("error") == code
+  } else {
+    expect reply.status() == 200
+    @model.examine(@in_hand, job, used, asks)
+  }
 }
 
-data ShownAnswer { value: Text, is_valid: Bool }
-data ShownQuestion { fact: Text, prompt: Text, only_if: List<Map<Text, Text>> }
+data ShownAnswer {
+  value: Text?,
+  note: Text?,
+  is_valid: Bool,
+  sent_back: Map<Text, Text>,
+  is_confirmed: Bool,
+}
+
+data ShownQuestion {
+  fact: Text,
+  prompt: Text,
+  only_if: List<Map<Text, Text>>,
+  sent_back: Map<Text, Text>,
+}
+
 data ShownForm { round: Int, questions: List<ShownQuestion> }
 
 data ShownClaim is Json {
@@ -210,8 +262,11 @@ fn Comparison.compare_claim(self, flood: Int) {
   expect shown.jobs.values() == expected.jobs.map(job => copy job.status)
   for topic in Topic.all {
     expect shown.answers.get(topic.name) == @model.latest(flood, topic).map(given => ShownAnswer {
-      value: yes_or_no(given.is_yes),
-      is_valid: @model.known(flood, topic) is not none,
+      value: given.is_yes.map(yes_or_no),
+      note: if given.is_yes is none { note } else { none },
+      is_valid: @model.is_valid(flood, topic),
+      sent_back: @reasons(flood, topic),
+      is_confirmed: @model.is_confirmed(flood, topic),
     })
   }
 
@@ -226,7 +281,7 @@ fn Comparison.compare_claim(self, flood: Int) {
     var only_if = in_order(cases)
     only_if.dedup()
     if cases.any(case => case.is_empty()) { only_if.clear() }
-    expect question.prompt == "{topic.name}?"
+    expect question.prompt == "{topic.name}?" and question.sent_back == @reasons(flood, topic)
     expect in_order(question.only_if) == only_if
   }
 
@@ -234,6 +289,12 @@ fn Comparison.compare_claim(self, flood: Int) {
   due_at = json.decode<Deadline>(managed.body).next_form_due_at
   expect due_at.map(at => (at - @started_at).seconds() / 60) == @model.due_at(flood)
   expect managed.json_at("form") == reply.json_at("form")
+}
+
+fn Comparison.reasons(self, flood: Int, topic: Topic) -> Map<Text, Text> {
+  Map.of_pairs(
+    @model.reasons(flood, topic).map((job, reason) => (copy specialties[job], copy reason))
+  )
 }
 
 fn in_order(cases: [Map<Text, Text>]) -> List<Text> {

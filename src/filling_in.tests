@@ -13,10 +13,13 @@ type Specialty = a | b | c
 data Ask { fact: Fact, if_previous: Bool? }
 type Asks = List<Ask> where 1 <= it.size <= 3
 
-// A job that's parked `using` an answer is reopened when that's corrected.
+// A job that's parked `using` an answer is reopened when that's corrected. One that sends back
+// does so with its first question.
 type Step =
   | park(Specialty, Asks, using: Fact?)
   | answer(Fact, is_yes: Bool, expires: Bool)
+  | send_back(Specialty, Asks)
+  | cannot_answer(Fact)
   | wait_an_hour
 
 type Steps = List<Step> where 4 <= it.size <= 20
@@ -28,9 +31,21 @@ fn choice(is_yes: Bool) -> Text {
   if is_yes { "yes" } else { "no" }
 }
 
-fn park(edit file: CaseFile, specialty: Str, asks: [Ask], using: Fact?, now: Moment) {
+fn park(
+  edit file: CaseFile,
+  specialty: Str,
+  asks: [Ask],
+  using: Fact?,
+  now: Moment,
+  sends_back: Bool = false,
+) {
   var questions = Questions(), used = Used()
   for at, ask in asks {
+    if at == 0 and sends_back {
+      questions.send_back(ask.fact.name, file.answers.get(ask.fact.name)?.version else 1, "Why?")
+      continue
+    }
+
     var only_if = Conditions()
     if at > 0 and ask.if_previous is some(is_yes) {
       only_if[asks[at - 1].fact.name] = choice(is_yes)
@@ -44,7 +59,11 @@ fn park(edit file: CaseFile, specialty: Str, asks: [Ask], using: Fact?, now: Mom
   }
 
   file.take_job(specialty, "sam", holder_has_specialty: false, now: now) catch :not_ready { return }
-  file.examine_job(specialty, Report { specialist: "sam", used, outcome: :park(questions) }, now)
+  file.examine_job(
+    specialty,
+    Report { specialist: "sam", used, outcome: :park(questions) },
+    now,
+  ) catch :stale_send_back(_) | :confirmed(_) {}
 }
 
 fn form_of(file: CaseFile) -> Shown {
@@ -100,6 +119,13 @@ test "between rounds, a form asks for no more than it last did, or than it did w
         statement = Statement { value: choice(is_yes), expires_at }
         file.reply(Map.of_pairs([("{fact.name}", statement)]), now)
         given_since[fact.name] = choice(is_yes)
+      }
+      :send_back(specialty, asks) =>
+        park(edit file, specialty.name, asks, none, now, sends_back: true)
+      :cannot_answer(fact) => {
+        statement = Statement { value: none, note: "no", expires_at: none }
+        file.reply(Map.of_pairs([("{fact.name}", statement)]), now)
+        given_since[fact.name] = "neither"
       }
       :wait_an_hour => {
         now += 1h

@@ -1493,6 +1493,29 @@ test "the model agrees when answers expire while jobs are parked" (
   compare_with_model(opening + before + [:long_wait, :long_wait] + after)
 }
 
+test "the model agrees when an answer is sent back after a form has gone out" (
+  sent: Links,
+  said: Bool?,
+  follow_up: Link?,
+  replied: Bool?,
+  between: FewActions,
+  after: FewActions,
+) with scenarios {
+  set_time_limit(5m)
+  again = Links { first: sent.first, second: follow_up }
+  compare_with_model(
+    [:open(is_bo: false), :park(0, :has_receipt, sent), :long_wait, saying(sent.first, said)]
+      + [:send_back(1, :has_receipt, again)]
+      + between
+      + [saying(sent.first, replied), :send_back(2, :is_damp, again)]
+      + after
+  )
+}
+
+fn saying(topic: Topic, said: Bool?) -> Action {
+  if said is some(is_yes) { :answer(topic, is_yes) } else { :cannot_answer(topic) }
+}
+
 test "the model agrees when an answer expires after a restart, and its question then waits"
     with scenarios {
   second = Links { first: :has_receipt, second: Link { topic: :is_damp } }

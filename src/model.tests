@@ -1,5 +1,6 @@
 // A slow, plain version of some flood claims, written from the spec's words. It calls nothing of
-// the server's, and main.tests compares the two. Time is in minutes, and every answer is yes or no.
+// the server's, and main.tests compares the two. Time is in minutes, and every answer is yes, no,
+// or a note that the customer can't say.
 
 pub table Topic | is_shared: Bool | lifetime: Int? {
   has_receipt   | false           | none
@@ -9,6 +10,9 @@ pub table Topic | is_shared: Bool | lifetime: Int? {
 }
 
 pub type Condition = (Topic, Bool)
+
+// The Bool is none if the customer can't answer.
+pub type Saying = (Topic, Bool?)
 
 // A question as its specialist wrote it, with conditions on earlier ones in the same list.
 pub data Ask { topic: Topic, only_if: List<Condition> = [] }
@@ -24,6 +28,9 @@ pub data Work {
 // One case in which a topic has to be answered.
 pub data Need { topic: Topic, case: List<Condition> }
 
+// A job sent an answer back when the history was `after` long.
+pub data Objection { topic: Topic, job: Int, reason: Text, after: Int }
+
 pub data Flood {
   customer: Text,
   jobs: List<Work> = List.filled(3, Work {}),
@@ -32,6 +39,7 @@ pub data Flood {
   form_as_sent: List<Need> = [],
   sent_after: Int = 0,  // how long the history was then
   rounds: Int = 0,
+  objections: List<Objection> = [],
   closed_after: Int? = none,  // how long the history was then
 }
 
@@ -39,7 +47,7 @@ pub data Flood {
 pub data Given {
   flood: Int,
   topic: Topic,
-  is_yes: Bool,
+  is_yes: Bool?,
   at: Int,
   reply: Int,
   is_expired: Bool = false,
@@ -67,9 +75,45 @@ pub fn Model.latest(self, flood: Int, topic: Topic) -> Given? {
   )
 }
 
-pub fn Model.known(self, flood: Int, topic: Topic) -> Bool? {
-  latest = try @latest(flood, topic)
-  if latest.is_expired { none } else { latest.is_yes }
+fn Model.said_between(self, flood: Int, topic: Topic, from: Int, to: Int?) -> List<Given> {
+  @history[from..to else @history.size].filter(
+    given => given.topic == topic and @concerns(given, flood)
+  )
+}
+
+fn Model.replies_to(self, flood: Int, objection: Objection) -> List<Given> {
+  @said_between(flood, objection.topic, objection.after, @floods[flood].closed_after)
+}
+
+// Each job's latest reason, among those that the customer hasn't replied to.
+pub fn Model.reasons(self, flood: Int, topic: Topic) -> Map<Int, Text> {
+  var reasons = Map<Int, Text>()
+  for objection in @floods[flood].objections {
+    if objection.topic == topic and @replies_to(flood, objection).is_empty() {
+      reasons[objection.job] = objection.reason
+    }
+  }
+
+  reasons
+}
+
+// Whether the customer has replied to an objection, and has only ever repeated what it was about.
+pub fn Model.is_confirmed(self, flood: Int, topic: Topic) -> Bool {
+  @floods[flood].objections.filter(objection => objection.topic == topic).any(objection => {
+    earlier = @said_between(flood, topic, 0, objection.after)
+    replies = @replies_to(flood, objection)
+    not replies.is_empty()
+      and replies.all(given => given.is_yes == earlier[earlier.size - 1].is_yes)
+  })
+}
+
+pub fn Model.is_valid(self, flood: Int, topic: Topic) -> Bool {
+  @latest(flood, topic)?.is_expired == false and @reasons(flood, topic).is_empty()
+}
+
+// The choice that a valid answer makes.
+fn Model.known(self, flood: Int, topic: Topic) -> Bool? {
+  if @is_valid(flood, topic) { (try @latest(flood, topic)).is_yes } else { none }
 }
 
 // All that has to be so for the question at `at` to matter: its conditions, and those of the
@@ -95,12 +139,13 @@ pub fn are_possible(asks: [Ask]) -> Bool {
 // conditions that aren't yet known to hold.
 fn Model.needs(self, flood: Int, job: Work, topic: Topic) -> List<List<Condition>> {
   var cases = List<List<Condition>>()
-  if job.status != "parked" or @known(flood, topic) is not none { return cases }
+  if job.status != "parked" or @is_valid(flood, topic) { return cases }
   for at, ask in job.asks {
     all = conditions_of(job.asks, at)
-    is_irrelevant = all.any(((other, is_yes)) => @known(flood, other) == some(not is_yes))
+    is_irrelevant =
+      all.any(((other, is_yes)) => @is_valid(flood, other) and @known(flood, other) != is_yes)
     if ask.topic == topic and not is_irrelevant {
-      cases.push(all.filter(((other, _)) => @known(flood, other) is none))
+      cases.push(all.filter(((other, _)) => not @is_valid(flood, other)))
     }
   }
 
@@ -126,7 +171,9 @@ fn meets_need(form: [Need], need: Need, answers: [Condition]) -> Bool {
 fn Model.answers_since_sent(self, flood: Int) -> List<Condition> {
   since = @history[@floods[flood].sent_after..].filter(given => @concerns(given, flood))
   Topic.all.filter_map(
-    topic => since.last_where(given => given.topic == topic).map(given => (topic, given.is_yes))
+    topic => (try since.last_where(given => given.topic == topic)).is_yes.map(
+      is_yes => (topic, is_yes)
+    )
   )
 }
 
@@ -181,7 +228,7 @@ pub fn Model.progress(self, flood: Int) -> Text {
 }
 
 // Returns false if the claim is closed.
-pub fn Model.answer(edit self, flood: Int, answers: [Condition]) -> Bool {
+pub fn Model.answer(edit self, flood: Int, answers: [Saying]) -> Bool {
   if @floods[flood].closed_after is not none { return false }
   said =
     answers.map(((topic, is_yes)) => Given { flood, topic, is_yes, at: @now, reply: @history.size })
@@ -190,7 +237,10 @@ pub fn Model.answer(edit self, flood: Int, answers: [Condition]) -> Bool {
     for given in said {
       if @floods[other].closed_after is not none or not @concerns(given, other) { continue }
       affected.push_unique(other)
-      if @latest(other, given.topic)?.is_yes != some(not given.is_yes) { continue }
+      if not (@latest(other, given.topic) is some(last) and last.is_yes != given.is_yes) {
+        continue
+      }
+
       for edit job in @floods[other].jobs {
         if job.used.has(given.topic) { job.status = "ready" }
       }
@@ -215,6 +265,14 @@ pub fn Model.hold(edit self, flood: Int, job: Int, specialist: Str) -> Bool {
   @floods[flood].jobs[job].holder = specialist
   @floods[flood].jobs[job].held_until = @now + hold_time
   true
+}
+
+// Returns the error's code if it's refused. Otherwise the job has to be parked next.
+pub fn Model.send_back(edit self, flood: Int, job: Int, topic: Topic, reason: Str) -> Text? {
+  if @latest(flood, topic)?.is_expired != false { return "stale_answer" }
+  if @is_confirmed(flood, topic) { return "confirmed" }
+  @floods[flood].objections.push(Objection { topic, job, reason, after: @history.size })
+  none
 }
 
 // The job is finished if it has nothing to ask.
