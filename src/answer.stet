@@ -32,8 +32,18 @@ pub fn Answer.is_valid(self, now: Moment) -> Bool {
   not @has_expired(now) and @standing is not :sent_back(_, _)
 }
 
+pub spec fn Answer.reason_of(self, specialty: Str) -> Text? {
+  if @standing is :sent_back(given, _) { given.get(specialty) } else { none }
+}
+
 // Why the answer about this fact has been sent back, which is empty if it hasn't.
 pub fn reasons(answers: Answers, fact: Str) -> Map<Text, Text> {
+  claim every specialty: Text {
+    result.get(specialty) == answers.get(fact)?.reason_of(specialty)
+  }
+
+  claim result.is_empty() == not (answers.get(fact)?.standing is some(:sent_back(_, _)))
+
   if answers.get(fact) is some(answer) and answer.standing is :sent_back(given, _) {
     given
   } else {
@@ -63,13 +73,16 @@ fn revised(current: Answer?, statement: Statement) -> Answer {
   }
 }
 
-spec fn follows(earlier: Answer?, statement: Statement, after: Answer) -> Bool {
+pub spec fn follows(earlier: Answer?, statement: Statement, after: Answer) -> Bool {
   after.says(statement) and after.expires_at == statement.expires_at and match earlier {
-    none => after.version == 1
+    none => after.version == 1 and after.standing is :unquestioned
     some(answer) => if answer.says(statement) {
-      after.version == answer.version
+      after.version == answer.version and match answer.standing {
+        :unquestioned => after.standing is :unquestioned
+        :sent_back(_, _) | :confirmed => after.standing is :confirmed
+      }
     } else {
-      after.version > answer.version
+      after.version > answer.version and after.standing is :unquestioned
     }
   }
 }
@@ -93,17 +106,61 @@ pub data SendBack { version: Int, reason: Text, question_at: Int }
 // By fact.
 pub type SendBacks = Map<Text, SendBack>
 
-// The job's reason joins any others, or replaces its own.
+// Whether it's the earlier answer, sent back with a reason that joins any others or replaces that
+// specialty's own.
+spec fn Answer.is_sent_back_from(
+  self,
+  earlier: Answer,
+  specialty: Str,
+  reason: Str,
+  round_count: Int,
+) -> Bool {
+  identical(self, Answer { ..earlier, standing: @standing })
+    and @standing is :sent_back(_, after_round)
+    and after_round == (if earlier.standing is :sent_back(_, first) { first } else { round_count })
+    and @reason_of(specialty) == reason
+    and every other: Text {
+      other == specialty or @reason_of(other) == earlier.reason_of(other)
+    }
+}
+
+fn Answer.send_back(edit self, specialty: Str, reason: Str, round_count: Int) {
+  claim @is_sent_back_from(old self, specialty, reason, round_count)
+
+  @standing = if @standing is :sent_back(earlier, after_round) {
+    var all: Map<Text, Text> = earlier
+    all[specialty] = reason
+    :sent_back(all, after_round)
+  } else {
+    :sent_back(Map.of_pairs([(specialty, reason)]), round_count)
+  }
+}
+
+// Whether just these answers have been sent back.
+pub spec fn are_sent_back(
+  before: Answers,
+  after: Answers,
+  sent: SendBacks,
+  specialty: Str,
+  round_count: Int,
+) -> Bool {
+  opaque
+  every fact: Text {
+    match sent.get(fact) {
+      none => identical(after.get(fact), before.get(fact))
+      some(new) => before.get(fact) is some(earlier)
+        and after.get(fact) is some(later)
+        and later.is_sent_back_from(earlier, specialty, new.reason, round_count)
+    }
+  }
+}
+
 pub fn send_back(edit answers: Answers, sent: SendBacks, specialty: Str, round_count: Int) {
   require every fact, _ in sent { answers.has(fact) }
+  claim are_sent_back(old answers, answers, sent, specialty, round_count)
+  claim if sent.is_empty() { identical(answers, old answers) }
 
-  for fact, SendBack { reason, .. } in sent {
-    var all = reasons(answers, fact)
-    all[specialty] = reason
-    edit answer = answers[fact]
-    after_round = if answer.standing is :sent_back(_, first) { first } else { round_count }
-    answer.standing = :sent_back(all, after_round)
-  }
+  for fact, new in sent { answers[fact].send_back(specialty, new.reason, round_count) }
 }
 
 // Whether the answers are as they were, except that some that weren't confirmed may have been sent

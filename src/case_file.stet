@@ -98,6 +98,19 @@ pub type CaseFile {
   // Only the customer's reply changes what an answer says.
   claim every method except [reply] { answer.are_only_sent_back(old @answers, @answers) }
   claim every method except [reply, examine_job] { identical(@answers, old @answers) }
+
+  // Once the customer has stood by an answer, it stays confirmed until they say something else.
+  claim every method {
+    every fact, earlier in old @answers {
+      if earlier.standing is :confirmed {
+        @answers.get(fact) is some(later)
+          and (later.standing is :confirmed
+            or later.value != earlier.value
+            or later.note != earlier.note)
+      }
+    }
+  }
+
   claim every method except [close] { @is_closed == old @is_closed }
   claim every method {
     if old @is_closed { identical(self, old self) }
@@ -289,6 +302,7 @@ spec fn records(job: Job, report: Report) -> Bool {
 pub fn CaseFile.examine_job(edit self, specialty: Str, report: Report, now: Moment) {
   require @jobs.has(specialty)
 
+  // A report is accepted from the job's holder, unless it's stale or sends back what's confirmed.
   claim succeeds
     == ((old @jobs)[specialty].is_held_by(report.specialist)
       and report.is_fresh(old @answers, now)
@@ -299,6 +313,21 @@ pub fn CaseFile.examine_job(edit self, specialty: Str, report: Report, now: Mome
       == any question in questions.items { question.is_open(@answers, now) }
   }
 
+  // What's sent back is asked for, and reopens no finished job.
+  claim if succeeds {
+    answer.are_sent_back(
+      old @answers,
+      @answers,
+      report.sent_back(),
+      specialty,
+      old @form.rounds.size,
+    ) and every fact, _ in report.sent_back() { @form.questions.has(fact) }
+  }
+
+  claim every other, job in old @jobs {
+    if job.status is :finished { identical(@jobs.get(other), some(job)) }
+  }
+
   claim if fails { identical(self, old self) }
   claim keeps_ready_jobs(old @jobs, @jobs, specialty)
   claim answer.are_only_sent_back(old @answers, @answers) and @is_closed == old @is_closed
@@ -306,13 +335,30 @@ pub fn CaseFile.examine_job(edit self, specialty: Str, report: Report, now: Mome
 
   shown = @shown_cases()
   @jobs[specialty].examine(report, @answers, now)
-  if report.outcome is :park(questions) {
-    answer.send_back(edit @answers, questions.sent_back, specialty, @form.rounds.size)
-  }
-
+  file_reasons(edit @answers, report, specialty, @form.rounds.size)
   prove @jobs[specialty].is_current(@answers)
   settle(edit @jobs, edit @form, shown, @answers, @waiting_limit_seconds, now)
   @settled_at = now
+}
+
+// Sends back the answers that a report says to, once it has been accepted.
+fn file_reasons(edit answers: Answers, report: Report, specialty: Str, round_count: Int) {
+  proved require every fact, _ in report.sent_back() { answers.has(fact) }
+  proved require not report.sends_back_confirmed(answers)
+  claim answer.are_sent_back(old answers, answers, report.sent_back(), specialty, round_count)
+  claim answer.are_only_sent_back(old answers, answers)
+  claim if report.sent_back().is_empty() { identical(answers, old answers) }
+  claim every fact: Text {
+    answers.get(fact)?.version == (old answers).get(fact)?.version
+  }
+
+  claim every fact, _ in report.sent_back() {
+    answers.get(fact)?.standing is some(:sent_back(_, _))
+  }
+
+  if report.outcome is :park(questions) {
+    answer.send_back(edit answers, questions.sent_back, specialty, round_count)
+  }
 }
 
 // Whether the statements give a new value or note to any of the answers that were used.
@@ -346,9 +392,8 @@ pub spec fn CaseFile.has_received(
 spec fn has_filed(after: Answers, before: Answers, statements: Map<Text, Statement>) -> Bool {
   every fact: Text {
     match statements.get(fact) {
-      some(statement) => after.get(fact) is some(filed)
-        and filed.says(statement)
-        and filed.expires_at == statement.expires_at
+      some(statement) =>
+        after.get(fact) is some(filed) and answer.follows(before.get(fact), statement, filed)
       none => after.get(fact) == before.get(fact)
     }
   }

@@ -154,6 +154,12 @@ pub fn Questions.add(edit self, fact: Str, conditions: Conditions) {
 
 // Adds a question with no condition, which sends back the answer that's on file.
 pub fn Questions.send_back(edit self, fact: Str, version: Int, reason: Str) {
+  claim identical(@items, old @items + [Question { fact }])
+  claim @sent_back.get(fact) is some(sent) and sent.version == version and sent.reason == reason
+  claim every other: Text {
+    other == fact or @sent_back.get(other) == (old @sent_back).get(other)
+  }
+
   @sent_back[fact] = SendBack { version, reason, question_at: @items.size }
   @items.push(Question { fact })
 }

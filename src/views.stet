@@ -108,6 +108,14 @@ spec fn are_questions_of(questions: [FormQuestion], file: CaseFile) -> Bool {
 spec fn is_asked_rightly(question: FormQuestion, file: CaseFile) -> Bool {
   file.form.is_sent(question.fact)
     and not (file.answers.get(question.fact) is some(given) and given.is_valid(file.settled_at))
+    // If their answer hasn't expired, they're told why it's asked for again.
+    and (if file.answers.get(question.fact) is some(last)
+        and not (last.expires_at is some(end) and end <= file.settled_at) {
+          not question.sent_back.is_empty()
+        })
+    and (every specialty: Text {
+      question.sent_back.get(specialty) == file.answers.get(question.fact)?.reason_of(specialty)
+    })
     // The customer can tell whether it applies from the other questions that they've been sent.
     and (every case in question.only_if {
       every parent, _ in case { file.form.is_sent(parent) }
