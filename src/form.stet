@@ -214,12 +214,6 @@ fn cases_where(all: CasesByFact, passes: fn(Str, Conditions) -> Bool) -> CasesBy
 
   var chosen = CasesByFact()
   for fact, cases in all {
-    invariant every key, found in chosen {
-      all.has(key)
-        and not found.is_empty()
-        and every case in found { has_case(all, key, case) and passes(key, case) }
-    }
-
     invariant every key, seen in all {
       _rest.has(key) or every case in seen {
         if passes(key, case) { has_case(chosen, key, case) }

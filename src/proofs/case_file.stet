@@ -367,9 +367,6 @@ proof fn kept_are_asked(
       if is_implied(case, question.only_if, answers, now) { includes(filled, case) }
     } by {
       prove has_case(needs, question.fact, case)
-      prove every fact, _ in case {
-        not (answers.get(fact) is some(given) and given.is_valid(now))
-      }
     }
   }
 }
