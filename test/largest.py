@@ -40,7 +40,7 @@ def names(prefix, count):
     return [f"{prefix}{i}".rjust(64, "_") for i in range(count)]
 
 
-PROSE = "p" * 2000
+PROSE, NOTE, REASON = "p" * 2000, "n" * 1000, "r" * 500
 SPECIALTIES, CHOICES = names("specialty", 20), names("choice", 50)
 CHAIN, TEXTS = names("chain", 49), names("text", 451)
 
@@ -74,6 +74,19 @@ def park_on_longest_chains(sam, id, used, specialties=SPECIALTIES):
 
 def answer(ann, id, facts, value):
     return call(ann, "POST /claims/{id}/answers", {"answers": dict.fromkeys(facts, value)}, id=id)
+
+
+def send_back_everything(sam, bo, id):
+    """Every job sends back each answer but one, whose corrections reopen the jobs for more."""
+    waker, facts = TEXTS[0], CHAIN + TEXTS[1:]
+    call(bo, "POST /claims/{id}/answers", {"cannot_answer": dict.fromkeys(facts, NOTE)}, id=id)
+    for version, first in enumerate(range(0, len(facts), 50), 1):
+        answer(bo, id, [waker], str(version))
+        send_back = {"version": 1, "reason": REASON}
+        questions = [{"fact": fact, "send_back": send_back} for fact in facts[first:first + 50]]
+        for specialty in SPECIALTIES:
+            hand_in(sam, id, specialty, "park", {"used": {waker: version}, "questions": questions})
+    return facts
 
 
 server = start()
@@ -123,6 +136,19 @@ try:
     assert list(jobs.values()) == ["parked"] + ["ready"] * 19
     assert answer(ann, ids[0], TEXTS, "b" * 1000)["form"] is None
     assert set(call(ann, "GET /claims/{id}", id=ids[1])["jobs"].values()) == {"ready"}
+
+    bo = call(None, "POST /join", MANAGER | {"name": "bo"})
+    id = call(bo, "POST /claims", new_claim, 201)["id"]
+    facts = send_back_everything(sam, bo, id)
+    server.kill()
+    server.wait()
+    server = start()
+    reasons = dict.fromkeys(SPECIALTIES, REASON)
+    for shown in [call(bo, "GET /claims/{id}", id=id), call(mia, "GET /manage/claims/{id}", id=id)]:
+        assert all(shown["answers"][fact]["sent_back"] == reasons for fact in facts)
+        assert [question["sent_back"] for question in shown["form"]["questions"]] == [reasons] * 49
+    shown = call(bo, "POST /claims/{id}/answers", {"cannot_answer": dict.fromkeys(facts, NOTE)}, id=id)
+    assert shown["form"] is None and all(shown["answers"][fact]["is_confirmed"] for fact in facts)
 
     server.terminate()
     assert server.wait(30) == 0, "the server didn't stop cleanly"
