@@ -1,9 +1,9 @@
 # Notes
 
 ## Open questions about the spec
-- **Is an empty reply "a reply with neither"?** `{}` gets 400. `{"answers": {}}` has always got 200 and
-  filed nothing, so it still does, and so does `{"cannot_answer": {}}`. The alternative is 400 for any
-  reply that names no fact.
+- **Should a manager's search cover the findings of her own claim?** The ticket makes no exception, but
+  she could then read them a guess at a time, against rule 9. So they're left out for her. Her claim is
+  still found by its description and answers, and other managers search all of it.
 
 ## Rules that must always hold
 1. I'm never asked for something that's on file and still valid on that claim.
@@ -23,6 +23,8 @@
 11. When I'm asked again for an answer that hasn't expired, I'm told why.
 12. Once I've stood by an answer, nobody can send it back on that claim.
 13. Nobody but me changes what my answer says.
+14. A search never lists a claim that lacks the text.
+15. Searching changes nothing.
 
 ## Other rules
 - A job is "available" while it's ready, whether or not a specialist holds it. A claim has one job for
@@ -50,7 +52,7 @@
 - A park that sends back is refused as a whole. Any stale answer, in `used` or sent back, is reported
   before a confirmed one. The list may also ask for the same fact without sending it back.
 - A customer may answer part of a form, or a fact that nobody asked for. One bad answer refuses the
-  whole reply.
+  whole reply. A reply that has `answers` or `cannot_answer` but names no fact gets 200, and files nothing.
 - A correction is an answer whose text differs, byte for byte, from the last one, even if that had
   expired. So is going between a note and a value. Sending the same again renews it and reopens nothing.
 - Neither expiry nor sending back reopens a job that used the answer. If an answer that a parked job
@@ -79,6 +81,13 @@
 - A hold lasts an hour, and after that until someone else takes the job. Taking it again renews it.
 - While a holder lacks the job's specialty, the hold is as if its hour were up. If they're given the
   specialty back before anyone takes the job, the rest of the hour counts again.
+- A manager's search looks in a claim's description, in the value or note of each answer on file, valid
+  or not, and in each job's finding. A reopened job keeps its finding until it's next finished or parked.
+  Nothing else is searched, and nor are the findings of her own claim.
+- The whole text has to be inside one of those, anywhere. A to Z match in either case, and every other
+  character matches only itself. The text has 1 to 100 bytes, and isn't blank.
+- A search lists each claim that has the text once, as the plain list does and in its order, however many
+  claims are stored. A page may be short or empty while its `next` isn't null.
 - Anyone may join as a customer, at 600 accounts an hour from one address. Nobody assesses their own
   claim.
 - Facts, claims and accounts are never deleted. A fact's choices and sharing can't change, and a new
