@@ -3,6 +3,7 @@ import error
 import server/http { SignedIn, Staff }
 import server/private_rows { Private }
 import ./case_file { CaseFile }
+import ./search
 import ./state { file_in, Profile, State }
 import ./views { Summary }
 
@@ -99,4 +100,13 @@ pub fn as_manager(caller: Staff<Text>, stored: Private<CaseFile>) -> read CaseFi
 pub fn summary_for_manager(_: Staff<Text>, id: Str, stored: Private<CaseFile>) -> Summary {
   file = stored.read(private_rows.read_as(stored.owner)) else panic("its owner can read it")
   views.summary(id, file)
+}
+
+// A manager's search leaves out the findings of their own claim, or they could read those a guess
+// at a time.
+pub fn texts_for_search(caller: Staff<Text>, stored: Private<CaseFile>) -> List<Str> {
+  file = stored.read(private_rows.read_as(stored.owner)) else panic("its owner can read it")
+  var texts = search.customer_texts(file)
+  if stored.owner != caller.id { texts.append(search.findings(file)) }
+  texts
 }

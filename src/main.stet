@@ -26,6 +26,7 @@ claim never uses private_rows.read_as except [
   access.as_specialist,
   access.as_manager,
   access.summary_for_manager,
+  access.texts_for_search,
   access.profile,
   state.State.rules,
   timer.release_form,

@@ -1,10 +1,11 @@
-// The routes by which managers follow claims and close them.
+// The routes by which managers follow claims, search them and close them.
 import error
 import server/http { Request, Response, Staff }
 import server/saved_state { Tx }
 import server/verbs { Verbs }
 import ./access
 import ./case_file { CaseFile }
+import ./search { Phrase }
 import ./state { database, State }
 import ./views { Page, Paging, Summary }
 
@@ -14,8 +15,13 @@ pub fn add_routes(edit router: http.Router<Text>) {
   router.write("POST /manage/claims/:id/close", close)
 }
 
-fn list(caller: Staff<Text>, request: Request, paging: Paging) -> Page<Summary> {
+// An empty `search` is refused, and isn't taken for a missing one.
+data Filter { search: Phrase? }
+Filter is http.Query { null_is_none = false }
+
+fn list(caller: Staff<Text>, request: Request, paging: Paging, filter: Filter) -> Page<Summary> {
   database.read(request, state => {
+    if filter.search is some(phrase) { return search_page(state, caller, phrase, paging) }
     page = state.claims.all().page(
       paging.from,
       paging.limit,
@@ -23,6 +29,18 @@ fn list(caller: Staff<Text>, request: Request, paging: Paging) -> Page<Summary> 
     )
     Page { items: page.items, next: page.next }
   })
+}
+
+fn search_page(state: State, caller: Staff<Text>, phrase: Str, paging: Paging) -> Page<Summary> {
+  page = state.claims.all().page(paging.from, paging.limit, (id, stored) => {
+    if search.is_in_any(phrase, access.texts_for_search(caller, stored)) {
+      access.summary_for_manager(caller, id, stored)
+    } else {
+      none
+    }
+  })
+
+  Page { items: page.items, next: page.next }
 }
 
 fn show(caller: Staff<Text>, request: Request, id: Str) -> views.ForManager {
