@@ -1556,6 +1556,48 @@ test "a search comes in pages, and finds the same after a restart" with scenario
   })
 }
 
+fn is_empty_but_not_last(page: Reply) -> Bool {
+  page.int_at("items.size") == 0 and page.json_at("next") != "null"
+}
+
+test "a search through many claims takes several pages, and misses nothing where they meet"
+    with scenarios {
+  set_time_limit(120s)
+  with_desk((Desk { mia, .. }) => {
+    var ids = List<Text>()
+    for number in 0..21 {
+      customer = sign_up("customer{number}")
+      for _ in 0..50 {
+        ids.push(describe(customer, "Claim {ids.size.zero_pad(4)}."))
+      }
+    }
+
+    expect is_empty_but_not_last(mia.get(search_path("1049")))
+    for at in [0, 999, 1_000, 1_049] { expect finds(mia, at.zero_pad(4)) == [ids[at]] }
+    expect finds(mia, "claim", limit: 100) == ids
+  })
+}
+
+test "a search through long claims takes several pages, and misses nothing where they meet"
+    with scenarios {
+  set_time_limit(120s)
+  with_desk((Desk { mia, ann, .. }) => {
+    var answers = json.object()
+    for number in 0..100 {
+      _ = mia.put("/facts/f{number}", `{"prompt":"What else?","is_shared":true}`)
+      answers = answers.put("f{number}", "a".repeat(1_000))
+    }
+
+    var ids: List<Text> = [describe(ann, "Claim 00.")]
+    expect send_answers(ann, ids[0], answers.finish()).status() == 200
+    for number in 1..50 { ids.push(describe(ann, "Claim {number.zero_pad(2)}.")) }
+
+    expect is_empty_but_not_last(mia.get(search_path("49")))
+    for at in [0, 39, 40, 49] { expect finds(mia, at.zero_pad(2)) == [ids[at]] }
+    expect finds(mia, "claim") == ids
+  })
+}
+
 test "only a manager searches, for 1 to 100 bytes that aren't blank" with scenarios {
   with_desk((Desk { mia, sam, ann, .. }) => {
     _ = (describe(ann, "My kitchen flooded."), describe(ann, "Wet again."))

@@ -31,16 +31,31 @@ fn list(caller: Staff<Text>, request: Request, paging: Paging, filter: Filter) -
   })
 }
 
-fn search_page(state: State, caller: Staff<Text>, phrase: Str, paging: Paging) -> Page<Summary> {
-  page = state.claims.all().page(paging.from, paging.limit, (id, stored) => {
-    if search.is_in_any(phrase, access.texts_for_search(caller, stored)) {
-      access.summary_for_manager(caller, id, stored)
-    } else {
-      none
-    }
-  })
+// A page of a search ends once it has read this much, however little it has found, so that it takes
+// no longer as claims pile up.
+const claims_per_search = 1_000
+const bytes_per_search = 4_000_000
 
-  Page { items: page.items, next: page.next }
+fn search_page(state: State, caller: Staff<Text>, phrase: Str, paging: Paging) -> Page<Summary> {
+  var page = Page<Summary> { items: [], next: paging.from }, bytes_read = 0
+
+  // The store only gives a cursor at the end of a page, so this asks for pages of one claim.
+  for _ in 0..claims_per_search {
+    step = state.claims.all().page(page.next else break, 1, (id, _) => id)
+    page.next = step.next
+    id = step.items.first() else break
+    _ = state.claims.read(id, stored => {
+      texts = access.texts_for_search(caller, stored)
+      bytes_read += texts.sum(text => text.size)
+      if search.is_in_any(phrase, texts) {
+        page.items.push(access.summary_for_manager(caller, id, stored))
+      }
+    })
+
+    if page.items.size == paging.limit or bytes_read >= bytes_per_search { break }
+  }
+
+  page
 }
 
 fn show(caller: Staff<Text>, request: Request, id: Str) -> views.ForManager {

@@ -5,6 +5,7 @@ import os
 import subprocess
 import time
 import urllib.error
+import urllib.parse
 import urllib.request
 
 MANAGER = {"name": "mia", "password": "a long password"}
@@ -76,6 +77,16 @@ def answer(ann, id, facts, value):
     return call(ann, "POST /claims/{id}/answers", {"answers": dict.fromkeys(facts, value)}, id=id)
 
 
+def search(mia, phrase):
+    ids, cursor = [], ""
+    while cursor is not None:
+        route = "GET /manage/claims?search={phrase}&limit=100&from={cursor}"
+        page = call(mia, route, phrase=urllib.parse.quote(phrase), cursor=cursor)
+        ids += [item["id"] for item in page["items"]]
+        cursor = page["next"]
+    return ids
+
+
 def send_back_everything(sam, bo, id):
     """Every job sends back each answer but one, whose corrections reopen the jobs for more."""
     waker, facts = TEXTS[0], CHAIN + TEXTS[1:]
@@ -130,6 +141,10 @@ try:
     assert len(call(mia, "GET /manage/claims")["items"]) == 50
     assert len(call(ann, "GET /claims")["items"]) == 50
     assert len(call(sam, "GET /queue/{specialty}", specialty=SPECIALTIES[0])["items"]) == 47
+
+    # The last two of these nearly match at every byte of every answer.
+    assert search(mia, "A" * 100) == ids
+    assert search(mia, "A" * 99 + "B") == search(mia, "A" * 50 + "B" + "A" * 49) == []
 
     # The first choice rules out every job's chain but the first.
     jobs = answer(ann, ids[0], CHAIN, CHOICES[0])["jobs"]
