@@ -1,7 +1,7 @@
 // Takes each step on both the running server and the plain model, and compares what they show.
 import json { Json }
 import server/scenarios { Reply, TestClient, kill, start, wait }
-import ./model { Ask, Condition, Flood, Model, Saying, Topic }
+import ./model { Ask, Condition, Flood, Model, note, Saying, Topic, yes_or_no }
 
 const specialties: List<Text> = ["plumbing", "contents", "building"]
 
@@ -102,12 +102,15 @@ pub fn Comparison.step(edit self, action: Action) {
 
   for flood in 0..@ids.size { @compare_claim(flood) }
   @compare_queues()
+  @compare_searches()
 }
 
 fn Comparison.open(edit self, customer: TestClient) {
   @in_hand = @ids.size
-  @ids.push(customer.post("/claims", `{"kind":"flood","description":"Wet."}`).text_at("id"))
-  @model.floods.push(Flood { customer: customer.name })
+  description = "Leak {@ids.size}."
+  body = json.object().put("kind", "flood").put("description", description).finish()
+  @ids.push(customer.post("/claims", body).text_at("id"))
+  @model.floods.push(Flood { customer: customer.name, description })
 }
 
 fn Comparison.appoint_pat(edit self, take lacking: List<(Text, Int)>) {
@@ -131,13 +134,6 @@ fn Comparison.customer_of(self, flood: Int) -> TestClient {
 fn as_choices(conditions: [Condition]) -> Map<Text, Text> {
   Map.of(conditions, ((topic, is_yes)) => ("{topic.name}", yes_or_no(is_yes)))
 }
-
-fn yes_or_no(is_yes: Bool) -> Text {
-  if is_yes { "yes" } else { "no" }
-}
-
-// A note that reads like a choice mustn't be taken for one.
-const note = "no"
 
 fn Comparison.answer(edit self, answers: [Saying]) {
   var values = Map<Text, Text>(), notes = Map<Text, Text>()
@@ -211,8 +207,9 @@ fn Comparison.examine(
     questions[0].send_back = SentBack { version, reason }
   }
 
+  finding = "Job {job} used {used.size}."
   reply = if asks.is_empty() {
-    @people.sam.post("{path}/finish", report.put("finding", "Covered.").finish())
+    @people.sam.post("{path}/finish", report.put("finding", finding).finish())
   } else {
     @people.sam.post("{path}/park", report.put("questions", questions).finish())
   }
@@ -223,7 +220,7 @@ fn Comparison.examine(
     expect reply.status() == 409 and reply.text_at("error") == code
   } else {
     expect reply.status() == 200
-    @model.examine(@in_hand, job, used, asks)
+    @model.examine(@in_hand, job, used, asks, finding)
   }
 }
 
@@ -310,6 +307,21 @@ fn Comparison.compare_queues(self) {
     }
 
     expect List.filled_by(queue.int_at("items.size"), i => queue.text_at("items.{i}.id"))
+      == expected
+  }
+}
+
+// "0." ends a description, a finding and a reason, and only the first two are searched.
+fn Comparison.compare_searches(self) {
+  for phrase in ["YES", "no", "USED 1", "0."] {
+    found = @people.mia.get("/manage/claims?search={phrase.percent_encode()}")
+    var expected = List<Text>()
+    for flood, id in @ids {
+      if @model.is_found(flood, phrase) { expected.push(id) }
+    }
+
+    expect found.json_at("next") == "null"
+    expect List.filled_by(found.int_at("items.size"), i => found.text_at("items.{i}.id"))
       == expected
   }
 }

@@ -1598,6 +1598,24 @@ test "a search through long claims takes several pages, and misses nothing where
   })
 }
 
+test "a search that races with replies and new claims lists each lasting match once"
+    with scenarios {
+  with_desk((Desk { mia, ann, bob, .. }) => {
+    (first, other, last) = (describe(ann, "Boiler."), describe(bob, "Roof."), describe(ann, "Wet."))
+    _ = send_answers(ann, last, `{"receipt":"boiler no. 1"}`)
+    results = simulate(only: [], () => tasks.map_index(3, i => match i {
+      0 => finds(mia, "boiler", limit: 1)
+      1 => [send_answers(ann, last, `{"receipt":"boiler no. 2"}`).text_at("id")]
+      else => [
+        describe(bob, "Roof again."),
+        send_notes(bob, other, `{"bank":"None."}`).text_at("id"),
+      ]
+    }))
+
+    expect results[0] == [first, last]
+  })
+}
+
 test "only a manager searches, for 1 to 100 bytes that aren't blank" with scenarios {
   with_desk((Desk { mia, sam, ann, .. }) => {
     _ = (describe(ann, "My kitchen flooded."), describe(ann, "Wet again."))

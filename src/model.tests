@@ -23,6 +23,7 @@ pub data Work {
   held_until: Int = 0,
   used: List<Topic> = [],
   asks: List<Ask> = [],
+  finding: Text? = none,
 }
 
 // One case in which a topic has to be answered.
@@ -33,6 +34,7 @@ pub data Objection { topic: Topic, job: Int, reason: Text, after: Int }
 
 pub data Flood {
   customer: Text,
+  description: Text,
   jobs: List<Work> = List.filled(3, Work {}),
   waiting: List<(Topic, Int)> = [],
   form: List<Need> = [],
@@ -59,6 +61,13 @@ pub data Model {
   floods: List<Flood> = [],
   history: List<Given> = [],
   lacking: List<(Text, Int)> = [],  // who doesn't have which job's specialty
+}
+
+// A note that reads like a choice mustn't be taken for one.
+pub const note = "no"
+
+pub fn yes_or_no(is_yes: Bool) -> Text {
+  if is_yes { "yes" } else { "no" }
 }
 
 const waiting_limit = 60
@@ -275,10 +284,21 @@ pub fn Model.send_back(edit self, flood: Int, job: Int, topic: Topic, reason: St
   none
 }
 
-// The job is finished if it has nothing to ask.
-pub fn Model.examine(edit self, flood: Int, job: Int, used: List<Topic>, asks: List<Ask>) {
-  status = if asks.is_empty() { "finished" } else { "parked" }
-  @floods[flood].jobs[job] = Work { status, used, asks }
+// The job is finished, with this finding, if it has nothing to ask.
+pub fn Model.examine(
+  edit self,
+  flood: Int,
+  job: Int,
+  used: List<Topic>,
+  asks: List<Ask>,
+  finding: Text,
+) {
+  @floods[flood].jobs[job] = if asks.is_empty() {
+    Work { status: "finished", used, finding }
+  } else {
+    Work { status: "parked", used, asks }
+  }
+
   @update(flood)
 }
 
@@ -313,4 +333,21 @@ pub fn Model.pass(edit self, minutes: Int) {
       if @due_at(flood) == @now { @update(flood) }
     }
   }
+}
+
+fn is_inside(phrase: Str, text: Str) -> Bool {
+  for start in 0..=text.size - phrase.size {
+    if text.bytes[start..start + phrase.size].equals_no_case_ascii(phrase) { return true }
+  }
+
+  false
+}
+
+pub fn Model.is_found(self, flood: Int, phrase: Str) -> Bool {
+  is_inside(phrase, @floods[flood].description)
+    or Topic.all.any(
+      topic => @latest(flood, topic) is some(given)
+        and is_inside(phrase, given.is_yes.map(yes_or_no) else note)
+    )
+    or @floods[flood].jobs.any(job => job.finding is some(finding) and is_inside(phrase, finding))
 }
