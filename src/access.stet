@@ -102,9 +102,20 @@ pub fn summary_for_manager(_: Staff<Text>, id: Str, stored: Private<CaseFile>) -
   views.summary(id, file)
 }
 
+pub spec fn is_found_by(manager: Str, stored: Private<CaseFile>, phrase: Str) -> Bool {
+  search.customer_said(file_in(stored), phrase)
+    or (stored.owner != manager and search.specialist_said(file_in(stored), phrase))
+}
+
 // A manager's search leaves out the findings of their own claim, or they could read those a guess
 // at a time.
 pub fn texts_for_search(caller: Staff<Text>, stored: Private<CaseFile>) -> List<Str> {
+  // Nothing comes from the jobs of their own claim.
+  claim if stored.owner == caller.id { result == search.customer_texts(file_in(stored)) }
+  claim every phrase: Text {
+    (any text in result { search.is_in(phrase, text) }) == is_found_by(caller.id, stored, phrase)
+  }
+
   file = stored.read(private_rows.read_as(stored.owner)) else panic("its owner can read it")
   var texts = search.customer_texts(file)
   if stored.owner != caller.id { texts.append(search.findings(file)) }

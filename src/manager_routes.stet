@@ -20,6 +20,9 @@ data Filter { search: Phrase? }
 Filter is http.Query { null_is_none = false }
 
 fn list(caller: Staff<Text>, request: Request, paging: Paging, filter: Filter) -> Page<Summary> {
+  // Searching changes nothing.
+  claim never uses saved_state.Store except [saved_state.Database.read]
+
   database.read(request, state => {
     if filter.search is some(phrase) { return search_page(state, caller, phrase, paging) }
     page = state.claims.all().page(
@@ -37,6 +40,13 @@ const claims_per_search = 1_000
 const bytes_per_search = 4_000_000
 
 fn search_page(state: State, caller: Staff<Text>, phrase: Str, paging: Paging) -> Page<Summary> {
+  // A search never lists a claim that lacks the text.
+  claim every item in result.items {
+    state.claims.row(item.id) is some(row) and access.is_found_by(caller.id, row, phrase)
+  }
+
+  claim result.items.size <= paging.limit
+
   var page = Page<Summary> { items: [], next: paging.from }, bytes_read = 0
 
   // The store only gives a cursor at the end of a page, so this asks for pages of one claim.
