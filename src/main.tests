@@ -1649,6 +1649,73 @@ test "a manager's search leaves out the findings of her own claim, and nothing e
   })
 }
 
+const fraud_brief = "Refer anything over 5,000."
+
+fn kind_with(specialties: [Str], brief: Str = fraud_brief) -> Text {
+  jobs = specialties.map(each => json.object().put("specialty", each).put("brief", brief).finish())
+  "\{\"jobs\":[{jobs.join(",")}],\"waiting_limit_seconds\":86400}"
+}
+
+// A flood has the jobs a and b, and a storm has a to d. Ann has just made a claim of this kind.
+fn with_claim_of(kind: Str, scene: fn(Office)) {
+  with_server(() => {
+    (mia, ann) = (log_in("mia"), sign_up("ann"))
+    for fact in ["receipt", "contact"] { _ = mia.put("/facts/{fact}", `{"prompt":"What is it?"}`) }
+    _ = mia.put("/facts/bank", `{"prompt":"Which account should we pay?","is_shared":true}`)
+    for fact in ["rents", "shares_wall", "reported", "repaired"] {
+      _ = mia.put("/facts/{fact}", `{"prompt":"Is that so?","choices":["yes","no"]}`)
+    }
+
+    _ = mia.put("/kinds/flood", kind_with(["a", "b"]))
+    _ = mia.put("/kinds/storm", kind_with(["a", "b", "c", "d"]))
+    (sam, _) = hire(mia, "sam", ["a", "b", "c", "d"])
+    body = json.object().put("kind", kind).put("description", "Wet.").finish()
+    scene(Office { mia, sam, ann, id: ann.post("/claims", body).text_at("id") })
+  })
+}
+
+// The same office, at a new flood claim of Ann's.
+fn Office.at_new_claim(self) -> Office { Office { ..self, id: open_claim(@ann) } }
+
+test "repeating a shared answer on another claim leaves it sent back" with scenarios {
+  part = each("answers", "cannot_answer")
+  with_claim_of("flood", first => {
+    Office { sam, ann, id, .. } = first
+    second = first.at_new_claim()
+    same = "\{\"{part}\":\{\"bank\":\"GB00\"}}"
+    _ = ann.post("/claims/{id}/answers", same)
+    _ = first.send_back("a", "bank", "No such account.")
+
+    expect standing(ann.post("/claims/{second.id}/answers", same), "bank") == `1 true {} false`
+    expect standing(first.shown(), "bank") == `1 false {"a":"No such account."} false`
+    expect first.shown().text_at("jobs.a") == "parked"
+
+    _ = finish(sam, "b", id, `{}`)
+    expect first.told() == `1: bank {"a":"No such account."}`
+
+    _ = send_answers(ann, second.id, `{"bank":"GB29"}`)
+    expect standing(first.shown(), "bank") == `2 true {} false` and first.told() == "1: none"
+    expect first.shown().text_at("jobs.a") == "ready"
+  })
+}
+
+test "a shared answer that's sent back on two claims is stood by on each in turn" with scenarios {
+  with_claim_of("flood", first => {
+    (ann, second) = (first.ann, first.at_new_claim())
+    _ = send_answers(ann, first.id, `{"bank":"GB00"}`)
+    _ = first.send_back("a", "bank", "No such account.")
+    _ = second.send_back("a", "bank", "Not your name.")
+
+    shown = send_answers(ann, first.id, `{"bank":"GB00"}`)
+    expect standing(shown, "bank") == `1 true {} true` and shown.text_at("jobs.a") == "ready"
+    expect standing(second.shown(), "bank") == `1 false {"a":"Not your name."} false`
+    expect second.shown().text_at("jobs.a") == "parked"
+
+    expect standing(send_answers(ann, second.id, `{"bank":"GB00"}`), "bank") == `1 true {} true`
+    expect standing(first.shown(), "bank") == `1 true {} true`
+  })
+}
+
 fn compare_with_model(actions: [Action]) {
   with_server(() => {
     mia = log_in("mia")
