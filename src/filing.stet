@@ -54,6 +54,12 @@ pub fn add_statements(
       }
   }
 
+  // The customer stands by an answer only on the claim that they reply on, which shows them why it
+  // was sent back.
+  claim if succeeds {
+    every other: Text { other == id or keeps_objections(state, old state, other) }
+  }
+
   claim if succeeds {
     is_remembered(state, old state, caller.id, shared_among(old state, statements))
   }
@@ -81,6 +87,21 @@ spec fn has_received(
     and after.claims.row(id) is some(later)
     and later.owner == earlier.owner
     and file_in(later).has_received(statements, file_in(earlier))
+}
+
+// Whether the claim has no newly confirmed answer, and has lost no reason except to a correction.
+spec fn keeps_objections(after: State, before: State, id: Str) -> Bool {
+  if before.claims.row(id) is some(earlier) and after.claims.row(id) is some(later) {
+    every fact, given in file_in(later).answers {
+      if file_in(earlier).answers.get(fact) is some(last)
+          and last.value == given.value
+          and last.note == given.note {
+        given.standing == last.standing
+      } else {
+        given.standing is :unquestioned
+      }
+    }
+  }
 }
 
 spec fn is_remembered(
