@@ -25,6 +25,7 @@
 13. Nobody but me changes what my answer says.
 14. A search never lists a claim that lacks the text.
 15. Searching changes nothing.
+16. I stand by an answer only on a claim that shows me why it was sent back.
 
 ## Other rules
 - A job is "available" while it's ready, whether or not a specialist holds it. A claim has one job for
@@ -44,11 +45,13 @@
   that claim it's then as if it had expired, but keeps its text and version. Her other claims go on
   using a shared one.
 - An answer has one reason for each job that sent it back, and a job's later reason replaces its earlier
-  one. Reasons show at once, and a further one starts no round. They stay until she next answers that
-  fact, even if it expires or those jobs move on.
-- Giving the same answer to one that was sent back stands by it. For a shared fact, that goes for each
-  claim where it was sent back, whichever one she replies on. It stays confirmed there through expiry and
-  renewal, until it's corrected. Changing it back makes a new version, which can be sent back.
+  one. Reasons show at once, and a further one starts no round. They stay until she answers that fact
+  on that claim or corrects it on any, even if it expires or those jobs move on.
+- Giving the same answer to one that was sent back stands by it, only on the claim that she replies on.
+  It stays confirmed there through expiry and renewal, until it's corrected. Changing it back makes a new
+  version, which can be sent back.
+- Repeating a shared answer renews it on her other claims. Where it was sent back it stays so, with its
+  reasons and its question.
 - A park that sends back is refused as a whole. Any stale answer, in `used` or sent back, is reported
   before a confirmed one. The list may also ask for the same fact without sending it back.
 - A customer may answer part of a form, or a fact that nobody asked for. One bad answer refuses the

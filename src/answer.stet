@@ -60,26 +60,35 @@ pub spec fn Answer.says(self, statement: Statement) -> Bool {
   @value == statement.value and @note == statement.note
 }
 
-// Saying the same thing again renews an answer without changing its version, and stands by one that
-// was sent back.
-fn revised(current: Answer?, statement: Statement) -> Answer {
+// Which claim the customer replied on. A shared answer reaches their other claims too.
+pub type RepliedOn = this_claim | another_claim
+
+// Saying the same thing again renews an answer without changing its version. It stands by one that
+// was sent back only if it's said on this claim, since no other shows the reasons.
+fn revised(current: Answer?, statement: Statement, replied_on: RepliedOn) -> Answer {
   Statement { value, note, expires_at } = statement
   answer = current else return Answer { value, note, version: 1, expires_at }
   if answer.value == value and answer.note == note {
-    standing: Standing = if answer.standing is :unquestioned { :unquestioned } else { :confirmed }
-    Answer { ..answer, expires_at, standing }
+    stands_by = replied_on is :this_claim and answer.standing is :sent_back(_, _)
+    Answer { ..answer, expires_at, standing: if stands_by { :confirmed } else { answer.standing } }
   } else {
     Answer { value, note, version: answer.version + 1, expires_at, standing: :unquestioned }
   }
 }
 
-pub spec fn follows(earlier: Answer?, statement: Statement, after: Answer) -> Bool {
+pub spec fn follows(
+  earlier: Answer?,
+  statement: Statement,
+  replied_on: RepliedOn,
+  after: Answer,
+) -> Bool {
   after.says(statement) and after.expires_at == statement.expires_at and match earlier {
     none => after.version == 1 and after.standing is :unquestioned
     some(answer) => if answer.says(statement) {
-      after.version == answer.version and match answer.standing {
-        :unquestioned => after.standing is :unquestioned
-        :sent_back(_, _) | :confirmed => after.standing is :confirmed
+      after.version == answer.version and match (answer.standing, replied_on) {
+        (:unquestioned, _) => after.standing is :unquestioned
+        (:sent_back(_, _), :another_claim) => after.standing == answer.standing
+        (:sent_back(_, _), :this_claim) | (:confirmed, _) => after.standing is :confirmed
       }
     } else {
       after.version > answer.version and after.standing is :unquestioned
@@ -87,16 +96,19 @@ pub spec fn follows(earlier: Answer?, statement: Statement, after: Answer) -> Bo
   }
 }
 
-pub fn record(edit answers: Answers, statements: Map<Text, Statement>) {
+pub fn record(edit answers: Answers, statements: Map<Text, Statement>, replied_on: RepliedOn) {
   claim every fact, statement in statements {
-    answers.get(fact) is some(after) and follows((old answers).get(fact), statement, after)
+    answers.get(fact) is some(after)
+      and follows((old answers).get(fact), statement, replied_on, after)
   }
 
   claim every fact: Text {
     statements.has(fact) or answers.get(fact) == (old answers).get(fact)
   }
 
-  for fact, statement in statements { answers[fact] = revised(answers.get(fact), statement) }
+  for fact, statement in statements {
+    answers[fact] = revised(answers.get(fact), statement, replied_on)
+  }
 }
 
 // A specialist's reason for sending back one version of an answer. `question_at` is where it was in

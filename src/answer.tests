@@ -5,7 +5,7 @@ fn saying(value: Str, expires_at: Moment? = none) -> Map<Text, Statement> {
 test "an answer's version goes up only when its value changes" {
   var answers = Answers()
   for (value, version) in [("12", 1), ("12", 1), ("15", 2), ("12", 3)] {
-    record(edit answers, saying(value))
+    record(edit answers, saying(value), :this_claim)
     expect answers["damp"].value == value and answers["damp"].version == version
   }
 }
@@ -13,10 +13,10 @@ test "an answer's version goes up only when its value changes" {
 test "an answer is valid until the moment that it expires, and can be renewed" {
   var answers = Answers()
   end = Moment.epoch() + 1h
-  record(edit answers, saying("12", end))
+  record(edit answers, saying("12", end), :this_claim)
   expect answers["damp"].is_valid(end - 1ms) and not answers["damp"].is_valid(end)
 
-  record(edit answers, saying("12", end + 1h))
+  record(edit answers, saying("12", end + 1h), :this_claim)
   expect answers["damp"].is_valid(end) and answers["damp"].version == 1
 }
 

@@ -3,7 +3,7 @@
 part gathering, proofs/case_file
 
 import server/store
-import ./answer { Answers, Statement }
+import ./answer { Answers, RepliedOn, Statement }
 import ./catalog { Kind, Seconds }
 import ./form { CasesByFact, fills_in_last, Form, hangs_only_on, has_case, is_whole, Round, Stage }
 import ./job { Job, Report, Used }
@@ -372,10 +372,11 @@ spec fn is_corrected(used: Used, answers: Answers, statements: Map<Text, Stateme
 pub spec fn CaseFile.has_received(
   self,
   statements: Map<Text, Statement>,
+  replied_on: RepliedOn,
   before: CaseFile,
 ) -> Bool {
   @is_closed == before.is_closed
-    and has_filed(@answers, before.answers, statements)
+    and has_filed(@answers, before.answers, statements, replied_on)
     and keeps_ready_jobs(before.jobs, @jobs, none)
     // A correction reopens every job that used the answer, and no other finished job.
     and every specialty, job in before.jobs {
@@ -389,25 +390,37 @@ pub spec fn CaseFile.has_received(
     }
 }
 
-spec fn has_filed(after: Answers, before: Answers, statements: Map<Text, Statement>) -> Bool {
+spec fn has_filed(
+  after: Answers,
+  before: Answers,
+  statements: Map<Text, Statement>,
+  replied_on: RepliedOn,
+) -> Bool {
   every fact: Text {
     match statements.get(fact) {
-      some(statement) =>
-        after.get(fact) is some(filed) and answer.follows(before.get(fact), statement, filed)
+      some(statement) => after.get(fact) is some(filed)
+        and answer.follows(before.get(fact), statement, replied_on, filed)
       none => after.get(fact) == before.get(fact)
     }
   }
 }
 
 // Files the customer's answers, whether they're new or corrections.
-pub fn CaseFile.reply(edit self, statements: Map<Text, Statement>, now: Moment) {
+pub fn CaseFile.reply(
+  edit self,
+  statements: Map<Text, Statement>,
+  replied_on: RepliedOn,
+  now: Moment,
+) {
   claim fails == old @is_closed
   claim if fails { identical(self, old self) }
-  claim if succeeds { @settled_at == now and @has_received(statements, old self) }
+  claim if succeeds {
+    @settled_at == now and @has_received(statements, replied_on, old self)
+  }
 
   if @is_closed { fail Closed {} }
   shown = @shown_cases()
-  answer.record(edit @answers, statements)
+  answer.record(edit @answers, statements, replied_on)
   settle(edit @jobs, edit @form, shown, @answers, @waiting_limit_seconds, now)
   @settled_at = now
 }

@@ -5,7 +5,7 @@ import server/http { SignedIn }
 import server/private_rows { Private }
 import server/saved_state { Tx }
 import ./access
-import ./answer { Statement }
+import ./answer { RepliedOn, Statement }
 import ./case_file { CaseFile }
 import ./state { file_in, State }
 
@@ -24,7 +24,10 @@ pub fn add_claim(edit state: State, tx: Tx, caller: SignedIn<Text>, id: Str, tak
     and not file_in(row).is_closed
     and state.is_in_step(caller.id, file_in(row))
 
-  file.reply(access.profile(state, caller), file.opened_at) catch _ { panic("a new claim is open") }
+  file.reply(access.profile(state, caller), :another_claim, file.opened_at) catch _ {
+    panic("a new claim is open")
+  }
+
   state.claims.insert(id, Private(caller.id, file))
 }
 
@@ -42,12 +45,18 @@ pub fn add_statements(
   // The claim gets every statement, and its customer's other open claims get the shared ones. No
   // other claim changes.
   claim if succeeds {
-    has_received(state, old state, id, statements)
+    has_received(state, old state, id, statements, :this_claim)
       and is_open_claim_of(old state, id, caller.id)
       and every other: Text {
         other == id
           or if is_open_claim_of(old state, other, caller.id) {
-            has_received(state, old state, other, shared_among(old state, statements))
+            has_received(
+              state,
+              old state,
+              other,
+              shared_among(old state, statements),
+              :another_claim,
+            )
           } else {
             identical(state.claims.row(other), (old state).claims.row(other))
           }
@@ -67,7 +76,7 @@ pub fn add_statements(
   claim if succeeds and (old state).shares_answers() { state.shares_answers() }
 
   shared_ones = shared_among(state, statements)
-  add_to_claim(edit state, caller, id, statements, tx.now)
+  add_to_claim(edit state, caller, id, statements, :this_claim, tx.now)
   if shared_ones.is_empty() { return }
   add_to_others(edit state, caller, id, shared_ones, tx.now)
   remember(edit state, caller, shared_ones)
@@ -82,11 +91,12 @@ spec fn has_received(
   before: State,
   id: Str,
   statements: Map<Text, Statement>,
+  replied_on: RepliedOn,
 ) -> Bool {
   before.claims.row(id) is some(earlier)
     and after.claims.row(id) is some(later)
     and later.owner == earlier.owner
-    and file_in(later).has_received(statements, file_in(earlier))
+    and file_in(later).has_received(statements, replied_on, file_in(earlier))
 }
 
 // Whether the claim has no newly confirmed answer, and has lost no reason except to a correction.
@@ -138,7 +148,7 @@ fn add_to_others(
   claim if succeeds {
     every other: Text {
       if other != id and is_open_claim_of(old state, other, caller.id) {
-        has_received(state, old state, other, statements)
+        has_received(state, old state, other, statements, :another_claim)
       } else {
         identical(state.claims.row(other), (old state).claims.row(other))
       }
@@ -150,13 +160,15 @@ fn add_to_others(
   for at, other in ids {
     invariant every key: Text {
       if key != id and ids[..at].has(key) {
-        has_received(state, old state, key, statements)
+        has_received(state, old state, key, statements, :another_claim)
       } else {
         identical(state.claims.row(key), (old state).claims.row(key))
       }
     }
 
-    if other != id { add_to_claim(edit state, caller, other, statements, now) }
+    if other != id {
+      add_to_claim(edit state, caller, other, statements, :another_claim, now)
+    }
   }
 }
 
@@ -186,16 +198,21 @@ fn add_to_claim(
   caller: SignedIn<Text>,
   id: Str,
   statements: Map<Text, Statement>,
+  replied_on: RepliedOn,
   now: Moment,
 ) {
   claim identical(state, State { ..old state, claims: state.claims })
     and state.claims.differs_only_at((old state).claims, id)
   claim if succeeds {
-    is_open_claim_of(old state, id, caller.id) and has_received(state, old state, id, statements)
+    is_open_claim_of(old state, id, caller.id)
+      and has_received(state, old state, id, statements, replied_on)
   }
 
   var file = access.as_customer(state, caller, id)
-  file.reply(statements, now) catch _ { fail error.conflict("the claim is closed", code: "closed") }
+  file.reply(statements, replied_on, now) catch _ {
+    fail error.conflict("the claim is closed", code: "closed")
+  }
+
   if file.answers.any((_, answer) => answer.version > max_version) {
     fail error.conflict("an answer has been changed too often", code: "too_many_corrections")
   }

@@ -117,14 +117,14 @@ test "between rounds, a form asks for no more than it last did, or than it did w
       :answer(fact, is_yes, expires) => {
         expires_at = if expires { some(now + 30m) } else { none }
         statement = Statement { value: choice(is_yes), expires_at }
-        file.reply(Map.of_pairs([("{fact.name}", statement)]), now)
+        file.reply(Map.of_pairs([("{fact.name}", statement)]), :this_claim, now)
         given_since[fact.name] = choice(is_yes)
       }
       :send_back(specialty, asks) =>
         park(edit file, specialty.name, asks, none, now, sends_back: true)
       :cannot_answer(fact) => {
         statement = Statement { value: none, note: "no", expires_at: none }
-        file.reply(Map.of_pairs([("{fact.name}", statement)]), now)
+        file.reply(Map.of_pairs([("{fact.name}", statement)]), :this_claim, now)
         given_since[fact.name] = "neither"
       }
       :wait_an_hour => {

@@ -1261,6 +1261,9 @@ test "standing by a shared answer confirms it only where it was sent back" with 
   with_account_sent_back((office, other) => {
     shown = send_answers(office.ann, other, `{"account":"123"}`)
     expect standing(shown, "account") == `1 true {} false` and shown.text_at("jobs.a") == "finished"
+    expect office.told() == `1: account {"a":"Too short."}`
+
+    _ = send_answers(office.ann, office.id, `{"account":"123"}`)
     expect standing(office.shown(), "account") == `1 true {} true` and office.told() == "1: none"
     expect is_conflict(office.send_back("a", "account", "Still short."), "confirmed")
     expect park(office.sam, "b", other, listing([sent_back("account", "Short.")])).status() == 200
@@ -1716,6 +1719,24 @@ test "a shared answer that's sent back on two claims is stood by on each in turn
   })
 }
 
+test "a repeat on another claim renews an answer that's sent back, even once it has expired"
+    with scenarios {
+  with_claim_of("flood", first => {
+    Office { mia, ann, id, .. } = first
+    _ = mia.put("/facts/bank", `{"prompt":"Which?","is_shared":true,"valid_for_seconds":3600}`)
+    second = first.at_new_claim()
+    _ = send_answers(ann, id, `{"bank":"GB00"}`)
+    _ = first.send_back("a", "bank", "No such account.")
+    wait(2h)
+
+    renewed = send_answers(ann, second.id, `{"bank":"GB00"}`)
+    expect standing(renewed, "bank") == `1 true {} false`
+    expect standing(first.shown(), "bank") == `1 false {"a":"No such account."} false`
+    expect first.shown().text_at("answers.bank.expires_at")
+      == renewed.text_at("answers.bank.expires_at")
+  })
+}
+
 fn compare_with_model(actions: [Action]) {
   with_server(() => {
     mia = log_in("mia")
@@ -1822,6 +1843,24 @@ test "the model agrees when an answer is sent back after a form has gone out" (
       + [:send_back(1, :has_receipt, again)]
       + between
       + [saying(sent.first, replied), :send_back(2, :is_damp, again)]
+      + after
+  )
+}
+
+test "the model agrees when a shared answer that's sent back is given again on another claim" (
+  is_expiring: Bool,
+  said: Bool?,
+  follow_up: Link?,
+  between: FewActions,
+  after: FewActions,
+) with scenarios {
+  set_time_limit(5m)
+  topic: Topic = if is_expiring { :is_insured } else { :owns_home }
+  again = Links { first: topic, second: follow_up }
+  compare_with_model(
+    [saying(topic, said), :send_back(0, :has_receipt, again), :long_wait, :open(is_bo: false)]
+      + between
+      + [saying(topic, said), :next_claim]
       + after
   )
 }

@@ -94,11 +94,22 @@ fn Model.replies_to(self, flood: Int, objection: Objection) -> List<Given> {
   @said_between(flood, objection.topic, objection.after, @floods[flood].closed_after)
 }
 
-// Each job's latest reason, among those that the customer hasn't replied to.
+fn Model.is_repeat(self, flood: Int, objection: Objection, given: Given) -> Bool {
+  earlier = @said_between(flood, objection.topic, 0, objection.after)
+  given.is_yes == earlier[earlier.size - 1].is_yes
+}
+
+// The first reply that corrected the answer, or that was made on the objection's own claim.
+fn Model.settling_reply(self, flood: Int, objection: Objection) -> Int? {
+  @replies_to(flood, objection)
+    .first_where(given => given.flood == flood or not @is_repeat(flood, objection, given))?.reply
+}
+
+// Each job's latest reason, among those that the customer hasn't settled.
 pub fn Model.reasons(self, flood: Int, topic: Topic) -> Map<Int, Text> {
   var reasons = Map<Int, Text>()
   for objection in @floods[flood].objections {
-    if objection.topic == topic and @replies_to(flood, objection).is_empty() {
+    if objection.topic == topic and @settling_reply(flood, objection) is none {
       reasons[objection.job] = objection.reason
     }
   }
@@ -106,13 +117,13 @@ pub fn Model.reasons(self, flood: Int, topic: Topic) -> Map<Int, Text> {
   reasons
 }
 
-// Whether the customer has replied to an objection, and has only ever repeated what it was about.
+// Whether the customer has replied to an objection on its own claim, and has only ever repeated
+// what it was about.
 pub fn Model.is_confirmed(self, flood: Int, topic: Topic) -> Bool {
   @floods[flood].objections.filter(objection => objection.topic == topic).any(objection => {
-    earlier = @said_between(flood, topic, 0, objection.after)
     replies = @replies_to(flood, objection)
-    not replies.is_empty()
-      and replies.all(given => given.is_yes == earlier[earlier.size - 1].is_yes)
+    replies.any(given => given.flood == flood)
+      and replies.all(given => @is_repeat(flood, objection, given))
   })
 }
 
@@ -177,8 +188,19 @@ fn meets_need(form: [Need], need: Need, answers: [Condition]) -> Bool {
   )
 }
 
+// Whether it only repeated, on another claim, an answer that was sent back on this one.
+fn Model.left_sent_back(self, flood: Int, given: Given) -> Bool {
+  @floods[flood].objections.any(
+    objection => objection.topic == given.topic
+      and objection.after <= given.reply
+      and given.reply < (@settling_reply(flood, objection) else @history.size)
+  )
+}
+
 fn Model.answers_since_sent(self, flood: Int) -> List<Condition> {
-  since = @history[@floods[flood].sent_after..].filter(given => @concerns(given, flood))
+  since = @history[@floods[flood].sent_after..].filter(
+    given => @concerns(given, flood) and not @left_sent_back(flood, given)
+  )
   Topic.all.filter_map(
     topic => (try since.last_where(given => given.topic == topic)).is_yes.map(
       is_yes => (topic, is_yes)

@@ -71,7 +71,7 @@ fn answer_for_ann(edit state: State) {
   var file = new_file()
   statements: Map<Text, Statement> =
     Map.of_pairs([("receipt", Statement { value: "r-1", expires_at: none })])
-  file.reply(statements, Moment.epoch()) catch _ { panic("a new claim is open") }
+  file.reply(statements, :this_claim, Moment.epoch()) catch _ { panic("a new claim is open") }
   state.save("c1", file)
 }
 
