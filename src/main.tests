@@ -1737,6 +1737,62 @@ test "a repeat on another claim renews an answer that's sent back, even once it 
   })
 }
 
+fn Office.close(self, query: Str = "") -> Reply {
+  @mia.post("/manage/claims/{@id}/close{query}", "")
+}
+
+const anyway = "?despite_sent_back=true"
+const forged = `1 false {"a":"Forged."} false`
+
+// Leaves Ann's claim complete, with her receipt still sent back. `used_by_b` is JSON.
+fn Office.finish_despite_forgery(self, used_by_b: Str) {
+  _ = send_answers(@ann, @id, `{"receipt":"1041","rents":"yes"}`)
+  _ = finish(@sam, "b", @id, used_by_b)
+  _ = park(@sam, "a", @id, listing([sent_back("receipt", "Forged.")], used: `{"rents":1}`))
+  for query in ["", anyway] { expect is_conflict(@close(query), "unfinished") }
+
+  _ = send_answers(@ann, @id, `{"rents":"no"}`)
+  expect finish(@sam, "a", @id, `{"rents":2}`).status() == 200
+}
+
+test "a claim with an answer that's still sent back is closed only if the manager says so"
+    with scenarios {
+  with_claim_of("flood", office => {
+    office.finish_despite_forgery(each(`{"receipt":1}`, `{}`))
+    before = office.managed()
+    for query in ["", "?despite_sent_back=false"] {
+      expect is_conflict(office.close(query), "sent_back")
+    }
+
+    expect office.managed().body == before.body and before.text_at("progress") == "complete"
+
+    expect office.close(anyway).text_at("progress") == "closed"
+    expect standing(office.shown(), "receipt") == forged
+    expect office.close().status() == 200
+  })
+}
+
+test "a claim can be closed once she has stood by the answer, or corrected it" with scenarios {
+  with_claim_of("flood", office => {
+    (receipt, used) = each(("1041", `{"receipt":1}`), ("1047", `{}`))
+    office.finish_despite_forgery(used)
+    expect is_conflict(office.close(), "sent_back")
+
+    _ = send_answers(office.ann, office.id, json.object().put("receipt", receipt).finish())
+    expect office.close().text_at("progress") == "closed"
+  })
+}
+
+test "an answer that's sent back stops a claim from closing even once it has expired"
+    with scenarios {
+  with_claim_of("flood", office => {
+    _ = office.mia.put("/facts/receipt", `{"prompt":"Which?","valid_for_seconds":3600}`)
+    office.finish_despite_forgery(`{}`)
+    wait(2h)
+    expect is_conflict(office.close(), "sent_back")
+  })
+}
+
 fn compare_with_model(actions: [Action]) {
   with_server(() => {
     mia = log_in("mia")
