@@ -617,6 +617,11 @@ pub fn CaseFile.close(edit self) {
   claim succeeds == every _, job in old @jobs { job.status is :finished }
   claim @is_closed == succeeds
 
+  // No claim is closed over an objection. No other method closes one.
+  claim if @is_closed and not old @is_closed {
+    every fact, _ in @answers { answer.reasons(@answers, fact).is_empty() }
+  }
+
   if not are_all_finished(@jobs) { fail Unfinished {} }
   @is_closed = true
 }
