@@ -26,6 +26,7 @@
 14. A search never lists a claim that lacks the text.
 15. Searching changes nothing.
 16. I stand by an answer only on a claim that shows me why it was sent back.
+17. No claim is closed with an answer still sent back, unless the manager says so.
 
 ## Other rules
 - A job is "available" while it's ready, whether or not a specialist holds it. A claim has one job for
@@ -81,6 +82,8 @@
 - A job that's parked with nothing to wait for goes straight back to the queue.
 - A condition names a choice of an earlier question in the same list, and inherits that question's
   conditions. If the fact is there twice, the nearer one counts.
+- `despite_sent_back` may also be `false`, or another usual word for either, such as `1` or `no`. Any
+  other value gets 400.
 - A hold lasts an hour, and after that until someone else takes the job. Taking it again renews it.
 - While a holder lacks the job's specialty, the hold is as if its hour were up. If they're given the
   specialty back before anyone takes the job, the rest of the hour counts again.

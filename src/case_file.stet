@@ -13,7 +13,7 @@ import ./question { Conditions, covers, includes, is_implied, is_self_contained,
 pub type Jobs = Map<Text, Job>
 
 pub data Closed {}
-pub data Unfinished {}
+pub type CannotClose = unfinished | sent_back
 
 pub type CaseFile {
   pub readonly kind: Text,
@@ -613,16 +613,26 @@ pub fn CaseFile.catch_up(edit self, now: Moment) {
 }
 
 // Makes the claim's answers and findings final.
-pub fn CaseFile.close(edit self) {
-  claim succeeds == every _, job in old @jobs { job.status is :finished }
-  claim @is_closed == succeeds
+pub fn CaseFile.close(edit self, despite_sent_back: Bool) {
+  claim (fails CannotClose.unfinished) == any _, job in old @jobs { job.status is not :finished }
+  claim if fails CannotClose.sent_back {
+    not despite_sent_back and any _, given in @answers { given.standing is :sent_back(_, _) }
+  }
 
-  // No claim is closed over an objection. No other method closes one.
-  claim if @is_closed and not old @is_closed {
+  claim @is_closed == succeeds
+  claim identical(self, CaseFile { ..old self, is_closed: @is_closed })
+
+  // No claim is closed over an objection unless the manager says so. No other method closes one.
+  claim if @is_closed and not old @is_closed and not despite_sent_back {
     every fact, _ in @answers { answer.reasons(@answers, fact).is_empty() }
   }
 
-  if not are_all_finished(@jobs) { fail Unfinished {} }
+  if @is_closed { return }
+  if not are_all_finished(@jobs) { fail CannotClose.unfinished }
+  if not despite_sent_back and @answers.any((_, given) => given.standing is :sent_back(_, _)) {
+    fail CannotClose.sent_back
+  }
+
   @is_closed = true
 }
 

@@ -24,7 +24,7 @@ pub type Action =
   | pat_takes(JobNumber)
   | pat_loses(JobNumber)
   | pat_regains_all
-  | finish_all_and_close(Topic)
+  | finish_all_and_close(Topic, despite_sent_back: Bool)
   | open(is_bo: Bool)
   | next_claim
   | short_wait
@@ -84,10 +84,9 @@ pub fn Comparison.step(edit self, action: Action) {
     :pat_takes(job) => _ = @take_job(copy @people.pat, job)
     :pat_loses(job) => @appoint_pat(@model.lacking + [("pat", job)])
     :pat_regains_all => @appoint_pat([])
-    :finish_all_and_close(topic) => {
+    :finish_all_and_close(topic, despite_sent_back) => {
       for job in 0..3 { @examine(job, topic, []) }
-      status = @people.mia.post("/manage/claims/{@ids[@in_hand]}/close", "").status()
-      expect status == if @model.close(@in_hand) { 200 } else { 409 }
+      @close(despite_sent_back)
     }
     :open(is_bo) => @open(copy if is_bo { @people.bo } else { @people.ann })
     :next_claim => @in_hand = (@in_hand + 1) % @ids.size
@@ -111,6 +110,16 @@ fn Comparison.open(edit self, customer: TestClient) {
   body = json.object().put("kind", "flood").put("description", description).finish()
   @ids.push(customer.post("/claims", body).text_at("id"))
   @model.floods.push(Flood { customer: customer.name, description })
+}
+
+fn Comparison.close(edit self, despite_sent_back: Bool) {
+  query = if despite_sent_back { "?despite_sent_back=true" } else { "" }
+  reply = @people.mia.post("/manage/claims/{@ids[@in_hand]}/close{query}", "")
+  if @model.close(@in_hand, despite_sent_back) is some(code) {
+    expect reply.status() == 409 and reply.text_at("error") == code
+  } else {
+    expect reply.status() == 200
+  }
 }
 
 fn Comparison.appoint_pat(edit self, take lacking: List<(Text, Int)>) {

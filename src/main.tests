@@ -1793,6 +1793,41 @@ test "an answer that's sent back stops a claim from closing even once it has exp
   })
 }
 
+test "closing despite an answer that's sent back lifts no other refusal" with scenarios {
+  with_claim_of("flood", office => {
+    Office { mia, sam, ann, id } = office
+    office.finish_despite_forgery(`{}`)
+    for member in [sam, ann] {
+      expect member.post("/manage/claims/{id}/close{anyway}", "").status() == 403
+    }
+
+    hers = Office { mia: add_max(), sam, ann: mia, id: open_claim(mia) }
+    hers.finish_despite_forgery(`{}`)
+    for query in ["", anyway] {
+      expect mia.post("/manage/claims/{hers.id}/close{query}", "").status() == 403
+    }
+
+    expect mia.post("/manage/claims/nothing/close{anyway}", "").status() == 404
+    expect office.close("?despite_sent_back=maybe").status() == 400
+    expect office.shown().text_at("progress") == "complete"
+  })
+}
+
+test "when closing races with her reply, the claim is closed only if she has stood by the answer"
+    with scenarios {
+  with_claim_of("flood", office => {
+    office.finish_despite_forgery(`{}`)
+    replies = simulate(only: [], () => tasks.map_index(2, i => match i {
+      0 => office.close()
+      else => send_answers(office.ann, office.id, `{"receipt":"1041"}`)
+    }))
+
+    expect standing(office.shown(), "receipt") == `1 true {} true`
+    expect office.shown().text_at("progress")
+      == if is_conflict(replies[0], "sent_back") { "complete" } else { "closed" }
+  })
+}
+
 fn compare_with_model(actions: [Action]) {
   with_server(() => {
     mia = log_in("mia")
@@ -1917,6 +1952,23 @@ test "the model agrees when a shared answer that's sent back is given again on a
     [saying(topic, said), :send_back(0, :has_receipt, again), :long_wait, :open(is_bo: false)]
       + between
       + [saying(topic, said), :next_claim]
+      + after
+  )
+}
+
+test "the model agrees when a claim is closed after the job that sent an answer back has moved on" (
+  topic: Topic,
+  despite_sent_back: Bool,
+  between: FewActions,
+  after: FewActions,
+) with scenarios {
+  set_time_limit(5m)
+  other: Topic = if topic is :has_receipt { :is_damp } else { :has_receipt }
+  compare_with_model(
+    [:answer_two(topic, true, other, true), :send_back(0, other, Links { first: topic })]
+      + [:answer(other, false)]
+      + between
+      + [:finish_all_and_close(other, despite_sent_back)]
       + after
   )
 }

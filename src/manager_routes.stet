@@ -4,7 +4,7 @@ import server/http { Request, Response, Staff }
 import server/saved_state { Tx }
 import server/verbs { Verbs }
 import ./access
-import ./case_file { CaseFile }
+import ./case_file { CannotClose, CaseFile }
 import ./search { Phrase }
 import ./state { database, State }
 import ./views { Page, Paging, Summary }
@@ -76,23 +76,35 @@ fn show(caller: Staff<Text>, request: Request, id: Str) -> views.ForManager {
   })
 }
 
-fn close(caller: Staff<Text>, request: Request, id: Str) -> Response {
+data Closing is http.Query { despite_sent_back: Bool = false }
+
+fn close(caller: Staff<Text>, request: Request, id: Str, closing: Closing) -> Response {
   database.write(
     request,
     caller,
-    (state, tx) => http.json_of(200, close_claim(edit state, tx, caller, id)),
+    (state, tx) => http.json_of(200, close_claim(edit state, tx, caller, id, closing)),
   )
 }
 
-fn close_claim(edit state: State, tx: Tx, caller: Staff<Text>, id: Str) -> Summary {
+fn close_claim(
+  edit state: State,
+  tx: Tx,
+  caller: Staff<Text>,
+  id: Str,
+  closing: Closing,
+) -> Summary {
   require caller.id == tx.user_id
 
   stored = error.found(state.claims.get(id))
   var file: CaseFile = access.as_manager(caller, stored)
-  file.close() catch _ {
-    fail error.conflict("the claim has unfinished jobs", code: "unfinished")
-  }
-
+  file.close(closing.despite_sent_back) catch refusal { fail explain(refusal) }
   state.save(id, file)
   views.summary(id, file)
+}
+
+fn explain(refusal: CannotClose) -> error.Error {
+  match refusal {
+    :unfinished => error.conflict("the claim has unfinished jobs", code: "unfinished")
+    :sent_back => error.conflict("an answer is still sent back", code: "sent_back")
+  }
 }

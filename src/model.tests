@@ -324,10 +324,16 @@ pub fn Model.examine(
   @update(flood)
 }
 
-// Returns false if it's refused.
-pub fn Model.close(edit self, flood: Int) -> Bool {
-  if @progress(flood) == "complete" { @floods[flood].closed_after = @history.size }
-  @progress(flood) == "closed"
+// Returns the error's code if it's refused.
+pub fn Model.close(edit self, flood: Int, despite_sent_back: Bool) -> Text? {
+  if @progress(flood) == "closed" { return none }
+  if @progress(flood) != "complete" { return "unfinished" }
+  if not despite_sent_back and Topic.all.any(topic => not @reasons(flood, topic).is_empty()) {
+    return "sent_back"
+  }
+
+  @floods[flood].closed_after = @history.size
+  none
 }
 
 // Two replies in the same minute still expire one after the other.

@@ -88,7 +88,7 @@ fn closed_file() -> CaseFile {
     Report { specialist: "sam", used: Map(), outcome: :finish("Dry.") },
     Moment.epoch(),
   )
-  file.close()
+  file.close(despite_sent_back: false)
   file
 }
 
