@@ -1828,6 +1828,22 @@ test "when closing races with her reply, the claim is closed only if she has sto
   })
 }
 
+test "only managers see the briefs in the catalog, and a specialist sees their own job's"
+    with scenarios {
+  with_claim_of("flood", (Office { mia, sam, ann, id }) => {
+    for member in [ann, sam] {
+      expect member.get("/kinds").json_at("kinds.flood")
+        == `{"jobs":[{"specialty":"a"},{"specialty":"b"}],"waiting_limit_seconds":86400}`
+    }
+
+    expect anonymous().get("/kinds").status() == 401
+    expect mia.get("/kinds").json_at("kinds.flood") == kind_with(["a", "b"])
+    expect sam.get("/queue/a").text_at("items.0.brief") == fraud_brief
+    expect take_job(sam, "a", id).text_at("job.brief") == fraud_brief
+    expect sam.get("/queue/a/{id}").text_at("job.brief") == fraud_brief
+  })
+}
+
 fn compare_with_model(actions: [Action]) {
   with_server(() => {
     mia = log_in("mia")
