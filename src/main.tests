@@ -2163,6 +2163,25 @@ test "a customer can't tell what a specialist found, even if they're a manager" 
   })
 }
 
+test "a customer, or a specialist in another trade, can't tell what a brief says" with scenarios {
+  set_time_limit(5m)
+  two_worlds.run(with_server, worlds => {
+    (mia, ann) = (log_in("mia"), sign_up("ann"))
+    set_up_catalog(mia)
+    (pat, _) = hire(mia, "pat", ["roofing"])
+    _ = worlds.secretly_either(
+      owner: mia,
+      outsiders: [ann, pat, anonymous()],
+      () => mia.put("/kinds/flood", kind_with(["fraud"])),
+      () => mia.put("/kinds/flood", kind_with(["fraud"], "Refer anything over 9,000.")),
+    )
+    id = open_claim(ann)
+    _ = send_answers(ann, id, `{"receipt":"r-1"}`)
+    for outsider in [ann, pat] { try_to_report(outsider, "fraud", id) }
+    worlds.also_get(["/claims/{id}", "/queue/fraud", "/queue/fraud/{id}", "/queue/roofing/{id}"])
+  })
+}
+
 // The next two tests find each route by themselves. If one of them can't make a request work, send
 // that route one here.
 fn set_up_customer(name: Str) -> Customer {
