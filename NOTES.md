@@ -27,6 +27,7 @@
 15. Searching changes nothing.
 16. I stand by an answer only on a claim that shows me why it was sent back.
 17. No claim is closed with an answer still sent back, unless the manager says so.
+18. Only managers, and specialists who may work on a job, can read its brief.
 
 ## Other rules
 - A job is "available" while it's ready, whether or not a specialist holds it. A claim has one job for

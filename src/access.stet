@@ -1,11 +1,19 @@
-// Who may see a claim. Handlers get a CaseFile only from these functions.
+// Who may see a claim or a brief. Handlers get a CaseFile only from these functions.
 import error
-import server/http { SignedIn, Staff }
+import server/http { MaybeStaff, SignedIn, Staff }
 import server/private_rows { Private }
 import ./case_file { CaseFile }
+import ./catalog { Kind }
 import ./search
 import ./state { file_in, Profile, State }
-import ./views { Summary }
+import ./views { KindView, Summary }
+
+// Anyone may join, and a brief can say how to get past a fraud check.
+pub fn kind_for(caller: MaybeStaff<Text>, kind: Kind) -> KindView {
+  claim every job in result.jobs { (job.brief is none) == (caller.staff is none) }
+
+  views.kind_view(kind, shows_briefs: caller.staff is not none)
+}
 
 // Someone else's claim gets 404, as if it didn't exist.
 pub fn as_customer(state: State, caller: SignedIn<Text>, id: Str) -> CaseFile {

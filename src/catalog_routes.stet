@@ -1,10 +1,12 @@
 // The routes by which managers keep the catalog and appoint specialists.
 import error
 import json { Json }
-import server/http { Request, Response, SignedIn, Staff }
+import server/http { MaybeStaff, Request, Response, SignedIn, Staff }
 import server/verbs { Verbs }
+import ./access
 import ./catalog { Fact, Kind, Name, Specialties }
 import ./state { database }
+import ./views { KindView }
 
 pub fn add_routes(edit router: http.Router<Text>) {
   router.read("GET /facts", list_facts)
@@ -36,10 +38,17 @@ fn put_fact(caller: Staff<Text>, request: Request, name: Name, fact: Fact) -> Re
   })
 }
 
-data KindList is Json { kinds: Map<Text, Kind> }
+data KindList is Json { kinds: Map<Text, KindView> }
 
-fn list_kinds(_: SignedIn<Text>, request: Request) -> KindList {
-  database.read(request, state => KindList { kinds: state.kinds.all().to_map() })
+fn list_kinds(caller: MaybeStaff<Text>, request: Request) -> KindList {
+  database.read(request, state => {
+    var kinds = Map<Text, KindView>()
+    for row in state.kinds.all() {
+      kinds[row.key()] = row.read(kind => access.kind_for(caller, kind))
+    }
+
+    KindList { kinds }
+  })
 }
 
 fn put_kind(caller: Staff<Text>, request: Request, name: Name, kind: Kind) -> Response {

@@ -5,7 +5,7 @@ import json { Json }
 import server/http
 import ./answer { Answer }
 import ./case_file { CaseFile, Progress }
-import ./catalog { Choices }
+import ./catalog { Choices, Kind, Seconds }
 import ./form { Round }
 import ./job { Hold, Job, Status, Used }
 import ./question { Conditions, includes, Question }
@@ -19,6 +19,21 @@ pub Paging is http.Query
 
 pub data Page<T> { items: List<T>, next: Text? }
 pub Page<T: Json> is Json { writes_null = true }
+
+// A `brief` that's none is left out of the reply.
+pub data PlannedJobView { specialty: Text, brief: Text? }
+pub data KindView { jobs: List<PlannedJobView>, waiting_limit_seconds: Seconds }
+pub KindView is Json
+
+pub fn kind_view(kind: Kind, shows_briefs: Bool) -> KindView {
+  KindView {
+    jobs: kind.jobs.map(job => PlannedJobView {
+      specialty: job.specialty,
+      brief: if shows_briefs { job.brief } else { none },
+    }),
+    waiting_limit_seconds: kind.waiting_limit_seconds,
+  }
+}
 
 pub data Summary { id: Text, kind: Text, opened_at: Moment, progress: Progress, rounds: Int }
 pub Summary is Json
