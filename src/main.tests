@@ -1844,6 +1844,55 @@ test "only managers see the briefs in the catalog, and a specialist sees their o
   })
 }
 
+// Each question is a fact, or one such as "contact if rents", which applies if that's "yes".
+fn Office.park_on(self, specialty: Str, questions: [Str], used: Str = `{}`) {
+  listed = questions.map(question => {
+    (fact, parents) = question.cut_text(" if ")
+    var only_if = Map<Text, Text>()
+    if parents is some(names) {
+      for name in names.split_text(" and ") { only_if[name] = "yes" }
+    }
+
+    json.object().put("fact", fact).put("only_if", only_if).finish()
+  })
+
+  expect park(@sam, specialty, @id, listing(listed, used)).status() == 200
+}
+
+// As `form_of`, once it's been checked that a manager sees the same.
+fn Office.order(self) -> Text {
+  expect @managed().json_at("form") == @shown().json_at("form")
+  form_of(@ann, @id)
+}
+
+test "a follow-up comes after every question that decides it" with scenarios {
+  with_claim_of("flood", office => {
+    office.park_on("a", ["rents", "contact if rents", "receipt"])
+    office.park_on("b", ["shares_wall", "contact if shares_wall"])
+    expect office.order() == "round 1: rents receipt shares_wall contact"
+  })
+}
+
+test "a question moves down the form when it becomes a follow-up, with no round" with scenarios {
+  with_claim_of("flood", office => {
+    _ = send_answers(office.ann, office.id, `{"receipt":"1041"}`)
+    office.park_on("a", ["contact"], used: `{"receipt":1}`)
+    office.park_on("b", ["rents", "contact if rents"])
+    expect office.order() == "round 1: contact rents"
+
+    _ = send_answers(office.ann, office.id, `{"receipt":"1047"}`)
+    expect office.order() == "round 1: rents contact"
+  })
+}
+
+test "of questions that name each other, the earliest that can apply comes first" with scenarios {
+  with_claim_of("flood", office => {
+    office.park_on("a", ["rents", "reported if rents", "repaired if reported"])
+    office.park_on("b", ["shares_wall", "repaired if shares_wall", "reported if repaired"])
+    expect office.order() == "round 1: rents shares_wall reported repaired"
+  })
+}
+
 fn compare_with_model(actions: [Action]) {
   with_server(() => {
     mia = log_in("mia")
