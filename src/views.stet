@@ -100,7 +100,9 @@ pub FormView is Json
 spec fn is_form_of(view: FormView?, file: CaseFile) -> Bool {
   (view is not none) == (file.progress() is :with_customer)
     and if view is some(form) {
-      form.round == file.form.rounds.size and are_questions_of(form.questions, file)
+      form.round == file.form.rounds.size
+        and are_questions_of(form.questions, file)
+        and are_in_order(form.questions)
     } else {
       are_questions_of([], file)
     }
@@ -140,6 +142,36 @@ spec fn is_asked_rightly(question: FormQuestion, file: CaseFile) -> Bool {
       file.asks(question.fact, filled)
         == (question.only_if.is_empty() or any case in question.only_if { includes(filled, case) })
     }
+}
+
+// Whether the customer can work down the form. A question comes before one that it names only if
+// every question from there down names one of those, and it then has a case that names none of
+// them, if any of them has.
+spec fn are_in_order(questions: [FormQuestion]) -> Bool {
+  every at in 0..questions.size {
+    every later in questions[at..] { may_precede(questions[at], later, questions[..at]) }
+  }
+}
+
+spec fn may_precede(question: FormQuestion, later: FormQuestion, above: [FormQuestion]) -> Bool {
+  (if is_decided_by(later, above) { is_decided_by(question, above) })
+    and if may_follow(later, above) { may_follow(question, above) }
+}
+
+// Whether the answers above it say if it applies.
+spec fn is_decided_by(question: FormQuestion, above: [FormQuestion]) -> Bool {
+  every case in question.only_if { is_about(case, above) }
+}
+
+// Whether the answers above it can be enough to make it apply.
+spec fn may_follow(question: FormQuestion, above: [FormQuestion]) -> Bool {
+  question.only_if.is_empty() or any case in question.only_if { is_about(case, above) }
+}
+
+spec fn is_about(case: Conditions, questions: [FormQuestion]) -> Bool {
+  every parent, _ in case {
+    any question in questions { question.fact == parent }
+  }
 }
 
 fn form_question(state: State, file: CaseFile, name: Str) -> FormQuestion? {
