@@ -80,6 +80,9 @@
 - A form that was stored before its cases were recorded counts as sent just as it was shown then.
 - A sent question leaves the form if the only jobs that still need it make it hang on a question that
   hasn't been sent. It then waits like a new one, and comes back only in a round.
+- The "earliest" question on a form is the one that began to wait first, and then goes by the order of the
+  jobs and of their lists. One that leaves the form and begins a new wait goes to the end. A question that
+  names itself is placed like those that name each other.
 - A job that's parked with nothing to wait for goes straight back to the queue.
 - A condition names a choice of an earlier question in the same list, and inherits that question's
   conditions. If the fact is there twice, the nearer one counts.

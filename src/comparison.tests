@@ -278,15 +278,12 @@ fn Comparison.compare_claim(self, flood: Int) {
 
   expect shown.form?.round == if expected.form.is_empty() { none } else { some(expected.rounds) }
   questions = shown.form?.questions else []
-  by_topic = expected.form.group_by(need => need.topic)
-  expect questions.size == by_topic.size
-  for topic, needs in by_topic {
-    question =
-      questions.first_where(each => each.fact == topic.name) else panic("{topic} isn't asked")
-    cases = needs.map(need => as_choices(need.case))
-    var only_if = in_order(cases)
+  listed = expected.listed()
+  expect questions.map(question => copy question.fact) == listed.map(topic => "{topic.name}")
+  for at, topic in listed {
+    question = questions[at]
+    var only_if = in_order(expected.only_if(topic).map(case => as_choices(case)))
     only_if.dedup()
-    if cases.any(case => case.is_empty()) { only_if.clear() }
     expect question.prompt == "{topic.name}?" and question.sent_back == @reasons(flood, topic)
     expect in_order(question.only_if) == only_if
   }

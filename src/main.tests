@@ -2038,6 +2038,24 @@ test "the model agrees when a claim is closed after the job that sent an answer 
   )
 }
 
+test "the model agrees when two jobs have the same follow-ups, in either order" (
+  first: Topic,
+  second: Topic,
+  one: Link,
+  other: Link,
+  actions: FewActions,
+) with scenarios {
+  set_time_limit(5m)
+  opening: List<Action> = [
+    :park_all(
+      :has_receipt,
+      Links { first, second: one, third: other },
+      Links { first: second, second: other, third: one },
+    ),
+  ]
+  compare_with_model(opening + actions)
+}
+
 fn saying(topic: Topic, said: Bool?) -> Action {
   if said is some(is_yes) { :answer(topic, is_yes) } else { :cannot_answer(topic) }
 }

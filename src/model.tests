@@ -37,6 +37,7 @@ pub data Flood {
   description: Text,
   jobs: List<Work> = List.filled(3, Work {}),
   waiting: List<(Topic, Int)> = [],
+  arrived: List<Topic> = [],  // what's on the form or waiting, in the order that it came
   form: List<Need> = [],
   form_as_sent: List<Need> = [],
   sent_after: Int = 0,  // how long the history was then
@@ -155,29 +156,24 @@ pub fn are_possible(asks: [Ask]) -> Bool {
     .all(all => all.all(((topic, is_yes)) => not all.has((topic, not is_yes))))
 }
 
-// For each of the job's questions about this topic that the customer still has to answer, the
-// conditions that aren't yet known to hold.
-fn Model.needs(self, flood: Int, job: Work, topic: Topic) -> List<List<Condition>> {
-  var cases = List<List<Condition>>()
-  if job.status != "parked" or @is_valid(flood, topic) { return cases }
+// Each of the job's questions that the customer still has to answer, with the conditions that
+// aren't yet known to hold.
+fn Model.needs(self, flood: Int, job: Work) -> List<Need> {
+  var needs = List<Need>()
+  if job.status != "parked" { return needs }
   for at, ask in job.asks {
     all = conditions_of(job.asks, at)
     is_irrelevant =
       all.any(((other, is_yes)) => @is_valid(flood, other) and @known(flood, other) != is_yes)
-    if ask.topic == topic and not is_irrelevant {
-      cases.push(all.filter(((other, _)) => not @is_valid(flood, other)))
+    if not @is_valid(flood, ask.topic) and not is_irrelevant {
+      needs.push(Need {
+        topic: ask.topic,
+        case: all.filter(((other, _)) => not @is_valid(flood, other)),
+      })
     }
   }
 
-  cases
-}
-
-fn Model.all_needs(self, flood: Int) -> List<Need> {
-  Topic.all.flat_map(
-    topic => @floods[flood].jobs
-      .flat_map(job => @needs(flood, job, topic))
-      .map(case => Need { topic, case })
-  )
+  needs
 }
 
 // Whether a customer to whom this need applies, and who has given these answers, would be asked.
@@ -214,12 +210,12 @@ pub fn Model.due_at(self, flood: Int) -> Int? {
 
 fn Model.update(edit self, flood: Int) {
   for at, job in copy @floods[flood].jobs {
-    if job.status == "parked" and Topic.all.all(topic => @needs(flood, job, topic).is_empty()) {
+    if job.status == "parked" and @needs(flood, job).is_empty() {
       @floods[flood].jobs[at].status = "ready"
     }
   }
 
-  needs = @all_needs(flood)
+  needs = @floods[flood].jobs.flat_map(job => @needs(flood, job))
   known = Topic.all.filter_map(topic => @known(flood, topic).map(is_yes => (topic, is_yes)))
   filled_in = @answers_since_sent(flood)
   edit it = @floods[flood]
@@ -237,6 +233,11 @@ fn Model.update(edit self, flood: Int) {
 
   unmet = needs.filter(need => not meets_need(it.form, need, known)).map(need => need.topic)
   it.waiting.retain(((topic, _)) => unmet.has(topic))
+  it.arrived.retain(
+    topic => it.form.any(need => need.topic == topic)
+      or it.waiting.any(((other, _)) => other == topic)
+  )
+  for need in needs { it.arrived.push_unique(need.topic) }
   for topic in unmet {
     if not it.waiting.any(((other, _)) => other == topic) { it.waiting.push((topic, @now)) }
   }
@@ -249,6 +250,32 @@ fn Model.update(edit self, flood: Int) {
     it.waiting = []
     it.rounds += 1
   }
+}
+
+// The cases that the form gives for a topic, which are none if it always applies.
+pub fn Flood.only_if(self, topic: Topic) -> List<List<Condition>> {
+  cases = @form.filter(need => need.topic == topic).map(need => copy need.case)
+  if cases.any(case => case.is_empty()) { [] } else { cases }
+}
+
+fn names_any(case: [Condition], topics: [Topic]) -> Bool {
+  case.any(((topic, _)) => topics.has(topic))
+}
+
+// The form's questions, from the top.
+pub fn Flood.listed(self) -> List<Topic> {
+  var remaining = @arrived.filter(topic => @form.any(need => need.topic == topic))
+  var listed = List<Topic>()
+  while not remaining.is_empty() {
+    free = remaining.filter(topic => not @only_if(topic).any(case => names_any(case, remaining)))
+    partly_free =
+      remaining.filter(topic => not @only_if(topic).all(case => names_any(case, remaining)))
+    next = (free + partly_free + remaining)[0]
+    listed.push(next)
+    remaining.retain(topic => topic != next)
+  }
+
+  listed
 }
 
 pub fn Model.progress(self, flood: Int) -> Text {

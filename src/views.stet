@@ -186,6 +186,46 @@ fn form_question(state: State, file: CaseFile, name: Str) -> FormQuestion? {
   FormQuestion { fact: name, prompt: fact.prompt, choices: fact.choices, only_if, sent_back }
 }
 
+// Puts each follow-up after the questions that decide it, and otherwise keeps their order.
+fn in_order(questions: [FormQuestion]) -> List<FormQuestion> {
+  claim is_permutation(result, questions) and are_in_order(result)
+
+  var remaining = copy questions, placed = List<FormQuestion>(), facts = Set<Text>()
+  while not remaining.is_empty() {
+    invariant is_permutation(placed + remaining, questions)
+    invariant every fact: Text {
+      facts.has(fact) == any question in placed { question.fact == fact }
+    }
+
+    invariant are_in_order(placed)
+    invariant every at in 0..placed.size {
+      every later in remaining { may_precede(placed[at], later, placed[..at]) }
+    }
+
+    pick = next_to_place(remaining, facts)
+    prove every case: Conditions { names_only(case, facts) == is_about(case, placed) }
+    prove every later in remaining { may_precede(remaining[pick], later, placed) }
+    next = remaining.remove(pick)
+    facts.add(next.fact)
+    placed.push(next)
+  }
+
+  placed
+}
+
+// Where questions name each other, one has to come before a question that it names.
+fn next_to_place(remaining: [FormQuestion], placed: Set<Text>) -> Int {
+  remaining.find_where(question => question.only_if.all(case => names_only(case, placed)))
+    else remaining.find_where(question => question.only_if.any(case => names_only(case, placed)))
+    else 0
+}
+
+fn names_only(case: Conditions, facts: Set<Text>) -> Bool {
+  claim result == every parent, _ in case { facts.has(parent) }
+
+  case.all((parent, _) => facts.has(parent))
+}
+
 // Returns the questions that have been sent and are still open, or none if there aren't any.
 fn form_view(state: State, file: CaseFile) -> FormView? {
   claim is_form_of(result, file)
@@ -206,7 +246,8 @@ fn form_view(state: State, file: CaseFile) -> FormView? {
   }
 
   prove questions.is_empty() or file.shows(questions[0].fact)
-  if questions.is_empty() { none } else { FormView { round: file.form.rounds.size, questions } }
+  if questions.is_empty() { return none }
+  FormView { round: file.form.rounds.size, questions: in_order(questions) }
 }
 
 // A customer sees how far each job has come, but not what its specialist wrote.
