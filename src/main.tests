@@ -1893,6 +1893,49 @@ test "of questions that name each other, the earliest that can apply comes first
   })
 }
 
+// Round 1 has asked for `reported` and `repaired` if Ann rents. Without job a, which used her
+// receipt, each is needed in that case only if the other is "yes". Job d is ready.
+fn with_crossed_follow_ups(scene: fn(Office)) {
+  with_claim_of("storm", office => {
+    Office { ann, id, .. } = office
+    _ = send_answers(ann, id, `{"receipt":"1041"}`)
+    office.park_on("a", ["rents", "reported if rents", "repaired if rents"], used: `{"receipt":1}`)
+    for specialty in ["b", "c", "d"] { office.park_on(specialty, ["contact"]) }
+    _ = send_answers(ann, id, `{"contact":"555"}`)
+    office.park_on("b", ["rents", "reported", "repaired if rents and reported"])
+    office.park_on("c", ["rents", "repaired", "reported if rents and repaired"])
+    scene(office)
+  })
+}
+
+test "questions that can apply only through each other leave the form, and wait for a round"
+    with scenarios {
+  with_crossed_follow_ups(office => {
+    Office { sam, ann, id, .. } = office
+    expect send_answers(ann, id, `{"receipt":"1047"}`).text_at("jobs.a") == "ready"
+    expect office.asked() == "1: rents []"
+
+    shown = send_answers(ann, id, `{"rents":"yes"}`)
+    expect office.asked() == "1: none" and shown.text_at("progress") == "in_review"
+
+    for specialty in ["a", "d"] { _ = finish(sam, specialty, id, `{}`) }
+    expect office.asked() == "2: reported [], repaired []"
+  })
+}
+
+test "questions that name each other stay on the form once an answer has made them apply"
+    with scenarios {
+  with_crossed_follow_ups(office => {
+    Office { sam, ann, id, .. } = office
+    _ = send_answers(ann, id, `{"rents":"yes"}`)
+    _ = send_answers(ann, id, `{"receipt":"1047"}`)
+    expect office.asked() == "1: reported [], repaired []"
+
+    for specialty in ["a", "d"] { _ = finish(sam, specialty, id, `{}`) }
+    expect office.asked() == "1: reported [], repaired []"
+  })
+}
+
 fn compare_with_model(actions: [Action]) {
   with_server(() => {
     mia = log_in("mia")
