@@ -7,7 +7,9 @@ import ./answer { Answers, RepliedOn, Statement }
 import ./catalog { Kind, Seconds }
 import ./form { CasesByFact, fills_in_last, Form, hangs_only_on, has_case, is_whole, Round, Stage }
 import ./job { Job, Report, Used }
-import ./question { Conditions, covers, includes, is_implied, is_self_contained, Question }
+import ./question {
+  Conditions, covers, includes, is_implied, is_self_contained, names_only, Question,
+}
 
 // By specialty.
 pub type Jobs = Map<Text, Job>
@@ -199,6 +201,42 @@ pub type CaseFile {
     if (old self).shows_all_sent() or @settled_at != old @settled_at { @shows_all_sent() }
   }
 
+  // No question on the form can apply only through others that wait on it. A row that an earlier
+  // release saved may break this too.
+  claim every method {
+    if (old self).can_be_filled_in() or @settled_at != old @settled_at { @can_be_filled_in() }
+  }
+
+pub spec fn CaseFile.can_be_filled_in(self) -> Bool {
+  are_sent_reachable(@jobs, @form, @answers, @settled_at)
+}
+
+pub spec fn CaseFile.ends_with(self, facts: Set<Text>) -> Bool {
+  ends_with(facts, @jobs, @form, @answers, @settled_at)
+}
+
+// Whether every question on the form can be reached from those that always apply. That's so if
+// answering some facts always leads on to another, until they include the whole form.
+spec fn are_sent_reachable(jobs: Jobs, form: Form, answers: Answers, now: Moment) -> Bool {
+  opaque
+  every facts: Set<Text> {
+    if ends_with(facts, jobs, form, answers, now) {
+      every fact: Text { facts.has(fact) or not form.is_sent(fact) }
+    }
+  }
+}
+
+// Whether no way of answering just these facts makes the form ask for another.
+spec fn ends_with(facts: Set<Text>, jobs: Jobs, form: Form, answers: Answers, now: Moment) -> Bool {
+  every fact: Text {
+    every filled: Map<Text, Text> {
+      if names_only(filled, facts) and is_asked(fact, filled, jobs, form, answers, now) {
+        facts.has(fact)
+      }
+    }
+  }
+}
+
 pub spec fn CaseFile.shows_all_sent(self) -> Bool {
   are_sent_shown(@jobs, @form, @answers, @settled_at)
 }
@@ -241,6 +279,7 @@ pub CaseFile is store.Row, Equal
 pub fn CaseFile.new(kind_name: Str, kind: Kind, description: Str, now: Moment) -> CaseFile {
   claim result.waiting_limit_seconds == kind.waiting_limit_seconds and not result.is_closed
   claim result.answers.is_empty() and result.form.rounds.is_empty() and result.shows_all_sent()
+  claim result.can_be_filled_in()
   claim every planned in kind.jobs { result.jobs.has(planned.specialty) }
   claim every specialty, job in result.jobs {
     job.status is :ready

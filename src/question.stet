@@ -104,6 +104,12 @@ fn follows_from(
   true
 }
 
+pub fn names_only(case: Conditions, facts: Set<Text>) -> Bool {
+  claim result == every parent, _ in case { facts.has(parent) }
+
+  case.all((parent, _) => facts.has(parent))
+}
+
 pub type BadCondition = not_asked_earlier | contradictory
 
 // Whether `all` has each of the conditions in `part`.

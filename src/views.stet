@@ -1,5 +1,7 @@
 // What each kind of caller is sent. Replies have types of their own, so that a field that's added
 // to a stored row isn't sent by accident.
+part proofs/views
+
 import format
 import json { Json }
 import server/http
@@ -8,7 +10,7 @@ import ./case_file { CaseFile, Progress }
 import ./catalog { Choices, Kind, Seconds }
 import ./form { Round }
 import ./job { Hold, Job, Status, Used }
-import ./question { Conditions, includes, Question }
+import ./question { Conditions, includes, names_only, Question }
 import ./state { State }
 
 pub type PageSize = Int where 1 <= it <= 100
@@ -103,6 +105,7 @@ spec fn is_form_of(view: FormView?, file: CaseFile) -> Bool {
       form.round == file.form.rounds.size
         and are_questions_of(form.questions, file)
         and are_in_order(form.questions)
+        and (if file.can_be_filled_in() { can_each_apply(form.questions) })
     } else {
       are_questions_of([], file)
     }
@@ -135,7 +138,7 @@ spec fn is_asked_rightly(question: FormQuestion, file: CaseFile) -> Bool {
     })
     // The customer can tell whether it applies from the other questions that they've been sent.
     and (every case in question.only_if {
-      every parent, _ in case { file.form.is_sent(parent) }
+      not case.is_empty() and every parent, _ in case { file.form.is_sent(parent) }
     })
     // However they answer those, it applies just if a job needs it in a case that was sent.
     and every filled: Map<Text, Text> {
@@ -151,6 +154,13 @@ spec fn are_in_order(questions: [FormQuestion]) -> Bool {
   every at in 0..questions.size {
     every later in questions[at..] { may_precede(questions[at], later, questions[..at]) }
   }
+}
+
+// Whether the first question always applies, and each other has a case that names only those above.
+spec fn can_each_apply(questions: [FormQuestion]) -> Bool {
+  questions.size > 0
+    and questions[0].only_if.is_empty()
+    and every at in 0..questions.size { may_follow(questions[at], questions[..at]) }
 }
 
 spec fn may_precede(question: FormQuestion, later: FormQuestion, above: [FormQuestion]) -> Bool {
@@ -186,9 +196,30 @@ fn form_question(state: State, file: CaseFile, name: Str) -> FormQuestion? {
   FormQuestion { fact: name, prompt: fact.prompt, choices: fact.choices, only_if, sent_back }
 }
 
+// Whether the questions are distinct, and answering some always leads on to another.
+spec fn are_reachable(questions: [FormQuestion]) -> Bool {
+  opaque
+  (every j in 0..questions.size {
+    every i in 0..j { questions[i].fact != questions[j].fact }
+  })
+    and every facts: Set<Text> {
+      leads_on(facts, questions) or every question in questions { facts.has(question.fact) }
+    }
+}
+
+spec fn leads_on(facts: Set<Text>, questions: [FormQuestion]) -> Bool {
+  any question in questions {
+    not facts.has(question.fact)
+      and (question.only_if.is_empty() or any case in question.only_if { names_only(case, facts) })
+  }
+}
+
 // Puts each follow-up after the questions that decide it, and otherwise keeps their order.
 fn in_order(questions: [FormQuestion]) -> List<FormQuestion> {
   claim is_permutation(result, questions) and are_in_order(result)
+  claim if are_reachable(questions) {
+    every at in 0..result.size { may_follow(result[at], result[..at]) }
+  }
 
   var remaining = copy questions, placed = List<FormQuestion>(), facts = Set<Text>()
   while not remaining.is_empty() {
@@ -198,6 +229,10 @@ fn in_order(questions: [FormQuestion]) -> List<FormQuestion> {
     }
 
     invariant are_in_order(placed)
+    invariant if are_reachable(questions) {
+      every at in 0..placed.size { may_follow(placed[at], placed[..at]) }
+    }
+
     invariant every at in 0..placed.size {
       every later in remaining { may_precede(placed[at], later, placed[..at]) }
     }
@@ -218,12 +253,6 @@ fn next_to_place(remaining: [FormQuestion], placed: Set<Text>) -> Int {
   remaining.find_where(question => question.only_if.all(case => names_only(case, placed)))
     else remaining.find_where(question => question.only_if.any(case => names_only(case, placed)))
     else 0
-}
-
-fn names_only(case: Conditions, facts: Set<Text>) -> Bool {
-  claim result == every parent, _ in case { facts.has(parent) }
-
-  case.all((parent, _) => facts.has(parent))
 }
 
 // Returns the questions that have been sent and are still open, or none if there aren't any.
@@ -247,7 +276,11 @@ fn form_view(state: State, file: CaseFile) -> FormView? {
 
   prove questions.is_empty() or file.shows(questions[0].fact)
   if questions.is_empty() { return none }
-  FormView { round: file.form.rounds.size, questions: in_order(questions) }
+  proof shown_are_reachable(questions, file)
+  listed = in_order(questions)
+  prove if file.can_be_filled_in() { may_follow(listed[0], listed[..0]) }
+  prove every case in listed[0].only_if { case.has(case.key_at(0)) }
+  FormView { round: file.form.rounds.size, questions: listed }
 }
 
 // A customer sees how far each job has come, but not what its specialist wrote.

@@ -197,6 +197,10 @@ proof fn shown_are_asked(
   }
 }
 
+pub proof fn asked_is_shown(file: CaseFile, fact: Str, filled: Map<Text, Text>) {
+  claim if file.asks(fact, filled) { file.shows(fact) and file.form.questions.has(fact) }
+}
+
 proof fn needs_are_awaited(jobs: Jobs, needs: CasesByFact, answers: Answers, now: Moment) {
   require are_needs(needs, jobs, answers, now)
   claim every fact: Text {
