@@ -28,6 +28,7 @@
 16. I stand by an answer only on a claim that shows me why it was sent back.
 17. No claim is closed with an answer still sent back, unless the manager says so.
 18. Only managers, and specialists who may work on a job, can read its brief.
+19. If I have a form, its first question applies, whatever else I answer.
 
 ## Other rules
 - A job is "available" while it's ready, whether or not a specialist holds it. A claim has one job for
@@ -80,6 +81,9 @@
 - A form that was stored before its cases were recorded counts as sent just as it was shown then.
 - A sent question leaves the form if the only jobs that still need it make it hang on a question that
   hasn't been sent. It then waits like a new one, and comes back only in a round.
+- Questions that can come to apply only through each other leave the form too, along with the cases that
+  hang on them. That goes by the facts that their cases name, and not by the choices. A form that was
+  stored with such questions keeps them, last, until its claim's next answer, report or round.
 - The "earliest" question on a form is the one that began to wait first, and then goes by the order of the
   jobs and of their lists. One that leaves the form and begins a new wait goes to the end. A question that
   names itself is placed like those that name each other.

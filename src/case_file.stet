@@ -5,7 +5,10 @@ part gathering, proofs/case_file
 import server/store
 import ./answer { Answers, RepliedOn, Statement }
 import ./catalog { Kind, Seconds }
-import ./form { CasesByFact, fills_in_last, Form, hangs_only_on, has_case, is_whole, Round, Stage }
+import ./form {
+  CasesByFact, fills_in_last, Form, hangs_only_on, has_case, is_dead_end, is_reachable, is_whole,
+  Round, Stage,
+}
 import ./job { Job, Report, Used }
 import ./question {
   Conditions, covers, includes, is_implied, is_self_contained, names_only, Question,
@@ -52,7 +55,7 @@ pub type CaseFile {
     }
   }
 
-  // A job that makes a question hang on a fact asks for that fact too.
+  // A job that makes a question hang on a fact asks for that fact first.
   // allow(slow-guard): a claim has at most 20 jobs, of 50 questions each.
   claim every _, job in @jobs { is_self_contained(job.questions) }
 

@@ -1,5 +1,8 @@
+import ./catalog { Fact }
 import ./job { Report }
 import ./question { Question, Questions }
+import ./state { State }
+import ./views
 
 // What an earlier release could save, when it didn't record the cases that `landlord` was sent for.
 fn saved_with(owns_home: Stage) -> CaseFile {
@@ -48,4 +51,42 @@ test "a form that an earlier release saved is shown as it was, and asks for no m
     now,
   )
   expect file.asked_when("landlord") == if_renting and file.form_due_at() == now + 60s
+}
+
+fn if_yes(fact: Str) -> Conditions { Map.of_pairs([(fact, "yes")]) }
+
+fn parked_on(first: Str, follow_up: Str) -> Job {
+  questions: List<Question> = [
+    Question { fact: first },
+    Question { fact: follow_up, only_if: if_yes(first) },
+  ]
+  Job { brief: "Look.", status: :parked, questions }
+}
+
+test "a form that an earlier release saved with nothing to answer is shown until it next changes" {
+  var state = State {}
+  for fact in ["reported", "repaired"] { state.facts.put(fact, Fact { prompt: "Is that so?" }) }
+
+  saved_at = Moment.epoch()
+  var file = CaseFile {
+    ..saved_with(:sent),
+    jobs: Map.of_pairs([
+      ("b", parked_on("reported", "repaired")),
+      ("c", parked_on("repaired", "reported")),
+      ("d", Job { brief: "Look." }),
+    ]),
+    form: Form {
+      questions: Map.of_pairs([
+        ("reported", Stage.partly_sent(saved_at, [if_yes("repaired")])),
+        ("repaired", Stage.partly_sent(saved_at, [if_yes("reported")])),
+      ]),
+      rounds: [Round { released_at: saved_at, reason: :waiting_limit, question_count: 2 }],
+    },
+  }
+
+  shown = views.for_customer(state, "id", file, saved_at).form?.questions else []
+  expect shown.map(question => copy question.fact) == ["reported", "repaired"]
+
+  file.reply(Map(), :this_claim, saved_at + 1s)
+  expect file.progress() is :in_review and file.form_due_at() == saved_at + 60s
 }

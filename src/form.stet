@@ -1,6 +1,8 @@
 // The one form of a claim, in which every parked job's questions are gathered.
+part proofs/form
+
 import ./answer { Answer, Answers }
-import ./question { Cases, Conditions, covers, covers_given, is_implied, Question }
+import ./question { Cases, Conditions, covers, covers_given, is_implied, names_only, Question }
 
 // A question waits, from the given time, until a form is released with it. One that's `partly_sent`
 // is on the form for the given cases, and waits for the others in which it's needed.
@@ -160,42 +162,112 @@ pub fn Form.kept_cases(
   now: Moment,
 ) -> CasesByFact {
   claim @keeps(result, needs, shown, answers, now)
-  claim if is_whole(needs) and @may_ask_all(needs, shown, answers, now) {
+  claim is_reachable(result)
+  claim if is_whole(needs) and is_reachable(needs) and @may_ask_all(needs, shown, answers, now) {
     every fact, _ in needs { result.has(fact) }
   }
 
-  var kept = cases_where(needs, (fact, case) => @may_ask(shown, fact, case, answers, now))
-
-  // A question that leaves the form takes with it the cases that hang on it.
-  while not kept.all((_, cases) => cases.all(case => hangs_only_on(kept, case))) {
-    invariant every fact, cases in kept {
-      not cases.is_empty() and every case in cases {
-        has_case(needs, fact, case) and @may_ask(shown, fact, case, answers, now)
-      }
-    }
-
-    invariant every fact, cases in needs {
-      every case in cases {
-        if @may_ask(shown, fact, case, answers, now) and hangs_only_on(kept, case) {
-          has_case(kept, fact, case)
-        }
-      }
-    }
-
-    invariant if is_whole(needs) and @may_ask_all(needs, shown, answers, now) {
-      every fact, _ in needs { kept.has(fact) }
-    }
-
-    kept = cases_where(kept, (_, case) => hangs_only_on(kept, case))
+  allowed = cases_where(needs, (fact, case) => @may_ask(shown, fact, case, answers, now))
+  prove if is_whole(needs) and is_reachable(needs) and @may_ask_all(needs, shown, answers, now) {
+    is_reachable(allowed) and every fact, _ in needs { allowed.has(fact) }
+  } by {
+    more_cases_reach_more(allowed, needs)
   }
 
+  reachable_cases(allowed)
+}
+
+// Leaves out each question that can't come to apply, along with the cases that hang on it.
+fn reachable_cases(take all: CasesByFact) -> CasesByFact {
+  proved require every _, cases in all { not cases.is_empty() }
+  claim is_whole(result) and has_all_cases(old all, result) and is_reachable(result)
+  claim every fact, cases in old all {
+    every case in cases {
+      if hangs_only_on(result, case) { has_case(result, fact, case) }
+    }
+  }
+
+  claim if is_reachable(old all) {
+    every fact, _ in old all { result.has(fact) }
+  }
+
+  reached = reachable_facts(all)
+  if all.all((_, cases) => cases.all(case => names_only(case, reached))) {
+    proof reached_are_reachable(all, all, reached)
+    return all
+  }
+
+  kept = cases_where(all, (_, case) => names_only(case, reached))
+  proof reached_are_reachable(kept, all, reached)
   kept
 }
 
-pub fn hangs_only_on(all: CasesByFact, case: Conditions) -> Bool {
-  claim result == every parent, _ in case { all.has(parent) }
+pub spec fn has_all_cases(all: CasesByFact, part: CasesByFact) -> Bool {
+  every fact, cases in part {
+    every case in cases { has_case(all, fact, case) }
+  }
+}
 
-  case.all((parent, _) => all.has(parent))
+// Whether answering just these facts can make no other apply.
+pub spec fn is_dead_end(facts: Set<Text>, all: CasesByFact) -> Bool {
+  every fact, cases in all {
+    every case in cases {
+      if names_only(case, facts) { facts.has(fact) }
+    }
+  }
+}
+
+// Whether every fact can be reached from those that always apply.
+pub spec fn is_reachable(all: CasesByFact) -> Bool {
+  opaque
+  every facts: Set<Text> {
+    if is_dead_end(facts, all) {
+      every fact, _ in all { facts.has(fact) }
+    }
+  }
+}
+
+// The facts that always apply, and those that answering them can lead to.
+fn reachable_facts(all: CasesByFact) -> Set<Text> {
+  claim is_dead_end(result, all) and is_reached(result, all)
+
+  var reached = Set<Text>(), has_grown = true
+  while has_grown {
+    invariant is_reached(reached, all)
+    invariant has_grown or is_dead_end(reached, all)
+
+    has_grown = false
+    for fact, cases in all {
+      invariant is_reached(reached, all)
+      invariant has_grown or every key, seen in all {
+        _rest.has(key) or reached.has(key) or every case in seen { not names_only(case, reached) }
+      }
+
+      if not reached.has(fact) and cases.any(case => names_only(case, reached)) {
+        reached.add(fact)
+        has_grown = true
+      }
+    }
+  }
+
+  reached
+}
+
+// Whether the cases that name only these facts are enough to reach them all.
+spec fn is_reached(reached: Set<Text>, all: CasesByFact) -> Bool {
+  (every fact in reached {
+    all.get(fact) is some(cases) and any case in cases { names_only(case, reached) }
+  })
+    and every facts: Set<Text> {
+      (every fact in reached { facts.has(fact) }) or any fact, cases in all {
+        not facts.has(fact)
+          and any case in cases { names_only(case, facts) and names_only(case, reached) }
+      }
+    }
+}
+
+pub spec fn hangs_only_on(all: CasesByFact, case: Conditions) -> Bool {
+  every parent, _ in case { all.has(parent) }
 }
 
 // A fact is left out if none of its cases passes.

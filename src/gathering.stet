@@ -12,7 +12,7 @@ fn update_form(
 ) {
   proved require every _, job in jobs { is_self_contained(job.questions) }
   proved require every fact, _ in shown { form.is_sent(fact) }
-  claim are_sent_shown(jobs, form, answers, now)
+  claim are_sent_shown(jobs, form, answers, now) and are_sent_reachable(jobs, form, answers, now)
   claim has_all_awaited(form, jobs, answers, now)
   claim every _, stage in form.questions {
     if stage.waiting_since() is some(since) {
@@ -37,6 +37,7 @@ fn update_form(
   if form.reason_to_release(has_ready_job(jobs), limit, now) is some(reason) {
     form.release(reason, now)
     proof released_are_shown(jobs, form, answers, now)
+    proof released_are_reachable(jobs, form, needed_cases(jobs, answers, now), answers, now)
   }
 }
 
@@ -44,7 +45,7 @@ fn gather_needs(edit form: Form, jobs: Jobs, shown: CasesByFact, answers: Answer
   proved require every _, job in jobs { is_self_contained(job.questions) }
   proved require every fact, _ in shown { form.is_sent(fact) }
   claim form.rounds == old form.rounds
-  claim are_sent_shown(jobs, form, answers, now)
+  claim are_sent_shown(jobs, form, answers, now) and are_sent_reachable(jobs, form, answers, now)
   claim has_all_awaited(form, jobs, answers, now)
   claim every fact: Text {
     form.questions.has(fact) == needed_cases(jobs, answers, now).has(fact)
@@ -64,9 +65,11 @@ fn gather_needs(edit form: Form, jobs: Jobs, shown: CasesByFact, answers: Answer
   form.note_changes(shown, kept)
   form.gather(needs, kept, answers, now)
   proof needs_are_whole(jobs, needs, answers, now)
+  proof needs_are_reachable(jobs, needs, answers, now)
   proof needs_are_awaited(jobs, needs, answers, now)
   proof kept_are_shown(jobs, form, needs, kept, answers, now)
   proof kept_are_asked(jobs, form, needs, kept, answers, now)
+  proof kept_are_reachable(jobs, form, needs, kept, answers, now)
   proof only_more_is_held_back(form, earlier, needs, shown, kept, answers, now)
   proof equal_cases_apply_alike(kept, shown)
   proof kept_were_asked(earlier, needs, shown, kept, answers, now)

@@ -184,6 +184,14 @@ fn meets_need(form: [Need], need: Need, answers: [Condition]) -> Bool {
   )
 }
 
+// Whether each question that it hangs on can apply first, in a chain of at most `depth` of them.
+fn can_apply(need: Need, form: [Need], depth: Int) -> Bool {
+  need.case.all(
+    ((topic, _)) => depth > 0
+      and form.any(other => other.topic == topic and can_apply(other, form, depth - 1))
+  )
+}
+
 // Whether it only repeated, on another claim, an answer that was sent back on this one.
 fn Model.left_sent_back(self, flood: Int, given: Given) -> Bool {
   @floods[flood].objections.any(
@@ -225,11 +233,8 @@ fn Model.update(edit self, flood: Int) {
     need => meets_need(it.form, need, known) and meets_need(it.form_as_sent, need, filled_in)
   )
 
-  // One question's leaving the form might take others with it.
-  for _ in Topic.all {
-    asked = it.form.map(need => need.topic)
-    it.form.retain(need => need.case.all(((other, _)) => asked.has(other)))
-  }
+  // Questions that can apply only through each other, or through one that isn't sent, leave it.
+  it.form = it.form.filter(need => can_apply(need, it.form, Topic.all.size))
 
   unmet = needs.filter(need => not meets_need(it.form, need, known)).map(need => need.topic)
   it.waiting.retain(((topic, _)) => unmet.has(topic))

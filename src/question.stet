@@ -124,8 +124,9 @@ pub spec fn asks_for_parents(questions: [Question], only_if: Conditions) -> Bool
   }
 }
 
+// Whether each question hangs only on earlier ones.
 pub spec fn is_self_contained(questions: [Question]) -> Bool {
-  every question in questions { asks_for_parents(questions, question.only_if) }
+  every at in 0..questions.size { asks_for_parents(questions[..at], questions[at].only_if) }
 }
 
 // The questions that a job is parked with, and the answers that they send back.

@@ -248,7 +248,8 @@ fn in_order(questions: [FormQuestion]) -> List<FormQuestion> {
   placed
 }
 
-// Where questions name each other, one has to come before a question that it names.
+// Where questions name each other, one has to come before a question that it names. Only a form
+// that an earlier release saved can be left with none that may come next.
 fn next_to_place(remaining: [FormQuestion], placed: Set<Text>) -> Int {
   remaining.find_where(question => question.only_if.all(case => names_only(case, placed)))
     else remaining.find_where(question => question.only_if.any(case => names_only(case, placed)))

@@ -228,6 +228,108 @@ proof fn needs_are_whole(jobs: Jobs, needs: CasesByFact, answers: Answers, now: 
   }
 }
 
+// Working down a job's list reaches each of its open questions, since they hang on earlier ones.
+proof fn first_are_reached(
+  questions: [Question],
+  count: Int,
+  needs: CasesByFact,
+  facts: Set<Text>,
+  answers: Answers,
+  now: Moment,
+) {
+  require is_self_contained(questions), 0 <= count <= questions.size, is_dead_end(facts, needs)
+  require every question in questions {
+    if question.is_open(answers, now) { has_case_of(needs, question, answers, now) }
+  }
+
+  claim every at in 0..count {
+    if questions[at].is_open(answers, now) { facts.has(questions[at].fact) }
+  }
+
+  if count > 0 {
+    first_are_reached(questions, count - 1, needs, facts, answers, now)
+    spec last = questions[count - 1]
+    prove every case: Conditions {
+      if last.is_open(answers, now) and last.leaves(case, answers, now) { names_only(case, facts) }
+    } by {
+      prove every parent in questions[..count - 1] {
+        if includes(last.only_if, parent.only_if) and case.has(parent.fact) {
+          parent.is_open(answers, now)
+        }
+      }
+    }
+  }
+}
+
+proof fn needs_are_reachable(jobs: Jobs, needs: CasesByFact, answers: Answers, now: Moment) {
+  require every _, job in jobs { is_self_contained(job.questions) }
+  require are_needs(needs, jobs, answers, now)
+  claim is_reachable(needs)
+
+  needs_are_awaited(jobs, needs, answers, now)
+  prove every facts: Set<Text> {
+    every _, job in jobs {
+      if is_dead_end(facts, needs) and job.status is :parked {
+        every question in job.questions {
+          if question.is_open(answers, now) { facts.has(question.fact) }
+        }
+      }
+    }
+  } by {
+    first_are_reached(job.questions, job.questions.size, needs, facts, answers, now)
+  }
+}
+
+proof fn kept_are_reachable(
+  jobs: Jobs,
+  form: Form,
+  needs: CasesByFact,
+  kept: CasesByFact,
+  answers: Answers,
+  now: Moment,
+) {
+  require are_needs(needs, jobs, answers, now), is_gathered(form, needs, kept, answers, now)
+  require is_reachable(kept)
+  claim are_sent_reachable(jobs, form, answers, now)
+
+  kept_are_asked(jobs, form, needs, kept, answers, now)
+  prove every fact: Text { form.is_sent(fact) == kept.has(fact) }
+  prove every fact, cases in kept {
+    every case in cases {
+      applies(kept, fact, case) and is_asked(fact, case, jobs, form, answers, now)
+    }
+  }
+
+  prove every facts: Set<Text> {
+    if ends_with(facts, jobs, form, answers, now) { is_dead_end(facts, kept) }
+  }
+}
+
+// A form that has just been released keeps every need.
+proof fn released_are_reachable(
+  jobs: Jobs,
+  form: Form,
+  needs: CasesByFact,
+  answers: Answers,
+  now: Moment,
+) {
+  require every _, job in jobs { is_self_contained(job.questions) }
+  require are_needs(needs, jobs, answers, now), has_all_awaited(form, jobs, answers, now)
+  require every _, stage in form.questions { stage is :sent }
+  claim are_sent_reachable(jobs, form, answers, now)
+
+  needs_are_whole(jobs, needs, answers, now)
+  needs_are_awaited(jobs, needs, answers, now)
+  needs_are_reachable(jobs, needs, answers, now)
+  prove every _, cases in needs {
+    every case in cases {
+      is_implied(case, case, answers, now) and covers(cases, case, answers, now)
+    }
+  }
+
+  kept_are_reachable(jobs, form, needs, needs, answers, now)
+}
+
 proof fn kept_are_needed(
   earlier: Form,
   needs: CasesByFact,
