@@ -56,7 +56,8 @@ def set_up(mia, sam):
         call(mia, "PUT /kinds/{name}", {"jobs": jobs, "waiting_limit_seconds": 3600}, name=name)
     call(mia, "PUT /specialists/{id}", {"specialties": SPECIALTIES}, id=sam["id"])
     assert len(call(sam, "GET /facts")["facts"]) == 500
-    assert len(call(sam, "GET /kinds")["kinds"]) == 500
+    for member, job in [(mia, jobs[0]), (sam, {"specialty": SPECIALTIES[0]})]:
+        assert [kind["jobs"][0] for kind in call(member, "GET /kinds")["kinds"].values()] == [job] * 500
 
 
 def hand_in(sam, id, specialty, action, report):
@@ -98,6 +99,32 @@ def send_back_everything(sam, bo, id):
         for specialty in SPECIALTIES:
             hand_in(sam, id, specialty, "park", {"used": {waker: version}, "questions": questions})
     return facts
+
+
+def ask_follow_ups_before_their_question(sam, cy, id):
+    """Half of a form of every fact hangs on a long chain, and on a question near its end."""
+    chain, decider = CHAIN[:24], CHAIN[24]
+    follow_ups, others = TEXTS[:225], TEXTS[225:] + CHAIN[25:]
+    links = [{"fact": fact, "only_if": {parent: CHOICES[0]}} for parent, fact in zip(chain, chain[1:])]
+    only_if = {chain[-1]: CHOICES[0], decider: CHOICES[0]}
+    answer(cy, id, others[:1], "first")
+    used = {others.pop(0): 1}
+
+    # The follow-ups go out first with no condition, and their jobs are then reopened.
+    facts = follow_ups + others
+    for specialty, first in zip(SPECIALTIES, range(0, len(facts), 50)):
+        questions = [{"fact": fact} for fact in facts[first:first + 50]]
+        reopens = used if first < len(follow_ups) else {}
+        hand_in(sam, id, specialty, "park", {"used": reopens, "questions": questions})
+    for specialty, first in zip(SPECIALTIES[10:], range(0, len(follow_ups), 25)):
+        questions = [{"fact": chain[0]}] + links + [{"fact": decider}]
+        questions += [{"fact": fact, "only_if": only_if} for fact in follow_ups[first:first + 25]]
+        hand_in(sam, id, specialty, "park", {"questions": questions})
+    hand_in(sam, id, SPECIALTIES[-1], "park", {"questions": [{"fact": fact} for fact in others[:25]]})
+    answer(cy, id, used, "second")
+    for specialty in SPECIALTIES[:5]:
+        hand_in(sam, id, specialty, "finish", {"used": {}, "finding": PROSE})
+    return others + chain + [decider] + follow_ups
 
 
 server = start()
@@ -164,6 +191,24 @@ try:
         assert [question["sent_back"] for question in shown["form"]["questions"]] == [reasons] * 49
     shown = call(bo, "POST /claims/{id}/answers", {"cannot_answer": dict.fromkeys(facts, NOTE)}, id=id)
     assert shown["form"] is None and all(shown["answers"][fact]["is_confirmed"] for fact in facts)
+
+    di = call(None, "POST /join", MANAGER | {"name": "di"})
+    id, other = (call(di, "POST /claims", new_claim, 201)["id"] for _ in range(2))
+    facts = send_back_everything(sam, di, id)
+    call(di, "POST /claims/{id}/answers", {"cannot_answer": dict.fromkeys(facts, NOTE)}, id=other)
+    answer(di, id, TEXTS[:1], "last")
+    for specialty in SPECIALTIES:
+        hand_in(sam, id, specialty, "finish", {"used": {}, "finding": PROSE})
+    assert call(mia, "POST /manage/claims/{id}/close", expected=409, id=id)["error"] == "sent_back"
+    assert call(mia, "POST /manage/claims/{id}/close?despite_sent_back=true", id=id)["progress"] == "closed"
+    shown = call(di, "GET /claims/{id}", id=id)
+    assert all(shown["answers"][fact]["sent_back"] == reasons for fact in facts)
+
+    cy = call(None, "POST /join", MANAGER | {"name": "cy"})
+    id = call(cy, "POST /claims", new_claim, 201)["id"]
+    order = ask_follow_ups_before_their_question(sam, cy, id)
+    for shown in [call(cy, "GET /claims/{id}", id=id), call(mia, "GET /manage/claims/{id}", id=id)]:
+        assert [question["fact"] for question in shown["form"]["questions"]] == order
 
     server.terminate()
     assert server.wait(30) == 0, "the server didn't stop cleanly"
