@@ -1,9 +1,7 @@
 # Notes
 
 ## Open questions about the spec
-- **Should a manager's search cover the findings of her own claim?** The ticket makes no exception, but
-  she could then read them a guess at a time, against rule 9. So they're left out for her. Her claim is
-  still found by its description and answers, and other managers search all of it.
+None.
 
 ## Rules that must always hold
 1. I'm never asked for something that's on file and still valid on that claim.
@@ -18,7 +16,7 @@
 7. An answer or a finding that the service has acknowledged is never lost.
 8. If I fill in my form as it was sent, I'm asked for nothing more until a new round is counted. Between
    rounds a form may ask for less, but no way of filling it in comes to need a further answer.
-9. Nobody reads the findings of their own claim, or closes it.
+9. Nobody reads the findings of their own claim, even by searching, or closes it.
 10. Only someone who has a job's specialty can keep others from taking it.
 11. When I'm asked again for an answer that hasn't expired, I'm told why.
 12. Once I've stood by an answer, nobody can send it back on that claim.
@@ -97,7 +95,8 @@
   specialty back before anyone takes the job, the rest of the hour counts again.
 - A manager's search looks in a claim's description, in the value or note of each answer on file, valid
   or not, and in each job's finding. A reopened job keeps its finding until it's next finished or parked.
-  Nothing else is searched, and nor are the findings of her own claim.
+  Nothing else is searched, and nor are the findings of her own claim. That's still found by its
+  description and answers, and other managers search all of it.
 - The whole text has to be inside one of those, anywhere. A to Z match in either case, and every other
   character matches only itself. The text has 1 to 100 bytes, and isn't blank.
 - A search lists each claim that has the text once, as the plain list does and in its order, however many
