@@ -170,8 +170,6 @@ pub fn Form.kept_cases(
   allowed = cases_where(needs, (fact, case) => @may_ask(shown, fact, case, answers, now))
   prove if is_whole(needs) and is_reachable(needs) and @may_ask_all(needs, shown, answers, now) {
     is_reachable(allowed) and every fact, _ in needs { allowed.has(fact) }
-  } by {
-    more_cases_reach_more(allowed, needs)
   }
 
   reachable_cases(allowed)
@@ -192,10 +190,7 @@ fn reachable_cases(take all: CasesByFact) -> CasesByFact {
   }
 
   reached = reachable_facts(all)
-  if all.all((_, cases) => cases.all(case => names_only(case, reached))) {
-    proof reached_are_reachable(all, all, reached)
-    return all
-  }
+  if all.all((_, cases) => cases.all(case => names_only(case, reached))) { return all }
 
   kept = cases_where(all, (_, case) => names_only(case, reached))
   proof reached_are_reachable(kept, all, reached)

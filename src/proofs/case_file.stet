@@ -266,7 +266,6 @@ proof fn needs_are_reachable(jobs: Jobs, needs: CasesByFact, answers: Answers, n
   require are_needs(needs, jobs, answers, now)
   claim is_reachable(needs)
 
-  needs_are_awaited(jobs, needs, answers, now)
   prove every facts: Set<Text> {
     every _, job in jobs {
       if is_dead_end(facts, needs) and job.status is :parked {
@@ -293,15 +292,10 @@ proof fn kept_are_reachable(
   claim are_sent_reachable(jobs, form, answers, now)
 
   kept_are_asked(jobs, form, needs, kept, answers, now)
-  prove every fact: Text { form.is_sent(fact) == kept.has(fact) }
   prove every fact, cases in kept {
     every case in cases {
       applies(kept, fact, case) and is_asked(fact, case, jobs, form, answers, now)
     }
-  }
-
-  prove every facts: Set<Text> {
-    if ends_with(facts, jobs, form, answers, now) { is_dead_end(facts, kept) }
   }
 }
 
@@ -319,13 +313,7 @@ proof fn released_are_reachable(
   claim are_sent_reachable(jobs, form, answers, now)
 
   needs_are_whole(jobs, needs, answers, now)
-  needs_are_awaited(jobs, needs, answers, now)
   needs_are_reachable(jobs, needs, answers, now)
-  prove every _, cases in needs {
-    every case in cases {
-      is_implied(case, case, answers, now) and covers(cases, case, answers, now)
-    }
-  }
 
   kept_are_reachable(jobs, form, needs, needs, answers, now)
 }
@@ -363,13 +351,6 @@ proof fn only_more_is_held_back(
   }
 
   prove every fact: Text { form.is_sent(fact) == kept.has(fact) }
-  prove every fact, cases in needs {
-    every case in cases {
-      if earlier.may_ask(shown, fact, case, answers, now) and hangs_only_on(kept, case) {
-        kept.has(fact) and covers(kept[fact], case, answers, now)
-      }
-    }
-  }
 
   prove every fact, cases in needs {
     form.questions.get(fact) is some(:sent)

@@ -1,15 +1,6 @@
 // Why the cases that a form keeps can all be reached. None of this is compiled.
 part of form
 
-proof fn more_cases_reach_more(all: CasesByFact, part: CasesByFact) {
-  require is_reachable(part), has_all_cases(all, part), every fact, _ in all { part.has(fact) }
-  claim is_reachable(all)
-
-  prove every facts: Set<Text> {
-    if is_dead_end(facts, all) { is_dead_end(facts, part) }
-  }
-}
-
 proof fn reached_are_reachable(kept: CasesByFact, all: CasesByFact, reached: Set<Text>) {
   require is_dead_end(reached, all), is_reached(reached, all)
   require every fact, cases in kept {
@@ -25,6 +16,4 @@ proof fn reached_are_reachable(kept: CasesByFact, all: CasesByFact, reached: Set
 
   claim every fact: Text { kept.has(fact) == reached.has(fact) }
   claim is_reachable(kept)
-
-  prove every fact, cases in kept { has_case(all, fact, cases[0]) and reached.has(fact) }
 }

@@ -21,11 +21,6 @@ proof fn shown_are_reachable(questions: [FormQuestion], file: CaseFile) {
       prove every case: Conditions {
         if includes(filled, case) { names_only(case, facts) }
       }
-
-      if questions.first_where(question => question.fact == fact) is some(asked) {
-        prove is_asked_rightly(asked, file)
-        prove asked.only_if.is_empty() or any case in asked.only_if { includes(filled, case) }
-      }
     }
   }
 }
