@@ -190,6 +190,8 @@ fn reachable_cases(take all: CasesByFact) -> CasesByFact {
   }
 
   reached = reachable_facts(all)
+
+  // Usually nothing leaves, and this saves copying every case.
   if all.all((_, cases) => cases.all(case => names_only(case, reached))) { return all }
 
   kept = cases_where(all, (_, case) => names_only(case, reached))

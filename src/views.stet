@@ -239,7 +239,16 @@ fn in_order(questions: [FormQuestion]) -> List<FormQuestion> {
 
     pick = next_to_place(remaining, facts)
     prove every case: Conditions { names_only(case, facts) == is_about(case, placed) }
-    prove every later in remaining { may_precede(remaining[pick], later, placed) }
+
+    // These keep the proof quick, by taking the two ways to get a place one at a time.
+    prove every later in remaining {
+      if is_decided_by(later, placed) { is_decided_by(remaining[pick], placed) }
+    }
+
+    prove every later in remaining {
+      if may_follow(later, placed) { may_follow(remaining[pick], placed) }
+    }
+
     next = remaining.remove(pick)
     facts.add(next.fact)
     placed.push(next)
