@@ -8,7 +8,7 @@ import server/two_worlds
 import ./comparison { Action, Comparison, JobNumber, Link, Links, People }
 import ./model { Topic }
 
-fn with_server(scene: fn()) {
+pub fn with_server(scene: fn()) {
   scenarios.run(main, settings: ["MANAGER_NAME=mia", "MANAGER_PASSWORD=mia password"], scene)
 }
 
