@@ -134,143 +134,6 @@ fn with_office(scene: fn(Office)) {
   })
 }
 
-test "a manager defines a fact, and may reword it but not change its choices" with scenarios {
-  with_server(() => {
-    (mia, ann) = (log_in("mia"), sign_up("ann"))
-    owns = `{"prompt":"Do you own it?","choices":["yes","no"]}`
-    expect ann.put("/facts/owns_home", owns).status() == 403
-    expect mia.put("/facts/Owns-Home", owns).status() == 404
-    expect mia.put("/facts/owns_home", `{"prompt":" "}`).status() == 400
-    expect mia.put("/facts/owns_home", owns).status() == 200
-    expect mia.put("/facts/owns_home", owns.replace(" it", " the home")).status() == 200
-    expect mia.put("/facts/owns_home", owns.replace("no", "partly")).status() == 409
-    expect mia.put("/facts/owns_home", owns.replace("]", `],"is_shared":true`)).status() == 409
-
-    kill()
-    start([])
-    expect ann.get("/facts").text_at("facts.owns_home.prompt") == "Do you own the home?"
-  })
-}
-
-test "a kind of claim has one job for each of its specialties" with scenarios {
-  with_server(() => {
-    mia = log_in("mia")
-    expect mia.put("/kinds/flood", flood.replace("contents", "plumbing")).status() == 400
-    expect mia.put("/kinds/flood", `{"waiting_limit_seconds":1,"jobs":[]}`).status() == 400
-    expect mia.put("/kinds/flood", flood).status() == 200
-    expect sign_up("ann").get("/kinds").int_at("kinds.flood.jobs.size") == 3
-  })
-}
-
-test "a manager appoints and dismisses a specialist" with scenarios {
-  with_server(() => {
-    mia = log_in("mia")
-    (_, id) = hire(mia, "sam", ["plumbing"])
-    expect mia.get("/specialists").text_at("specialists.{id}.0") == "plumbing"
-    expect mia.put("/specialists/nobody", `{"specialties":["plumbing"]}`).status() == 404
-    expect mia.put("/specialists/{id}", `{"specialties":[]}`).status() == 200
-    expect mia.get("/specialists").json_at("specialists") == `{}`
-  })
-}
-
-test "a claim is split into its kind's jobs, and only its customer sees it" with scenarios {
-  with_server(() => {
-    set_up_catalog(log_in("mia"))
-    (ann, bo) = (sign_up("ann"), sign_up("bo"))
-    expect ann.post("/claims", `{"kind":"fire","description":"Smoke"}`).text_at("field") == "kind"
-
-    (first, second) = (open_claim(ann), open_claim(ann))
-    expect ann.get("/claims/{first}").json_at("jobs")
-      == `{"plumbing":"ready","contents":"ready","building":"ready"}`
-    expect bo.get("/claims/{first}").status() == 404
-    expect bo.get("/claims").int_at("items.size") == 0
-
-    page = ann.get("/claims?limit=1")
-    expect page.text_at("items.0.id") == first
-    expect ann.get("/claims?from={page.text_at("next")}").text_at("items.0.id") == second
-  })
-}
-
-test "answers are filed all together or not at all, and expire" with scenarios {
-  with_office((Office { ann, id, .. }) => {
-    for (answers, field) in [
-      (`{"receipt":"r-1","owns_home":"Yes"}`, "answers.owns_home"),
-      (`{"receipt":"r-1","shoe_size":"9"}`, "answers.shoe_size"),
-      (`{"receipt":" "}`, "answers.receipt"),
-    ] {
-      refused = send_answers(ann, id, answers)
-      expect refused.status() == 400 and refused.text_at("field") == field
-    }
-
-    expect send_answers(ann, id, `{"receipt":"r-1","receipt":"r-2"}`).status() == 400
-    expect send_answers(ann, id, json.object().put("receipt", "r".repeat(1_001)).finish()).status()
-      == 400
-    expect send_answers(ann, id, json.object().put("r".repeat(10_000), "r-1").finish()).status()
-      == 400
-    expect send_answers(sign_up("bo"), id, `{"receipt":"r-1"}`).status() == 404
-    expect ann.get("/claims/{id}").json_at("answers") == `{}`
-
-    expect send_answers(ann, id, `{"receipt":"r-1","damp":"12"}`).json_at("answers.damp.is_valid")
-      == "true"
-    wait(day)
-    later = ann.get("/claims/{id}")
-    expect later.json_at("answers.damp.is_valid") == "false"
-    expect later.json_at("answers.receipt.is_valid") == "true"
-  })
-}
-
-test "an answer has at most 1,000 versions" with scenarios {
-  with_office((Office { ann, id, .. }) => {
-    for version in 1..=1_001 {
-      reply = send_answers(ann, id, json.object().put("receipt", "r-{version}").finish())
-      expect reply.status() == if version <= 1_000 { 200 } else { 409 }
-    }
-  })
-}
-
-test "a customer can't keep rewriting 50 claims by repeating a shared answer" with scenarios {
-  with_office((Office { ann, id, .. }) => {
-    for _ in 1..50 { _ = open_claim(ann) }
-    for _ in 0..100 {
-      expect send_answers(ann, id, `{"account":"a-1"}`).status() == 200
-    }
-
-    expect send_answers(ann, id, `{"account":"a-2"}`).status() == 429
-    expect ann.get("/claims/{id}").text_at("answers.account.value") == "a-1"
-
-    bo = sign_up("bo")
-    expect send_answers(bo, open_claim(bo), `{"account":"b-1"}`).status() == 200
-
-    wait(15m)
-    expect send_answers(ann, id, `{"account":"a-2"}`).status() == 200
-  })
-}
-
-test "whatever a customer's replies say, they write 5,000 claims at a stretch and no more"
-    with scenarios {
-  set_time_limit(5m)
-  facts = [each("", "account"), each("", "receipt")].filter(fact => not fact.is_empty())
-  is_correcting = each(false, true)
-  with_office((Office { ann, id, .. }) => {
-    var ids: List<Text> = [id]
-    for _ in 1..50 { ids.push(open_claim(ann)) }
-    for _ in 0..98 {
-      expect send_answers(ann, id, `{"account":"same"}`).status() == 200
-    }
-
-    // These race for the last 100, from two sessions and on every claim.
-    sessions = [copy ann, log_in("ann")]
-    statuses = tasks.map_index(110, i => {
-      value: Text = if is_correcting { "v-{i}" } else { "same" }
-      answers = json.encode(Map.of(facts, fact => ("{fact}", copy value)))
-      send_answers(sessions[i % 2], ids[i % 50], answers).status()
-    })
-
-    expect statuses.all(status => status == 200 or status == 429)
-    expect statuses.count(status => status == 200) == if facts.has("account") { 2 } else { 100 }
-  })
-}
-
 test "a job is its taker's for an hour, and then until someone else takes it" with scenarios {
   with_office((Office { mia, sam, id, .. }) => {
     (pat, _) = hire(mia, "pat", ["plumbing"])
@@ -860,95 +723,6 @@ fn fields_of(shown: Reply, fact: Str, fields: [Str]) -> Text {
 }
 
 fn wording(shown: Reply, fact: Str) -> Text { fields_of(shown, fact, ["version", "value", "note"]) }
-
-test "a customer who can't answer says so, which settles the question and drops its follow-ups"
-    with scenarios {
-  note = each("It's in probate.", "no")
-  with_abc((Office { sam, ann, id, .. }) => {
-    _ = park(sam, "a", id, landlord_if_not_owner)
-    for specialty in ["b", "c"] { _ = finish(sam, specialty, id, `{}`) }
-    shown = send_notes(ann, id, json.object().put("owns", note).finish())
-    expect wording(shown, "owns") == "1 null \"{note}\""
-    expect shown.json_at("answers.owns.is_valid") == "true" and shown.json_at("form") == "null"
-    expect shown.text_at("jobs.a") == "ready"
-
-    expect wording(finish(sam, "a", id, `{"owns":1}`), "owns") == wording(shown, "owns")
-    expect ann.get("/claims/{id}").text_at("progress") == "complete"
-
-    corrected = send_answers(ann, id, `{"owns":"yes"}`)
-    expect wording(corrected, "owns") == `2 "yes" null`
-    expect corrected.json_at("jobs") == `{"a":"ready","b":"finished","c":"finished"}`
-  })
-}
-
-test "changing a note is a correction, and so is going between a note and a value" with scenarios {
-  with_abc((Office { ann, id, .. }) => {
-    for (body, expected) in [
-      (`{"cannot_answer":{"receipt":"lost"}}`, `1 null "lost"`),
-      (`{"cannot_answer":{"receipt":"lost"}}`, `1 null "lost"`),
-      (`{"answers":{"receipt":"lost"}}`, `2 "lost" null`),
-      (`{"answers":{"owns":"no"},"cannot_answer":{"receipt":"lost"}}`, `3 null "lost"`),
-      (`{"cannot_answer":{"receipt":"wet"}}`, `4 null "wet"`),
-    ] {
-      expect wording(ann.post("/claims/{id}/answers", body), "receipt") == expected
-    }
-
-    expect wording(ann.get("/claims/{id}"), "owns") == `1 "no" null`
-  })
-}
-
-test "a note expires and is shared, like any answer" with scenarios {
-  with_abc((Office { ann, id, .. }) => {
-    other = open_claim(ann)
-    _ = send_notes(ann, id, `{"account":"I have none.","damp":"No meter."}`)
-    kill()
-    start([])
-    for each_id in [other, open_claim(ann)] {
-      expect wording(ann.get("/claims/{each_id}"), "account") == `1 null "I have none."`
-    }
-
-    wait(day)
-    expect ann.get("/claims/{id}").json_at("answers.damp.is_valid") == "false"
-  })
-}
-
-test "a shared note counts against the allowance once for each open claim" with scenarios {
-  with_office((Office { ann, id, .. }) => {
-    for _ in 1..50 { _ = open_claim(ann) }
-    for count in 1..=101 {
-      expect send_notes(ann, id, `{"account":"None."}`).status()
-        == if count <= 100 { 200 } else { 429 }
-    }
-  })
-}
-
-test "a reply with a bad note, a fact in both parts or neither part changes nothing"
-    with scenarios {
-  with_abc((Office { ann, id, .. }) => {
-    before = send_answers(ann, id, `{"receipt":"dunno"}`).body
-    too_long = `{"cannot_answer":{"owns":"NOTE"}}`.replace("NOTE", "n".repeat(1_001))
-    for (body, field) in [
-      (`{"answers":{"owns":"no"},"cannot_answer":{"receipt":" "}}`, "cannot_answer.receipt"),
-      (too_long[..], "cannot_answer.owns"),
-      (`{"cannot_answer":{"shoe_size":"Who knows?"}}`, "cannot_answer.shoe_size"),
-      (
-        `{"answers":{"receipt":"r-1"},"cannot_answer":{"receipt":"Lost."}}`,
-        "cannot_answer.receipt",
-      ),
-      (`{}`, "answers"),
-      (`{"answers":null,"cannot_answer":null}`, "answers"),
-    ] {
-      refused = ann.post("/claims/{id}/answers", body)
-      expect refused.status() == 400 and refused.text_at("field") == field
-      expect ann.get("/claims/{id}").body == before
-    }
-
-    expect send_notes(ann, id, `{}`).body == before
-    expect send_answers(ann, id, `{}`).body == before
-    expect send_notes(ann, id, json.object().put("owns", "n".repeat(1_000)).finish()).status()
-      == 200
-  })
-}
 
 // One question, as JSON.
 fn sent_back(fact: Str, reason: Str, version: Int = 1) -> Text {

@@ -1,14 +1,29 @@
 // Opening claims, and listing them.
 import server/scenarios
-import ./office { ids_on, ok, open_claim, with_flood }
+import ./office { ids_on, Office, ok, open_claim, sign_up, with_flood, with_office }
 
 with scenarios
 
-const new_claim = `{"kind":"flood","description":"Wet."}`
+test "a claim is split into its kind's jobs, and only its customer sees it" {
+  with_office(jobs: ["plumbing", "contents", "building"], (Office { ann, .. }) => {
+    bo = sign_up("bo")
+    expect ann.post("/claims", `{"kind":"fire","description":"Smoke"}`).text_at("field") == "kind"
+
+    (first, second) = (open_claim(ann), open_claim(ann))
+    expect ann.get("/claims/{first}").json_at("jobs")
+      == `{"plumbing":"ready","contents":"ready","building":"ready"}`
+    expect bo.get("/claims/{first}").status() == 404
+    expect bo.get("/claims").int_at("items.size") == 0
+
+    page = ann.get("/claims?limit=1")
+    expect page.text_at("items.0.id") == first
+    expect ann.get("/claims?from={page.text_at("next")}").text_at("items.0.id") == second
+  })
+}
 
 test "a claim counts towards the 50 open ones until it's closed, and lists come in pages of 50" {
   with_flood(jobs: ["a", "b"], first => {
-    ann = first.customer
+    (ann, new_claim) = (first.customer, `{"kind":"flood","description":"Wet."}`)
     ids = [copy first.id] + List.filled_by(49, _ => open_claim(ann))
     expect ann.post("/claims", new_claim).status() == 409
 
