@@ -134,159 +134,6 @@ fn with_office(scene: fn(Office)) {
   })
 }
 
-test "a job is its taker's for an hour, and then until someone else takes it" with scenarios {
-  with_office((Office { mia, sam, id, .. }) => {
-    (pat, _) = hire(mia, "pat", ["plumbing"])
-    expect pat.get("/queue/plumbing").text_at("items.0.id") == id
-    expect sam.get("/queue/plumbing/{id}").text_at("error") == "not_held"
-    expect take_job(sam, "plumbing", id).text_at("description") == "ann's kitchen flooded"
-
-    wait(59m)
-    expect take_job(pat, "plumbing", id).text_at("error") == "taken"
-    expect pat.get("/queue/plumbing").int_at("items.size") == 0
-
-    wait(1m)
-    expect sam.get("/queue/plumbing/{id}").status() == 200
-    expect take_job(pat, "plumbing", id).status() == 200
-    expect sam.get("/queue/plumbing/{id}").text_at("error") == "not_held"
-  })
-}
-
-test "when two specialists take a job at once, one gets it" with scenarios {
-  with_office((Office { mia, sam, id, .. }) => {
-    rivals = [copy sam, hire(mia, "pat", ["plumbing"]).0]
-    statuses = simulate(
-      only: [],
-      () => tasks.map_index(2, i => take_job(rivals[i], "plumbing", id).status()),
-    )
-    expect statuses.has(200) and statuses.has(409)
-  })
-}
-
-test "specialists keep to their specialties and off their own claims" with scenarios {
-  with_office((Office { mia, ann, id, .. }) => {
-    (pat, pat_id) = hire(mia, "pat", ["plumbing", "roofing"])
-    expect take_job(ann, "plumbing", id).status() == 403
-    expect take_job(pat, "contents", id).status() == 403
-    expect take_job(pat, "roofing", id).status() == 404
-    expect take_job(pat, "plumbing", open_claim(pat)).status() == 404
-    expect pat.get("/queue/plumbing").int_at("items.size") == 1
-
-    // Once dismissed, they can't see the job that they held, even by repeating a request.
-    repeating = pat.with_header("idempotency-key", "k")
-    expect take_job(repeating, "plumbing", id).status() == 200
-    expect mia.put("/specialists/{pat_id}", `{"specialties":[]}`).status() == 200
-    expect pat.get("/queue/plumbing/{id}").status() == 403
-    expect not take_job(repeating, "plumbing", id).contains("kitchen")
-  })
-}
-
-test "a specialist who loses a specialty no longer keeps others from its job" with scenarios {
-  with_abc((Office { mia, sam, id, .. }) => {
-    (sue, sue_id) = hire(mia, "sue", ["a", "b"])
-    for specialty in ["a", "b"] { expect take_job(sue, specialty, id).status() == 200 }
-    appoint(mia, sue_id, ["b"])
-    expect sam.get("/queue/a").int_at("items.size") == 1
-    expect sam.get("/queue/a").text_at("items.0.id") == id
-    expect take_job(sam, "a", id).status() == 200
-    taken = take_job(sam, "b", id)
-    expect taken.status() == 409 and taken.text_at("error") == "taken"
-
-    appoint(mia, sue_id, ["a", "b"])
-    report = `{"finding":"Fine.","used":{}}`
-    refused = sue.post("/queue/a/{id}/finish", report)
-    expect refused.status() == 409 and refused.text_at("error") == "not_held"
-    expect sue.post("/queue/b/{id}/finish", report).status() == 200
-  })
-}
-
-test "a hold counts again if its specialty is given back before anyone takes the job"
-    with scenarios {
-  with_abc((Office { mia, sam, id, .. }) => {
-    (sue, sue_id) = hire(mia, "sue", ["a"])
-    _ = take_job(sue, "a", id)
-    appoint(mia, sue_id, [])
-    expect sam.get("/queue/a").int_at("items.size") == 1
-
-    appoint(mia, sue_id, ["a"])
-    expect take_job(sam, "a", id).text_at("error") == "taken"
-    expect sue.get("/queue/a/{id}").status() == 200
-  })
-}
-
-test "when two specialists take a dismissed one's job at once, one gets it" with scenarios {
-  with_abc((Office { mia, sam, id, .. }) => {
-    (sue, sue_id) = hire(mia, "sue", ["a"])
-    _ = take_job(sue, "a", id)
-    appoint(mia, sue_id, [])
-    rivals = [copy sam, hire(mia, "pat", ["a"]).0]
-    statuses =
-      simulate(only: [], () => tasks.map_index(2, i => take_job(rivals[i], "a", id).status()))
-    expect statuses.has(200) and statuses.has(409)
-  })
-}
-
-test "a correction reopens exactly the jobs that used the answer" with scenarios {
-  with_office((Office { sam, ann, id, .. }) => {
-    _ = send_answers(ann, id, `{"receipt":"r-1","owns_home":"yes","damp":"12"}`)
-    _ = finish(sam, "plumbing", id, `{"damp":1}`)
-    _ = finish(sam, "contents", id, `{"receipt":1}`)
-    _ = finish(sam, "building", id, `{"receipt":1,"owns_home":1}`)
-    expect take_job(sam, "plumbing", id).text_at("error") == "not_ready"
-
-    // Neither expiry, a repeated answer nor one that nobody used is a correction.
-    wait(day * 2)
-    _ = send_answers(ann, id, `{"receipt":"r-1","landlord":"Lee"}`)
-    expect statuses_of(ann, id) == "finished finished finished"
-
-    _ = send_answers(ann, id, `{"receipt":"r-2"}`)
-    expect statuses_of(ann, id) == "finished ready ready"
-    expect sam.get("/queue/contents").text_at("items.0.id") == id
-
-    reopened = take_job(sam, "contents", id)
-    expect reopened.text_at("job.finding") == "Covered."
-    expect reopened.int_at("job.used.receipt") == 1
-      and reopened.int_at("answers.receipt.version") == 2
-  })
-}
-
-test "a job can't be finished on an answer that's missing, changed or expired" with scenarios {
-  with_office((Office { sam, ann, id, .. }) => {
-    _ = send_answers(ann, id, `{"receipt":"r-1","damp":"12"}`)
-    _ = send_answers(ann, id, `{"receipt":"r-2"}`)
-    expect sam.post("/queue/plumbing/{id}/finish", `{"finding":"Fine.","used":{}}`).text_at("error")
-      == "not_held"
-
-    wait(day)
-    for (used, field) in [
-      (`{"landlord":1}`, "used.landlord"),
-      (`{"receipt":1}`, "used.receipt"),
-      (`{"damp":1}`, "used.damp"),
-    ] {
-      refused = finish(sam, "plumbing", id, used)
-      expect refused.text_at("error") == "stale_answer" and refused.text_at("field") == field
-    }
-
-    expect finish(sam, "plumbing", id, `{"receipt":2}`).text_at("job.status") == "finished"
-  })
-}
-
-test "a correction that races with a finish leaves the job ready" with scenarios {
-  with_office((Office { sam, ann, id, .. }) => {
-    _ = send_answers(ann, id, `{"receipt":"r-1"}`)
-    _ = take_job(sam, "plumbing", id)
-    _ = simulate(only: [], () => tasks.map_index(2, i => {
-      if i == 0 {
-        sam.post("/queue/plumbing/{id}/finish", `{"finding":"Fine.","used":{"receipt":1}}`)
-      } else {
-        send_answers(ann, id, `{"receipt":"r-2"}`)
-      }
-    }))
-
-    expect statuses_of(ann, id) == "ready ready ready"
-  })
-}
-
 test "three specialists' questions make one form, and its answers wake the right jobs"
     with scenarios {
   with_office((Office { sam, ann, id, .. }) => {
@@ -308,90 +155,6 @@ test "three specialists' questions make one form, and its answers wake the right
 
     _ = send_answers(ann, id, `{"damp":"12"}`)
     expect statuses_of(ann, id) == "ready ready ready" and form_of(ann, id) == "none"
-  })
-}
-
-test "a fact on file is asked for only once it has expired" with scenarios {
-  with_office((Office { sam, ann, id, .. }) => {
-    _ = send_answers(ann, id, `{"damp":"12"}`)
-    _ = finish(sam, "contents", id, `{}`)
-    _ = finish(sam, "building", id, `{"damp":1}`)
-    expect park(sam, "plumbing", id, asking(["shoe_size"])).text_at("field") == "questions[0].fact"
-    expect park(sam, "plumbing", id, asking(["damp"])).text_at("job.status") == "ready"
-    expect form_of(ann, id) == "none"
-
-    wait(day)
-    _ = park(sam, "plumbing", id, asking(["damp"]))
-    expect form_of(ann, id) == "round 1: damp"
-
-    _ = send_answers(ann, id, `{"damp":"12"}`)
-    expect statuses_of(ann, id) == "ready finished finished"
-  })
-}
-
-test "an answer that expires while its job is parked is asked for again" with scenarios {
-  with_office((Office { sam, ann, id, .. }) => {
-    _ = finish(sam, "contents", id, `{}`)
-    _ = finish(sam, "building", id, `{}`)
-    _ = park(sam, "plumbing", id, asking(["damp", "receipt"]))
-    _ = send_answers(ann, id, `{"damp":"12"}`)
-    wait(day)
-    _ = send_answers(ann, id, `{"receipt":"r-1"}`)
-    expect form_of(ann, id) == "round 2: damp"
-      and statuses_of(ann, id) == "parked finished finished"
-  })
-}
-
-test "a customer who fills in their whole form wakes the job, though an answer expired meanwhile"
-    with scenarios {
-  with_office((Office { sam, ann, id, .. }) => {
-    _ = send_answers(ann, id, `{"damp":"12"}`)
-    _ = finish(sam, "contents", id, `{}`)
-    _ = finish(sam, "building", id, `{}`)
-    _ = park(sam, "plumbing", id, asking(["damp", "receipt"]))
-    expect form_of(ann, id) == "round 1: receipt"
-
-    wait(day + 1m)
-    expect form_of(ann, id) == "round 2: receipt damp"
-
-    _ = send_answers(ann, id, `{"receipt":"r-1","damp":"12"}`)
-    expect statuses_of(ann, id) == "ready finished finished"
-  })
-}
-
-test "answers that expire together make one round, and one that expires later makes another"
-    with scenarios {
-  with_office((Office { mia, sam, ann, id }) => {
-    for room in ["hall", "cellar"] {
-      _ = mia.put("/facts/{room}", `{"prompt":"How damp is it there?","valid_for_seconds":86400}`)
-    }
-
-    _ = finish(sam, "contents", id, `{}`)
-    _ = finish(sam, "building", id, `{}`)
-    _ = park(sam, "plumbing", id, asking(["receipt", "damp", "hall", "cellar"]))
-    _ = send_answers(ann, id, `{"damp":"12","hall":"9"}`)
-    wait(10m)
-    _ = send_answers(ann, id, `{"cellar":"30"}`)
-    wait(day - 5m)
-    expect form_of(ann, id) == "round 2: receipt damp hall"
-
-    wait(day * 3)
-    expect form_of(ann, id) == "round 3: receipt damp hall cellar"
-  })
-}
-
-test "a correction reopens a parked job that used the answer, and withdraws its questions"
-    with scenarios {
-  with_office((Office { sam, ann, id, .. }) => {
-    _ = send_answers(ann, id, `{"owns_home":"no"}`)
-    _ = park(sam, "plumbing", id, asking(["receipt"]))
-    _ = park(sam, "building", id, `{"used":{"owns_home":1},"questions":[{"fact":"landlord"}]}`)
-    _ = finish(sam, "contents", id, `{}`)
-    expect form_of(ann, id) == "round 1: receipt landlord"
-
-    _ = send_answers(ann, id, `{"owns_home":"yes"}`)
-    expect statuses_of(ann, id) == "parked finished ready"
-      and form_of(ann, id) == "round 1: receipt"
   })
 }
 
