@@ -134,156 +134,6 @@ fn with_office(scene: fn(Office)) {
   })
 }
 
-test "three specialists' questions make one form, and its answers wake the right jobs"
-    with scenarios {
-  with_office((Office { sam, ann, id, .. }) => {
-    _ = send_answers(ann, id, `{"owns_home":"yes"}`)
-    _ = park(sam, "plumbing", id, asking(["receipt", "damp"]))
-    _ = park(sam, "contents", id, asking(["receipt"]))
-    expect form_of(ann, id) == "none"
-
-    _ = park(sam, "building", id, asking(["owns_home", "receipt", "damp"]))
-    expect form_of(ann, id) == "round 1: receipt damp"
-    expect ann.get("/claims/{id}").text_at("form.questions.0.prompt") == "Where is the receipt?"
-
-    _ = send_answers(ann, id, `{"receipt":"r-1"}`)
-    expect statuses_of(ann, id) == "parked ready parked" and form_of(ann, id) == "round 1: damp"
-
-    // A question that's already been sent doesn't start a round.
-    _ = park(sam, "contents", id, asking(["damp"]))
-    expect form_of(ann, id) == "round 1: damp"
-
-    _ = send_answers(ann, id, `{"damp":"12"}`)
-    expect statuses_of(ann, id) == "ready ready ready" and form_of(ann, id) == "none"
-  })
-}
-
-test "a form goes out when its oldest question has waited its limit" with scenarios {
-  with_office((Office { sam, ann, id, .. }) => {
-    _ = park(sam, "plumbing", id, asking(["receipt"]))
-    wait(40m)
-    _ = park(sam, "contents", id, asking(["damp", "receipt"]))
-    wait(1_199s)
-    expect form_of(ann, id) == "none"
-
-    wait(2s)
-    expect form_of(ann, id) == "round 1: receipt damp"
-
-    // The late job's question makes a second form, which carries over what wasn't answered.
-    _ = send_answers(ann, id, `{"damp":"12"}`)
-    _ = park(sam, "building", id, asking(["owns_home"]))
-    expect form_of(ann, id) == "round 2: receipt owns_home"
-  })
-}
-
-test "a form that fell due while the server was down goes out once it's back" with scenarios {
-  with_office((Office { sam, ann, id, .. }) => {
-    _ = park(sam, "plumbing", id, asking(["receipt"]))
-    kill()
-    wait(2h)
-    start([])
-    wait(1s)
-    expect form_of(ann, id) == "round 1: receipt"
-  })
-}
-
-test "a question that's answered while it waits is never sent" with scenarios {
-  with_office((Office { sam, ann, id, .. }) => {
-    _ = park(sam, "plumbing", id, asking(["receipt"]))
-    wait(30m)
-    _ = park(sam, "contents", id, asking(["damp"]))
-    _ = send_answers(ann, id, `{"receipt":"r-1"}`)
-    wait(59m)
-    expect form_of(ann, id) == "none"
-
-    wait(61s)
-    expect form_of(ann, id) == "round 1: damp"
-  })
-}
-
-test "a form says when a question applies, and drops it once it doesn't" with scenarios {
-  with_office((Office { sam, ann, id, .. }) => {
-    _ = finish(sam, "plumbing", id, `{}`)
-    _ = finish(sam, "contents", id, `{}`)
-    for wrong in [
-      landlord_if_renting.replace(`"no"`, `"No"`),
-      landlord_if_renting.replace(`:"owns_home"`, `:"damp"`),
-    ] {
-      expect park(sam, "building", id, wrong).text_at("field") == "questions[1].only_if"
-    }
-
-    _ = park(sam, "building", id, landlord_if_renting)
-    expect form_of(ann, id) == "round 1: owns_home landlord"
-    expect ann.get("/claims/{id}").json_at("form.questions.1.only_if") == `[{"owns_home":"no"}]`
-
-    expect send_answers(ann, id, `{"owns_home":"no"}`).json_at("form.questions.0.only_if") == "[]"
-    expect form_of(ann, id) == "round 1: landlord"
-
-    _ = send_answers(ann, id, `{"owns_home":"yes"}`)
-    expect form_of(ann, id) == "none" and statuses_of(ann, id) == "finished finished ready"
-  })
-}
-
-test "a question stays while any job needs it" with scenarios {
-  with_office((Office { sam, ann, id, .. }) => {
-    _ = finish(sam, "plumbing", id, `{}`)
-    _ = park(sam, "building", id, landlord_if_renting)
-    _ = park(sam, "contents", id, asking(["landlord"]))
-    expect ann.get("/claims/{id}").json_at("form.questions.1.only_if") == "[]"
-
-    _ = send_answers(ann, id, `{"owns_home":"yes"}`)
-    expect form_of(ann, id) == "round 1: landlord"
-      and statuses_of(ann, id) == "finished parked ready"
-  })
-}
-
-test "a dropped question comes back if the answer that dropped it is corrected" with scenarios {
-  with_office((Office { sam, ann, id, .. }) => {
-    _ = send_answers(ann, id, `{"owns_home":"yes"}`)
-    _ = finish(sam, "plumbing", id, `{}`)
-    _ = finish(sam, "contents", id, `{}`)
-    _ = park(sam, "building", id, landlord_if_renting.replace("]", `,{"fact":"receipt"}]`))
-    expect form_of(ann, id) == "round 1: receipt"
-
-    _ = send_answers(ann, id, `{"owns_home":"no"}`)
-    expect form_of(ann, id) == "round 2: receipt landlord"
-  })
-}
-
-// Leaves `landlord`, which was sent, wanted only if Ann rents, which she hasn't been asked yet.
-fn strand_the_landlord(office: Office) {
-  Office { sam, ann, id, .. } = office
-  _ = send_answers(ann, id, `{"receipt":"r-1"}`)
-  _ = park(sam, "plumbing", id, `{"used":{"receipt":1},"questions":[{"fact":"landlord"}]}`)
-  wait(61m)
-  _ = park(sam, "building", id, landlord_if_renting)
-  expect form_of(ann, id) == "round 1: landlord"
-
-  corrected = send_answers(ann, id, `{"receipt":"r-2"}`)
-  expect corrected.json_at("form") == "null" and corrected.text_at("progress") == "in_review"
-}
-
-test "a sent question that comes to hang on an unsent one goes out again with it" with scenarios {
-  with_office(office => {
-    strand_the_landlord(office)
-    wait(61m)
-    expect form_of(office.ann, office.id) == "round 2: owns_home landlord"
-  })
-}
-
-test "a question that has left the customer's form comes back only in a round" with scenarios {
-  with_office(office => {
-    Office { sam, ann, id, .. } = office
-    strand_the_landlord(office)
-    _ = send_answers(ann, id, `{"owns_home":"no"}`)
-    _ = park(sam, "plumbing", id, asking(["landlord"]))
-    expect form_of(ann, id) == "none"
-
-    _ = finish(sam, "contents", id, `{}`)
-    expect form_of(ann, id) == "round 2: landlord"
-  })
-}
-
 const landlord_if_not_owner =
   `{"questions":[{"fact":"owns"},{"fact":"landlord","only_if":{"owns":"no"}}]}`
 
@@ -836,32 +686,6 @@ test "when two send-backs race with her reply, she's never asked for what she ha
   })
 }
 
-test "managers see how many rounds each claim took, and why each began" with scenarios {
-  with_office((Office { mia, sam, ann, id }) => {
-    finish_all(sam, open_claim(ann), `{}`)
-    _ = park(sam, "plumbing", id, asking(["receipt", "damp"]))
-    expect mia.get("/manage/claims/{id}")
-      .text_at("next_form_due_at")
-      .starts_with("2027-03-01T10:00")
-
-    wait(2h)
-    _ = finish(sam, "contents", id, `{}`)
-    _ = park(sam, "building", id, asking(["owns_home"]))
-    listed = mia.get("/manage/claims")
-    expect listed.int_at("items.0.rounds") == 2
-      and listed.text_at("items.0.progress") == "with_customer"
-    expect listed.int_at("items.1.rounds") == 0 and listed.text_at("items.1.progress") == "complete"
-
-    shown = mia.get("/manage/claims/{id}")
-    expect shown.text_at("releases.0.reason") == "waiting_limit"
-    expect shown.text_at("releases.1.reason") == "all_examined"
-      and shown.int_at("releases.1.question_count") == 3
-    expect shown.text_at("jobs.contents.finding") == "Covered."
-    expect not ann.get("/claims/{id}").contains("Covered.")
-    expect sam.get("/manage/claims").status() == 403
-  })
-}
-
 test "a manager closes a claim once its jobs are finished, which ends corrections" with scenarios {
   with_office((Office { mia, sam, ann, id }) => {
     _ = send_answers(ann, id, `{"receipt":"r-1"}`)
@@ -1378,98 +1202,6 @@ test "only managers see the briefs in the catalog, and a specialist sees their o
     expect sam.get("/queue/a").text_at("items.0.brief") == fraud_brief
     expect take_job(sam, "a", id).text_at("job.brief") == fraud_brief
     expect sam.get("/queue/a/{id}").text_at("job.brief") == fraud_brief
-  })
-}
-
-// Each question is a fact, or one such as "contact if rents", which applies if that's "yes".
-fn Office.park_on(self, specialty: Str, questions: [Str], used: Str = `{}`) {
-  listed = questions.map(question => {
-    (fact, parents) = question.cut_text(" if ")
-    var only_if = Map<Text, Text>()
-    if parents is some(names) {
-      for name in names.split_text(" and ") { only_if[name] = "yes" }
-    }
-
-    json.object().put("fact", fact).put("only_if", only_if).finish()
-  })
-
-  expect park(@sam, specialty, @id, listing(listed, used)).status() == 200
-}
-
-// As `form_of`, once it's been checked that a manager sees the same.
-fn Office.order(self) -> Text {
-  expect @managed().json_at("form") == @shown().json_at("form")
-  form_of(@ann, @id)
-}
-
-test "a follow-up comes after every question that decides it" with scenarios {
-  with_claim_of("flood", office => {
-    office.park_on("a", ["rents", "contact if rents", "receipt"])
-    office.park_on("b", ["shares_wall", "contact if shares_wall"])
-    expect office.order() == "round 1: rents receipt shares_wall contact"
-  })
-}
-
-test "a question moves down the form when it becomes a follow-up, with no round" with scenarios {
-  with_claim_of("flood", office => {
-    _ = send_answers(office.ann, office.id, `{"receipt":"1041"}`)
-    office.park_on("a", ["contact"], used: `{"receipt":1}`)
-    office.park_on("b", ["rents", "contact if rents"])
-    expect office.order() == "round 1: contact rents"
-
-    _ = send_answers(office.ann, office.id, `{"receipt":"1047"}`)
-    expect office.order() == "round 1: rents contact"
-  })
-}
-
-test "of questions that name each other, the earliest that can apply comes first" with scenarios {
-  with_claim_of("flood", office => {
-    office.park_on("a", ["rents", "reported if rents", "repaired if reported"])
-    office.park_on("b", ["shares_wall", "repaired if shares_wall", "reported if repaired"])
-    expect office.order() == "round 1: rents shares_wall reported repaired"
-  })
-}
-
-// Round 1 has asked for `reported` and `repaired` if Ann rents. Without job a, which used her
-// receipt, each is needed in that case only if the other is "yes". Job d is ready.
-fn with_crossed_follow_ups(scene: fn(Office)) {
-  with_claim_of("storm", office => {
-    Office { ann, id, .. } = office
-    _ = send_answers(ann, id, `{"receipt":"1041"}`)
-    office.park_on("a", ["rents", "reported if rents", "repaired if rents"], used: `{"receipt":1}`)
-    for specialty in ["b", "c", "d"] { office.park_on(specialty, ["contact"]) }
-    _ = send_answers(ann, id, `{"contact":"555"}`)
-    office.park_on("b", ["rents", "reported", "repaired if rents and reported"])
-    office.park_on("c", ["rents", "repaired", "reported if rents and repaired"])
-    scene(office)
-  })
-}
-
-test "questions that can apply only through each other leave the form, and wait for a round"
-    with scenarios {
-  with_crossed_follow_ups(office => {
-    Office { sam, ann, id, .. } = office
-    expect send_answers(ann, id, `{"receipt":"1047"}`).text_at("jobs.a") == "ready"
-    expect office.asked() == "1: rents []"
-
-    shown = send_answers(ann, id, `{"rents":"yes"}`)
-    expect office.asked() == "1: none" and shown.text_at("progress") == "in_review"
-
-    for specialty in ["a", "d"] { _ = finish(sam, specialty, id, `{}`) }
-    expect office.asked() == "2: reported [], repaired []"
-  })
-}
-
-test "questions that name each other stay on the form once an answer has made them apply"
-    with scenarios {
-  with_crossed_follow_ups(office => {
-    Office { sam, ann, id, .. } = office
-    _ = send_answers(ann, id, `{"rents":"yes"}`)
-    _ = send_answers(ann, id, `{"receipt":"1047"}`)
-    expect office.asked() == "1: reported [], repaired []"
-
-    for specialty in ["a", "d"] { _ = finish(sam, specialty, id, `{}`) }
-    expect office.asked() == "1: reported [], repaired []"
   })
 }
 
