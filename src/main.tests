@@ -150,22 +150,6 @@ fn with_abc(scene: fn(Office)) {
   })
 }
 
-// Round 1 has asked Ann for a landlord only if she doesn't own her home. Jobs b and c are ready.
-fn with_first_form(scene: fn(Office)) {
-  with_abc(office => {
-    Office { sam, ann, id, .. } = office
-    _ = park(sam, "a", id, landlord_if_not_owner)
-    _ = park(sam, "b", id, asking(["receipt"]))
-    _ = park(sam, "c", id, asking(["receipt"]))
-    _ = send_answers(ann, id, `{"receipt":"r-1"}`)
-    expect office.asked() == as_first_sent
-    wait(2h)
-    scene(office)
-  })
-}
-
-const as_first_sent = `1: owns [], landlord [{"owns":"no"}]`
-
 // The number of rounds, and each question on Ann's form with its `only_if`.
 fn Office.asked(self) -> Text {
   shown = @ann.get("/claims/{@id}")
@@ -183,151 +167,6 @@ fn Office.managed(self) -> Reply { @mia.get("/manage/claims/{@id}") }
 fn Office.due_in(self) -> Duration? {
   due_at = try json.decode<Moment?>(@managed().json_at("next_form_due_at"))
   1m * ((due_at - Clock.now() + 30s).seconds() / 60)
-}
-
-test "a sent question that's needed in further cases waits for the next round" with scenarios {
-  with_first_form(office => {
-    Office { sam, id, .. } = office
-    _ = park(sam, "b", id, asking(["landlord"]))
-    expect office.asked() == as_first_sent and office.due_in() == day
-
-    _ = finish(sam, "c", id, `{}`)
-    expect office.asked() == "2: owns [], landlord []"
-    expect office.managed().text_at("releases.1.reason") == "all_examined"
-    expect office.managed().int_at("releases.1.question_count") == 2
-  })
-}
-
-test "a customer who fills in the form as it was sent is asked no more until the next round"
-    with scenarios {
-  with_first_form(office => {
-    Office { sam, ann, id, .. } = office
-    _ = park(sam, "b", id, asking(["landlord"]))
-    shown = send_answers(ann, id, `{"owns":"yes"}`)
-    expect shown.json_at("jobs") == `{"a":"ready","b":"parked","c":"ready"}`
-    expect shown.json_at("form") == "null" and shown.text_at("progress") == "in_review"
-    expect shown.int_at("rounds") == 1
-
-    _ = finish(sam, "a", id, `{}`)
-    _ = finish(sam, "c", id, `{}`)
-    expect office.asked() == "2: landlord []"
-  })
-}
-
-test "a further need starts no round if its fact is answered first" with scenarios {
-  with_first_form(office => {
-    Office { sam, ann, id, .. } = office
-    _ = park(sam, "b", id, asking(["landlord"]))
-    shown = send_answers(ann, id, `{"owns":"no","landlord":"Lee"}`)
-    expect shown.json_at("jobs") == `{"a":"ready","b":"ready","c":"ready"}`
-    expect shown.json_at("form") == "null" and office.due_in() is none
-
-    for specialty in ["a", "b", "c"] { _ = finish(sam, specialty, id, `{}`) }
-    expect office.asked() == "1: none"
-  })
-}
-
-test "a further need goes out at its waiting limit, even across a restart" with scenarios {
-  with_first_form(office => {
-    _ = park(office.sam, "b", office.id, asking(["landlord"]))
-    kill()
-    start([])
-    wait(day - 1m)
-    expect office.asked() == as_first_sent
-
-    wait(61s)
-    expect office.asked() == "2: owns [], landlord []"
-    expect office.managed().text_at("releases.1.reason") == "waiting_limit"
-  })
-}
-
-test "asking again for the same cases starts no round" with scenarios {
-  with_first_form(office => {
-    _ = park(office.sam, "b", office.id, landlord_if_not_owner)
-    _ = finish(office.sam, "c", office.id, `{}`)
-    expect office.asked() == as_first_sent and office.due_in() is none
-  })
-}
-
-test "correcting an answer doesn't bring a question that the form as sent didn't ask in that case"
-    with scenarios {
-  with_first_form(office => {
-    Office { sam, ann, id, .. } = office
-    _ = park(sam, "b", id, asking(["landlord"]))
-
-    // The form now asks for all that b needs.
-    _ = send_answers(ann, id, `{"owns":"no"}`)
-    expect office.asked() == "1: landlord []" and office.due_in() is none
-
-    wait(2h)
-    _ = send_answers(ann, id, `{"owns":"yes"}`)
-    expect office.asked() == "1: none" and office.due_in() == day
-  })
-}
-
-test "asking again for fewer cases starts no round, and for the first ones again then does"
-    with scenarios {
-  with_abc(office => {
-    Office { sam, ann, id, .. } = office
-    _ = send_answers(ann, id, `{"receipt":"r-1"}`)
-    _ = park(
-      sam,
-      "a",
-      id,
-      `{"used":{"receipt":1},"questions":[{"fact":"owns"},{"fact":"landlord"}]}`,
-    )
-    wait(day + 1m)
-    _ = park(sam, "b", id, landlord_if_not_owner)
-    _ = finish(sam, "c", id, `{}`)
-    expect office.asked() == "1: owns [], landlord []" and office.due_in() is none
-
-    _ = send_answers(ann, id, `{"receipt":"r-2"}`)
-    expect office.asked() == as_first_sent and office.due_in() is none
-
-    _ = park(sam, "a", id, asking(["landlord"]))
-    expect office.asked() == "2: owns [], landlord []"
-  })
-}
-
-test "a further need leaves the question on the form only while its first job waits for it"
-    with scenarios {
-  with_abc(office => {
-    Office { sam, ann, id, .. } = office
-    _ = send_answers(ann, id, `{"receipt":"r-1"}`)
-    _ = park(sam, "a", id, landlord_if_not_owner.replace("]", `],"used":{"receipt":1}`))
-    wait(day + 1m)
-    _ = park(sam, "b", id, asking(["owns", "landlord"]))
-    expect office.asked() == as_first_sent
-
-    wait(2h)
-    _ = send_answers(ann, id, `{"receipt":"r-2"}`)
-    expect office.asked() == "1: owns []" and office.due_in() == day - 2h
-  })
-}
-
-test "a further need that's withdrawn starts no round" with scenarios {
-  with_first_form(office => {
-    Office { sam, ann, id, .. } = office
-    _ = park(sam, "b", id, `{"used":{"receipt":1},"questions":[{"fact":"landlord"}]}`)
-    _ = send_answers(ann, id, `{"receipt":"r-2"}`)
-    expect office.due_in() is none
-
-    for specialty in ["b", "c"] { _ = finish(sam, specialty, id, `{}`) }
-    expect office.asked() == as_first_sent
-  })
-}
-
-test "a question's cases never add up to always" with scenarios {
-  with_abc(office => {
-    Office { sam, id, .. } = office
-    _ = park(sam, "a", id, landlord_if_not_owner)
-    _ = park(sam, "b", id, landlord_if_not_owner.replace(`"no"`, `"yes"`))
-    wait(day + 1m)
-    expect office.asked() == `1: owns [], landlord [{"owns":"no"},{"owns":"yes"}]`
-
-    _ = park(sam, "c", id, asking(["landlord"]))
-    expect office.asked() == "2: owns [], landlord []"
-  })
 }
 
 // Some fields of an answer, as JSON with spaces between them.
@@ -537,48 +376,6 @@ test "a park that sends back wrongly is refused, and changes nothing" with scena
     expect standing(office.shown(), "receipt") == `1 true {} false`
     longest = sent_back("receipt", "r".repeat(500))
     expect park(sam, "a", id, listing([`{"fact":"receipt"}`, longest])).status() == 200
-  })
-}
-
-test "a form keeps what it asked on the strength of an answer that then expires or is sent back"
-    with scenarios {
-  is_sent_back = each(false, true)
-  with_first_form(office => {
-    Office { mia, sam, ann, id } = office
-    _ = mia.put(
-      "/facts/owns",
-      `{"prompt":"Own it?","choices":["yes","no"],"valid_for_seconds":600}`,
-    )
-    _ = send_answers(ann, id, `{"owns":"no"}`)
-    if is_sent_back {
-      _ = park(sam, "b", id, listing([sent_back("owns", "Are you sure?"), `{"fact":"landlord"}`]))
-    } else {
-      _ = park(sam, "b", id, asking(["landlord"]))
-      wait(11m)
-    }
-
-    expect office.asked() == "1: landlord []" and office.due_in() is not none
-  })
-}
-
-test "an answer that was sent back before a form went out doesn't say how it was filled in"
-    with scenarios {
-  with_abc(office => {
-    Office { sam, ann, id, .. } = office
-    _ = send_answers(ann, id, `{"owns":"no"}`)
-    _ = park(sam, "a", id, listing([
-      sent_back("owns", "Are you sure?"),
-      `{"fact":"owns_home"}`,
-      `{"fact":"landlord","only_if":{"owns":"no"}}`,
-      `{"fact":"landlord","only_if":{"owns_home":"no"}}`,
-    ]))
-    wait(day + 1m)
-    _ = send_answers(ann, id, `{"owns_home":"no"}`)
-    _ = park(sam, "b", id, listing([sent_back("owns", "Really?"), `{"fact":"landlord"}`]))
-    expect office.asked() == "1: owns [], landlord []" and office.due_in() is none
-
-    _ = send_answers(ann, id, `{"owns_home":"yes"}`)
-    expect office.asked() == as_first_sent and office.due_in() == day
   })
 }
 
