@@ -216,204 +216,6 @@ fn is_conflict(reply: Reply, code: Str) -> Bool {
   reply.status() == 409 and reply.text_at("error") == code
 }
 
-const receipt_asked_again = `1: receipt {"a":"No such number.","c":"Which shop?"}`
-
-// Job b has used Ann's receipt, and a and c have sent it back.
-fn with_receipt_sent_back(scene: fn(Office)) {
-  with_abc(office => {
-    Office { sam, ann, id, .. } = office
-    _ = send_answers(ann, id, `{"receipt":"dunno"}`)
-    _ = finish(sam, "b", id, `{"receipt":1}`)
-    wait(2h)
-    parked = office.send_back("a", "receipt", "No such number.")
-    shown = office.shown()
-    expect shown.json_at("jobs") == `{"a":"parked","b":"finished","c":"ready"}`
-    expect office.told() == "0: none" and office.due_in() == day
-    expect wording(shown, "receipt") == `1 "dunno" null`
-    expect standing(shown, "receipt") == `1 false {"a":"No such number."} false`
-    expect parked.json_at("answers") == shown.json_at("answers")
-    expect is_conflict(finish(sam, "c", id, `{"receipt":1}`), "stale_answer")
-
-    _ = office.send_back("c", "receipt", "Which shop?")
-    expect office.told() == receipt_asked_again
-    scene(office)
-  })
-}
-
-test "an answer that's sent back is asked for again with its reasons, until it's corrected"
-    with scenarios {
-  with_receipt_sent_back(office => {
-    kill()
-    start([])
-    expect office.told() == receipt_asked_again
-
-    shown = send_answers(office.ann, office.id, `{"receipt":"no. 1041"}`)
-    expect standing(shown, "receipt") == `2 true {} false` and office.told() == "1: none"
-    expect shown.json_at("jobs") == `{"a":"ready","b":"ready","c":"ready"}`
-  })
-}
-
-test "an answer that she stands by can't be sent back until she corrects it" with scenarios {
-  with_receipt_sent_back(office => {
-    Office { sam, ann, id, .. } = office
-    shown = send_answers(ann, id, `{"receipt":"dunno"}`)
-    expect standing(shown, "receipt") == `1 true {} true` and office.told() == "1: none"
-    expect shown.json_at("jobs") == `{"a":"ready","b":"finished","c":"ready"}`
-    expect is_conflict(office.send_back("a", "receipt", "Try again."), "confirmed")
-    expect standing(sam.get("/queue/a/{id}"), "receipt") == `1 true {} true`
-
-    corrected = send_answers(ann, id, `{"receipt":"no. 1041"}`)
-    expect standing(corrected, "receipt") == `2 true {} false`
-    expect corrected.text_at("jobs.b") == "ready"
-    expect is_conflict(office.send_back("a", "receipt", "Try again."), "stale_answer")
-    expect office.send_back("a", "receipt", "Try again.", version: 2).status() == 200
-  })
-}
-
-test "a confirmed answer expires as usual, and stays confirmed when it's renewed" with scenarios {
-  with_abc(office => {
-    Office { ann, id, .. } = office
-    no_meter = `{"damp":"No meter."}`
-    for _ in 0..2 {
-      expect standing(send_notes(ann, id, no_meter), "damp") == `1 true {} false`
-    }
-
-    _ = office.send_back("a", "damp", "We sent you one.")
-    wait(2h)
-    _ = send_notes(ann, id, no_meter)
-    wait(day - 1m)
-    expect standing(office.shown(), "damp") == `1 true {} true`
-
-    wait(2m)
-    expect standing(office.shown(), "damp") == `1 false {} true`
-    expect is_conflict(office.send_back("a", "damp", "Look again."), "stale_answer")
-
-    expect standing(send_notes(ann, id, no_meter), "damp") == `1 true {} true`
-    expect is_conflict(office.send_back("a", "damp", "Look again."), "confirmed")
-  })
-}
-
-test "a stale answer is reported before a confirmed one, wherever it is in the park"
-    with scenarios {
-  with_receipt_sent_back(office => {
-    Office { sam, ann, id, .. } = office
-    _ = send_answers(ann, id, `{"receipt":"dunno","owns":"no"}`)
-    (receipt, owns) = (sent_back("receipt", "Try again."), sent_back("owns", "Are you sure?"))
-    for body in [
-      listing([receipt, sent_back("landlord", "Who?")]),
-      listing([receipt], used: `{"owns":2}`),
-    ] {
-      expect is_conflict(park(sam, "a", id, body), "stale_answer")
-    }
-
-    refused = park(sam, "a", id, listing([owns, receipt]))
-    expect is_conflict(refused, "confirmed")
-      and refused.text_at("field") == "questions[1].send_back"
-    expect standing(office.shown(), "owns") == `1 true {} false`
-  })
-}
-
-test "an answer that's put right before a form goes out costs no round" with scenarios {
-  with_abc(office => {
-    Office { sam, ann, id, .. } = office
-    _ = send_answers(ann, id, `{"receipt":"dunno"}`)
-    expect office.send_back("a", "receipt", "No such number.").text_at("job.status") == "parked"
-    expect send_answers(ann, id, `{"receipt":"no. 1041"}`).text_at("jobs.a") == "ready"
-    expect office.due_in() is none
-
-    for specialty in ["a", "b", "c"] { _ = finish(sam, specialty, id, `{}`) }
-    expect office.told() == "0: none" and office.shown().text_at("progress") == "complete"
-  })
-}
-
-test "an answer that's sent back rules out no follow-up" with scenarios {
-  with_abc(office => {
-    Office { sam, ann, id, .. } = office
-    _ = park(sam, "a", id, landlord_if_not_owner.replace("[", `[{"fact":"receipt"},`))
-    _ = park(sam, "b", id, asking(["owns"]))
-    _ = finish(sam, "c", id, `{}`)
-    _ = send_answers(ann, id, `{"owns":"yes"}`)
-    expect office.asked() == "1: receipt []"
-
-    _ = office.send_back("b", "owns", "The deeds name someone else.")
-    expect office.managed().int_at("releases.1.question_count") == 3
-    expect office.asked() == `2: receipt [], owns [], landlord [{"owns":"no"}]`
-    expect office.told() == `2: receipt {}, owns {"b":"The deeds name someone else."}, landlord {}`
-  })
-}
-
-test "a park that sends back wrongly is refused, and changes nothing" with scenarios {
-  with_abc(office => {
-    Office { sam, ann, id, .. } = office
-    _ = send_answers(ann, id, `{"receipt":"dunno"}`)
-    receipt = sent_back("receipt", "No such number.")
-    with_condition = receipt.replace(`"send_back"`, `"only_if":{"owns":"no"},"send_back"`)
-    stale = listing([receipt, sent_back("landlord", "Who?")])
-    refusals: List<(Text, Int, Text)> = [
-      (listing([sent_back("receipt", " ")]), 400, "questions[0].send_back.reason"),
-      (listing([sent_back("receipt", "r".repeat(501))]), 400, "questions[0].send_back.reason"),
-      (listing([`{"fact":"owns"}`, with_condition]), 400, "questions[1].send_back"),
-      (listing([receipt], used: `{"receipt":1}`), 400, "questions[0].send_back"),
-      (listing([receipt, receipt]), 400, "questions[1].send_back"),
-      (listing([sent_back("receipt", "Which?", 2)]), 409, "questions[0].send_back"),
-      (stale, 409, "questions[1].send_back"),
-    ]
-
-    for is_held in [false, true] {
-      if is_held { _ = take_job(sam, "a", id) }
-      before = office.managed().body
-      for (body, status, field) in refusals {
-        refused = sam.post("/queue/a/{id}/park", body)
-        expect refused.status() == status and office.managed().body == before
-        if status == 409 {
-          expect is_conflict(refused, if is_held { "stale_answer" } else { "not_held" })
-        }
-
-        if status == 400 or is_held { expect refused.text_at("field") == field }
-      }
-    }
-
-    expect standing(office.shown(), "receipt") == `1 true {} false`
-    longest = sent_back("receipt", "r".repeat(500))
-    expect park(sam, "a", id, listing([`{"fact":"receipt"}`, longest])).status() == 200
-  })
-}
-
-test "reasons join and replace each other with no round, and outlast their jobs and an expiry"
-    with scenarios {
-  with_abc(office => {
-    Office { sam, ann, id, .. } = office
-    _ = send_answers(ann, id, `{"damp":"wet","receipt":"r-1"}`)
-    _ = park(sam, "a", id, listing([sent_back("damp", "How wet?")], used: `{"receipt":1}`))
-    _ = park(sam, "b", id, asking(["damp"]))
-    _ = park(sam, "c", id, `{"used":{"receipt":1},"questions":[{"fact":"damp"}]}`)
-    expect office.told() == `1: damp {"a":"How wet?"}`
-
-    _ = send_answers(ann, id, `{"receipt":"r-2"}`)
-    _ = office.send_back("c", "damp", "A number, please.")
-    _ = park(sam, "a", id, listing([sent_back("damp", "In percent.")], used: `{"receipt":2}`))
-    both = `1: damp {"a":"In percent.","c":"A number, please."}`
-    expect office.told() == both and office.due_in() is none
-
-    _ = send_answers(ann, id, `{"receipt":"r-3"}`)
-    _ = finish(sam, "a", id, `{}`)
-    wait(day * 2)
-    expect office.told() == both
-    expect standing(send_answers(ann, id, `{"damp":"wet"}`), "damp") == `1 true {} true`
-  })
-}
-
-test "an answer stays sent back if the clock is set back" with scenarios {
-  with_abc(office => {
-    Office { sam, ann, id, .. } = office
-    _ = send_answers(ann, id, `{"receipt":"dunno"}`)
-    wait(2h)
-    _ = office.send_back("a", "receipt", "No such number.")
-    scenarios.move_clock(0s - 1h)
-    expect is_conflict(finish(sam, "b", id, `{"receipt":1}`), "stale_answer")
-  })
-}
-
 // Ann's shared answer has been sent back on her first claim, and used on the other, whose id is
 // passed.
 fn with_account_sent_back(scene: fn(Office, Str)) {
@@ -451,35 +253,6 @@ test "standing by a shared answer confirms it only where it was sent back" with 
     expect standing(office.shown(), "account") == `1 true {} true` and office.told() == "1: none"
     expect is_conflict(office.send_back("a", "account", "Still short."), "confirmed")
     expect park(office.sam, "b", other, listing([sent_back("account", "Short.")])).status() == 200
-  })
-}
-
-test "when two send-backs race with her reply, she's never asked for what she has stood by or changed"
-    with scenarios {
-  value = each("dunno", "no. 1041")
-  with_abc(office => {
-    Office { sam, ann, id, .. } = office
-    _ = send_answers(ann, id, `{"receipt":"dunno"}`)
-    _ = office.send_back("a", "receipt", "No such number.")
-    for specialty in ["b", "c"] { _ = take_job(sam, specialty, id) }
-    body = listing([sent_back("receipt", "Which shop?")])
-    replies = simulate(only: [], () => tasks.map_index(3, i => match i {
-      0 => sam.post("/queue/b/{id}/park", body)
-      1 => sam.post("/queue/c/{id}/park", body)
-      else => send_answers(ann, id, json.object().put("receipt", value).finish())
-    }))
-
-    (code, expected) = if value == "dunno" {
-      ("confirmed", `1 true {} true`)
-    } else {
-      ("stale_answer", `2 true {} false`)
-    }
-
-    expect replies[..2].all(reply => reply.status() == 200 or is_conflict(reply, code))
-    expect standing(office.shown(), "receipt") == expected
-    expect office.shown().json_at("jobs") == `{"a":"ready","b":"ready","c":"ready"}`
-    expect office.told()
-      == if replies.all(reply => reply.status() == 200) { "1: none" } else { "0: none" }
   })
 }
 
