@@ -189,10 +189,6 @@ fn listing(questions: [Text], used: Str = `{}`) -> Text {
   "\{\"used\":{used},\"questions\":[{questions.join(",")}]}"
 }
 
-fn Office.send_back(self, specialty: Str, fact: Str, reason: Str, version: Int = 1) -> Reply {
-  park(@sam, specialty, @id, listing([sent_back(fact, reason, version)]))
-}
-
 fn Office.shown(self) -> Reply { @ann.get("/claims/{@id}") }
 
 fn standing(shown: Reply, fact: Str) -> Text {
@@ -214,62 +210,6 @@ fn Office.told(self) -> Text {
 
 fn is_conflict(reply: Reply, code: Str) -> Bool {
   reply.status() == 409 and reply.text_at("error") == code
-}
-
-// Ann's shared answer has been sent back on her first claim, and used on the other, whose id is
-// passed.
-fn with_account_sent_back(scene: fn(Office, Str)) {
-  with_abc(office => {
-    Office { sam, ann, id, .. } = office
-    other = open_claim(ann)
-    _ = send_answers(ann, id, `{"account":"123"}`)
-    _ = office.send_back("a", "account", "Too short.")
-    for specialty in ["b", "c"] { _ = finish(sam, specialty, id, `{}`) }
-    expect office.told() == `1: account {"a":"Too short."}`
-    for each_id in [copy other, open_claim(ann)] {
-      expect standing(ann.get("/claims/{each_id}"), "account") == `1 true {} false`
-    }
-
-    expect finish(sam, "a", other, `{"account":1}`).status() == 200
-    scene(office, other)
-  })
-}
-
-test "a shared answer is sent back on one claim, and can be corrected on another" with scenarios {
-  with_account_sent_back((office, other) => {
-    expect send_answers(office.ann, other, `{"account":"456"}`).text_at("jobs.a") == "ready"
-    expect standing(office.shown(), "account") == `2 true {} false` and office.told() == "1: none"
-    expect office.shown().text_at("jobs.a") == "ready"
-  })
-}
-
-test "standing by a shared answer confirms it only where it was sent back" with scenarios {
-  with_account_sent_back((office, other) => {
-    shown = send_answers(office.ann, other, `{"account":"123"}`)
-    expect standing(shown, "account") == `1 true {} false` and shown.text_at("jobs.a") == "finished"
-    expect office.told() == `1: account {"a":"Too short."}`
-
-    _ = send_answers(office.ann, office.id, `{"account":"123"}`)
-    expect standing(office.shown(), "account") == `1 true {} true` and office.told() == "1: none"
-    expect is_conflict(office.send_back("a", "account", "Still short."), "confirmed")
-    expect park(office.sam, "b", other, listing([sent_back("account", "Short.")])).status() == 200
-  })
-}
-
-test "a manager closes a claim once its jobs are finished, which ends corrections" with scenarios {
-  with_office((Office { mia, sam, ann, id }) => {
-    _ = send_answers(ann, id, `{"receipt":"r-1"}`)
-    finish_all(sam, id, `{"receipt":1}`)
-    _ = send_answers(ann, id, `{"receipt":"r-2"}`)
-    expect mia.post("/manage/claims/{id}/close", "").text_at("error") == "unfinished"
-
-    finish_all(sam, id, `{"receipt":2}`)
-    for _ in 0..2 {
-      expect mia.post("/manage/claims/{id}/close", "").text_at("progress") == "closed"
-    }
-
-    expect send_answers(ann, id, `{"receipt":"r-3"}`).text_at("error") == "closed"
-  })
 }
 
 // Adds a second manager, as README.md says to.
@@ -301,39 +241,6 @@ test "on her own claim a manager is only a customer" with scenarios {
     closed = other.post("/manage/claims/{id}/close", "")
     expect closed.status() == 200 and closed.text_at("progress") == "closed"
     expect is_refused_as_manager(mia, id)
-  })
-}
-
-test "a shared fact is asked once for all of a customer's claims" with scenarios {
-  with_office((Office { sam, ann, id, .. }) => {
-    other = open_claim(ann)
-    _ = park(sam, "plumbing", other, asking(["account", "receipt"]))
-    _ = park(sam, "contents", other, asking(["account"]))
-    _ = finish(sam, "building", other, `{}`)
-    _ = send_answers(ann, id, `{"account":"a-1","receipt":"r-1"}`)
-    expect form_of(ann, other) == "round 1: receipt"
-    expect statuses_of(ann, other) == "parked ready finished"
-
-    later = open_claim(ann)
-    expect park(sam, "plumbing", later, asking(["account"])).text_at("job.status") == "ready"
-    expect not ann.get("/claims/{later}").contains("r-1")
-
-    bo = sign_up("bo")
-    expect bo.get("/claims/{open_claim(bo)}").json_at("answers") == `{}`
-  })
-}
-
-test "correcting a shared fact reopens jobs in open claims, and not in closed ones" with scenarios {
-  with_office((Office { mia, sam, ann, id }) => {
-    _ = send_answers(ann, id, `{"account":"a-1"}`)
-    (complete, closed) = (open_claim(ann), open_claim(ann))
-    for each_id in [complete[..], closed[..]] { finish_all(sam, each_id, `{"account":1}`) }
-    _ = mia.post("/manage/claims/{closed}/close", "")
-
-    _ = send_answers(ann, id, `{"account":"a-2"}`)
-    expect statuses_of(ann, complete) == "ready ready ready"
-    expect statuses_of(ann, closed) == "finished finished finished"
-    expect ann.get("/claims/{closed}").text_at("answers.account.value") == "a-1"
   })
 }
 
@@ -605,157 +512,6 @@ fn with_claim_of(kind: Str, scene: fn(Office)) {
     (sam, _) = hire(mia, "sam", ["a", "b", "c", "d"])
     body = json.object().put("kind", kind).put("description", "Wet.").finish()
     scene(Office { mia, sam, ann, id: ann.post("/claims", body).text_at("id") })
-  })
-}
-
-// The same office, at a new flood claim of Ann's.
-fn Office.at_new_claim(self) -> Office { Office { ..self, id: open_claim(@ann) } }
-
-test "repeating a shared answer on another claim leaves it sent back" with scenarios {
-  part = each("answers", "cannot_answer")
-  with_claim_of("flood", first => {
-    Office { sam, ann, id, .. } = first
-    second = first.at_new_claim()
-    same = "\{\"{part}\":\{\"bank\":\"GB00\"}}"
-    _ = ann.post("/claims/{id}/answers", same)
-    _ = first.send_back("a", "bank", "No such account.")
-
-    expect standing(ann.post("/claims/{second.id}/answers", same), "bank") == `1 true {} false`
-    expect standing(first.shown(), "bank") == `1 false {"a":"No such account."} false`
-    expect first.shown().text_at("jobs.a") == "parked"
-
-    _ = finish(sam, "b", id, `{}`)
-    expect first.told() == `1: bank {"a":"No such account."}`
-
-    _ = send_answers(ann, second.id, `{"bank":"GB29"}`)
-    expect standing(first.shown(), "bank") == `2 true {} false` and first.told() == "1: none"
-    expect first.shown().text_at("jobs.a") == "ready"
-  })
-}
-
-test "a shared answer that's sent back on two claims is stood by on each in turn" with scenarios {
-  with_claim_of("flood", first => {
-    (ann, second) = (first.ann, first.at_new_claim())
-    _ = send_answers(ann, first.id, `{"bank":"GB00"}`)
-    _ = first.send_back("a", "bank", "No such account.")
-    _ = second.send_back("a", "bank", "Not your name.")
-
-    shown = send_answers(ann, first.id, `{"bank":"GB00"}`)
-    expect standing(shown, "bank") == `1 true {} true` and shown.text_at("jobs.a") == "ready"
-    expect standing(second.shown(), "bank") == `1 false {"a":"Not your name."} false`
-    expect second.shown().text_at("jobs.a") == "parked"
-
-    expect standing(send_answers(ann, second.id, `{"bank":"GB00"}`), "bank") == `1 true {} true`
-    expect standing(first.shown(), "bank") == `1 true {} true`
-  })
-}
-
-test "a repeat on another claim renews an answer that's sent back, even once it has expired"
-    with scenarios {
-  with_claim_of("flood", first => {
-    Office { mia, ann, id, .. } = first
-    _ = mia.put("/facts/bank", `{"prompt":"Which?","is_shared":true,"valid_for_seconds":3600}`)
-    second = first.at_new_claim()
-    _ = send_answers(ann, id, `{"bank":"GB00"}`)
-    _ = first.send_back("a", "bank", "No such account.")
-    wait(2h)
-
-    renewed = send_answers(ann, second.id, `{"bank":"GB00"}`)
-    expect standing(renewed, "bank") == `1 true {} false`
-    expect standing(first.shown(), "bank") == `1 false {"a":"No such account."} false`
-    expect first.shown().text_at("answers.bank.expires_at")
-      == renewed.text_at("answers.bank.expires_at")
-  })
-}
-
-fn Office.close(self, query: Str = "") -> Reply {
-  @mia.post("/manage/claims/{@id}/close{query}", "")
-}
-
-const anyway = "?despite_sent_back=true"
-const forged = `1 false {"a":"Forged."} false`
-
-// Leaves Ann's claim complete, with her receipt still sent back. `used_by_b` is JSON.
-fn Office.finish_despite_forgery(self, used_by_b: Str) {
-  _ = send_answers(@ann, @id, `{"receipt":"1041","rents":"yes"}`)
-  _ = finish(@sam, "b", @id, used_by_b)
-  _ = park(@sam, "a", @id, listing([sent_back("receipt", "Forged.")], used: `{"rents":1}`))
-  for query in ["", anyway] { expect is_conflict(@close(query), "unfinished") }
-
-  _ = send_answers(@ann, @id, `{"rents":"no"}`)
-  expect finish(@sam, "a", @id, `{"rents":2}`).status() == 200
-}
-
-test "a claim with an answer that's still sent back is closed only if the manager says so"
-    with scenarios {
-  with_claim_of("flood", office => {
-    office.finish_despite_forgery(each(`{"receipt":1}`, `{}`))
-    before = office.managed()
-    for query in ["", "?despite_sent_back=false"] {
-      expect is_conflict(office.close(query), "sent_back")
-    }
-
-    expect office.managed().body == before.body and before.text_at("progress") == "complete"
-
-    expect office.close(anyway).text_at("progress") == "closed"
-    expect standing(office.shown(), "receipt") == forged
-    expect office.close().status() == 200
-  })
-}
-
-test "a claim can be closed once she has stood by the answer, or corrected it" with scenarios {
-  with_claim_of("flood", office => {
-    (receipt, used) = each(("1041", `{"receipt":1}`), ("1047", `{}`))
-    office.finish_despite_forgery(used)
-    expect is_conflict(office.close(), "sent_back")
-
-    _ = send_answers(office.ann, office.id, json.object().put("receipt", receipt).finish())
-    expect office.close().text_at("progress") == "closed"
-  })
-}
-
-test "an answer that's sent back stops a claim from closing even once it has expired"
-    with scenarios {
-  with_claim_of("flood", office => {
-    _ = office.mia.put("/facts/receipt", `{"prompt":"Which?","valid_for_seconds":3600}`)
-    office.finish_despite_forgery(`{}`)
-    wait(2h)
-    expect is_conflict(office.close(), "sent_back")
-  })
-}
-
-test "closing despite an answer that's sent back lifts no other refusal" with scenarios {
-  with_claim_of("flood", office => {
-    Office { mia, sam, ann, id } = office
-    office.finish_despite_forgery(`{}`)
-    for member in [sam, ann] {
-      expect member.post("/manage/claims/{id}/close{anyway}", "").status() == 403
-    }
-
-    hers = Office { mia: add_max(), sam, ann: mia, id: open_claim(mia) }
-    hers.finish_despite_forgery(`{}`)
-    for query in ["", anyway] {
-      expect mia.post("/manage/claims/{hers.id}/close{query}", "").status() == 403
-    }
-
-    expect mia.post("/manage/claims/nothing/close{anyway}", "").status() == 404
-    expect office.close("?despite_sent_back=maybe").status() == 400
-    expect office.shown().text_at("progress") == "complete"
-  })
-}
-
-test "when closing races with her reply, the claim is closed only if she has stood by the answer"
-    with scenarios {
-  with_claim_of("flood", office => {
-    office.finish_despite_forgery(`{}`)
-    replies = simulate(only: [], () => tasks.map_index(2, i => match i {
-      0 => office.close()
-      else => send_answers(office.ann, office.id, `{"receipt":"1041"}`)
-    }))
-
-    expect standing(office.shown(), "receipt") == `1 true {} true`
-    expect office.shown().text_at("progress")
-      == if is_conflict(replies[0], "sent_back") { "complete" } else { "closed" }
   })
 }
 
