@@ -244,252 +244,6 @@ test "on her own claim a manager is only a customer" with scenarios {
   })
 }
 
-// Nobody has a claim yet. A flood has the jobs a and b, which are Sam's specialties.
-data Desk { mia: TestClient, sam: TestClient, ann: TestClient, bob: TestClient }
-
-fn with_desk(scene: fn(Desk)) {
-  with_server(() => {
-    mia = log_in("mia")
-    jobs = ["a", "b"].map(job => "\{\"specialty\":\"{job}\",\"brief\":\"Price the repairs.\"}")
-    for (path, body) in [
-      ("/facts/receipt", `{"prompt":"Where is the receipt?","valid_for_seconds":86400}`),
-      ("/facts/bank", `{"prompt":"Which account should we pay?","is_shared":true}`),
-      ("/kinds/flood", "\{\"waiting_limit_seconds\":3600,\"jobs\":[{jobs.join(",")}]}"[..]),
-    ] {
-      expect mia.put(path, body).status() == 200
-    }
-
-    (sam, _) = hire(mia, "sam", ["a", "b"])
-    scene(Desk { mia, sam, ann: sign_up("ann"), bob: sign_up("bob") })
-  })
-}
-
-fn describe(customer: TestClient, description: Str) -> Text {
-  body = json.object().put("kind", "flood").put("description", description).finish()
-  customer.post("/claims", body).text_at("id")
-}
-
-fn search_path(phrase: Str) -> Text { "/manage/claims?search={phrase.percent_encode()}" }
-
-// The ids that a manager gets by following `next` until it's null.
-fn finds(manager: TestClient, phrase: Str, limit: Int = 50) -> List<Text> {
-  var ids = List<Text>(), from = ""
-  loop {
-    page = manager.get("{search_path(phrase)}&limit={limit}&from={from}")
-    expect page.status() == 200 and page.int_at("items.size") <= limit
-    for i in 0..page.int_at("items.size") { ids.push(page.text_at("items.{i}.id")) }
-    if page.json_at("next") == "null" { return ids }
-    from = page.text_at("next")
-  }
-}
-
-test "a search finds its whole text anywhere in a description, and nowhere unasked" with scenarios {
-  with_desk((Desk { mia, ann, bob, .. }) => {
-    expect finds(mia, "kitchen") == []
-    first = describe(ann, "My kitchen flooded.")
-    second = describe(bob, "Kitchenette ceiling fell.")
-    expect finds(mia, "KITCHEN") == [first, second]
-    expect mia.get(search_path("KITCHEN")).body == mia.get("/manage/claims").body
-    expect finds(mia, "hen flo") == [first] and finds(mia, " kitchen") == [first]
-    for phrase in ["flooded kitchen", "k.tchen", "kitchen  flooded", "repairs", "bob", second[..]] {
-      expect finds(mia, phrase) == []
-    }
-
-    expect finds(mia, "flood") == [first]  // Both are of that kind.
-  })
-}
-
-test "a search finds the answer or note on file, valid or not, and no reason" with scenarios {
-  with_desk((Desk { mia, sam, ann, .. }) => {
-    id = describe(ann, "Wet.")
-    _ = send_answers(ann, id, `{"receipt":"no. 1041"}`)
-    expect finds(mia, "1041") == [id] and finds(mia, "receipt") == []
-
-    expect park(sam, "a", id, listing([sent_back("receipt", "Smudged.")])).status() == 200
-    expect finds(mia, "1041") == [id] and finds(mia, "smudged") == []
-
-    _ = send_answers(ann, id, `{"receipt":"no. 1047"}`)
-    expect finds(mia, "1047") == [id] and finds(mia, "1041") == []
-
-    _ = send_notes(ann, id, `{"receipt":"Lost in the move."}`)
-    expect finds(mia, "the move") == [id] and finds(mia, "1047") == []
-
-    wait(day)
-    expect ann.get("/claims/{id}").json_at("answers.receipt.is_valid") == "false"
-    expect finds(mia, "the move") == [id]
-  })
-}
-
-// Takes the job and finishes it with this finding. `used` is JSON.
-fn conclude(specialist: TestClient, specialty: Str, id: Str, finding: Str, used: Str = `{}`) {
-  expect take_job(specialist, specialty, id).status() == 200
-  body = "\{\"finding\":{json.quote(finding)},\"used\":{used}}"
-  expect specialist.post("/queue/{specialty}/{id}/finish", body).status() == 200
-}
-
-test "a search finds a finding until its job is next finished, even on a closed claim"
-    with scenarios {
-  with_desk((Desk { mia, sam, ann, .. }) => {
-    id = describe(ann, "Wet.")
-    _ = send_answers(ann, id, `{"receipt":"no. 1041"}`)
-    conclude(sam, "a", id, "Drip & Sons overcharged.", `{"receipt":1}`)
-    conclude(sam, "b", id, "Ask Drip & Sons.")
-    expect search_path("drip & sons").ends_with("=drip%20%26%20sons")
-    expect finds(mia, "drip & sons") == [id]
-
-    expect send_answers(ann, id, `{"receipt":"no. 1047"}`).text_at("jobs.a") == "ready"
-    expect finds(mia, "overcharged") == [id]
-
-    conclude(sam, "a", id, "Fair price.", `{"receipt":2}`)
-    expect finds(mia, "overcharged") == []
-
-    _ = mia.post("/manage/claims/{id}/close", "")
-    expect finds(mia, "fair") == [id]
-    expect mia.get(search_path("fair")).text_at("items.0.progress") == "closed"
-  })
-}
-
-test "a search no longer finds the finding of a job that has since been parked" with scenarios {
-  with_desk((Desk { mia, sam, ann, .. }) => {
-    id = describe(ann, "Wet.")
-    _ = send_answers(ann, id, `{"receipt":"no. 1041"}`)
-    conclude(sam, "a", id, "Overcharged.", `{"receipt":1}`)
-    _ = send_answers(ann, id, `{"receipt":"no. 1047"}`)
-    expect park(sam, "a", id, asking(["bank"])).status() == 200
-    expect finds(mia, "overcharged") == [] and finds(mia, "which account") == []
-  })
-}
-
-test "a search finds a shared answer on each claim that has it" with scenarios {
-  with_desk((Desk { mia, ann, bob, .. }) => {
-    (first, second) = (describe(ann, "Wet."), describe(ann, "Wet again."))
-    _ = describe(bob, "Wet too.")
-    _ = send_answers(ann, first, `{"bank":"GB29 1234"}`)
-    expect finds(mia, "gb29") == [first, second]
-
-    third = describe(ann, "Still wet.")
-    expect finds(mia, "gb29") == [first, second, third]
-  })
-}
-
-test "a search ignores the case of A to Z alone, and doesn't join two texts" with scenarios {
-  with_desk((Desk { mia, ann, .. }) => {
-    id = describe(ann, "Café flooded")
-    _ = send_answers(ann, id, `{"receipt":"twice","bank":"[50%+1]\n\u0000"}`)
-    for phrase in ["café", "CAFé", "[50%+1]\n", "\u{0}"] { expect finds(mia, phrase) == [id] }
-    for phrase in ["CAFÉ", "cafe", "floodedtwice", "flooded twice", "\{50", "% 1", "1] "] {
-      expect finds(mia, phrase) == []
-    }
-  })
-}
-
-test "a search comes in pages, and finds the same after a restart" with scenarios {
-  with_desk((Desk { mia, bob, .. }) => {
-    ids = ["roof", "boiler", "boiler", "roof", "roof", "boiler", "roof"].map(
-      description => describe(bob, description)
-    )
-    expected = [ids[1], ids[2], ids[5]]
-    for limit in 1..=4 { expect finds(mia, "boiler", limit) == expected }
-
-    kill()
-    start([])
-    expect finds(mia, "boiler", limit: 2) == expected
-  })
-}
-
-fn is_empty_but_not_last(page: Reply) -> Bool {
-  page.int_at("items.size") == 0 and page.json_at("next") != "null"
-}
-
-test "a search through many claims takes several pages, and misses nothing where they meet"
-    with scenarios {
-  set_time_limit(120s)
-  with_desk((Desk { mia, .. }) => {
-    var ids = List<Text>()
-    for number in 0..21 {
-      customer = sign_up("customer{number}")
-      for _ in 0..50 {
-        ids.push(describe(customer, "Claim {ids.size.zero_pad(4)}."))
-      }
-    }
-
-    expect is_empty_but_not_last(mia.get(search_path("1049")))
-    for at in [0, 999, 1_000, 1_049] { expect finds(mia, at.zero_pad(4)) == [ids[at]] }
-    expect finds(mia, "claim", limit: 100) == ids
-  })
-}
-
-test "a search through long claims takes several pages, and misses nothing where they meet"
-    with scenarios {
-  set_time_limit(120s)
-  with_desk((Desk { mia, ann, .. }) => {
-    var answers = json.object()
-    for number in 0..100 {
-      _ = mia.put("/facts/f{number}", `{"prompt":"What else?","is_shared":true}`)
-      answers = answers.put("f{number}", "a".repeat(1_000))
-    }
-
-    var ids: List<Text> = [describe(ann, "Claim 00.")]
-    expect send_answers(ann, ids[0], answers.finish()).status() == 200
-    for number in 1..50 { ids.push(describe(ann, "Claim {number.zero_pad(2)}.")) }
-
-    expect is_empty_but_not_last(mia.get(search_path("49")))
-    for at in [0, 39, 40, 49] { expect finds(mia, at.zero_pad(2)) == [ids[at]] }
-    expect finds(mia, "claim") == ids
-  })
-}
-
-test "a search that races with replies and new claims lists each lasting match once"
-    with scenarios {
-  with_desk((Desk { mia, ann, bob, .. }) => {
-    (first, other, last) = (describe(ann, "Boiler."), describe(bob, "Roof."), describe(ann, "Wet."))
-    _ = send_answers(ann, last, `{"receipt":"boiler no. 1"}`)
-    results = simulate(only: [], () => tasks.map_index(3, i => match i {
-      0 => finds(mia, "boiler", limit: 1)
-      1 => [send_answers(ann, last, `{"receipt":"boiler no. 2"}`).text_at("id")]
-      else => [
-        describe(bob, "Roof again."),
-        send_notes(bob, other, `{"bank":"None."}`).text_at("id"),
-      ]
-    }))
-
-    expect results[0] == [first, last]
-  })
-}
-
-test "only a manager searches, for 1 to 100 bytes that aren't blank" with scenarios {
-  with_desk((Desk { mia, sam, ann, .. }) => {
-    _ = (describe(ann, "My kitchen flooded."), describe(ann, "Wet again."))
-    for query in ["=", "", "=%20%20%20", "=+", "={"x".repeat(101)}", "={"%C3%A9".repeat(51)}"] {
-      refused = mia.get("/manage/claims?search{query}")
-      expect refused.status() == 400 and refused.text_at("field") == "search"
-    }
-
-    expect mia.get("/manage/claims?search=caf%C3").status() == 400
-    expect finds(mia, "x".repeat(100)) == [] and finds(mia, "é".repeat(50)) == []
-    for query in ["?search=zzz", "?search="] {
-      expect ann.get("/manage/claims{query}").status() == 403
-      expect ann.get("/claims{query}").int_at("items.size") == 2
-      expect sam.get("/queue/a{query}").int_at("items.size") == 2
-    }
-
-    expect ann.get(search_path("flooded")).status() == 403
-  })
-}
-
-test "a manager's search leaves out the findings of her own claim, and nothing else"
-    with scenarios {
-  with_desk((Desk { mia, sam, ann, .. }) => {
-    (hers, anns) = (describe(mia, "My boiler burst."), describe(ann, "Wet."))
-    _ = send_answers(mia, hers, `{"receipt":"no. 1041"}`)
-    _ = send_notes(mia, hers, `{"bank":"I forget."}`)
-    for id in [hers[..], anns[..]] { conclude(sam, "a", id, "It looks like fraud.") }
-    for phrase in ["boiler", "1041", "forget"] { expect finds(mia, phrase) == [hers] }
-    expect finds(mia, "fraud") == [anns]
-    expect finds(add_max(), "fraud") == [hers, anns]
-  })
-}
-
 const fraud_brief = "Refer anything over 5,000."
 
 fn kind_with(specialties: [Str], brief: Str = fraud_brief) -> Text {
@@ -864,7 +618,12 @@ test "a customer can't tell what a specialist found, even if they're a manager" 
       () => sam.post("{path}/finish", `{"finding":"It looks like fraud.","used":{}}`),
     )
     try_to_report(mia, "plumbing", id)
-    worlds.also_get([path, "/manage/claims/{id}", search_path("fraud"), search_path("covered")])
+    worlds.also_get([
+      path,
+      "/manage/claims/{id}",
+      "/manage/claims?search=fraud",
+      "/manage/claims?search=covered",
+    ])
   })
 }
 

@@ -85,19 +85,25 @@ pub fn with_office(jobs: [Str] = usual_jobs, waiting_limit: Duration = day, scen
 
 // The same, once Ann has opened a claim.
 pub fn with_flood(jobs: [Str] = usual_jobs, waiting_limit: Duration = day, scene: fn(Flood)) {
-  with_office(jobs, waiting_limit, office => scene(office.open_flood()))
+  with_office(jobs, waiting_limit, office => scene(office.open_flood(office.ann)))
 }
 
+const usual_description = "My kitchen flooded."
+
 // Opens a claim, and returns its id.
-pub fn open_claim(customer: TestClient, description: Str = "My kitchen flooded.") -> Text {
+pub fn open_claim(customer: TestClient, description: Str = usual_description) -> Text {
   body = json.object().put("kind", "flood").put("description", description).finish()
   opened = customer.post("/claims", body)
   expect opened.status() == 201
   opened.text_at("id")
 }
 
-pub fn Office.open_flood(self, description: Str = "My kitchen flooded.") -> Flood {
-  Flood { manager: @mia, specialist: @sam, customer: @ann, id: open_claim(@ann, description) }
+pub fn Office.open_flood(
+  self,
+  customer: TestClient,
+  description: Str = usual_description,
+) -> Flood {
+  Flood { manager: @mia, specialist: @sam, customer, id: open_claim(customer, description) }
 }
 
 // One claim
