@@ -1,6 +1,6 @@
 // A slow, plain version of some flood claims, written from the spec's words. It calls nothing of
-// the server's, and main.tests compares the two. Time is in minutes, and every answer is yes, no,
-// or a note that the customer can't say.
+// the server's, and comparison.tests compares the two. Time is in minutes, and every answer is yes,
+// no, or a note that the customer can't say.
 
 pub table Topic | is_shared: Bool | lifetime: Int? {
   has_receipt   | false           | none

@@ -2,8 +2,9 @@
 import json { Json }
 import server/scenarios { Reply, TestClient, kill, start, wait }
 import ./model { Ask, Condition, Flood, Model, note, Saying, Topic, yes_or_no }
+import ./office { appoint, ids_on, is_conflict, open_claim }
 
-const specialties: List<Text> = ["plumbing", "contents", "building"]
+pub const specialties: List<Text> = ["plumbing", "contents", "building"]
 
 pub type JobNumber = Int where 0 <= it <= 2
 
@@ -107,8 +108,7 @@ pub fn Comparison.step(edit self, action: Action) {
 fn Comparison.open(edit self, customer: TestClient) {
   @in_hand = @ids.size
   description = "Leak {@ids.size}."
-  body = json.object().put("kind", "flood").put("description", description).finish()
-  @ids.push(customer.post("/claims", body).text_at("id"))
+  @ids.push(open_claim(customer, description))
   @model.floods.push(Flood { customer: customer.name, description })
 }
 
@@ -116,7 +116,7 @@ fn Comparison.close(edit self, despite_sent_back: Bool) {
   query = if despite_sent_back { "?despite_sent_back=true" } else { "" }
   reply = @people.mia.post("/manage/claims/{@ids[@in_hand]}/close{query}", "")
   if @model.close(@in_hand, despite_sent_back) is some(code) {
-    expect reply.status() == 409 and reply.text_at("error") == code
+    expect is_conflict(reply, code)
   } else {
     expect reply.status() == 200
   }
@@ -125,8 +125,7 @@ fn Comparison.close(edit self, despite_sent_back: Bool) {
 fn Comparison.appoint_pat(edit self, take lacking: List<(Text, Int)>) {
   kept =
     specialties.filter(specialty => not lacking.any(((_, job)) => specialties[job] == specialty))
-  body = json.object().put("specialties", kept).finish()
-  expect @people.mia.put("/specialists/{@people.pat_id}", body).status() == 200
+  appoint(@people.mia, @people.pat_id, kept.map(specialty => specialty[..]))
   @model.lacking = lacking
 }
 
@@ -226,7 +225,7 @@ fn Comparison.examine(
   if not model.are_possible(asks) or (sends_back and used.has(asks[0].topic)) {
     expect reply.status() == 400
   } else if sends_back and @model.send_back(@in_hand, job, asks[0].topic, reason) is some(code) {
-    expect reply.status() == 409 and reply.text_at("error") == code
+    expect is_conflict(reply, code)
   } else {
     expect reply.status() == 200
     @model.examine(@in_hand, job, used, asks, finding)
@@ -312,8 +311,7 @@ fn Comparison.compare_queues(self) {
       if @model.may_take(flood, job, "sam") { expected.push(id) }
     }
 
-    expect List.filled_by(queue.int_at("items.size"), i => queue.text_at("items.{i}.id"))
-      == expected
+    expect ids_on(queue) == expected
   }
 }
 
@@ -327,7 +325,6 @@ fn Comparison.compare_searches(self) {
     }
 
     expect found.json_at("next") == "null"
-    expect List.filled_by(found.int_at("items.size"), i => found.text_at("items.{i}.id"))
-      == expected
+    expect ids_on(found) == expected
   }
 }

@@ -1,10 +1,10 @@
 // Draws histories of one claim, and tries every way of filling in its form after each step. It goes
 // only by what the customer is shown, and knows nothing of when a round is due.
-import ./answer { Statement }
-import ./case_file { CaseFile }
-import ./catalog { Kind, PlannedJob }
-import ./job { Outcome, Report, Used }
-import ./question { Conditions, Questions }
+import ../answer { Statement }
+import ../case_file { CaseFile }
+import ../catalog { Kind, PlannedJob }
+import ../job { Outcome, Report, Used }
+import ../question { Conditions, Questions }
 
 type Fact = owns | is_insured | is_damp
 type Specialty = a | b | c
