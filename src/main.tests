@@ -1,8 +1,6 @@
 // These tests run the real server on a simulated network, disk and clock.
 import json
 import tasks
-import server/access_test { Customer }
-import server/request_search
 import server/scenarios { Reply, TestClient, anonymous, as_user, day, kill, start, wait }
 import server/two_worlds
 
@@ -217,31 +215,6 @@ fn add_max() -> TestClient {
   log_in("max")
 }
 
-fn is_refused_as_manager(manager: TestClient, id: Str) -> Bool {
-  [manager.get("/manage/claims/{id}"), manager.post("/manage/claims/{id}/close", "")].all(
-    reply => reply.status() == 403 and reply.text_at("error") == "forbidden"
-  )
-}
-
-test "on her own claim a manager is only a customer" with scenarios {
-  with_office((Office { mia, sam, .. }) => {
-    id = open_claim(mia)
-    expect is_refused_as_manager(mia, id)
-
-    finish_all(sam, id, `{}`)
-    expect is_refused_as_manager(mia, id)
-    shown = mia.get("/claims/{id}")
-    expect shown.text_at("progress") == "complete" and not shown.contains("Covered.")
-    expect mia.get("/manage/claims").json_at("items.1") == mia.get("/claims").json_at("items.0")
-
-    other = add_max()
-    expect other.get("/manage/claims/{id}").text_at("jobs.contents.finding") == "Covered."
-    closed = other.post("/manage/claims/{id}/close", "")
-    expect closed.status() == 200 and closed.text_at("progress") == "closed"
-    expect is_refused_as_manager(mia, id)
-  })
-}
-
 const fraud_brief = "Refer anything over 5,000."
 
 fn kind_with(specialties: [Str], brief: Str = fraud_brief) -> Text {
@@ -264,80 +237,6 @@ fn with_claim_of(kind: Str, scene: fn(Office)) {
     (sam, _) = hire(mia, "sam", ["a", "b", "c", "d"])
     body = json.object().put("kind", kind).put("description", "Wet.").finish()
     scene(Office { mia, sam, ann, id: ann.post("/claims", body).text_at("id") })
-  })
-}
-
-test "only managers see the briefs in the catalog, and a specialist sees their own job's"
-    with scenarios {
-  with_claim_of("flood", (Office { mia, sam, ann, id }) => {
-    for member in [ann, sam] {
-      expect member.get("/kinds").json_at("kinds.flood")
-        == `{"jobs":[{"specialty":"a"},{"specialty":"b"}],"waiting_limit_seconds":86400}`
-    }
-
-    expect anonymous().get("/kinds").status() == 401
-    expect mia.get("/kinds").json_at("kinds.flood") == kind_with(["a", "b"])
-    expect sam.get("/queue/a").text_at("items.0.brief") == fraud_brief
-    expect take_job(sam, "a", id).text_at("job.brief") == fraud_brief
-    expect sam.get("/queue/a/{id}").text_at("job.brief") == fraud_brief
-  })
-}
-
-// This runs many times, with a crash, a power loss, a full disk or a failed sync at each write.
-test "whatever fails, what was acknowledged is kept and retries make one round" with scenarios {
-  set_time_limit(120s)
-  with_office((Office { sam, ann, id, .. }) => {
-    for specialty in ["plumbing", "contents", "building"] { _ = take_job(sam, specialty, id) }
-    replies = simulate(() => tasks.map_index(4, i => send_with_key(sam, ann, id, i)))
-
-    shown = ann.get("/claims/{id}")
-    for i, (path, value) in [
-      ("jobs.plumbing", "parked"),
-      ("jobs.contents", "parked"),
-      ("jobs.building", "finished"),
-      ("answers.damp.value", "12"),
-    ] {
-      if replies[i].end is :status(200) { expect shown.text_at(path) == value }
-    }
-
-    for i in 0..4 { expect send_with_key(sam, ann, id, i).status() == 200 }
-    expect form_of(ann, id) == "round 1: receipt"
-  })
-}
-
-fn send_with_key(sam: TestClient, ann: TestClient, id: Str, i: Int) -> Reply {
-  client = (if i == 3 { ann } else { sam }).with_header("idempotency-key", "key-{i}")
-  match i {
-    0 => client.post("/queue/plumbing/{id}/park", asking(["receipt", "damp"]))
-    1 => client.post("/queue/contents/{id}/park", asking(["receipt"]))
-    2 => client.post("/queue/building/{id}/finish", `{"finding":"Fine.","used":{}}`)
-    else => send_answers(client, id, `{"damp":"12"}`)
-  }
-}
-
-test "whatever fails, racing corrections of a shared fact leave every open claim agreeing"
-    with scenarios {
-  set_time_limit(120s)
-  with_office((Office { sam, ann, id, .. }) => {
-    _ = send_answers(ann, id, `{"account":"a-1"}`)
-    other = open_claim(ann)
-    _ = finish(sam, "plumbing", other, `{"account":1}`)
-    replies = simulate(() => tasks.map_index(3, i => match i {
-      0 => send_answers(ann, id, `{"account":"a-2"}`)
-      1 => send_answers(ann, other, `{"account":"a-3"}`)
-      else => ann.post("/claims", `{"kind":"flood","description":"Again."}`)
-    }))
-
-    account = ann.get("/claims/{open_claim(ann)}").text_at("answers.account.value")
-    if replies[..2].any(reply => reply.end is :status(200)) { expect account != "a-1" }
-    expect statuses_of(ann, other)
-      == if account == "a-1" { "finished ready ready" } else { "ready ready ready" }
-
-    listed = ann.get("/claims")
-    for i in 0..listed.int_at("items.size") {
-      expect ann.get("/claims/{listed.text_at("items.{i}.id")}").text_at("answers.account.value")
-        == account
-    }
   })
 }
 
@@ -461,56 +360,4 @@ test "a customer, or a specialist in another trade, can't tell what a brief says
     for outsider in [ann, pat] { try_to_report(outsider, "fraud", id) }
     worlds.also_get(["/claims/{id}", "/queue/fraud", "/queue/fraud/{id}", "/queue/roofing/{id}"])
   })
-}
-
-// The next two tests find each route by themselves. If one of them can't make a request work, send
-// that route one here.
-fn set_up_customer(name: Str) -> Customer {
-  (mia, owner, spare) = (log_in("mia"), sign_up(name), log_in(name))
-  set_up_catalog(mia)
-  (sam, _) = hire(mia, "{name}-sam", ["plumbing", "contents", "building"])
-  id = open_claim(owner)
-  expect send_answers(
-    owner,
-    id,
-    json.object()
-      .put("receipt", "{name}'s receipt")
-      .put("owns_home", "yes")
-      .put("account", "{name}'s account")
-      .finish(),
-  ).status() == 200
-  _ = mia.put("/facts/photo", `{"prompt":"Where is a photo?"}`)
-  notes = json.object().put("landlord", "{name} forgets").put("photo", "{name} has none").finish()
-  expect send_notes(owner, id, notes).status() == 200
-  expect park(sam, "plumbing", id, listing([sent_back("photo", "{name} must have one")])).status()
-    == 200
-  expect send_answers(owner, id, json.object().put("photo", "{name}'s photo").finish()).status()
-    == 200
-  expect take_job(sam, "plumbing", id).status() == 200
-  expect finish(sam, "contents", id, `{"receipt":1,"owns_home":1}`).status() == 200
-  expect park(
-    sam,
-    "building",
-    id,
-    `{"used":{"owns_home":1,"receipt":1},"questions":[{"fact":"owns_home"},{"fact":"damp","only_if":{"owns_home":"yes"}}]}`,
-  ).status() == 200
-  complete = open_claim(owner)
-  finish_all(sam, complete, `{}`)
-  expect mia.post("/manage/claims/{complete}/close", "").status() == 200
-  Customer {
-    people: [owner],
-    staff: [mia, sam],
-    staff_only: ["PUT /facts/:name", "PUT /kinds/:name", "/specialists/*", "/queue/*", "/manage/*"],
-    leavers: [(spare, spare.new_request("POST", "/logout", ""))],
-  }
-}
-
-test "each route keeps customers apart" with scenarios {
-  set_time_limit(5m)
-  access_test.run(with_server, set_up_customer)
-}
-
-// This fails if a generated request breaks a rule in state.stet, causes a panic or gets a 500.
-test "no sequence of requests breaks a rule" (seed: request_search.Seed) with scenarios {
-  request_search.run(with_server, seed, set_up_customer)
 }

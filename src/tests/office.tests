@@ -49,8 +49,15 @@ pub fn kind_with(jobs: [Str], waiting_limit: Duration = day, brief: Str = usual_
   "\{\"jobs\":[{planned.join(",")}],\"waiting_limit_seconds\":{waiting_limit.seconds()}}"
 }
 
-// Only `damp` expires, and only `account` is shared.
-pub fn define_facts(manager: TestClient) {
+const usual_jobs: [Str] = ["a", "b", "c"]
+
+// Defines some facts, and the kind of claim `flood`. Only `damp` expires, and only `account` is
+// shared.
+pub fn define_catalog(
+  manager: TestClient,
+  jobs: [Str] = usual_jobs,
+  waiting_limit: Duration = day,
+) {
   for (fact, body) in [
     ("receipt", `{"prompt":"Where is the receipt?"}`),
     ("contact", `{"prompt":"Who can let us in?"}`),
@@ -64,6 +71,8 @@ pub fn define_facts(manager: TestClient) {
   for fact in ["owns_home", "rents", "insured", "shares_wall", "reported", "repaired"] {
     ok(manager.put("/facts/{fact}", `{"prompt":"Is that so?","choices":["yes","no"]}`))
   }
+
+  ok(manager.put("/kinds/flood", kind_with(jobs, waiting_limit)))
 }
 
 // The office
@@ -71,14 +80,11 @@ pub fn define_facts(manager: TestClient) {
 // Mia is the manager, Sam has the specialties a to d, and Ann is a customer.
 pub data Office { mia: TestClient, sam: TestClient, ann: TestClient }
 
-const usual_jobs: [Str] = ["a", "b", "c"]
-
-// Starts a server with those three people, the facts above and the kind of claim `flood`.
+// Starts a server with those three people, and the catalog above.
 pub fn with_office(jobs: [Str] = usual_jobs, waiting_limit: Duration = day, scene: fn(Office)) {
   with_server(() => {
     mia = log_in("mia")
-    define_facts(mia)
-    ok(mia.put("/kinds/flood", kind_with(jobs, waiting_limit)))
+    define_catalog(mia, jobs, waiting_limit)
     scene(Office { mia, sam: hire(mia, "sam", ["a", "b", "c", "d"]).0, ann: sign_up("ann") })
   })
 }
