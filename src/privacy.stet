@@ -1,5 +1,6 @@
 // Proves that asking for a claim or a job reveals nothing about a claim that the caller may not
-// see, even by a refusal. Nothing calls this code. The lists and the writes are left to main.tests.
+// see, even by a refusal. Nothing calls this code. The lists and the writes are left to
+// tests/secrets.tests.
 import error
 import server/http { SignedIn }
 import server/private_rows { Private }

@@ -1,5 +1,5 @@
-// The helpers that the tests in this folder share. Each other file here has the tests of one
-// subject, which run the real server on a simulated network, disk and clock.
+// The helpers that the tests in this folder share. Most start `with_flood`, which gives them a
+// running server and a new claim.
 import json { Json }
 import server/scenarios { Reply, TestClient, anonymous, as_user, day, kill, start }
 import ../main { with_server }
@@ -80,13 +80,15 @@ pub fn define_catalog(
 // Mia is the manager, Sam has the specialties a to d, and Ann is a customer.
 pub data Office { mia: TestClient, sam: TestClient, ann: TestClient }
 
-// Starts a server with those three people, and the catalog above.
+// Gives a new server those three people, and the catalog above.
+pub fn set_up_office(jobs: [Str] = usual_jobs, waiting_limit: Duration = day) -> Office {
+  mia = log_in("mia")
+  define_catalog(mia, jobs, waiting_limit)
+  Office { mia, sam: hire(mia, "sam", ["a", "b", "c", "d"]).0, ann: sign_up("ann") }
+}
+
 pub fn with_office(jobs: [Str] = usual_jobs, waiting_limit: Duration = day, scene: fn(Office)) {
-  with_server(() => {
-    mia = log_in("mia")
-    define_catalog(mia, jobs, waiting_limit)
-    scene(Office { mia, sam: hire(mia, "sam", ["a", "b", "c", "d"]).0, ann: sign_up("ann") })
-  })
+  with_server(() => scene(set_up_office(jobs, waiting_limit)))
 }
 
 // The same, once Ann has opened a claim.
