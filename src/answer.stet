@@ -6,11 +6,11 @@ pub data Statement { value: Text?, expires_at: Moment?, note: Text? = none }
   where (value is none) != (note is none)
 
 // Why an answer was sent back, by specialty.
-pub type Reasons = Map<Text, Text> where not it.is_empty()
+pub type SendBackReasons = Map<Text, Text> where not it.is_empty()
 
 // What has become of an answer on one claim. `after_round` is how many rounds the claim had taken
 // when the first of the reasons was given. It's `confirmed` once the customer has stood by it.
-pub type Standing = unquestioned | sent_back(Reasons, after_round: Int) | confirmed
+pub type Standing = unquestioned | sent_back(SendBackReasons, after_round: Int) | confirmed
 
 // `version` starts at 1, and goes up each time that the value or the note changes.
 pub data Answer {

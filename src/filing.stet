@@ -24,6 +24,8 @@ pub fn add_claim(edit state: State, tx: Tx, caller: SignedIn<Text>, id: Str, tak
     and not file_in(row).is_closed
     and state.is_in_step(caller.id, file_in(row))
 
+  // Nobody is replying now, but the profile holds what the customer replied on their other claims.
+  // So it comes in the way that any answer from another claim does.
   file.reply(access.profile(state, caller), :another_claim, file.opened_at) catch _ {
     panic("a new claim is open")
   }

@@ -19,10 +19,10 @@ pub fn Stage.waiting_since(self) -> Moment? {
 
 pub type CasesByFact = Map<Text, Cases>
 
-pub type Reason = all_examined | waiting_limit
+pub type ReleaseReason = all_examined | waiting_limit
 
 // One release of the form.
-pub data Round { released_at: Moment, reason: Reason, question_count: Int }
+pub data Round { released_at: Moment, reason: ReleaseReason, question_count: Int }
 
 pub data Form {
   questions: Map<Text, Stage> = Map(),  // by fact, which is what merges duplicates
@@ -428,7 +428,7 @@ pub fn Form.reason_to_release(
   has_ready_job: Bool,
   waiting_limit: Duration,
   now: Moment,
-) -> Reason? {
+) -> ReleaseReason? {
   since = try @waiting_since()
   if not has_ready_job {
     :all_examined
@@ -440,7 +440,7 @@ pub fn Form.reason_to_release(
 }
 
 // Sends every question, including any that the last round left unanswered.
-pub fn Form.release(edit self, reason: Reason, now: Moment) {
+pub fn Form.release(edit self, reason: ReleaseReason, now: Moment) {
   claim every fact: Text { @questions.has(fact) == (old @questions).has(fact) }
   claim every _, stage in @questions { stage is :sent }
 

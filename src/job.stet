@@ -52,11 +52,12 @@ pub spec fn Report.sends_back_confirmed(self, answers: Answers) -> Bool {
   any fact, _ in @sent_back() { answers.get(fact)?.standing is some(:confirmed) }
 }
 
+// An answer that's stale or confirmed is named by where it is in the report.
 pub type Refusal =
   | not_ready
   | taken
   | not_held
-  | stale(Text)
+  | stale_used(fact: Text)
   | stale_send_back(question_at: Int)
   | confirmed(question_at: Int)
 
@@ -103,7 +104,7 @@ pub fn Job.examine(edit self, report: Report, answers: Answers, now: Moment) {
   for fact, version in used {
     is_usable =
       answers.get(fact) is some(answer) and answer.version == version and answer.is_valid(now)
-    if not is_usable { fail Refusal.stale(fact) }
+    if not is_usable { fail Refusal.stale_used(fact) }
   }
 
   if outcome is :park(questions) { check_send_backs(questions.sent_back, answers, now) }

@@ -1,5 +1,5 @@
 // An insurance work queue that gathers specialists' questions into one form for the customer.
-// NOTES.md lists what must always hold, and README.md says what makes sure of each rule.
+// NOTES.md lists what must always hold. README.md says what's proved, and what's only tested.
 
 import cores
 import settings
@@ -29,7 +29,7 @@ claim never uses private_rows.read_as except [
   access.texts_for_search,
   access.profile,
   state.State.rules,
-  timer.release_form,
+  timer.catch_up_claim,
 ]
 
 fn add_routes(edit router: http.Router<Text>) {

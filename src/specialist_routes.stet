@@ -108,10 +108,10 @@ fn finish_job(
   hand_in(caller, request, specialty, id, sent.used, :finish(sent.finding))
 }
 
-type Reason = Text
+type SendBackReason = Text
   where it.size <= 500 and not it.is_blank(), "must be 1 to 500 bytes, and not blank"
 
-data NewSendBack is Json { version: Int, reason: Reason }
+data NewSendBack is Json { version: Int, reason: SendBackReason }
 data NewQuestion is Json { fact: Name, only_if: Conditions = Map(), send_back: NewSendBack? }
 type NewQuestions = List<NewQuestion> where 1 <= it.size <= 50
 
@@ -200,7 +200,7 @@ fn explain(refusal: Refusal) -> error.Error {
     :not_ready => error.conflict("the job is parked or finished", code: "not_ready")
     :taken => error.conflict("another specialist has taken the job", code: "taken")
     :not_held => error.conflict("take the job first", code: "not_held")
-    :stale(fact) => error.with_field(
+    :stale_used(fact) => error.with_field(
       error.conflict("isn't on file at that version, or is no longer valid", code: "stale_answer"),
       "used.{fact}",
     )

@@ -20,20 +20,20 @@ pub data ClaimIndexes {
   customer: store.Index<Text>,
   open: store.Index<Text>,   // the customer, until the claim is closed
   ready: store.Index<Text>,  // the specialty of each job that's ready
-  form_due: store.Due,
+  catch_up_due: store.Due,   // when the timer next has to bring the claim up to date
 }
 
 pub ClaimIndexes is store.Indexes<Text, Private<CaseFile>> {
   fn add_keys(edit self, _id: Text, stored: Private<CaseFile>) {
     claim every at: Moment {
-      @form_due.index.has(at)
-        == ((old @form_due).index.has(at) or file_in(stored).catch_up_at() == at)
+      @catch_up_due.index.has(at)
+        == ((old @catch_up_due).index.has(at) or file_in(stored).catch_up_at() == at)
     }
 
     // No claim falls behind the clock without the timer being due for it.
     claim every now: Moment {
       if file_in(stored).is_behind(now) {
-        any at: Moment { at <= now and @form_due.index.has(at) }
+        any at: Moment { at <= now and @catch_up_due.index.has(at) }
       }
     }
 
@@ -54,7 +54,7 @@ pub ClaimIndexes is store.Indexes<Text, Private<CaseFile>> {
       if job.status is :ready { @ready.add(specialty) }
     }
 
-    @form_due.add(stored.read_for_index(@form_due).catch_up_at())
+    @catch_up_due.add(stored.read_for_index(@catch_up_due).catch_up_at())
   }
 }
 

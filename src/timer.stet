@@ -1,5 +1,6 @@
-// Releases each form whose oldest question has reached its waiting limit, and asks again for an
-// answer that expires while a job is parked on it.
+// Brings a claim up to date when a question reaches its waiting limit, or an answer expires that a
+// parked job asked for. That needn't release a form, since a question that comes back may have to
+// wait like any other.
 import server/http
 import server/jobs
 import server/private_rows
@@ -9,12 +10,16 @@ import ./state { database, file_in, State }
 
 pub fn add_to(edit router: http.Router<Text>) {
   router.background(
-    () => jobs.when_due(database, state => state.claims.times(it => it.form_due), release_form)
+    () => jobs.when_due(
+      database,
+      state => state.claims.times(it => it.catch_up_due),
+      catch_up_claim,
+    )
   )
 }
 
 // This reads any customer's claim, but gives nothing of it to its caller.
-pub fn release_form(edit state: State, edit tx: Tx, id: Str) {
+pub fn catch_up_claim(edit state: State, edit tx: Tx, id: Str) {
   claim identical(state, State { ..old state, claims: state.claims })
     and state.claims.differs_only_at((old state).claims, id)
   claim (old state).claims.row(id) is some(earlier)
