@@ -1,6 +1,6 @@
 // Everything about one insurance claim, and each way that it can change. Nothing here uses a port:
 // the caller says what time it is.
-part gathering, proofs/case_file
+part deadlines, gathering, waking, proofs/case_file
 
 import server/store
 import ./answer { Answers, RepliedOn, Statement }
@@ -250,14 +250,6 @@ spec fn are_sent_shown(jobs: Jobs, form: Form, answers: Answers, now: Moment) ->
   }
 }
 
-spec fn keeps_ready_jobs(before: Jobs, after: Jobs, but_for: Str?) -> Bool {
-  every specialty, job in before {
-    if job.status is :ready and but_for != specialty {
-      after.get(specialty) is some(kept) and identical(kept, job)
-    }
-  }
-}
-
 spec fn is_shown(fact: Str, jobs: Jobs, form: Form, answers: Answers, now: Moment) -> Bool {
   any _, job in jobs { job.shows(fact, form, answers, now) }
 }
@@ -267,12 +259,6 @@ spec fn round_of(jobs: Jobs, form: Form, now: Moment) -> Round {
     released_at: now,
     reason: if has_ready_job(jobs) { :waiting_limit } else { :all_examined },
     question_count: form.questions.size,
-  }
-}
-
-spec fn has_overdue_question(form: Form, limit_seconds: Seconds, now: Moment) -> Bool {
-  any _, stage in form.questions {
-    stage.waiting_since() is some(since) and now - since >= Duration.from_seconds(limit_seconds)
   }
 }
 
@@ -591,59 +577,6 @@ pub fn CaseFile.asked_when(self, fact: Str) -> List<Conditions> {
   cases
 }
 
-// Sums of times are clamped just after this, in the year 20,237.
-const end_of_time = Moment.from_seconds(576_460_752_303)
-
-// When the form has to be released, even if some jobs haven't been examined.
-pub fn CaseFile.form_due_at(self) -> Moment? {
-  claim (result is none) == every _, stage in @form.questions { stage is :sent }
-
-  // It's the earliest time at which a question will have waited its limit.
-  claim if result is some(due) {
-    limit = Duration.from_seconds(@waiting_limit_seconds)
-    (any _, stage in @form.questions {
-      stage.waiting_since() is some(since) and due == since + limit
-    })
-      and every _, stage in @form.questions {
-        if stage.waiting_since() is some(since) { due <= since + limit }
-      }
-  }
-
-  claim every now: Moment {
-    if has_overdue_question(@form, @waiting_limit_seconds, now) {
-      result is some(due) and due <= now
-    }
-  }
-
-  claim if result is some(due) and @settled_at < end_of_time { @settled_at < due }
-
-  (try @form.waiting_since()) + Duration.from_seconds(@waiting_limit_seconds)
-}
-
-// Whether the passing of time alone has left a question overdue, or a parked job in need of an
-// answer that it didn't need when the form was last brought up to date.
-pub spec fn CaseFile.is_behind(self, now: Moment) -> Bool {
-  has_overdue_question(@form, @waiting_limit_seconds, now) or any _, job in @jobs {
-    job.status is :parked and any question in job.questions {
-      question.is_open(@answers, now) and not question.is_open(@answers, @settled_at)
-    }
-  }
-}
-
-// When the claim next has to be brought up to date, if nothing else happens to it.
-pub fn CaseFile.catch_up_at(self) -> Moment? {
-  // The timer is never late, and never finds a claim due again once it has brought it up to date.
-  claim every now: Moment {
-    if @is_behind(now) { result is some(due) and due <= now }
-  }
-
-  claim if result is some(due) and @settled_at < end_of_time { @settled_at < due }
-
-  var times = @jobs.filter_map((_, job) => job.next_expiry(@answers, @settled_at))
-  if @form_due_at() is some(due) { times.push(due) }
-  times.min()
-}
-
 // Does what the passing of time calls for.
 pub fn CaseFile.catch_up(edit self, now: Moment) {
   claim if old @is_closed { identical(self, old self) } else { @settled_at == now }
@@ -714,26 +647,3 @@ fn settle(
   wake_jobs(edit jobs, answers, now)
   update_form(edit form, jobs, shown, answers, limit_seconds, now)
 }
-
-fn wake_jobs(edit jobs: Jobs, answers: Answers, now: Moment) {
-  claim every specialty: Text { jobs.has(specialty) == (old jobs).has(specialty) }
-  claim every specialty, job in old jobs {
-    jobs.get(specialty) is some(after)
-      and identical(
-        after,
-        if job.needs_another_look(answers, now) { Job { ..job, status: :ready } } else { job },
-      )
-  }
-
-  for _, edit job in jobs {
-    if job.needs_another_look(answers, now) { job.status = :ready }
-  }
-}
-
-fn has_ready_job(jobs: Jobs) -> Bool {
-  claim result == any _, job in jobs { job.status is :ready }
-
-  jobs.any((_, job) => job.status is :ready)
-}
-
-fn are_all_finished(jobs: Jobs) -> Bool { jobs.all((_, job) => job.status is :finished) }
