@@ -227,3 +227,187 @@ fn add_case(edit all: CasesByFact, question: Question, answers: Answers, now: Mo
 
   all.get_or_insert(question.fact, []).push(question.undecided(answers, now))
 }
+
+spec fn round_of(jobs: Jobs, form: Form, now: Moment) -> Round {
+  Round {
+    released_at: now,
+    reason: if has_ready_job(jobs) { :waiting_limit } else { :all_examined },
+    question_count: form.questions.size,
+  }
+}
+
+// The cases in which the customer has to give this fact, which are none if it isn't on their form.
+pub fn CaseFile.asked_when(self, fact: Str) -> List<Conditions> {
+  claim result.is_empty() == not @shows(fact)
+  claim every case in result {
+    every parent, _ in case { @form.is_sent(parent) }
+  }
+
+  claim every filled: Map<Text, Text> {
+    (any case in result { includes(filled, case) }) == @asks(fact, filled)
+  }
+
+  var cases = List<Conditions>()
+  if not @form.is_sent(fact) { return cases }
+  for _, job in @jobs {
+    invariant every specialty, seen in @jobs {
+      _rest.has(specialty)
+        or seen.status is not :parked
+        or has_cases(cases, fact, seen.questions, @form, @answers, @settled_at)
+    }
+
+    if job.status is not :parked { continue }
+    spec earlier = cases
+    for at, question in job.questions {
+      invariant earlier.size <= cases.size
+        and every i in 0..earlier.size { identical(cases[i], earlier[i]) }
+      invariant has_cases(cases, fact, job.questions[..at], @form, @answers, @settled_at)
+
+      if question.fact == fact and @form.shows(question, @answers, @settled_at) {
+        cases.push_unique(question.undecided(@answers, @settled_at))
+      }
+    }
+  }
+
+  proof cases_match_needs(cases, fact, @jobs, @form, @answers, @settled_at)
+  cases
+}
+
+// What claims say about a form. Below, `filled` is one way of filling it in, as the choice that's
+// made for each fact.
+
+// Whether a parked job would still need this fact, in a case that has been sent, if the customer
+// filled in their form like this.
+pub spec fn CaseFile.asks(self, fact: Str, filled: Map<Text, Text>) -> Bool {
+  is_asked(fact, filled, @jobs, @form, @answers, @settled_at)
+}
+
+spec fn is_asked(
+  fact: Str,
+  filled: Map<Text, Text>,
+  jobs: Jobs,
+  form: Form,
+  answers: Answers,
+  now: Moment,
+) -> Bool {
+  opaque
+  any _, job in jobs {
+    job.status is :parked and any question in job.questions {
+      question.fact == fact
+        and question.is_open(answers, now)
+        and form.has_sent(fact, question.only_if, answers, now)
+        and meets(question.only_if, filled, form, answers, now)
+    }
+  }
+}
+
+spec fn meets(
+  conditions: Conditions,
+  filled: Map<Text, Text>,
+  form: Form,
+  answers: Answers,
+  now: Moment,
+) -> Bool {
+  every fact, choice in conditions {
+    if answers.get(fact) is some(given) and given.is_valid(now) {
+      given.value == choice
+    } else {
+      form.is_sent(fact) and filled.get(fact) == choice
+    }
+  }
+}
+
+// Whether `filled` has each answer that's on file and valid.
+spec fn agrees(filled: Map<Text, Text>, answers: Answers, now: Moment) -> Bool {
+  opaque
+  every fact, given in answers {
+    if given.is_valid(now) { filled.get(fact) == given.value }
+  }
+}
+
+spec fn applies(all: CasesByFact, fact: Str, filled: Map<Text, Text>) -> Bool {
+  opaque
+  all.get(fact) is some(cases) and any case in cases { includes(filled, case) }
+}
+
+pub spec fn CaseFile.shows(self, fact: Str) -> Bool {
+  is_shown(fact, @jobs, @form, @answers, @settled_at)
+}
+
+spec fn is_shown(fact: Str, jobs: Jobs, form: Form, answers: Answers, now: Moment) -> Bool {
+  any _, job in jobs { job.shows(fact, form, answers, now) }
+}
+
+pub spec fn CaseFile.shows_all_sent(self) -> Bool {
+  are_sent_shown(@jobs, @form, @answers, @settled_at)
+}
+
+spec fn are_sent_shown(jobs: Jobs, form: Form, answers: Answers, now: Moment) -> Bool {
+  every fact, stage in form.questions {
+    stage is :waiting(_) or is_shown(fact, jobs, form, answers, now)
+  }
+}
+
+spec fn CaseFile.asked_at_release(self, fact: Str, filled: Map<Text, Text>) -> Bool {
+  if @form.as_released.has(fact) {
+    applies(@form.as_released, fact, filled)
+  } else {
+    @asks(fact, filled)
+  }
+}
+
+spec fn CaseFile.keeps_to_release(self) -> Bool {
+  is_within_release(@jobs, @form, @answers, @settled_at)
+}
+
+// Whether the form asks for no more than it was released with, going by the answers given since.
+spec fn is_within_release(jobs: Jobs, form: Form, answers: Answers, now: Moment) -> Bool {
+  opaque
+  every fact, _ in form.as_released {
+    every filled: Map<Text, Text> {
+      if agrees_since_release(filled, answers, form.rounds)
+          and agrees(filled, answers, now)
+          and is_asked(fact, filled, jobs, form, answers, now) {
+        applies(form.as_released, fact, filled)
+      }
+    }
+  }
+}
+
+// Whether `filled` has each answer that says how the last round's form was filled in.
+spec fn agrees_since_release(filled: Map<Text, Text>, answers: Answers, rounds: [Round]) -> Bool {
+  opaque
+  every fact, given in answers {
+    if fills_in_last(rounds, given) { filled.get(fact) == given.value }
+  }
+}
+
+pub spec fn CaseFile.can_be_filled_in(self) -> Bool {
+  are_sent_reachable(@jobs, @form, @answers, @settled_at)
+}
+
+// Whether every question on the form can be reached from those that always apply. That's so if
+// answering some facts always leads on to another, until they include the whole form.
+spec fn are_sent_reachable(jobs: Jobs, form: Form, answers: Answers, now: Moment) -> Bool {
+  opaque
+  every facts: Set<Text> {
+    if ends_with(facts, jobs, form, answers, now) {
+      every fact: Text { facts.has(fact) or not form.is_sent(fact) }
+    }
+  }
+}
+
+pub spec fn CaseFile.ends_with(self, facts: Set<Text>) -> Bool {
+  ends_with(facts, @jobs, @form, @answers, @settled_at)
+}
+
+// Whether no way of answering just these facts makes the form ask for another.
+spec fn ends_with(facts: Set<Text>, jobs: Jobs, form: Form, answers: Answers, now: Moment) -> Bool {
+  every fact: Text {
+    every filled: Map<Text, Text> {
+      if names_only(filled, facts) and is_asked(fact, filled, jobs, form, answers, now) {
+        facts.has(fact)
+      }
+    }
+  }
+}
