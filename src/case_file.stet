@@ -309,12 +309,12 @@ pub fn CaseFile.examine_job(edit self, specialty: Str, report: Report, now: Mome
   claim answer.are_only_sent_back(old @answers, @answers) and @is_closed == old @is_closed
   claim if report.sent_back().is_empty() { identical(@answers, old @answers) }
 
-  shown = @shown_cases()
-  @jobs[specialty].examine(report, @answers, now)
-  file_reasons(edit @answers, report, specialty, @form.rounds.size)
-  prove @jobs[specialty].is_current(@answers)
-  settle(edit @jobs, edit @form, shown, @answers, @waiting_limit_seconds, now)
-  @settled_at = now
+  round_count = @form.rounds.size
+  change_and_settle(edit self, now, (jobs, answers) => {
+    jobs[specialty].examine(report, answers, now)
+    file_reasons(edit answers, report, specialty, round_count)
+    prove jobs[specialty].is_current(answers)
+  })
 }
 
 // Sends back the answers that a report says to, once it has been accepted.
@@ -395,10 +395,11 @@ pub fn CaseFile.reply(
   }
 
   if @is_closed { fail Closed {} }
-  shown = @shown_cases()
-  answer.record(edit @answers, statements, replied_on)
-  settle(edit @jobs, edit @form, shown, @answers, @waiting_limit_seconds, now)
-  @settled_at = now
+  change_and_settle(
+    edit self,
+    now,
+    (_, answers) => answer.record(edit answers, statements, replied_on),
+  )
 }
 
 // Does what the passing of time calls for.
@@ -406,9 +407,26 @@ pub fn CaseFile.catch_up(edit self, now: Moment) {
   claim if old @is_closed { identical(self, old self) } else { @settled_at == now }
 
   if @is_closed { return }
-  shown = @shown_cases()
-  settle(edit @jobs, edit @form, shown, @answers, @waiting_limit_seconds, now)
-  @settled_at = now
+  change_and_settle(edit self, now, (_, _) => {})
+}
+
+// Changes the jobs or the answers, and brings the rest of the claim up to date with that and with
+// the time. A report, a reply and the timer all come through here.
+inline fn change_and_settle<E>(
+  edit file: CaseFile,
+  now: Moment,
+  change: fn(edit Jobs, edit Answers) fails E,
+) {
+  // Without a new round, the form may ask only for what the customer has been shown. That isn't
+  // stored, but worked out from the jobs, the answers and `settled_at`. So it has to be read before
+  // any of those change, or a new need could pass for one that was already on the form.
+  shown = file.shown_cases()
+  change(edit file.jobs, edit file.answers)
+
+  // Jobs wake first, since a form waits for those too.
+  wake_jobs(edit file.jobs, file.answers, now)
+  update_form(edit file.form, file.jobs, shown, file.answers, file.waiting_limit_seconds, now)
+  file.settled_at = now
 }
 
 // Makes the claim's answers and findings final.
@@ -449,20 +467,4 @@ pub fn CaseFile.progress(self) -> Progress {
       and job.questions.any(question => @form.shows(question, @answers, @settled_at))
   )
   if has_form { :with_customer } else { :in_review }
-}
-
-// Brings the jobs and the form up to date. Jobs wake first, since a form waits for those too.
-fn settle(
-  edit jobs: Jobs,
-  edit form: Form,
-  shown: CasesByFact,
-  answers: Answers,
-  limit_seconds: Seconds,
-  now: Moment,
-) {
-  proved require every _, job in jobs { is_self_contained(job.questions) }
-  proved require every fact, _ in shown { form.is_sent(fact) }
-
-  wake_jobs(edit jobs, answers, now)
-  update_form(edit form, jobs, shown, answers, limit_seconds, now)
 }

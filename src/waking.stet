@@ -11,6 +11,12 @@ fn wake_jobs(edit jobs: Jobs, answers: Answers, now: Moment) {
       )
   }
 
+  // No job is left with a stale finding, or parked with nothing to wait for.
+  claim every _, job in jobs {
+    (job.status is :ready or job.is_current(answers))
+      and (job.status is not :parked or job.has_open_question(answers, now))
+  }
+
   for _, edit job in jobs {
     if job.needs_another_look(answers, now) { job.status = :ready }
   }
