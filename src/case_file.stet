@@ -462,9 +462,5 @@ pub fn CaseFile.progress(self) -> Progress {
 
   if @is_closed { return :closed }
   if are_all_finished(@jobs) { return :complete }
-  has_form = @jobs.any(
-    (_, job) => job.status is :parked
-      and job.questions.any(question => @form.shows(question, @answers, @settled_at))
-  )
-  if has_form { :with_customer } else { :in_review }
+  if @has_form() { :with_customer } else { :in_review }
 }

@@ -30,7 +30,7 @@ fn saved_with(owns_home: Stage) -> CaseFile {
 
 test "a hidden question that an earlier release saved as sent goes back to waiting" {
   var file = saved_with(:waiting(Moment.epoch()))
-  expect file.progress() is :in_review and file.asked_when("landlord").is_empty()
+  expect file.progress() is :in_review and file.shown_cases().is_empty()
 
   file.catch_up(Moment.epoch() + 1s)
   expect file.form.questions["landlord"] == :waiting(Moment.epoch() + 1s)
@@ -39,7 +39,7 @@ test "a hidden question that an earlier release saved as sent goes back to waiti
 test "a form that an earlier release saved is shown as it was, and asks for no more" {
   if_renting: List<Conditions> = [Map.of_pairs([("owns_home", "no")])]
   var file = saved_with(:sent)
-  expect file.asked_when("landlord") == if_renting
+  expect file.shown_cases()["landlord"] == if_renting
 
   var questions = Questions()
   questions.add("landlord", Map())
@@ -50,7 +50,7 @@ test "a form that an earlier release saved is shown as it was, and asks for no m
     Report { specialist: "sam", used: Map(), outcome: :park(questions) },
     now,
   )
-  expect file.asked_when("landlord") == if_renting and file.form_due_at() == now + 60s
+  expect file.shown_cases()["landlord"] == if_renting and file.form_due_at() == now + 60s
 }
 
 fn if_yes(fact: Str) -> Conditions { Map.of_pairs([(fact, "yes")]) }

@@ -1,6 +1,34 @@
 // Gathers the parked jobs' questions into a claim's form, and releases it when it's due.
 part of case_file
 
+// The customer's form, as the cases in which it asks for each fact. It isn't stored, since `form`
+// only records what's been sent. A case is here once for each question that needs it. Repeats
+// change nothing and are slow to find, so they're left for the view that lists them to drop.
+pub fn CaseFile.shown_cases(self) -> CasesByFact {
+  claim every fact, _ in result { @form.is_sent(fact) }
+  claim every fact: Text { result.has(fact) == @shows(fact) }
+  claim every fact, cases in result { @asks_in(fact, cases) }
+  claim every fact: Text {
+    every filled: Map<Text, Text> { applies(result, fact, filled) == @asks(fact, filled) }
+  }
+
+  shown = cases_of(@jobs, @answers, @settled_at, question => @is_on_form(question))
+  proof shown_are_asked(shown, @jobs, @form, @answers, @settled_at)
+  shown
+}
+
+// This stops at the form's first question, since a list of claims asks it of each one.
+fn CaseFile.has_form(self) -> Bool {
+  claim result == not @shown_cases().is_empty()
+  claim result == any fact, _ in @form.questions { @shows(fact) }
+
+  @jobs.any((_, job) => job.status is :parked and job.questions.any(each => @is_on_form(each)))
+}
+
+fn CaseFile.is_on_form(self, question: Question) -> Bool {
+  @form.shows(question, @answers, @settled_at)
+}
+
 // `shown` is what the customer saw before the change that led here.
 fn update_form(
   edit form: Form,
@@ -119,19 +147,6 @@ spec fn asks_no_more(
     }
 }
 
-// The customer's form, as the cases in which it asks for each fact.
-fn CaseFile.shown_cases(self) -> CasesByFact {
-  claim every fact, _ in result { @form.is_sent(fact) }
-  claim every fact: Text {
-    every filled: Map<Text, Text> { applies(result, fact, filled) == @asks(fact, filled) }
-  }
-
-  shown =
-    cases_of(@jobs, @answers, @settled_at, question => @form.shows(question, @answers, @settled_at))
-  proof shown_are_asked(shown, @jobs, @form, @answers, @settled_at)
-  shown
-}
-
 // The cases in which the parked jobs need each fact.
 fn needed_cases(jobs: Jobs, answers: Answers, now: Moment) -> CasesByFact {
   claim are_needs(result, jobs, answers, now)
@@ -236,43 +251,6 @@ spec fn round_of(jobs: Jobs, form: Form, now: Moment) -> Round {
   }
 }
 
-// The cases in which the customer has to give this fact, which are none if it isn't on their form.
-pub fn CaseFile.asked_when(self, fact: Str) -> List<Conditions> {
-  claim result.is_empty() == not @shows(fact)
-  claim every case in result {
-    every parent, _ in case { @form.is_sent(parent) }
-  }
-
-  claim every filled: Map<Text, Text> {
-    (any case in result { includes(filled, case) }) == @asks(fact, filled)
-  }
-
-  var cases = List<Conditions>()
-  if not @form.is_sent(fact) { return cases }
-  for _, job in @jobs {
-    invariant every specialty, seen in @jobs {
-      _rest.has(specialty)
-        or seen.status is not :parked
-        or has_cases(cases, fact, seen.questions, @form, @answers, @settled_at)
-    }
-
-    if job.status is not :parked { continue }
-    spec earlier = cases
-    for at, question in job.questions {
-      invariant earlier.size <= cases.size
-        and every i in 0..earlier.size { identical(cases[i], earlier[i]) }
-      invariant has_cases(cases, fact, job.questions[..at], @form, @answers, @settled_at)
-
-      if question.fact == fact and @form.shows(question, @answers, @settled_at) {
-        cases.push_unique(question.undecided(@answers, @settled_at))
-      }
-    }
-  }
-
-  proof cases_match_needs(cases, fact, @jobs, @form, @answers, @settled_at)
-  cases
-}
-
 // What claims say about a form. Below, `filled` is one way of filling it in, as the choice that's
 // made for each fact.
 
@@ -280,6 +258,18 @@ pub fn CaseFile.asked_when(self, fact: Str) -> List<Conditions> {
 // filled in their form like this.
 pub spec fn CaseFile.asks(self, fact: Str, filled: Map<Text, Text>) -> Bool {
   is_asked(fact, filled, @jobs, @form, @answers, @settled_at)
+}
+
+// Whether the form asks for the fact in just these cases, which name only what's on the form.
+pub spec fn CaseFile.asks_in(self, fact: Str, cases: [Conditions]) -> Bool {
+  @form.is_sent(fact)
+    and not cases.is_empty()
+    and (every case in cases {
+      every parent, _ in case { @form.is_sent(parent) }
+    })
+    and every filled: Map<Text, Text> {
+      (any case in cases { includes(filled, case) }) == @asks(fact, filled)
+    }
 }
 
 spec fn is_asked(

@@ -41,6 +41,8 @@ pub spec fn Question.leaves(self, case: Conditions, answers: Answers, now: Momen
 pub fn Question.undecided(self, answers: Answers, now: Moment) -> Conditions {
   claim @leaves(result, answers, now)
 
+  // Usually none is decided, and copying them is quicker than filtering.
+  if @only_if.all((fact, _) => answer.valid_answer(answers, fact, now) is none) { return @only_if }
   @only_if.filter((fact, _) => answer.valid_answer(answers, fact, now) is none)
 }
 

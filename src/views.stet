@@ -10,7 +10,7 @@ import ./case_file { CaseFile, Progress }
 import ./catalog { Choices, Kind, Seconds }
 import ./form { Round }
 import ./job { Hold, Job, Status, Used }
-import ./question { Conditions, includes, names_only, Question }
+import ./question { Cases, Conditions, includes, names_only, Question }
 import ./state { State }
 
 pub type PageSize = Int where 1 <= it <= 100
@@ -184,16 +184,46 @@ spec fn is_about(case: Conditions, questions: [FormQuestion]) -> Bool {
   }
 }
 
-fn form_question(state: State, file: CaseFile, name: Str) -> FormQuestion? {
-  claim (result is not none) == file.shows(name)
-  claim if result is some(question) { question.fact == name and is_asked_rightly(question, file) }
+fn form_question(state: State, file: CaseFile, name: Str, take cases: Cases) -> FormQuestion {
+  proved require file.shows(name) and file.asks_in(name, cases)
+  claim result.fact == name and is_asked_rightly(result, file)
 
-  var only_if = file.asked_when(name)
-  if only_if.is_empty() { return none }
-  if only_if.any(conditions => conditions.is_empty()) { only_if.clear() }
   fact = state.fact(name)
-  sent_back = answer.reasons(file.answers, name)
-  FormQuestion { fact: name, prompt: fact.prompt, choices: fact.choices, only_if, sent_back }
+  FormQuestion {
+    fact: name,
+    prompt: fact.prompt,
+    choices: fact.choices,
+    only_if: as_listed(cases),
+    sent_back: answer.reasons(file.answers, name),
+  }
+}
+
+// A question that always applies lists no case, and any other lists each of its cases once.
+fn as_listed(take cases: Cases) -> Cases {
+  claim every case in result {
+    not case.is_empty() and any given in old cases { identical(case, given) }
+  }
+
+  claim if not (old cases).is_empty() {
+    every filled: Map<Text, Text> {
+      (result.is_empty() or any case in result { includes(filled, case) })
+        == any case in old cases { includes(filled, case) }
+    }
+  }
+
+  var listed = Cases()
+  if cases.any(case => case.is_empty()) { return listed }
+  for at, case in take cases {
+    invariant at == 0 or not listed.is_empty()
+    invariant every filled: Map<Text, Text> {
+      (any kept in listed { includes(filled, kept) })
+        == any seen in (old cases)[..at] { includes(filled, seen) }
+    }
+
+    listed.push_unique(case)
+  }
+
+  listed
 }
 
 // Whether the questions are distinct, and answering some always leads on to another.
@@ -269,7 +299,7 @@ fn next_to_place(remaining: [FormQuestion], placed: Set<Text>) -> Int {
 fn form_view(state: State, file: CaseFile) -> FormView? {
   claim is_form_of(result, file)
 
-  var questions = List<FormQuestion>()
+  var shown = file.shown_cases(), questions = List<FormQuestion>()
   for name, _ in file.form.questions {
     invariant every question in questions {
       is_asked_rightly(question, file)
@@ -277,11 +307,18 @@ fn form_view(state: State, file: CaseFile) -> FormView? {
         and not _rest.has(question.fact)
     }
 
+    invariant every fact, cases in shown { file.asks_in(fact, cases) and file.shows(fact) }
+    invariant every fact, _ in file.form.questions {
+      if _rest.has(fact) and file.shows(fact) { shown.has(fact) }
+    }
+
     invariant every fact, _ in file.form.questions {
       _rest.has(fact) or not file.shows(fact) or any question in questions { question.fact == fact }
     }
 
-    if form_question(state, file, name) is some(question) { questions.push(question) }
+    if shown.swap_remove(name) is some(cases) {
+      questions.push(form_question(state, file, name, cases))
+    }
   }
 
   prove questions.is_empty() or file.shows(questions[0].fact)

@@ -117,58 +117,6 @@ spec fn is_case(
   }
 }
 
-spec fn has_cases(
-  cases: [Conditions],
-  fact: Str,
-  questions: [Question],
-  form: Form,
-  answers: Answers,
-  now: Moment,
-) -> Bool {
-  every question in questions {
-    if question.fact == fact and form.shows(question, answers, now) {
-      any case in cases { question.leaves(case, answers, now) }
-    }
-  }
-}
-
-proof fn cases_match_needs(
-  cases: [Conditions],
-  fact: Str,
-  jobs: Jobs,
-  form: Form,
-  answers: Answers,
-  now: Moment,
-) {
-  require every case in cases { is_case(case, fact, jobs, form, answers, now) }
-  require every _, job in jobs {
-    job.status is not :parked or has_cases(cases, fact, job.questions, form, answers, now)
-  }
-
-  claim cases.is_empty() == not is_shown(fact, jobs, form, answers, now)
-  claim every case in cases {
-    every parent, _ in case { form.is_sent(parent) }
-  }
-
-  claim every filled: Map<Text, Text> {
-    (any case in cases { includes(filled, case) })
-      == is_asked(fact, filled, jobs, form, answers, now)
-  }
-
-  prove every filled: Map<Text, Text> {
-    (any case in cases { includes(filled, case) })
-      == is_asked(fact, filled, jobs, form, answers, now)
-  } by {
-    prove every case in cases {
-      every question: Question {
-        if form.shows(question, answers, now) and question.leaves(case, answers, now) {
-          includes(filled, case) == meets(question.only_if, filled, form, answers, now)
-        }
-      }
-    }
-  }
-}
-
 proof fn shown_are_asked(
   shown: CasesByFact,
   jobs: Jobs,
@@ -193,7 +141,13 @@ proof fn shown_are_asked(
       applies(shown, fact, filled) == is_asked(fact, filled, jobs, form, answers, now)
     }
   } by {
-    if shown.get(fact) is some(cases) { cases_match_needs(cases, fact, jobs, form, answers, now) }
+    prove every case: Conditions {
+      every question: Question {
+        if form.shows(question, answers, now) and question.leaves(case, answers, now) {
+          includes(filled, case) == meets(question.only_if, filled, form, answers, now)
+        }
+      }
+    }
   }
 }
 

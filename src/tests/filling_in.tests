@@ -3,6 +3,7 @@
 import ../answer { Statement }
 import ../case_file { CaseFile }
 import ../catalog { Kind, PlannedJob }
+import ../form { CasesByFact }
 import ../job { Outcome, Report, Used }
 import ../question { Conditions, Questions }
 
@@ -23,9 +24,6 @@ type Step =
   | wait_an_hour
 
 type Steps = List<Step> where 4 <= it.size <= 20
-
-// The cases in which each fact is asked for.
-type Shown = Map<Text, List<Conditions>>
 
 fn choice(is_yes: Bool) -> Text {
   if is_yes { "yes" } else { "no" }
@@ -66,10 +64,6 @@ fn park(
   ) catch :stale_send_back(_) | :confirmed(_) {}
 }
 
-fn form_of(file: CaseFile) -> Shown {
-  Map.of(Fact.all, fact => ("{fact.name}", file.asked_when(fact.name)))
-}
-
 // Each fact that isn't in `given` is answered either way, or left blank.
 fn fillings(given: Conditions) -> List<Conditions> {
   var all: List<Conditions> = [given]
@@ -86,11 +80,12 @@ fn fillings(given: Conditions) -> List<Conditions> {
   all
 }
 
-fn asks_for(form: Shown, fact: Fact, filled: Conditions) -> Bool {
-  form[fact.name].any(case => case.all((parent, value) => filled.get(parent) == value))
+fn asks_for(form: CasesByFact, fact: Fact, filled: Conditions) -> Bool {
+  form.get(fact.name) is some(cases)
+    and cases.any(case => case.all((parent, value) => filled.get(parent) == value))
 }
 
-fn asks_no_more(later: Shown, earlier: Shown, given: Conditions) -> Bool {
+fn asks_no_more(later: CasesByFact, earlier: CasesByFact, given: Conditions) -> Bool {
   fillings(given).all(
     filled => Fact.all.all(
       fact => asks_for(earlier, fact, filled) or not asks_for(later, fact, filled)
@@ -108,10 +103,10 @@ test "between rounds, a form asks for no more than it last did, or than it did w
   }
 
   var now = Moment.epoch(), file = CaseFile("flood", kind, "Wet.", now)
-  var sent = form_of(file), given_since = Conditions()
+  var sent = file.shown_cases(), given_since = Conditions()
   opening: List<Step> = [:park(:a, first, none), :wait_an_hour]
   for step in opening + steps {
-    (last, rounds) = (form_of(file), file.form.rounds.size)
+    (last, rounds) = (file.shown_cases(), file.form.rounds.size)
     match step {
       :park(specialty, asks, using) => park(edit file, specialty.name, asks, using, now)
       :answer(fact, is_yes, expires) => {
@@ -134,11 +129,11 @@ test "between rounds, a form asks for no more than it last did, or than it did w
     }
 
     if file.form.rounds.size > rounds {
-      (sent, given_since) = (form_of(file), Conditions())
+      (sent, given_since) = (file.shown_cases(), Conditions())
     } else {
       still_valid = given_since.filter((fact, _) => file.answers[fact].is_valid(now))
-      expect asks_no_more(form_of(file), last, still_valid)
-      expect asks_no_more(form_of(file), sent, given_since)
+      expect asks_no_more(file.shown_cases(), last, still_valid)
+      expect asks_no_more(file.shown_cases(), sent, given_since)
     }
   }
 }
