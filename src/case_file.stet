@@ -6,8 +6,8 @@ import server/store
 import ./answer { Answers, RepliedOn, Statement }
 import ./catalog { Kind, Seconds }
 import ./form {
-  CasesByFact, fills_in_last, Form, hangs_only_on, has_case, is_dead_end, is_reachable, is_whole,
-  Round, Stage,
+  are_reachable_in_cases, CasesByFact, fills_in_last, Form, hangs_only_on, has_case,
+  is_dead_end_in_cases, is_whole, Round, Stage,
 }
 import ./job { Job, Report, Used }
 import ./question {
@@ -204,10 +204,12 @@ pub type CaseFile {
     if (old self).shows_all_sent() or @settled_at != old @settled_at { @shows_all_sent() }
   }
 
-  // No question on the form can apply only through others that wait on it. A row that an earlier
-  // release saved may break this too.
+  // Every question on the form is reachable, so none can apply only through others that hang on it.
+  // A row that an earlier release saved may break this too.
   claim every method {
-    if (old self).can_be_filled_in() or @settled_at != old @settled_at { @can_be_filled_in() }
+    if (old self).are_reachable_in_form() or @settled_at != old @settled_at {
+      @are_reachable_in_form()
+    }
   }
 
 pub CaseFile is store.Row, Equal
@@ -216,7 +218,7 @@ pub CaseFile is store.Row, Equal
 pub fn CaseFile.new(kind_name: Str, kind: Kind, description: Str, now: Moment) -> CaseFile {
   claim result.waiting_limit_seconds == kind.waiting_limit_seconds and not result.is_closed
   claim result.answers.is_empty() and result.form.rounds.is_empty() and result.shows_all_sent()
-  claim result.can_be_filled_in()
+  claim result.are_reachable_in_form()
   claim every planned in kind.jobs { result.jobs.has(planned.specialty) }
   claim every specialty, job in result.jobs {
     job.status is :ready

@@ -1,5 +1,5 @@
 // The one form of a claim, in which every parked job's questions are gathered.
-part proofs/form
+part reachability, proofs/reachability
 
 import ./answer { Answer, Answers }
 import ./question { Cases, Conditions, covers, covers_given, is_implied, names_only, Question }
@@ -162,105 +162,21 @@ pub fn Form.kept_cases(
   now: Moment,
 ) -> CasesByFact {
   claim @keeps(result, needs, shown, answers, now)
-  claim is_reachable(result)
-  claim if is_whole(needs) and is_reachable(needs) and @may_ask_all(needs, shown, answers, now) {
+  claim are_reachable_in_cases(result)
+  claim if is_whole(needs)
+      and are_reachable_in_cases(needs)
+      and @may_ask_all(needs, shown, answers, now) {
     every fact, _ in needs { result.has(fact) }
   }
 
   allowed = cases_where(needs, (fact, case) => @may_ask(shown, fact, case, answers, now))
-  prove if is_whole(needs) and is_reachable(needs) and @may_ask_all(needs, shown, answers, now) {
-    is_reachable(allowed) and every fact, _ in needs { allowed.has(fact) }
+  prove if is_whole(needs)
+      and are_reachable_in_cases(needs)
+      and @may_ask_all(needs, shown, answers, now) {
+    are_reachable_in_cases(allowed) and every fact, _ in needs { allowed.has(fact) }
   }
 
   reachable_cases(allowed)
-}
-
-// Leaves out each question that can't come to apply, along with the cases that hang on it.
-fn reachable_cases(take all: CasesByFact) -> CasesByFact {
-  proved require every _, cases in all { not cases.is_empty() }
-  claim is_whole(result) and has_all_cases(old all, result) and is_reachable(result)
-  claim every fact, cases in old all {
-    every case in cases {
-      if hangs_only_on(result, case) { has_case(result, fact, case) }
-    }
-  }
-
-  claim if is_reachable(old all) {
-    every fact, _ in old all { result.has(fact) }
-  }
-
-  reached = reachable_facts(all)
-
-  // Usually nothing leaves, and this saves copying every case.
-  if all.all((_, cases) => cases.all(case => names_only(case, reached))) { return all }
-
-  kept = cases_where(all, (_, case) => names_only(case, reached))
-  proof reached_are_reachable(kept, all, reached)
-  kept
-}
-
-pub spec fn has_all_cases(all: CasesByFact, part: CasesByFact) -> Bool {
-  every fact, cases in part {
-    every case in cases { has_case(all, fact, case) }
-  }
-}
-
-// Whether answering just these facts can make no other apply.
-pub spec fn is_dead_end(facts: Set<Text>, all: CasesByFact) -> Bool {
-  every fact, cases in all {
-    every case in cases {
-      if names_only(case, facts) { facts.has(fact) }
-    }
-  }
-}
-
-// Whether every fact can be reached from those that always apply.
-pub spec fn is_reachable(all: CasesByFact) -> Bool {
-  opaque
-  every facts: Set<Text> {
-    if is_dead_end(facts, all) {
-      every fact, _ in all { facts.has(fact) }
-    }
-  }
-}
-
-// The facts that always apply, and those that answering them can lead to.
-fn reachable_facts(all: CasesByFact) -> Set<Text> {
-  claim is_dead_end(result, all) and is_reached(result, all)
-
-  var reached = Set<Text>(), has_grown = true
-  while has_grown {
-    invariant is_reached(reached, all)
-    invariant has_grown or is_dead_end(reached, all)
-
-    has_grown = false
-    for fact, cases in all {
-      invariant is_reached(reached, all)
-      invariant has_grown or every key, seen in all {
-        _rest.has(key) or reached.has(key) or every case in seen { not names_only(case, reached) }
-      }
-
-      if not reached.has(fact) and cases.any(case => names_only(case, reached)) {
-        reached.add(fact)
-        has_grown = true
-      }
-    }
-  }
-
-  reached
-}
-
-// Whether the cases that name only these facts are enough to reach them all.
-spec fn is_reached(reached: Set<Text>, all: CasesByFact) -> Bool {
-  (every fact in reached {
-    all.get(fact) is some(cases) and any case in cases { names_only(case, reached) }
-  })
-    and every facts: Set<Text> {
-      (every fact in reached { facts.has(fact) }) or any fact, cases in all {
-        not facts.has(fact)
-          and any case in cases { names_only(case, facts) and names_only(case, reached) }
-      }
-    }
 }
 
 pub spec fn hangs_only_on(all: CasesByFact, case: Conditions) -> Bool {

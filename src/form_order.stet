@@ -5,7 +5,7 @@ import ./views { FormQuestion }
 // Puts each follow-up after the questions that decide it, and otherwise keeps their order.
 pub fn in_order(questions: [FormQuestion]) -> List<FormQuestion> {
   claim is_permutation(result, questions) and are_in_order(result)
-  claim if are_reachable(questions) {
+  claim if are_distinct(questions) and are_reachable_in_list(questions) {
     every at in 0..result.size { may_follow(result[at], result[..at]) }
   }
 
@@ -17,7 +17,7 @@ pub fn in_order(questions: [FormQuestion]) -> List<FormQuestion> {
     }
 
     invariant are_in_order(placed)
-    invariant if are_reachable(questions) {
+    invariant if are_distinct(questions) and are_reachable_in_list(questions) {
       every at in 0..placed.size { may_follow(placed[at], placed[..at]) }
     }
 
@@ -84,26 +84,34 @@ spec fn is_about(case: Conditions, questions: [FormQuestion]) -> Bool {
 }
 
 // Whether the first question always applies, and each other has a case that names only those above.
+// That's how reachable questions look once they're in order.
 pub spec fn can_each_apply(questions: [FormQuestion]) -> Bool {
   questions.size > 0
     and questions[0].only_if.is_empty()
     and every at in 0..questions.size { may_follow(questions[at], questions[..at]) }
 }
 
-// Whether the questions are distinct, and answering some always leads on to another.
-pub spec fn are_reachable(questions: [FormQuestion]) -> Bool {
+pub spec fn are_distinct(questions: [FormQuestion]) -> Bool {
   opaque
-  (every j in 0..questions.size {
+  every j in 0..questions.size {
     every i in 0..j { questions[i].fact != questions[j].fact }
-  })
-    and every facts: Set<Text> {
-      leads_on(facts, questions) or every question in questions { facts.has(question.fact) }
-    }
+  }
 }
 
-pub spec fn leads_on(facts: Set<Text>, questions: [FormQuestion]) -> Bool {
-  any question in questions {
-    not facts.has(question.fact)
-      and (question.only_if.is_empty() or any case in question.only_if { names_only(case, facts) })
+// reachability.stet explains these terms.
+pub spec fn is_dead_end_in_list(facts: Set<Text>, questions: [FormQuestion]) -> Bool {
+  every question in questions {
+    if question.only_if.is_empty() or any case in question.only_if { names_only(case, facts) } {
+      facts.has(question.fact)
+    }
+  }
+}
+
+pub spec fn are_reachable_in_list(questions: [FormQuestion]) -> Bool {
+  opaque
+  every facts: Set<Text> {
+    if is_dead_end_in_list(facts, questions) {
+      every question in questions { facts.has(question.fact) }
+    }
   }
 }

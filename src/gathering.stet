@@ -40,7 +40,7 @@ fn update_form(
 ) {
   proved require every _, job in jobs { is_self_contained(job.questions) }
   proved require every fact, _ in shown { form.is_sent(fact) }
-  claim are_sent_shown(jobs, form, answers, now) and are_sent_reachable(jobs, form, answers, now)
+  claim are_sent_shown(jobs, form, answers, now) and are_reachable_in_form(jobs, form, answers, now)
   claim has_all_awaited(form, jobs, answers, now)
   claim every _, stage in form.questions {
     if stage.waiting_since() is some(since) {
@@ -73,7 +73,7 @@ fn gather_needs(edit form: Form, jobs: Jobs, shown: CasesByFact, answers: Answer
   proved require every _, job in jobs { is_self_contained(job.questions) }
   proved require every fact, _ in shown { form.is_sent(fact) }
   claim form.rounds == old form.rounds
-  claim are_sent_shown(jobs, form, answers, now) and are_sent_reachable(jobs, form, answers, now)
+  claim are_sent_shown(jobs, form, answers, now) and are_reachable_in_form(jobs, form, answers, now)
   claim has_all_awaited(form, jobs, answers, now)
   claim every fact: Text {
     form.questions.has(fact) == needed_cases(jobs, answers, now).has(fact)
@@ -372,27 +372,14 @@ spec fn agrees_since_release(filled: Map<Text, Text>, answers: Answers, rounds: 
   }
 }
 
-pub spec fn CaseFile.can_be_filled_in(self) -> Bool {
-  are_sent_reachable(@jobs, @form, @answers, @settled_at)
-}
-
-// Whether every question on the form can be reached from those that always apply. That's so if
-// answering some facts always leads on to another, until they include the whole form.
-spec fn are_sent_reachable(jobs: Jobs, form: Form, answers: Answers, now: Moment) -> Bool {
-  opaque
-  every facts: Set<Text> {
-    if ends_with(facts, jobs, form, answers, now) {
-      every fact: Text { facts.has(fact) or not form.is_sent(fact) }
-    }
-  }
-}
-
-pub spec fn CaseFile.ends_with(self, facts: Set<Text>) -> Bool {
-  ends_with(facts, @jobs, @form, @answers, @settled_at)
-}
-
-// Whether no way of answering just these facts makes the form ask for another.
-spec fn ends_with(facts: Set<Text>, jobs: Jobs, form: Form, answers: Answers, now: Moment) -> Bool {
+// reachability.stet explains these terms.
+spec fn is_dead_end_in_form(
+  facts: Set<Text>,
+  jobs: Jobs,
+  form: Form,
+  answers: Answers,
+  now: Moment,
+) -> Bool {
   every fact: Text {
     every filled: Map<Text, Text> {
       if names_only(filled, facts) and is_asked(fact, filled, jobs, form, answers, now) {
@@ -400,4 +387,21 @@ spec fn ends_with(facts: Set<Text>, jobs: Jobs, form: Form, answers: Answers, no
       }
     }
   }
+}
+
+spec fn are_reachable_in_form(jobs: Jobs, form: Form, answers: Answers, now: Moment) -> Bool {
+  opaque
+  every facts: Set<Text> {
+    if is_dead_end_in_form(facts, jobs, form, answers, now) {
+      every fact: Text { facts.has(fact) or not form.is_sent(fact) }
+    }
+  }
+}
+
+pub spec fn CaseFile.is_dead_end_in_form(self, facts: Set<Text>) -> Bool {
+  is_dead_end_in_form(facts, @jobs, @form, @answers, @settled_at)
+}
+
+pub spec fn CaseFile.are_reachable_in_form(self) -> Bool {
+  are_reachable_in_form(@jobs, @form, @answers, @settled_at)
 }

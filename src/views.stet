@@ -9,7 +9,10 @@ import ./answer { Answer }
 import ./case_file { CaseFile, Progress }
 import ./catalog { Choices, Kind, Seconds }
 import ./form { Round }
-import ./form_order { are_in_order, are_reachable, can_each_apply, in_order, leads_on, may_follow }
+import ./form_order {
+  are_distinct, are_in_order, are_reachable_in_list, can_each_apply, in_order, is_dead_end_in_list,
+  may_follow,
+}
 import ./job { Hold, Job, Status, Used }
 import ./question { Cases, Conditions, includes, names_only, Question }
 import ./state { State }
@@ -106,7 +109,7 @@ spec fn is_form_of(view: FormView?, file: CaseFile) -> Bool {
       form.round == file.form.rounds.size
         and are_questions_of(form.questions, file)
         and are_in_order(form.questions)
-        and (if file.can_be_filled_in() { can_each_apply(form.questions) })
+        and (if file.are_reachable_in_form() { can_each_apply(form.questions) })
     } else {
       are_questions_of([], file)
     }
@@ -220,7 +223,7 @@ fn form_view(state: State, file: CaseFile) -> FormView? {
   if questions.is_empty() { return none }
   proof shown_are_reachable(questions, file)
   listed = in_order(questions)
-  prove if file.can_be_filled_in() { may_follow(listed[0], listed[..0]) }
+  prove if file.are_reachable_in_form() { may_follow(listed[0], listed[..0]) }
   prove every case in listed[0].only_if { case.has(case.key_at(0)) }
   FormView { round: file.form.rounds.size, questions: listed }
 }

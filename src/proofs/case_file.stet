@@ -191,7 +191,9 @@ proof fn first_are_reached(
   answers: Answers,
   now: Moment,
 ) {
-  require is_self_contained(questions), 0 <= count <= questions.size, is_dead_end(facts, needs)
+  require is_self_contained(questions),
+    0 <= count <= questions.size,
+    is_dead_end_in_cases(facts, needs)
   require every question in questions {
     if question.is_open(answers, now) { has_case_of(needs, question, answers, now) }
   }
@@ -218,11 +220,11 @@ proof fn first_are_reached(
 proof fn needs_are_reachable(jobs: Jobs, needs: CasesByFact, answers: Answers, now: Moment) {
   require every _, job in jobs { is_self_contained(job.questions) }
   require are_needs(needs, jobs, answers, now)
-  claim is_reachable(needs)
+  claim are_reachable_in_cases(needs)
 
   prove every facts: Set<Text> {
     every _, job in jobs {
-      if is_dead_end(facts, needs) and job.status is :parked {
+      if is_dead_end_in_cases(facts, needs) and job.status is :parked {
         every question in job.questions {
           if question.is_open(answers, now) { facts.has(question.fact) }
         }
@@ -242,8 +244,8 @@ proof fn kept_are_reachable(
   now: Moment,
 ) {
   require are_needs(needs, jobs, answers, now), is_gathered(form, needs, kept, answers, now)
-  require is_reachable(kept)
-  claim are_sent_reachable(jobs, form, answers, now)
+  require are_reachable_in_cases(kept)
+  claim are_reachable_in_form(jobs, form, answers, now)
 
   kept_are_asked(jobs, form, needs, kept, answers, now)
   prove every fact, cases in kept {
@@ -264,7 +266,7 @@ proof fn released_are_reachable(
   require every _, job in jobs { is_self_contained(job.questions) }
   require are_needs(needs, jobs, answers, now), has_all_awaited(form, jobs, answers, now)
   require every _, stage in form.questions { stage is :sent }
-  claim are_sent_reachable(jobs, form, answers, now)
+  claim are_reachable_in_form(jobs, form, answers, now)
 
   needs_are_whole(jobs, needs, answers, now)
   needs_are_reachable(jobs, needs, answers, now)

@@ -7,10 +7,11 @@ proof fn shown_are_reachable(questions: [FormQuestion], file: CaseFile) {
     not file.shows(fact) or any question in questions { question.fact == fact }
   }
 
-  claim if file.can_be_filled_in() { are_reachable(questions) }
+  claim are_distinct(questions)
+  claim if file.are_reachable_in_form() { are_reachable_in_list(questions) }
 
   prove every facts: Set<Text> {
-    if not leads_on(facts, questions) { file.ends_with(facts) }
+    if is_dead_end_in_list(facts, questions) { file.is_dead_end_in_form(facts) }
   } by {
     prove every fact: Text {
       every filled: Map<Text, Text> {

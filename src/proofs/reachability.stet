@@ -2,7 +2,7 @@
 part of form
 
 proof fn reached_are_reachable(kept: CasesByFact, all: CasesByFact, reached: Set<Text>) {
-  require is_dead_end(reached, all), is_reached(reached, all)
+  require is_dead_end_in_cases(reached, all), is_reached(reached, all)
   require every fact, cases in kept {
     not cases.is_empty()
       and every case in cases { has_case(all, fact, case) and names_only(case, reached) }
@@ -15,5 +15,5 @@ proof fn reached_are_reachable(kept: CasesByFact, all: CasesByFact, reached: Set
   }
 
   claim every fact: Text { kept.has(fact) == reached.has(fact) }
-  claim is_reachable(kept)
+  claim are_reachable_in_cases(kept)
 }
