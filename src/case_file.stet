@@ -1,5 +1,9 @@
-// Everything about one insurance claim, and each way that it can change. Nothing here uses a port:
-// the caller says what time it is.
+// The life of one insurance claim: its record, the rules that it keeps, and each way that it can
+// change. It's opened, specialists take its jobs and report on them, the customer replies, time
+// passes, and a manager closes it. Nothing here uses a port: the caller says what time it is.
+//
+// After a change, waking.stet says which jobs are ready again, gathering.stet what's on the form,
+// and deadlines.stet when the timer has to come back.
 part deadlines, gathering, waking, proofs/case_file
 
 import server/store

@@ -53,9 +53,8 @@ fn next_to_place(remaining: [FormQuestion], placed: Set<Text>) -> Int {
     else 0
 }
 
-// Whether the customer can work down the form. A question comes before one that it names only if
-// every question from there down names one of those, and it then has a case that names none of
-// them, if any of them has.
+// Whether the customer can work down the form. Each place goes to a question that those above it
+// decide, if any such is left, and failing that, to one that those above it can make apply.
 pub spec fn are_in_order(questions: [FormQuestion]) -> Bool {
   every at in 0..questions.size {
     every later in questions[at..] { may_precede(questions[at], later, questions[..at]) }

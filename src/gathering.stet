@@ -1,4 +1,5 @@
-// Gathers the parked jobs' questions into a claim's form, and releases it when it's due.
+// A claim's form: what the customer is shown, how the parked jobs' questions are gathered into it
+// and released, and then the terms in which claims speak of it.
 part of case_file
 
 // The customer's form, as the cases in which it asks for each fact. It isn't stored, since `form`
@@ -17,7 +18,8 @@ pub fn CaseFile.shown_cases(self) -> CasesByFact {
   shown
 }
 
-// This stops at the form's first question, since a list of claims asks it of each one.
+// Whether there are any of those cases. It stops at the first, since a list of claims asks this of
+// each one.
 fn CaseFile.has_form(self) -> Bool {
   claim result == not @shown_cases().is_empty()
   claim result == any fact, _ in @form.questions { @shows(fact) }
@@ -251,8 +253,8 @@ spec fn round_of(jobs: Jobs, form: Form, now: Moment) -> Round {
   }
 }
 
-// What claims say about a form. Below, `filled` is one way of filling it in, as the choice that's
-// made for each fact.
+// From here on, `filled` is one way of filling in the form, as the choice that's made for each
+// fact.
 
 // Whether a parked job would still need this fact, in a case that has been sent, if the customer
 // filled in their form like this.
@@ -291,6 +293,7 @@ spec fn is_asked(
   }
 }
 
+// Whether each condition is met by a valid answer, or else by how the form is filled in.
 spec fn meets(
   conditions: Conditions,
   filled: Map<Text, Text>,
@@ -315,11 +318,13 @@ spec fn agrees(filled: Map<Text, Text>, answers: Answers, now: Moment) -> Bool {
   }
 }
 
+// Whether one of the fact's cases is met when the form is filled in like this.
 spec fn applies(all: CasesByFact, fact: Str, filled: Map<Text, Text>) -> Bool {
   opaque
   all.get(fact) is some(cases) and any case in cases { includes(filled, case) }
 }
 
+// Whether the customer sees a question about this fact.
 pub spec fn CaseFile.shows(self, fact: Str) -> Bool {
   is_shown(fact, @jobs, @form, @answers, @settled_at)
 }
