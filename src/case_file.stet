@@ -316,10 +316,16 @@ pub fn CaseFile.examine_job(edit self, specialty: Str, report: Report, now: Mome
   claim if report.sent_back().is_empty() { identical(@answers, old @answers) }
 
   round_count = @form.rounds.size
+  spec jobs_before = @jobs
   change_and_settle(edit self, now, (jobs, answers) => {
     jobs[specialty].examine(report, answers, now)
     file_reasons(edit answers, report, specialty, round_count)
     prove jobs[specialty].is_current(answers)
+    prove every other, job in jobs_before {
+      if job.status is :finished {
+        identical(jobs.get(other), some(job)) and job.is_current(answers)
+      }
+    }
   })
 }
 
