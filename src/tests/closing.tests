@@ -88,7 +88,7 @@ test "closing despite an answer that's sent back lifts no other refusal" {
 }
 
 test "when closing races with her reply, the claim is closed only if she has stood by the answer" {
-  with_flood(jobs: ["a", "b"], flood => {
+  with_flood(jobs: ["a", "b"], only_facts: ["receipt", "rents"], flood => {
     finish_despite_forgery(flood, `{}`)
     replies = simulate(only: [], () => tasks.map_index(2, i => match i {
       0 => flood.close()

@@ -63,7 +63,7 @@ test "a job can't be finished on an answer that's missing, changed or expired" {
 }
 
 test "a correction that races with a finish leaves the job ready" {
-  with_flood(flood => {
+  with_flood(only_facts: ["receipt"], flood => {
     ok(flood.answer(`{"receipt":"r-1"}`))
     ok(flood.take_job("a"))
     _ = simulate(only: [], () => tasks.map_index(2, i => {

@@ -24,7 +24,7 @@ test "a job is its taker's for an hour, and then until someone else takes it" {
 }
 
 test "when two specialists take a job at once, one gets it" {
-  with_flood(flood => {
+  with_flood(only_facts: [], flood => {
     rivals = [copy flood.specialist, hire(flood.manager, "pat", ["a"]).0]
     statuses =
       simulate(only: [], () => tasks.map_index(2, i => flood.by(rivals[i]).take_job("a").status()))
@@ -80,7 +80,7 @@ test "a hold counts again if its specialty is given back before anyone takes the
 }
 
 test "when two specialists take a dismissed one's job at once, one gets it" {
-  with_flood(flood => {
+  with_flood(only_facts: [], flood => {
     (sue, sue_id) = hire(flood.manager, "sue", ["a"])
     ok(flood.by(sue).take_job("a"))
     appoint(flood.manager, sue_id, [])

@@ -49,27 +49,36 @@ pub fn kind_with(jobs: [Str], waiting_limit: Duration = day, brief: Str = usual_
   "\{\"jobs\":[{planned.join(",")}],\"waiting_limit_seconds\":{waiting_limit.seconds()}}"
 }
 
+const yes_or_no = `{"prompt":"Is that so?","choices":["yes","no"]}`
+
+// Only `damp` expires, and only `account` is shared.
+const fact_definitions: [(Str, Str)] = [
+  ("receipt", `{"prompt":"Where is the receipt?"}`),
+  ("contact", `{"prompt":"Who can let us in?"}`),
+  ("landlord", `{"prompt":"Who is your landlord?","is_shared":false}`),
+  ("damp", `{"prompt":"What does the damp meter read?","valid_for_seconds":86400}`),
+  ("account", `{"prompt":"Which account should we pay?","is_shared":true}`),
+  ("owns_home", yes_or_no),
+  ("rents", yes_or_no),
+  ("insured", yes_or_no),
+  ("shares_wall", yes_or_no),
+  ("reported", yes_or_no),
+  ("repaired", yes_or_no),
+]
+
 const usual_jobs: [Str] = ["a", "b", "c"]
 
-// Defines some facts, and the kind of claim `flood`. Only `damp` expires, and only `account` is
-// shared.
+// Defines those facts, and the kind of claim `flood`. A test of a race names the `only_facts` that
+// it needs, since a shorter test is tried in more orders.
 pub fn define_catalog(
   manager: TestClient,
   jobs: [Str] = usual_jobs,
   waiting_limit: Duration = day,
+  only_facts: [Str]? = none,
 ) {
-  for (fact, body) in [
-    ("receipt", `{"prompt":"Where is the receipt?"}`),
-    ("contact", `{"prompt":"Who can let us in?"}`),
-    ("landlord", `{"prompt":"Who is your landlord?","is_shared":false}`),
-    ("damp", `{"prompt":"What does the damp meter read?","valid_for_seconds":86400}`),
-    ("account", `{"prompt":"Which account should we pay?","is_shared":true}`),
-  ] {
+  for (fact, body) in fact_definitions {
+    if only_facts is some(needed) and not needed.has(fact) { continue }
     ok(manager.put("/facts/{fact}", body))
-  }
-
-  for fact in ["owns_home", "rents", "insured", "shares_wall", "reported", "repaired"] {
-    ok(manager.put("/facts/{fact}", `{"prompt":"Is that so?","choices":["yes","no"]}`))
   }
 
   ok(manager.put("/kinds/flood", kind_with(jobs, waiting_limit)))
@@ -81,19 +90,33 @@ pub fn define_catalog(
 pub data Office { mia: TestClient, sam: TestClient, ann: TestClient }
 
 // Gives a new server those three people, and the catalog above.
-pub fn set_up_office(jobs: [Str] = usual_jobs, waiting_limit: Duration = day) -> Office {
+pub fn set_up_office(
+  jobs: [Str] = usual_jobs,
+  waiting_limit: Duration = day,
+  only_facts: [Str]? = none,
+) -> Office {
   mia = log_in("mia")
-  define_catalog(mia, jobs, waiting_limit)
+  define_catalog(mia, jobs, waiting_limit, only_facts)
   Office { mia, sam: hire(mia, "sam", ["a", "b", "c", "d"]).0, ann: sign_up("ann") }
 }
 
-pub fn with_office(jobs: [Str] = usual_jobs, waiting_limit: Duration = day, scene: fn(Office)) {
-  with_server(() => scene(set_up_office(jobs, waiting_limit)))
+pub fn with_office(
+  jobs: [Str] = usual_jobs,
+  waiting_limit: Duration = day,
+  only_facts: [Str]? = none,
+  scene: fn(Office),
+) {
+  with_server(() => scene(set_up_office(jobs, waiting_limit, only_facts)))
 }
 
 // The same, once Ann has opened a claim.
-pub fn with_flood(jobs: [Str] = usual_jobs, waiting_limit: Duration = day, scene: fn(Flood)) {
-  with_office(jobs, waiting_limit, office => scene(office.open_flood(office.ann)))
+pub fn with_flood(
+  jobs: [Str] = usual_jobs,
+  waiting_limit: Duration = day,
+  only_facts: [Str]? = none,
+  scene: fn(Flood),
+) {
+  with_office(jobs, waiting_limit, only_facts, office => scene(office.open_flood(office.ann)))
 }
 
 const usual_description = "My kitchen flooded."

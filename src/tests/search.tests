@@ -172,7 +172,7 @@ test "a search through long claims takes several pages, and misses nothing where
 }
 
 test "a search that races with replies and new claims lists each lasting match once" {
-  with_office(office => {
+  with_office(only_facts: ["receipt", "account"], office => {
     (mia, ann, bo) = (office.mia, office.ann, sign_up("bo"))
     (first, bos) = (office.open_flood(ann, "Boiler."), office.open_flood(bo, "Roof."))
     last = office.open_flood(ann, "Wet.")

@@ -195,7 +195,7 @@ test "an answer stays sent back if the clock is set back" {
 
 test "when two send-backs race with her reply, she's never asked for what she has stood by or changed" {
   value = each("dunno", "no. 1041")
-  with_flood(flood => {
+  with_flood(only_facts: ["receipt"], flood => {
     ok(flood.answer(`{"receipt":"dunno"}`))
     ok(flood.park("a", sending_back("receipt", "No such number.")))
     for specialty in ["b", "c"] { ok(flood.take_job(specialty)) }
